@@ -1,0 +1,23 @@
+# Notes
+
+## Open questions about the spec
+Each has the answer that the service goes by for now.
+- **What is a shortcut?** An extra tile for one item, on the first page of the home menu. The item
+  keeps its other tiles. Shortcuts to a submenu, inside one, or on a later page aren't considered.
+- **What if a menu's single choice is pinned?** Skipping the menu would move that tile, so the menu
+  stays.
+- **What if a pinned tile opens a menu with a single choice?** The choice takes over the pinned slot.
+- **What if a store sells nothing behind a pinned tile?** The tile is removed like any empty branch.
+- **What if a store sells an item that its menu leaves out?** It goes in a menu called "Other", at
+  the end of the home menu.
+- **Does the button that turns the page take a tile's room?** No.
+- **What is a season?** Any span of dates that the manager asks about, such as last summer.
+
+## Rules that must always hold
+1. A shopper can reach every item that the store sells, with or without shortcuts.
+2. No page holds more tiles than fit.
+3. The saving that a manager is shown is the exact difference in taps, weighted by sales, and counts
+   the items that were pushed onto later pages.
+4. A tile that head office pinned never moves.
+5. No other choice of shortcuts would have saved more, and a proposal never costs more than it saves.
+6. Only head office changes the menus, and a manager never sees or changes another store's data.
