@@ -1,0 +1,14 @@
+// The tables. Every statement in the program is checked against them.
+import server/db
+
+pub type Migrations {}
+
+// At startup the server runs any of these that it hasn't run before. To change a table, add a step
+// at the end, and never edit one that has run.
+pub Migrations is db.Schema {
+  steps = [
+    // Another app has another id, so neither starts on the other's database.
+    db.app_id("d62a7c868490063b"),
+    db.step("create_item", "create table item (plu bigint primary key, name text not null)"),
+  ]
+}
