@@ -1,0 +1,89 @@
+// Menus and their tiles. A tile's index in its menu is its slot, and slots fill one page after
+// another: with 6 tiles to a page, slot 7 is the second tile of the second page.
+import ./names { Name, Plu }
+
+pub type PageSize = Int where 1 <= it <= 100
+
+pub type Tile = blank | item(ItemTile) | menu(Menu)
+pub data ItemTile { plu: Plu, is_pinned: Bool = false }
+pub data Menu { name: Name, is_pinned: Bool = false, tiles: List<Tile> }
+
+pub fn Tile.is_pinned(self) -> Bool {
+  match self {
+    :blank => false
+    :item(item) => item.is_pinned
+    :menu(menu) => menu.is_pinned
+  }
+}
+
+// Whether the tile is the item, or opens menus that end in it.
+pub spec fn leads_to(tile: Tile, plu: Plu) -> Bool {
+  match tile {
+    :blank => false
+    :item(item) => item.plu == plu
+    :menu(menu) => any inner in menu.tiles { leads_to(inner, plu) }
+  }
+}
+
+pub spec fn reaches(tiles: [Tile], plu: Plu) -> Bool {
+  any tile in tiles { leads_to(tile, plu) }
+}
+
+// Leaves the pinned tiles where they are, and fills the other slots in order: first with `front`,
+// and then with the unpinned tiles. So blanks are only left ahead of a pinned tile.
+pub fn arrange(tiles: [Tile], front: [Tile]) -> List<Tile> {
+  claim every slot, tile in tiles {
+    if tile.is_pinned() { slot < result.size and result[slot] == tile }
+  }
+
+  // No tile is lost, and none is made up.
+  claim every tile in tiles { tile is :blank or result.has(tile) }
+  claim every tile in front { result.has(tile) }
+  claim every tile in result { tile is :blank or tiles.has(tile) or front.has(tile) }
+
+  var waiting = copy front
+  waiting.append(tiles.filter(tile => tile is not :blank and not tile.is_pinned()))
+  pins_end = if tiles.find_last_where(tile => tile.is_pinned()) is some(slot) {
+    slot + 1
+  } else {
+    0
+  }
+
+  var arranged = List<Tile>(), placed = 0
+  for slot in 0..pins_end {
+    invariant arranged.size == slot and 0 <= placed <= waiting.size
+    invariant every at in 0..slot {
+      if tiles[at].is_pinned() { arranged[at] == tiles[at] }
+    }
+
+    invariant every at in 0..placed { arranged.has(waiting[at]) }
+    invariant every tile in arranged { tile is :blank or tiles.has(tile) or waiting.has(tile) }
+
+    if tiles[slot].is_pinned() {
+      arranged.push(tiles[slot])
+    } else if placed < waiting.size {
+      arranged.push(waiting[placed])
+      placed += 1
+    } else {
+      arranged.push(:blank)
+    }
+  }
+
+  arranged.extend(waiting[placed..])
+  arranged
+}
+
+// Deals a menu's tiles onto its pages.
+pub fn pages(tiles: [Tile], page_size: PageSize) -> List<List<Tile>> {
+  claim every page in result { 1 <= page.size <= page_size }
+  claim result.size == tiles.size.ceil_div(page_size)
+  claim every slot, tile in tiles {
+    slot % page_size < result[slot / page_size].size
+      and result[slot / page_size][slot % page_size] == tile
+  }
+
+  List.filled_by(tiles.size.ceil_div(page_size), page => {
+    start = page * page_size
+    copy tiles[start..min(start + page_size, tiles.size)]
+  })
+}
