@@ -40,6 +40,8 @@ pub fn arrange(tiles: [Tile], front: [Tile]) -> List<Tile> {
   claim every tile in tiles { tile is :blank or result.has(tile) }
   claim every tile in front { result.has(tile) }
   claim every tile in result { tile is :blank or tiles.has(tile) or front.has(tile) }
+  claim result.count(tile => tile is not :blank)
+    == front.count(tile => tile is not :blank) + tiles.count(tile => tile is not :blank)
 
   var waiting = copy front
   waiting.append(tiles.filter(tile => tile is not :blank and not tile.is_pinned()))
@@ -58,6 +60,9 @@ pub fn arrange(tiles: [Tile], front: [Tile]) -> List<Tile> {
 
     invariant every at in 0..placed { arranged.has(waiting[at]) }
     invariant every tile in arranged { tile is :blank or tiles.has(tile) or waiting.has(tile) }
+    invariant arranged.count(tile => tile is not :blank)
+      == waiting[..placed].count(tile => tile is not :blank)
+        + tiles[..slot].count(tile => tile.is_pinned())
 
     if tiles[slot].is_pinned() {
       arranged.push(tiles[slot])
@@ -69,6 +74,13 @@ pub fn arrange(tiles: [Tile], front: [Tile]) -> List<Tile> {
     }
   }
 
+  prove tiles[pins_end..].count(tile => tile.is_pinned()) == 0
+  prove tiles.count(tile => tile is not :blank)
+    == tiles.count(tile => tile.is_pinned())
+      + tiles.count(tile => tile is not :blank and not tile.is_pinned())
+  prove waiting.count(tile => tile is not :blank)
+    == front.count(tile => tile is not :blank)
+      + tiles.count(tile => tile is not :blank and not tile.is_pinned())
   arranged.extend(waiting[placed..])
   arranged
 }

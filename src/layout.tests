@@ -1,0 +1,39 @@
+import ./samples { home, item, menu, pinned_item, pinned_menu }
+
+test "branches with nothing in the range are removed, however deep" {
+  full = home([menu("A", [menu("B", [item(1)]), menu("C", [])]), item(2), item(3), item(4)])
+  expect for_store(full, [2, 4]) == home([item(2), item(4)])
+}
+
+test "a chain of single choices is skipped" {
+  full = home([menu("A", [menu("B", [item(1), item(2)])]), item(3)])
+  expect for_store(full, [1, 3]) == home([item(1), item(3)])
+  expect for_store(full, [1, 2, 3]) == home([menu("B", [item(1), item(2)]), item(3)])
+}
+
+test "the home menu is skipped if its one choice is a menu" {
+  full = home([menu("A", [item(1), item(2)]), item(3)])
+  expect for_store(full, [1, 2]) == Menu { name: "A", tiles: [item(1), item(2)] }
+  expect for_store(full, [1]) == home([item(1)])
+  expect for_store(full, []) == home([])
+}
+
+test "a menu whose one choice is pinned stays" {
+  full = home([menu("A", [item(1), pinned_item(2)]), item(3)])
+  expect for_store(full, [2, 3]) == home([menu("A", [:blank, pinned_item(2)]), item(3)])
+}
+
+test "the one choice of a pinned menu takes over its slot" {
+  full = home([item(1), item(2), pinned_menu("A", [item(3), item(4)])])
+  expect for_store(full, [2, 4]) == home([item(2), :blank, pinned_item(4)])
+}
+
+test "a pinned tile that leads to nothing in the range gives up its slot" {
+  expect for_store(home([pinned_item(1), item(2), item(3)]), [2, 3]) == home([item(2), item(3)])
+}
+
+test "items that the menu leaves out go at the end" {
+  full = home([item(1)])
+  expect for_store(full, [1, 8, 9]) == home([item(1), menu("Other", [item(8), item(9)])])
+  expect for_store(full, [1, 9]) == home([item(1), item(9)])
+}
