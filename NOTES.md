@@ -21,3 +21,11 @@ Each has the answer that the service goes by for now.
 4. A tile that head office pinned never moves.
 5. No other choice of shortcuts would have saved more, and a proposal never costs more than it saves.
 6. Only head office changes the menus, and a manager never sees or changes another store's data.
+
+## Other rules
+- A shortcut may be for an item that's already on the home menu, as when the other shortcuts would
+  push it off the first page. It then has two tiles there.
+- Of the choices that save the same, the one with the fewest shortcuts is proposed, and then the lower
+  PLU. So if nothing saves a tap, nothing is proposed.
+- A pinned tile keeps its page even if the pages ahead of it are left blank, and turning those counts.
+- An item that ends up twice in one menu, because a submenu was skipped, keeps both tiles.

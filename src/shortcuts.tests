@@ -1,0 +1,47 @@
+import ./samples { item, menu, pinned_item }
+
+fn sold(counts: [Size]) -> List<Sale> {
+  List.filled_by(counts.size, at => Sale { plu: at + 1, count: counts[at] })
+}
+
+fn fruit() -> Tile { menu("Fruit", [item(1), item(2)]) }
+
+test "the best seller gets a shortcut" {
+  proposal = propose([fruit(), item(3)], 2, sold([100, 7, 30]), 1)
+  expect proposal.shortcuts == [1] and proposal.savings.taps_saved == 70
+  expect proposal.home == [item(1), fruit(), item(3)]
+}
+
+test "a second shortcut keeps an item from being pushed off the first page" {
+  proposal = propose([fruit(), item(3)], 2, sold([100, 7, 30]), 2)
+  expect proposal.shortcuts == [1, 3] and proposal.savings.taps_saved == 93
+}
+
+test "nothing is proposed if the pushed items lose as much as the shortcut gains" {
+  expect propose([fruit(), item(3)], 2, sold([30, 7, 30]), 1).shortcuts.is_empty()
+}
+
+test "two shortcuts may pay where one doesn't" {
+  home = [fruit(), item(3), item(4)]
+  sales = sold([10, 10, 0, 10])
+  expect propose(home, 3, sales, 1).shortcuts.is_empty()
+  expect propose(home, 3, sales, 2).savings.taps_saved == 10
+}
+
+test "a deep item beats a better seller that's nearer" {
+  home = [menu("A", [item(1), menu("B", [item(2), item(3)])]), item(4)]
+  expect propose(home, 4, sold([10, 6, 0, 0]), 1).shortcuts == [2]
+}
+
+test "shortcuts go around pins, and a first page full of pins has room for none" {
+  home = [pinned_item(3), fruit(), pinned_item(4)]
+  expect propose(home, 3, sold([9, 0, 1, 1]), 3).home
+    == [pinned_item(3), item(1), pinned_item(4), fruit()]
+  expect propose(home, 1, sold([9, 0, 1, 1]), 3).shortcuts.is_empty()
+}
+
+test "a tie goes to the earlier item, and what never sold gets no shortcut" {
+  expect propose([fruit()], 4, sold([5, 5]), 1).shortcuts == [1]
+  expect propose([fruit()], 4, sold([0, 5]), 3).shortcuts == [2]
+  expect propose([fruit()], 4, sold([0, 0]), 3).shortcuts.is_empty()
+}
