@@ -1,3 +1,6 @@
+import random
+import ./model
+import ./taps
 import ./samples { home, item, menu, pinned_item, pinned_menu }
 
 test "branches with nothing in the range are removed, however deep" {
@@ -36,4 +39,19 @@ test "items that the menu leaves out go at the end" {
   full = home([item(1)])
   expect for_store(full, [1, 8, 9]) == home([item(1), menu("Other", [item(8), item(9)])])
   expect for_store(full, [1, 9]) == home([item(1), item(9)])
+}
+
+test "a store's menu and its taps agree with the model, and trimming never adds a tap" (seed: u64) {
+  var rng = random.new(seed)
+  (full, page_size) = (samples.random_tiles(edit rng), 1 + rng.below(4))
+  range: List<Plu> = samples.random_sales(edit rng).map(sale => sale.0)
+  trimmed = for_store(home(full), range).tiles
+  expect trimmed == model.home_for(full, range)
+
+  counted = taps.count(trimmed, page_size)
+  expect counted.size == range.size
+  for plu in range {
+    expect counted.get(plu) == model.taps(trimmed, page_size, plu)
+    if model.taps(full, page_size, plu) is some(untrimmed) { expect counted[plu] <= untrimmed }
+  }
 }

@@ -1,4 +1,5 @@
 // Short ways to write menus in tests.
+import random
 import ./names { Name, Plu }
 import ./tiles { ItemTile, Menu, Tile }
 
@@ -9,4 +10,35 @@ pub fn menu(take name: Name, take tiles: List<Tile>) -> Tile { :menu(Menu { name
 
 pub fn pinned_menu(take name: Name, take tiles: List<Tile>) -> Tile {
   :menu(Menu { name, is_pinned: true, tiles })
+}
+
+// A menu of up to three levels, with items 1 to 7 in several places, and some pins and blanks.
+pub fn random_tiles(edit rng: random.Rng, depth: Int = 1) -> List<Tile> {
+  var tiles = List<Tile>()
+  for at in 0..rng.below(7) {
+    (kind, is_pinned) = (rng.below(10), rng.below(6) == 0)
+    if kind == 0 {
+      tiles.push(:blank)
+    } else if depth < 3 and kind < 10 - 3 * depth {
+      tiles.push(:menu(Menu {
+        name: "M{depth}.{at}",
+        is_pinned,
+        tiles: random_tiles(edit rng, depth + 1),
+      }))
+    } else {
+      tiles.push(:item(ItemTile { plu: 1 + rng.below(7), is_pinned }))
+    }
+  }
+
+  tiles
+}
+
+// Some of the items 1 to 8, each with its sales. Item 8 is never in a random menu.
+pub fn random_sales(edit rng: random.Rng) -> List<(Plu, Int)> {
+  var sales = List<(Plu, Int)>()
+  for plu in 1..=8 {
+    if rng.below(4) > 0 { sales.push((plu, rng.below(4) * rng.below(30))) }
+  }
+
+  sales
 }

@@ -1,3 +1,6 @@
+import random
+import ./layout
+import ./model
 import ./samples { item, menu, pinned_item }
 
 fn sold(counts: [Size]) -> List<Sale> {
@@ -44,4 +47,20 @@ test "a tie goes to the earlier item, and what never sold gets no shortcut" {
   expect propose([fruit()], 4, sold([5, 5]), 1).shortcuts == [1]
   expect propose([fruit()], 4, sold([0, 5]), 3).shortcuts == [2]
   expect propose([fruit()], 4, sold([0, 0]), 3).shortcuts.is_empty()
+}
+
+test "a proposal saves as much as the best of all choices, with as few shortcuts" (seed: u64) {
+  var rng = random.new(seed)
+  (full, counts) = (samples.random_tiles(edit rng), samples.random_sales(edit rng))
+  (page_size, limit) = (1 + rng.below(5), rng.below(6))
+  home = layout.for_store(samples.home(full), counts.map(sale => sale.0)).tiles
+
+  proposal = propose(home, page_size, counts.map(((plu, count)) => Sale { plu, count }), limit)
+  saved = proposal.savings.taps_saved
+  expect (saved, proposal.shortcuts.size) == model.best_saving(home, page_size, counts, limit)
+  expect proposal.home == model.with_shortcuts(home, proposal.shortcuts)
+  expect saved
+    == model.total_taps(home, page_size, counts)
+      - model.total_taps(proposal.home, page_size, counts)
+  expect proposal.shortcuts.all(plu => model.taps(proposal.home, page_size, plu) == 1)
 }

@@ -1,0 +1,96 @@
+// A slow and obvious version of the spec, for tests to compare with. It calls none of the code.
+import ./names { Plu }
+import ./tiles { ItemTile, Menu, Tile }
+
+fn pinned(tile: Tile) -> Bool {
+  tile is :item(ItemTile { is_pinned: true, .. }) | :menu(Menu { is_pinned: true, .. })
+}
+
+// Puts the pins down first, and then drops each other tile into the lowest empty slot.
+fn lay_out(tiles: [Tile], first: [Tile]) -> List<Tile> {
+  var slots = List.filled(tiles.size + first.size, Tile.blank)
+  for slot, tile in tiles {
+    if pinned(tile) { slots[slot] = tile }
+  }
+
+  for tile in first + tiles.filter(tile => tile is not :blank and not pinned(tile)) {
+    slots[slots.find(:blank) else panic("there's a slot for every tile")] = tile
+  }
+
+  while slots.last() is some(:blank) { _ = slots.pop() }
+  slots
+}
+
+fn trimmed(tile: Tile, range: [Plu]) -> Tile {
+  if tile is :item(item) and not range.has(item.plu) { return :blank }
+  :menu(menu) = tile else return tile
+  inner = lay_out(menu.tiles.map(each => trimmed(each, range)), [])
+  match inner {
+    [] => :blank
+    [:item(only)] if not only.is_pinned =>
+      :item(ItemTile { plu: only.plu, is_pinned: menu.is_pinned })
+    [:menu(only)] if not only.is_pinned => :menu(Menu { ..copy only, is_pinned: menu.is_pinned })
+    else => :menu(Menu { name: menu.name, is_pinned: menu.is_pinned, tiles: inner })
+  }
+}
+
+pub fn home_for(tiles: [Tile], range: [Plu]) -> List<Tile> {
+  others: List<Tile> = range.filter(plu => taps(tiles, 1, plu) is none).map(plu => tile_for(plu))
+  other: List<Tile> = [:menu(Menu { name: "Other", tiles: others })]
+  match trimmed(:menu(Menu { name: "Home", tiles: tiles + other }), range) {
+    :blank => []
+    :item(item) => [:item(item)]
+    :menu(menu) => menu.tiles
+  }
+}
+
+fn tile_for(plu: Plu) -> Tile { :item(ItemTile { plu }) }
+
+pub fn with_shortcuts(home: [Tile], shortcuts: [Plu]) -> List<Tile> {
+  lay_out(home, shortcuts.map(plu => tile_for(plu)))
+}
+
+// Plays shoppers who try every tap from every screen, and returns when the first has the item. A
+// screen is the tiles of a menu from the current page on.
+pub fn taps(home: [Tile], page_size: Size, plu: Plu) -> Int? {
+  var screens: List<List<Tile>> = [copy home], tapped = 0
+  while not screens.is_empty() {
+    tapped += 1
+    var next = List<List<Tile>>()
+    for screen in screens {
+      for tile in screen.first_items(page_size) {
+        if tile is :item(item) and item.plu == plu { return tapped }
+        if tile is :menu(menu) { next.push(menu.tiles) }
+      }
+
+      if screen.size > page_size { next.push(copy screen[page_size..]) }
+    }
+
+    screens = next
+  }
+
+  none
+}
+
+pub fn total_taps(home: [Tile], page_size: Size, sales: [(Plu, Int)]) -> Int {
+  sales.sum(((plu, count)) => count * (taps(home, page_size, plu) else panic("it's out of reach")))
+}
+
+// Tries every set of items whose shortcuts all land on the first page. Returns the most taps that
+// one saves, and the fewest shortcuts that save as many.
+pub fn best_saving(home: [Tile], page_size: Size, sales: [(Plu, Int)], limit: Int) -> (Int, Int) {
+  var choices: List<List<Plu>> = [[]]
+  for (plu, _) in sales { choices.append(choices.map(choice => choice + [plu])) }
+
+  var best = (0, 0)
+  for choice in choices.sorted_by(choice => choice.size) {
+    changed = with_shortcuts(home, choice)
+    free = range_of(page_size).count(slot => not (home.get(slot) is some(tile) and pinned(tile)))
+    saved = total_taps(home, page_size, sales) - total_taps(changed, page_size, sales)
+    if choice.size <= min(limit, free) and saved > best.0 { best = (saved, choice.size) }
+  }
+
+  best
+}
+
+fn range_of(size: Size) -> List<Int> { List.filled_by(size, at => at) }
