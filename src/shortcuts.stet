@@ -1,8 +1,10 @@
 // Chooses shortcuts. A shortcut is an extra tile for an item, on the first page of the home menu.
+part proofs/best_choice
+
 import ./names { Plu }
 import ./savings { Sale, Savings, reaches_all, taps_spent }
-import ./taps
-import ./tiles { ItemTile, PageSize, Tile, arrange, reaches }
+import ./taps { taps_behind, taps_to }
+import ./tiles { ItemTile, PageSize, Tile, arrange, dealt, movable, reaches }
 
 // How many shortcuts fit beside the first page's pins.
 pub fn room(home: [Tile], page_size: PageSize) -> Int {
@@ -11,8 +13,15 @@ pub fn room(home: [Tile], page_size: PageSize) -> Int {
   page_size - home.first_items(page_size).count(tile => tile.is_pinned())
 }
 
+spec fn tiles_for(shortcuts: [Plu]) -> [Tile] { shortcuts.map(plu => Tile.item(ItemTile { plu })) }
+
+pub spec fn changed_by(home: [Tile], shortcuts: [Plu]) -> [Tile] {
+  if shortcuts.is_empty() { home } else { dealt(home, tiles_for(shortcuts) + movable(home)) }
+}
+
 // Puts shortcuts in the first slots that aren't pinned, and pushes the unpinned tiles back.
 pub fn with_shortcuts(home: [Tile], shortcuts: [Plu]) -> List<Tile> {
+  claim result == changed_by(home, shortcuts)
   claim every plu: Plu {
     reaches(result, plu) == (reaches(home, plu) or shortcuts.has(plu))
   }
@@ -28,17 +37,56 @@ pub fn with_shortcuts(home: [Tile], shortcuts: [Plu]) -> List<Tile> {
   arrange(home, shortcuts.map(plu => Tile.item(ItemTile { plu })))
 }
 
+pub spec fn has_no_repeats(sales: [Sale]) -> Bool {
+  every sale in sales { sales.count(other => other.plu == sale.plu) == 1 }
+}
+
 // Returns the best choice of exactly `count` shortcuts. How far they push the other tiles depends
 // only on how many they are. So make room for them first, and then take the items that gain the
 // most from being a single tap.
 fn best_of_size(home: [Tile], page_size: PageSize, sales: [Sale], count: Size) -> List<Plu> {
-  proved require reaches_all(home, sales) and count <= sales.size
+  proved require reaches_all(home, sales) and has_no_repeats(sales)
+  proved require 1 <= count <= min(sales.size, room(home, page_size))
   claim result.size == count
   claim every plu in result { reaches(home, plu) }
+  claim every rival: List<Plu> {
+    if rival.size == count {
+      taps_spent(changed_by(home, result), page_size, sales)
+        <= taps_spent(changed_by(home, rival), page_size, sales)
+    }
+  }
 
-  pushed = taps.count(arrange(home, List.filled(count, Tile.blank)), page_size)
-  ranked = sales.sorted_by(sale => -(sale.count * (pushed[sale.plu] - 1)))
-  ranked[..count].map(sale => sale.plu)
+  blanks = List.filled(count, Tile.blank)
+  pushed = arrange(home, blanks)
+  counted = taps.count(pushed, page_size)
+  ranked = sales.sorted_by(sale => -(sale.count * (counted[sale.plu] - 1)))
+  chosen = ranked[..count].map(sale => sale.plu)
+
+  prove every sale in sales { reaches(pushed, sale.plu) }
+  prove every sale in sales {
+    counted.get(sale.plu) is some(taps)
+      and taps >= 1
+      and gain(pushed, page_size, sale) == sale.count * (taps - 1)
+  }
+
+  prove every sale in ranked {
+    gain(pushed, page_size, sale) == sale.count * (counted[sale.plu] - 1)
+  }
+
+  prove every sale in ranked { gain(pushed, page_size, sale) >= 0 }
+  prove is_permutation(ranked, sales)
+  prove is_ranked(pushed, page_size, ranked)
+  prove count + home[..min(page_size, home.size)].count(tile => tile.is_pinned()) <= page_size
+  prove every rival: List<Plu> {
+    if rival.size == count {
+      taps_spent(changed_by(home, chosen), page_size, sales)
+        <= taps_spent(changed_by(home, rival), page_size, sales)
+    }
+  } by {
+    top_gains_are_best(home, page_size, sales, ranked, blanks, pushed, chosen, rival)
+  }
+
+  chosen
 }
 
 pub data Proposal { shortcuts: List<Plu>, home: List<Tile>, savings: Savings }
@@ -46,13 +94,21 @@ pub data Proposal { shortcuts: List<Plu>, home: List<Tile>, savings: Savings }
 // Proposes at most `limit` shortcuts, the one that gains the most first. Of choices that save the
 // same, it takes one with the fewest shortcuts, and then the items that come first in `sales`.
 pub fn propose(home: [Tile], page_size: PageSize, sales: [Sale], limit: Size) -> Proposal {
-  proved require reaches_all(home, sales)
+  proved require reaches_all(home, sales) and has_no_repeats(sales)
   claim result.shortcuts.size <= min(limit, room(home, page_size))
-  claim result.home == with_shortcuts(home, result.shortcuts)
+  claim result.home == changed_by(home, result.shortcuts)
+  claim every plu in result.shortcuts { taps_to(result.home, page_size, plu) == 1 }
   claim every plu: Plu { reaches(result.home, plu) == reaches(home, plu) }
   claim result.savings == savings.compare(home, result.home, page_size, sales)
   claim result.savings.taps_saved
     == taps_spent(home, page_size, sales) - taps_spent(result.home, page_size, sales)
+
+  // No other choice does better.
+  claim every rival: List<Plu> {
+    if rival.size <= min(min(limit, room(home, page_size)), sales.size) {
+      result.savings.taps_after <= taps_spent(changed_by(home, rival), page_size, sales)
+    }
+  }
 
   // Shoppers are never asked to learn a new menu that's no better than the old one.
   claim result.savings.taps_saved > 0 or (result.shortcuts.is_empty() and result.home == home)
@@ -61,10 +117,15 @@ pub fn propose(home: [Tile], page_size: PageSize, sales: [Sale], limit: Size) ->
   var best = List<Plu>(), best_home = copy home
   var least = savings.total_taps(home, page_size, sales)
   for count in 1..most + 1 {
-    invariant best.size < count and best_home == with_shortcuts(home, best)
+    invariant best.size < count and best_home == changed_by(home, best)
     invariant least == taps_spent(best_home, page_size, sales)
     invariant least < taps_spent(home, page_size, sales) or (best.is_empty() and best_home == home)
     invariant every plu: Plu { reaches(best_home, plu) == reaches(home, plu) }
+    invariant every rival: List<Plu> {
+      if rival.size < count {
+        least <= taps_spent(changed_by(home, rival), page_size, sales)
+      }
+    }
 
     shortcuts = best_of_size(home, page_size, sales, count)
     changed = with_shortcuts(home, shortcuts)
@@ -74,6 +135,10 @@ pub fn propose(home: [Tile], page_size: PageSize, sales: [Sale], limit: Size) ->
       best_home = changed
       least = total
     }
+  }
+
+  prove every at, plu in best { taps_to(best_home, page_size, plu) == 1 } by {
+    shortcut_takes_one_tap(home, page_size, best, at)
   }
 
   Proposal {

@@ -29,9 +29,22 @@ pub spec fn reaches(tiles: [Tile], plu: Plu) -> Bool {
   any tile in tiles { leads_to(tile, plu) }
 }
 
+// The pins of `tiles`, with the waiting tiles dealt into the slots between and after them.
+pub spec fn dealt(tiles: [Tile], waiting: [Tile]) -> [Tile] {
+  if not tiles.any(tile => tile.is_pinned()) { return waiting }
+  if tiles[0].is_pinned() { return [tiles[0]] + dealt(tiles[1..], waiting) }
+  if waiting.is_empty() { return [Tile.blank] + dealt(tiles[1..], waiting) }
+  [waiting[0]] + dealt(tiles[1..], waiting[1..])
+}
+
+pub spec fn movable(tiles: [Tile]) -> [Tile] {
+  tiles.filter(tile => tile is not :blank and not tile.is_pinned())
+}
+
 // Leaves the pinned tiles where they are, and fills the other slots in order: first with `front`,
 // and then with the unpinned tiles. So blanks are only left ahead of a pinned tile.
 pub fn arrange(tiles: [Tile], front: [Tile]) -> List<Tile> {
+  claim result == dealt(tiles, front + movable(tiles))
   claim every slot, tile in tiles {
     if tile.is_pinned() { slot < result.size and result[slot] == tile }
   }
@@ -54,6 +67,7 @@ pub fn arrange(tiles: [Tile], front: [Tile]) -> List<Tile> {
   var arranged = List<Tile>(), placed = 0
   for slot in 0..pins_end {
     invariant arranged.size == slot and 0 <= placed <= waiting.size
+    invariant arranged + dealt(tiles[slot..], waiting[placed..]) == dealt(tiles, waiting)
     invariant every at in 0..slot {
       if tiles[at].is_pinned() { arranged[at] == tiles[at] }
     }

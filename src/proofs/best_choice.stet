@@ -1,0 +1,206 @@
+// Why the items with the top gains are the best shortcuts of their number.
+part of shortcuts
+
+// Whether the item is as far behind each tile of one list as of the other.
+spec fn is_alike(a: [Tile], b: [Tile], page_size: PageSize, plu: Plu) -> Bool {
+  a.size == b.size and every at in 0..a.size {
+    taps_behind(a[at], page_size, plu) == taps_behind(b[at], page_size, plu)
+  }
+}
+
+proof fn dealing_keeps_alike(home: [Tile], a: [Tile], b: [Tile], page_size: PageSize, plu: Plu) {
+  require is_alike(a, b, page_size, plu)
+  claim is_alike(dealt(home, a), dealt(home, b), page_size, plu)
+
+  if home.any(tile => tile.is_pinned()) {
+    if home[0].is_pinned() or a.is_empty() {
+      dealing_keeps_alike(home[1..], a, b, page_size, plu)
+    } else {
+      dealing_keeps_alike(home[1..], a[1..], b[1..], page_size, plu)
+    }
+  }
+}
+
+proof fn alike_take_the_same_taps(a: [Tile], b: [Tile], page_size: PageSize, plu: Plu) {
+  require is_alike(a, b, page_size, plu)
+  claim taps_to(a, page_size, plu) == taps_to(b, page_size, plu)
+
+  if not a.is_empty() {
+    alike_take_the_same_taps(a[..a.size - 1], b[..b.size - 1], page_size, plu)
+  }
+}
+
+// The waiting tile `at` lands in the first `slots`, if their pins leave it room.
+proof fn lands_early(home: [Tile], waiting: [Tile], at: Int, slots: Int) {
+  require 0 <= at < waiting.size and slots >= 0
+  require at + home[..min(slots, home.size)].count(tile => tile.is_pinned()) < slots
+  claim any slot in 0..min(slots, dealt(home, waiting).size) {
+    dealt(home, waiting)[slot] == waiting[at]
+  }
+
+  if home.any(tile => tile.is_pinned()) {
+    if home[0].is_pinned() {
+      lands_early(home[1..], waiting, at, slots - 1)
+    } else if at > 0 {
+      lands_early(home[1..], waiting[1..], at - 1, slots - 1)
+    }
+  }
+}
+
+proof fn first_page_takes_one_tap(home: [Tile], page_size: PageSize, plu: Plu, slot: Int) {
+  require 0 <= slot < min(page_size, home.size) and home[slot] == :item(ItemTile { plu })
+  claim taps_to(home, page_size, plu) == 1
+
+  if slot < home.size - 1 {
+    first_page_takes_one_tap(home[..home.size - 1], page_size, plu, slot)
+  }
+}
+
+proof fn shortcut_takes_one_tap(home: [Tile], page_size: PageSize, shortcuts: [Plu], at: Int) {
+  require 0 <= at < shortcuts.size
+  require shortcuts.size + home[..min(page_size, home.size)].count(tile => tile.is_pinned())
+    <= page_size
+  claim taps_to(changed_by(home, shortcuts), page_size, shortcuts[at]) == 1
+
+  changed = changed_by(home, shortcuts)
+  lands_early(home, tiles_for(shortcuts) + movable(home), at, page_size)
+  prove every slot in 0..min(page_size, changed.size) {
+    if changed[slot] == :item(ItemTile { plu: shortcuts[at] }) {
+      taps_to(changed, page_size, shortcuts[at]) == 1
+    }
+  } by {
+    first_page_takes_one_tap(changed, page_size, shortcuts[at], slot)
+  }
+}
+
+// An item takes one tap if it has a shortcut, and otherwise what it would if the shortcuts were
+// blank.
+proof fn taps_with(home: [Tile], page_size: PageSize, shortcuts: [Plu], blanks: [Tile], plu: Plu) {
+  require blanks.size == shortcuts.size >= 1 and every tile in blanks { tile is :blank }
+  require shortcuts.size + home[..min(page_size, home.size)].count(tile => tile.is_pinned())
+    <= page_size
+  claim taps_to(changed_by(home, shortcuts), page_size, plu)
+    == if shortcuts.has(plu) {
+      some(1)
+    } else {
+      taps_to(dealt(home, blanks + movable(home)), page_size, plu)
+    }
+
+  if shortcuts.find(plu) is some(at) {
+    shortcut_takes_one_tap(home, page_size, shortcuts, at)
+  } else {
+    (a, b) = (tiles_for(shortcuts) + movable(home), blanks + movable(home))
+    dealing_keeps_alike(home, a, b, page_size, plu)
+    alike_take_the_same_taps(dealt(home, a), dealt(home, b), page_size, plu)
+  }
+}
+
+// What an item's shoppers gain from a shortcut, once the other tiles have been pushed back.
+spec fn gain(pushed: [Tile], page_size: PageSize, sale: Sale) -> Int {
+  sale.count * ((taps_to(pushed, page_size, sale.plu) else 0) - 1)
+}
+
+spec fn gain_of(pushed: [Tile], page_size: PageSize, sales: [Sale], shortcuts: [Plu]) -> Int {
+  sales.sum(sale => if shortcuts.has(sale.plu) { gain(pushed, page_size, sale) } else { 0 })
+}
+
+proof fn spent_with(
+  home: [Tile],
+  page_size: PageSize,
+  sales: [Sale],
+  blanks: [Tile],
+  pushed: [Tile],
+  shortcuts: [Plu],
+) {
+  require blanks.size == shortcuts.size >= 1 and every tile in blanks { tile is :blank }
+  require shortcuts.size + home[..min(page_size, home.size)].count(tile => tile.is_pinned())
+    <= page_size
+  require pushed == dealt(home, blanks + movable(home))
+  claim taps_spent(changed_by(home, shortcuts), page_size, sales)
+    == taps_spent(pushed, page_size, sales) - gain_of(pushed, page_size, sales, shortcuts)
+
+  if sales.last() is some(last) {
+    taps_with(home, page_size, shortcuts, blanks, last.plu)
+    spent_with(home, page_size, sales[..sales.size - 1], blanks, pushed, shortcuts)
+  }
+}
+
+// Each shortcut serves at most one of the sales.
+proof fn serves_no_more(sales: [Sale], shortcuts: [Plu]) {
+  require has_no_repeats(sales)
+  claim sales.count(sale => shortcuts.has(sale.plu)) <= shortcuts.size
+
+  if shortcuts.last() is some(last) {
+    rest = shortcuts[..shortcuts.size - 1]
+    serves_no_more(sales, rest)
+    prove sales.count(sale => sale.plu == last) <= 1
+    prove sales.count(sale => shortcuts.has(sale.plu))
+      <= sales.count(sale => rest.has(sale.plu)) + sales.count(sale => sale.plu == last)
+  }
+}
+
+spec fn is_ranked(pushed: [Tile], page_size: PageSize, ranked: [Sale]) -> Bool {
+  (every sale in ranked { gain(pushed, page_size, sale) >= 0 }) and every j in 0..ranked.size {
+    every i in 0..j {
+      gain(pushed, page_size, ranked[i]) >= gain(pushed, page_size, ranked[j])
+    }
+  }
+}
+
+// Any `count` of the ranked items gain at most what the first `count` do.
+proof fn first_gain_most(
+  pushed: [Tile],
+  page_size: PageSize,
+  ranked: [Sale],
+  rival: [Plu],
+  count: Int,
+) {
+  require is_ranked(pushed, page_size, ranked)
+  require ranked.count(sale => rival.has(sale.plu)) <= count <= ranked.size
+  claim gain_of(pushed, page_size, ranked, rival)
+    <= ranked[..count].sum(sale => gain(pushed, page_size, sale))
+
+  if ranked.last() is some(last) {
+    rest = ranked[..ranked.size - 1]
+    if rival.has(last.plu) or count == ranked.size {
+      first_gain_most(pushed, page_size, rest, rival, count - 1)
+    } else {
+      first_gain_most(pushed, page_size, rest, rival, count)
+    }
+  }
+}
+
+proof fn top_gains_are_best(
+  home: [Tile],
+  page_size: PageSize,
+  sales: [Sale],
+  ranked: [Sale],
+  blanks: [Tile],
+  pushed: [Tile],
+  chosen: [Plu],
+  rival: [Plu],
+) {
+  require 1 <= blanks.size <= sales.size and every tile in blanks { tile is :blank }
+  require blanks.size + home[..min(page_size, home.size)].count(tile => tile.is_pinned())
+    <= page_size
+  require pushed == dealt(home, blanks + movable(home))
+  require has_no_repeats(sales)
+    and is_permutation(ranked, sales)
+    and is_ranked(pushed, page_size, ranked)
+  require chosen == ranked[..blanks.size].map(sale => sale.plu) and rival.size == blanks.size
+  claim taps_spent(changed_by(home, chosen), page_size, sales)
+    <= taps_spent(changed_by(home, rival), page_size, sales)
+
+  count = blanks.size
+  spent_with(home, page_size, sales, blanks, pushed, chosen)
+  spent_with(home, page_size, sales, blanks, pushed, rival)
+  serves_no_more(sales, rival)
+  first_gain_most(pushed, page_size, ranked, rival, count)
+  prove gain_of(pushed, page_size, sales, rival) == gain_of(pushed, page_size, ranked, rival)
+  prove gain_of(pushed, page_size, sales, chosen) == gain_of(pushed, page_size, ranked, chosen)
+  prove gain_of(pushed, page_size, ranked[..count], chosen)
+    == ranked[..count].sum(sale => gain(pushed, page_size, sale))
+  prove gain_of(pushed, page_size, ranked[count..], chosen) >= 0
+  prove gain_of(pushed, page_size, ranked, chosen)
+    >= ranked[..count].sum(sale => gain(pushed, page_size, sale))
+}
