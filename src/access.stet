@@ -7,7 +7,8 @@ import sql { Row }
 import server/auth
 import server/http { Staff }
 import server/tables
-import ./names { Name, Plu }
+import ./names { Name, Plu, Slug }
+import ./tiles { PageSize }
 
 // ## Callers
 
@@ -35,6 +36,28 @@ Items is tables.Unowned {
   Public = Item
 }
 
+pub fn items() -> sql.Rows<Item> { Items.readable() }
+
 pub fn items_to_edit(office: HeadOffice) -> sql.Writable<Items, sql.Everyone> {
   Items.whole().for_staff(office)
+}
+
+pub type Menus {}
+
+pub data MenuRow is Row {
+  id: Slug,
+  name: Name,
+  tiles_per_page: PageSize,
+  tiles: Text,  // JSON
+}
+
+Menus is tables.Unowned {
+  name = "menu"
+  Public = MenuRow
+}
+
+pub fn menus() -> sql.Rows<MenuRow> { Menus.readable() }
+
+pub fn menus_to_edit(office: HeadOffice) -> sql.Writable<Menus, sql.Everyone> {
+  Menus.whole().for_staff(office)
 }

@@ -10,5 +10,15 @@ pub Migrations is db.Schema {
     // Another app has another id, so neither starts on the other's database.
     db.app_id("d62a7c868490063b"),
     db.step("create_item", "create table item (plu bigint primary key, name text not null)"),
+    db.step(
+      "create_menu",
+      """
+        create table menu (
+          id text primary key,
+          name text not null,
+          tiles_per_page integer not null check (tiles_per_page > 0),
+          tiles jsonb not null)
+        """,
+    ),
   ]
 }

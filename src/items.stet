@@ -1,13 +1,21 @@
 // The catalog of loose produce. Items are never removed, since old sales refer to them.
 import error
 import json { Json }
-import server/db { Tx }
-import server/http
+import server/db { Page, Tx }
+import server/http { SignedIn }
+import server/owned
 import server/verbs { Verbs }
 import ./access { HeadOffice, Item }
 import ./names { Plu }
 
-pub fn add_routes(edit router: http.Router<Text>) { router.change("POST /items", save_items) }
+pub fn add_routes(edit router: http.Router<Text>) {
+  router.read("GET /items", list_items)
+  router.change("POST /items", save_items)
+}
+
+fn list_items(_: SignedIn<Text>, paging: owned.Wanted<1000>) -> Page<Item> {
+  db.page<Item>(access.items(), "plu", paging.page())
+}
 
 // The most items that one request may list.
 pub const max_items = 5_000
@@ -20,6 +28,13 @@ pub fn check_no_repeats(plus: [Plu]) {
     }
 
     seen.add(plu)
+  }
+}
+
+pub fn check_in_catalog(edit tx: Tx, plus: [Plu]) {
+  known = Set.of(tx.all<Plu>("select plu from {access.items()} where plu = any({plus})"))
+  if plus.first_where(plu => not known.has(plu)) is some(plu) {
+    fail error.new(422, "item {plu} isn't in the catalog", code: "unknown_item")
   }
 }
 

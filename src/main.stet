@@ -11,12 +11,14 @@ import server/http
 import ./access { Role }
 import ./database
 import ./items
+import ./menus
 
 fn add_routes(edit router: http.Router<Text>) {
   // Every write is safe to repeat as it is.
   router.ignore_idempotency_keys()
 
   items.add_routes(edit router)
+  menus.add_routes(edit router)
   router.health("/healthz", () => true)
 }
 

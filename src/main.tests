@@ -1,4 +1,5 @@
 // These tests run the real server beside an empty database, on a simulated network and clock.
+import json
 import keys { FakeKeys }
 import server/db { Schema }
 import server/scenarios { Reply, TestClient, anonymous, as_user }
@@ -49,5 +50,75 @@ test "a bad list of items saves nothing" {
     expect office().post("/items", `{"items":[{"plu":1,"name":" "}]}`).status() == 400
     expect office().post("/items", `{"items":[{"plu":0,"name":"A"}]}`).status() == 400
     expect test_db.rows("select plu from item").is_empty()
+  })
+}
+
+test "the catalog is listed a page at a time" {
+  with_server(() => {
+    _ = office().post("/items", produce)
+    first = office().get("/items?limit=4")
+    expect first.json_at("items.0") == `{"plu":4011,"name":"Bananas"}`
+    expect office().get("/items?after={first.text_at("next")}").int_at("items.size") == 2
+  })
+}
+
+// ## Menus
+
+// Limes are in two places, and leeks in none.
+const standard_menu: Str = """
+  \{"name": "Produce", "tiles_per_page": 3, "tiles": [
+    \{"type": "menu", "name": "Fruit", "tiles": [
+      \{"type": "menu", "name": "Apples", "tiles": [
+        \{"type": "item", "plu": 4131}, \{"type": "item", "plu": 4133}]},
+      \{"type": "item", "plu": 4048},
+      \{"type": "menu", "name": "Tropical", "tiles": [
+        \{"type": "item", "plu": 4048}, \{"type": "item", "plu": 4011}]}]},
+    \{"type": "menu", "name": "Roots", "tiles": [\{"type": "item", "plu": 4562}]},
+    \{"type": "item", "plu": 4133, "is_pinned": true}]}
+  """
+
+fn add_standard_menu() {
+  expect office().post("/items", produce).status() == 204
+  expect office().put("/menus/standard", standard_menu).status() == 204
+}
+
+fn menu_of(tiles: Str, tiles_per_page: Int = 3) -> Text {
+  "\{\"name\":\"Produce\",\"tiles_per_page\":{tiles_per_page},\"tiles\":[{tiles}]}"
+}
+
+fn nested(menus: Size) -> Text {
+  menu_of(`{"type":"menu","name":"A","tiles":[`.repeat(menus) + "]}".repeat(menus))
+}
+
+test "a menu reads back, and can be replaced" {
+  with_server(() => {
+    add_standard_menu()
+    saved = office().get("/menus/standard")
+    expect json.decode<menus.Design>(saved.body) == json.decode<menus.Design>(standard_menu)
+
+    expect office().put("/menus/standard", menu_of(`{"type":"blank"}`, 8)).status() == 204
+    expect office().get("/menus/standard").json_at("tiles") == `[{"type":"blank"}]`
+    expect office().get("/menus").json_at("items")
+      == `[{"id":"standard","name":"Produce","tiles_per_page":8}]`
+    expect office().get("/menus/other").status() == 404
+  })
+}
+
+test "a bad menu is refused, and the old one stays" {
+  with_server(() => {
+    add_standard_menu()
+    before = office().get("/menus/standard").body
+    unknown = menu_of(`{"type":"menu","name":"A","tiles":[{"type":"item","plu":7}]}`)
+    expect is_refused(office().put("/menus/standard", unknown), 422, "unknown_item")
+    expect is_refused(office().put("/menus/standard", nested(20)), 400, "menu_too_large")
+    expect office().put("/menus/standard", nested(5_000)).status() == 400
+    expect office().put("/menus/standard", menu_of("", 0)).status() == 400
+
+    // A misspelled pin mustn't be dropped in silence.
+    misspelled = menu_of(`{"type":"item","plu":4011,"pinned":true}`)
+    expect office().put("/menus/standard", misspelled).status() == 400
+
+    expect office().get("/menus/standard").body == before
+    expect office().put("/menus/deep", nested(19)).status() == 204
   })
 }

@@ -1,5 +1,6 @@
 // Menus and their tiles. A tile's index in its menu is its slot, and slots fill one page after
 // another: with 6 tiles to a page, slot 7 is the second tile of the second page.
+import json { Json }
 import ./names { Name, Plu }
 
 pub type PageSize = Int where 1 <= it <= 100
@@ -7,6 +8,7 @@ pub type PageSize = Int where 1 <= it <= 100
 pub type Tile = blank | item(ItemTile) | menu(Menu)
 pub data ItemTile { plu: Plu, is_pinned: Bool = false }
 pub data Menu { name: Name, is_pinned: Bool = false, tiles: List<Tile> }
+pub Tile is Json { tag = :member("type") }
 
 pub fn Tile.is_pinned(self) -> Bool {
   match self {
