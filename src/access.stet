@@ -1,12 +1,15 @@
 // Who is calling, and which rows they may reach. A statement takes each table from one of these
 // functions, so a handler can't forget the rule.
 
+import error
 import json { Json }
 import keys
 import sql { Row }
 import server/auth
-import server/http { Staff }
+import server/db { Tx }
+import server/http { MaybeStaff, Staff }
 import server/tables
+import server/verbs
 import ./names { Name, Plu, Slug }
 import ./tiles { PageSize }
 
@@ -17,13 +20,36 @@ pub type Role = manager | head_office
 
 pub type HeadOffice = Staff<Text>
 
-// Head office's token is a setting.
+data TokenOwner is Row { id: Int }
+
+// Head office's token is a setting. A manager's is stored, as its hash.
 pub fn sign_in(request: http.SignInRequest, admin_token: keys.Key) -> auth.SignIn<Text> {
   proof = auth.verify_key("ADMIN_TOKEN", request.bearer(), admin_token) catch e {
     return auth.key_unavailable(e)
   }
 
-  auth.by_proof_lookup(proof, _ => :found("head office", Int(Role.head_office)))
+  if proof is not none {
+    return auth.by_proof_lookup(proof, _ => :found("head office", Int(Role.head_office)))
+  }
+
+  auth.by_hash(request.bearer(), hash => {
+    owner = Managers.whole().find_by_token<TokenOwner>("token_hash", hash) else return :unknown
+    :found("{owner.id}", Int(Role.manager))
+  })
+}
+
+// Head office, or a manager of the store in the path. To anyone else, that store doesn't exist.
+pub check AtStore { pub readonly store: Store }
+
+pub data StorePath { store: Slug }
+
+pub AtStore is verbs.Caller<Text> {
+  By = MaybeStaff<Text>
+  checks = ["manager of the store, or head office"]
+
+  fn admit(take by: MaybeStaff<Text>, given: StorePath, edit tx: Tx) -> AtStore {
+    AtStore { store: error.found(tx.find<Store>(visible_stores(by), given.store)) }
+  }
 }
 
 // ## Head office's tables
@@ -61,3 +87,28 @@ pub fn menus() -> sql.Rows<MenuRow> { Menus.readable() }
 pub fn menus_to_edit(office: HeadOffice) -> sql.Writable<Menus, sql.Everyone> {
   Menus.whole().for_staff(office)
 }
+
+// ## Stores and their managers
+
+pub data Store is Json, Row { id: Slug, name: Name, menu: Slug }
+Store is tables.Shared { name = "store" }
+
+pub type Managers {}
+
+Managers is tables.Shared {
+  name = "manager"
+  fixed = ["store_id"]
+}
+
+// Head office sees every store, and a manager only their own.
+pub fn visible_stores(user: MaybeStaff<Text>) -> sql.Rows<Store> {
+  if user.staff is not none { return Store.rows().read_only() }
+  manager = user.caller.id.to_int() else panic("a manager signs in by the id of their row")
+  Store.rows()
+    .where("id in (select manager.store_id from {Managers.rows()} where manager.id = {manager})")
+    .read_only()
+}
+
+pub fn stores_to_edit(_office: HeadOffice) -> sql.Writable<Store, sql.Everyone> { Store.rows() }
+
+pub fn managers(_office: HeadOffice) -> sql.Writable<Managers, sql.Everyone> { Managers.rows() }

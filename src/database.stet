@@ -20,5 +20,25 @@ pub Migrations is db.Schema {
           tiles jsonb not null)
         """,
     ),
+    db.step(
+      "create_store",
+      """
+        create table store (
+          id text primary key,
+          name text not null,
+          menu text not null references menu)
+        """,
+    ),
+    db.step(
+      "create_manager",
+      """
+        create table manager (
+          id bigserial primary key,
+          store_id text not null references store,
+          name text not null,
+          token_hash bytea not null unique,
+          unique (store_id, name))
+        """,
+    ),
   ]
 }

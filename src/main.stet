@@ -12,6 +12,7 @@ import ./access { Role }
 import ./database
 import ./items
 import ./menus
+import ./stores
 
 fn add_routes(edit router: http.Router<Text>) {
   // Every write is safe to repeat as it is.
@@ -19,6 +20,7 @@ fn add_routes(edit router: http.Router<Text>) {
 
   items.add_routes(edit router)
   menus.add_routes(edit router)
+  stores.add_routes(edit router)
   router.health("/healthz", () => true)
 }
 

@@ -122,3 +122,64 @@ test "a bad menu is refused, and the old one stays" {
     expect office().put("/menus/deep", nested(19)).status() == 204
   })
 }
+
+// ## Stores
+
+fn add_manager(store: Str, name: Str) -> TestClient {
+  issued = office().post("/stores/{store}/managers", json.object().put("name", name).finish())
+  with_token(name, issued.text_at("token"))
+}
+
+// Returns its manager.
+fn add_store(id: Str) -> TestClient {
+  details = json.object().put("name", "The {id} store").put("menu", "standard").finish()
+  expect office().put("/stores/{id}", details).status() == 204
+  add_manager(id, "{id}-manager")
+}
+
+test "a manager sees only their own store, and head office sees all" {
+  with_server(() => {
+    add_standard_menu()
+    (leeds, _) = (add_store("leeds"), add_store("york"))
+    expect leeds.get("/stores").json_at("items")
+      == `[{"id":"leeds","name":"The leeds store","menu":"standard"}]`
+    expect leeds.get("/stores/leeds").status() == 200
+    expect leeds.get("/stores/york").status() == 404
+    expect office().get("/stores").int_at("items.size") == 2
+    expect office().get("/stores/hull").status() == 404
+  })
+}
+
+test "a manager can't do head office's work" {
+  with_server(() => {
+    add_standard_menu()
+    leeds = add_store("leeds")
+    expect leeds.post("/items", produce).status() == 403
+    expect leeds.put("/menus/standard", standard_menu).status() == 403
+    expect leeds.put("/stores/leeds", `{"name":"Mine","menu":"standard"}`).status() == 403
+    expect leeds.get("/stores/leeds/managers").status() == 403
+    expect leeds.post("/stores/leeds/managers", `{"name":"pal"}`).status() == 403
+    expect leeds.delete("/stores/leeds/managers/leeds-manager").status() == 403
+  })
+}
+
+test "a token ends when it's replaced, or its manager is removed" {
+  with_server(() => {
+    add_standard_menu()
+    first = add_store("leeds")
+    (second, bo) = (add_manager("leeds", "leeds-manager"), add_manager("leeds", "bo"))
+    expect first.get("/stores").status() == 401 and second.get("/stores").status() == 200
+
+    expect office().delete("/stores/leeds/managers/leeds-manager").status() == 204
+    expect second.get("/stores").status() == 401 and bo.get("/stores").status() == 200
+    expect office().get("/stores/leeds/managers").json_at("items") == `[{"name":"bo"}]`
+  })
+}
+
+test "a store needs a menu, and a manager needs a store" {
+  with_server(() => {
+    no_menu = office().put("/stores/leeds", `{"name":"Leeds","menu":"standard"}`)
+    expect is_refused(no_menu, 422, "unknown_menu")
+    expect office().post("/stores/leeds/managers", `{"name":"ann"}`).status() == 404
+  })
+}

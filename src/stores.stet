@@ -1,0 +1,68 @@
+// Head office adds stores, gives each a menu, and hands out its managers' tokens.
+import error
+import json { Json }
+import sql { Row }
+import server/auth
+import server/db { Page, Tx }
+import server/http { MaybeStaff }
+import server/owned
+import server/verbs { Verbs }
+import ./access { AtStore, HeadOffice, Store }
+import ./names { Name, Slug }
+
+pub fn add_routes(edit router: http.Router<Text>) {
+  router.read("GET /stores", list_stores)
+  router.read("GET /stores/:store", show_store)
+  router.change("PUT /stores/:store", save_store)
+  router.query("GET /stores/:store/managers", list_managers)
+  router.change("POST /stores/:store/managers", issue_token)
+  router.change("DELETE /stores/:store/managers/:name", remove_manager)
+}
+
+fn list_stores(user: MaybeStaff<Text>, paging: owned.Wanted<1000>) -> Page<Store> {
+  db.page<Store>(access.visible_stores(user), "id", paging.page())
+}
+
+fn show_store(at: AtStore) -> Store { at.store }
+
+data StoreDetails is Json { name: Name, menu: Slug }
+
+fn save_store(office: HeadOffice, edit tx: Tx, store: Slug, details: StoreDetails) {
+  if tx.one<Text>("select id from {access.menus()} where id = {details.menu}") is none {
+    fail error.new(422, "there's no such menu", code: "unknown_menu")
+  }
+
+  tx.execute("""
+    insert into {access.stores_to_edit(office)} (id, name, menu)
+    values ({store}, {details.name}, {details.menu})
+    on conflict (id) do update set name = excluded.name, menu = excluded.menu
+    """)
+}
+
+data Manager is Json, Row { name: Slug }
+
+fn list_managers(
+  office: HeadOffice,
+  edit tx: Tx,
+  store: Slug,
+  paging: owned.Wanted<1000>,
+) -> Page<Manager> {
+  _ = error.found(tx.find<Store>(access.stores_to_edit(office), store))
+  tx.page<Manager>(access.managers(office).where("store_id = {store}"), "name", paging.page())
+}
+
+// Adds the manager if they're new. Otherwise their last token stops working.
+fn issue_token(office: HeadOffice, edit tx: Tx, store: Slug, manager: Manager) -> http.Response {
+  _ = error.found(tx.find<Store>(access.stores_to_edit(office), store))
+  token = auth.new_token()
+  tx.execute("""
+    insert into {access.managers(office)} (store_id, name, token_hash)
+    values ({store}, {manager.name}, {token.hash})
+    on conflict (store_id, name) do update set token_hash = excluded.token_hash
+    """)
+  http.json_with_token(201, "token", token)
+}
+
+fn remove_manager(office: HeadOffice, edit tx: Tx, store: Slug, name: Slug) {
+  tx.must_change("delete from {access.managers(office)} where store_id = {store} and name = {name}")
+}
