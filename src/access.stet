@@ -112,3 +112,22 @@ pub fn visible_stores(user: MaybeStaff<Text>) -> sql.Rows<Store> {
 pub fn stores_to_edit(_office: HeadOffice) -> sql.Writable<Store, sql.Everyone> { Store.rows() }
 
 pub fn managers(_office: HeadOffice) -> sql.Writable<Managers, sql.Everyone> { Managers.rows() }
+
+// ## What a store supplies
+
+// Without this, two requests that each replace a list could leave a mix of both.
+fn wait_for_turn(edit tx: Tx, at: AtStore) {
+  _ = error.found(tx.find_for_update<Store>(Store.rows(), at.store.id))
+}
+
+pub type Ranges {}
+Ranges is tables.Shared { name = "range_item" }
+
+pub fn range(at: AtStore) -> sql.Rows<Ranges> {
+  Ranges.rows().where("store_id = {at.store.id}").read_only()
+}
+
+pub fn range_to_edit(edit tx: Tx, at: AtStore) -> sql.Writable<Ranges, sql.Everyone> {
+  wait_for_turn(edit tx, at)
+  Ranges.rows().restrict_to("store_id = {at.store.id}")
+}

@@ -40,5 +40,14 @@ pub Migrations is db.Schema {
           unique (store_id, name))
         """,
     ),
+    db.step(
+      "create_range_item",
+      """
+        create table range_item (
+          store_id text not null references store,
+          plu bigint not null references item,
+          primary key (store_id, plu))
+        """,
+    ),
   ]
 }

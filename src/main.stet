@@ -12,6 +12,7 @@ import ./access { Role }
 import ./database
 import ./items
 import ./menus
+import ./ranges
 import ./stores
 
 fn add_routes(edit router: http.Router<Text>) {
@@ -21,6 +22,7 @@ fn add_routes(edit router: http.Router<Text>) {
   items.add_routes(edit router)
   menus.add_routes(edit router)
   stores.add_routes(edit router)
+  ranges.add_routes(edit router)
   router.health("/healthz", () => true)
 }
 
@@ -39,9 +41,10 @@ fn main() {
   // Check the settings first, since a migration can't be undone.
   http_config.validate(host)
 
-  // Transactions behave as if they ran one at a time, across all copies of the server. So what a
-  // handler has checked is still true when it commits.
-  var opened = db.open_from_settings(db.all_serializable())
+  // Stores upload at much the same time, and mustn't make each other start again. One store's
+  // writes take turns by a lock (access.stet). Items, menus and stores are never deleted, so a
+  // check that one exists stays true.
+  var opened = db.open_from_settings(db.all_read_committed())
   opened.migrate<database.Migrations>()
 
   // Up to four cores serve requests. They share what's created above, and the database's

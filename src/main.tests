@@ -1,6 +1,7 @@
 // These tests run the real server beside an empty database, on a simulated network and clock.
 import json
 import keys { FakeKeys }
+import tasks
 import server/db { Schema }
 import server/scenarios { Reply, TestClient, anonymous, as_user }
 import server/test_db
@@ -181,5 +182,43 @@ test "a store needs a menu, and a manager needs a store" {
     no_menu = office().put("/stores/leeds", `{"name":"Leeds","menu":"standard"}`)
     expect is_refused(no_menu, 422, "unknown_menu")
     expect office().post("/stores/leeds/managers", `{"name":"ann"}`).status() == 404
+  })
+}
+
+// ## Ranges
+
+fn set_range(client: TestClient, store: Str, plus: [Int]) -> Reply {
+  client.put("/stores/{store}/range", "\{\"plus\":{plus}}")
+}
+
+test "a new range replaces that store's last one, unless it's refused" {
+  with_server(() => {
+    add_standard_menu()
+    (leeds, york) = (add_store("leeds"), add_store("york"))
+    expect set_range(york, "york", [4562]).status() == 204
+    expect set_range(leeds, "leeds", [4011, 4562]).status() == 204
+    expect set_range(leeds, "leeds", [4131, 4011]).status() == 204
+
+    expect is_refused(set_range(leeds, "leeds", [4011, 7]), 422, "unknown_item")
+    expect is_refused(set_range(leeds, "leeds", [4011, 4011]), 400, "repeated_item")
+    expect set_range(york, "leeds", []).status() == 404
+
+    expect leeds.get("/stores/leeds/range").json_at("plus") == "[4011,4131]"
+    expect york.get("/stores/york/range").json_at("plus") == "[4562]"
+  })
+}
+
+test "ranges that are sent at once are never mixed" {
+  with_server(() => {
+    add_standard_menu()
+    leeds = add_store("leeds")
+    sent = [[4011, 4048], [4048, 4131], [4133, 4562]]
+    statuses = simulate(
+      only: [],
+      () => tasks.map_index(3, at => set_range(leeds, "leeds", sent[at]).status()),
+    )
+    expect statuses == [204, 204, 204]
+    saved = leeds.get("/stores/leeds/range").json_at("plus")
+    expect saved is "[4011,4048]" | "[4048,4131]" | "[4133,4562]"
   })
 }

@@ -1,0 +1,39 @@
+// A store's range is the items that it sells now.
+import json { Json }
+import sql { Row }
+import server/db { Tx }
+import server/http
+import server/verbs { Verbs }
+import ./access { AtStore, Item }
+import ./items { max_items }
+import ./names { Plu }
+
+pub fn add_routes(edit router: http.Router<Text>) {
+  router.query("GET /stores/:store/range", show_range)
+  router.change("PUT /stores/:store/range", save_range)
+}
+
+// In order of PLU.
+pub fn items_of(edit tx: Tx, at: AtStore) -> List<Item> {
+  tx.all<Item>(
+    "select plu, item.name from {access.range(at)} join {access.items()} using (plu) order by plu"
+  )
+}
+
+type PluList = List<Plu> where it.size <= max_items
+data Range is Json { plus: PluList }
+
+fn show_range(at: AtStore, edit tx: Tx) -> Range {
+  Range { plus: items_of(edit tx, at).map(item => item.plu) }
+}
+
+data RangeRow is Row { store_id: Text, plu: Plu }
+
+fn save_range(at: AtStore, edit tx: Tx, range: Range) {
+  items.check_no_repeats(range.plus)
+  items.check_in_catalog(edit tx, range.plus)
+
+  rows = access.range_to_edit(edit tx, at)
+  tx.execute("delete from {rows}")
+  _ = tx.insert_all(rows, range.plus.map(plu => RangeRow { store_id: at.store.id, plu }))
+}
