@@ -13,6 +13,7 @@ import ./database
 import ./items
 import ./menus
 import ./ranges
+import ./reports
 import ./stores
 
 fn add_routes(edit router: http.Router<Text>) {
@@ -23,6 +24,7 @@ fn add_routes(edit router: http.Router<Text>) {
   menus.add_routes(edit router)
   stores.add_routes(edit router)
   ranges.add_routes(edit router)
+  reports.add_routes(edit router)
   router.health("/healthz", () => true)
 }
 

@@ -222,3 +222,55 @@ test "ranges that are sent at once are never mixed" {
     expect saved is "[4011,4048]" | "[4048,4131]" | "[4133,4562]"
   })
 }
+
+// ## Layouts
+
+const everything: List<Int> = [4011, 4048, 4131, 4133, 4562, 4629]
+
+fn taps_in(layout: Reply) -> List<Int> {
+  List.filled_by(layout.int_at("items.size"), at => layout.int_at("items.{at}.taps"))
+}
+
+test "a layout has the store's pages, and the taps to each item" {
+  with_server(() => {
+    add_standard_menu()
+    leeds = add_store("leeds")
+    expect leeds.get("/stores/leeds/layout").json_at("home.pages") == "[]"
+
+    _ = set_range(leeds, "leeds", everything)
+    layout = leeds.get("/stores/leeds/layout")
+    expect layout.json_at("items.0") == `{"plu":4011,"name":"Bananas","taps":3}`
+    expect taps_in(layout) == [3, 2, 3, 1, 1, 2]
+    expect layout.json_at("not_in_menu") == "[4629]"
+    expect layout.json_at("home.pages.1")
+      == `[{"type":"item","plu":4629,"name":"Leeks","is_pinned":false}]`
+  })
+}
+
+test "a layout follows the range and the menu, and a pin keeps its position" {
+  with_server(() => {
+    add_standard_menu()
+    leeds = add_store("leeds")
+    _ = set_range(leeds, "leeds", [4011])
+    expect taps_in(leeds.get("/stores/leeds/layout")) == [1]
+
+    _ = office().put(
+      "/menus/standard",
+      menu_of(`{"type":"item","plu":4048},{"type":"item","plu":4011,"is_pinned":true}`, 1),
+    )
+    layout = leeds.get("/stores/leeds/layout")
+    expect taps_in(layout) == [2] and layout.json_at("home.pages.0") == `[{"type":"blank"}]`
+  })
+}
+
+test "the deepest menu can be laid out" {
+  with_server(() => {
+    add_standard_menu()
+    leeds = add_store("leeds")
+    _ = set_range(leeds, "leeds", [4011])
+    opening = `{"type":"menu","name":"A","tiles":[{"type":"item","plu":4011},`
+    deepest = menu_of(opening.repeat(19) + `{"type":"item","plu":4011}` + "]}".repeat(19))
+    expect office().put("/menus/standard", deepest).status() == 204
+    expect taps_in(leeds.get("/stores/leeds/layout")) == [1]
+  })
+}

@@ -102,8 +102,12 @@ pub fn arrange(tiles: [Tile], front: [Tile]) -> List<Tile> {
 }
 
 // Deals a menu's tiles onto its pages.
-pub fn pages(tiles: [Tile], page_size: PageSize) -> List<List<Tile>> {
+pub fn pages<T: Copy + Equal>(tiles: [T], page_size: PageSize) -> List<List<T>> {
   claim every page in result { 1 <= page.size <= page_size }
+  claim every page in result {
+    every tile in page { tiles.has(tile) }
+  }
+
   claim result.size == tiles.size.ceil_div(page_size)
   claim every slot, tile in tiles {
     slot % page_size < result[slot / page_size].size

@@ -17,5 +17,5 @@ test "tiles at the front push the unpinned ones past a pin" {
 test "only the last page may be short" {
   expect pages([item(1), item(2), item(3)], 2) == [[item(1), item(2)], [item(3)]]
   expect pages([item(1), item(2)], 2) == [[item(1), item(2)]]
-  expect pages([], 2).is_empty()
+  expect pages(List<Tile>(), 2).is_empty()
 }
