@@ -131,3 +131,15 @@ pub fn range_to_edit(edit tx: Tx, at: AtStore) -> sql.Writable<Ranges, sql.Every
   wait_for_turn(edit tx, at)
   Ranges.rows().restrict_to("store_id = {at.store.id}")
 }
+
+pub type Sales {}
+Sales is tables.Shared { name = "sale" }
+
+pub fn sales(at: AtStore) -> sql.Rows<Sales> {
+  Sales.rows().where("store_id = {at.store.id}").read_only()
+}
+
+pub fn sales_to_edit(edit tx: Tx, at: AtStore) -> sql.Writable<Sales, sql.Everyone> {
+  wait_for_turn(edit tx, at)
+  Sales.rows().restrict_to("store_id = {at.store.id}")
+}

@@ -49,5 +49,16 @@ pub Migrations is db.Schema {
           primary key (store_id, plu))
         """,
     ),
+    db.step(
+      "create_sale",
+      """
+        create table sale (
+          store_id text not null references store,
+          week date not null check (extract(isodow from week) = 1),
+          plu bigint not null references item,
+          count integer not null check (count >= 0),
+          primary key (store_id, week, plu))
+        """,
+    ),
   ]
 }

@@ -15,6 +15,7 @@ import ./menus
 import ./ranges
 import ./reports
 import ./stores
+import ./weekly_sales
 
 fn add_routes(edit router: http.Router<Text>) {
   // Every write is safe to repeat as it is.
@@ -25,6 +26,7 @@ fn add_routes(edit router: http.Router<Text>) {
   stores.add_routes(edit router)
   ranges.add_routes(edit router)
   reports.add_routes(edit router)
+  weekly_sales.add_routes(edit router)
   router.health("/healthz", () => true)
 }
 

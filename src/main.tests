@@ -3,7 +3,7 @@ import json
 import keys { FakeKeys }
 import tasks
 import server/db { Schema }
-import server/scenarios { Reply, TestClient, anonymous, as_user }
+import server/scenarios { Reply, TestClient, anonymous, as_user, kill, start }
 import server/test_db
 
 with scenarios
@@ -272,5 +272,85 @@ test "the deepest menu can be laid out" {
     deepest = menu_of(opening.repeat(19) + `{"type":"item","plu":4011}` + "]}".repeat(19))
     expect office().put("/menus/standard", deepest).status() == 204
     expect taps_in(leeds.get("/stores/leeds/layout")) == [1]
+  })
+}
+
+// ## Sales
+
+fn sales_json(sales: [(Int, Int)]) -> Text {
+  lines = sales.map(((plu, count)) => json.object().put("plu", plu).put("count", count).finish())
+  "[{lines.join(",")}]"
+}
+
+fn set_sales(client: TestClient, store: Str, week: Str, sales: [(Int, Int)]) -> Reply {
+  client.put("/stores/{store}/sales/{week}", "\{\"sales\":{sales_json(sales)}}")
+}
+
+fn has_sales(store: Str, week: Str, sales: [(Int, Int)]) -> Bool {
+  office().get("/stores/{store}/sales/{week}").json_at("sales") == sales_json(sales)
+}
+
+test "a week's sales replace that week of that store, and outlast a restart" {
+  with_server(() => {
+    add_standard_menu()
+    (leeds, york) = (add_store("leeds"), add_store("york"))
+    _ = set_sales(york, "york", "2026-06-01", [(4011, 1)])
+    _ = set_sales(leeds, "leeds", "2026-06-08", [(4011, 2)])
+    _ = set_sales(leeds, "leeds", "2026-06-01", [(4011, 3), (4048, 4)])
+    expect set_sales(leeds, "leeds", "2026-06-01", [(4048, 5)]).status() == 204
+
+    kill()
+    start([])
+    expect has_sales("york", "2026-06-01", [(4011, 1)])
+    expect has_sales("leeds", "2026-06-08", [(4011, 2)])
+    expect has_sales("leeds", "2026-06-01", [(4048, 5)])
+    expect has_sales("leeds", "2026-06-15", [])
+  })
+}
+
+// The clock starts on Monday 2027-03-01.
+test "bad sales are refused" {
+  with_server(() => {
+    add_standard_menu()
+    leeds = add_store("leeds")
+    expect set_sales(leeds, "leeds", "2027-03-01", [(4011, 1)]).status() == 204
+    expect is_refused(set_sales(leeds, "leeds", "2027-03-08", []), 400, "week_out_of_range")
+    expect is_refused(set_sales(leeds, "leeds", "1999-12-27", []), 400, "week_out_of_range")
+    expect is_refused(set_sales(leeds, "leeds", "2027-02-28", []), 400, "not_a_monday")
+    expect is_refused(set_sales(leeds, "leeds", "2027-03-01", [(7, 1)]), 422, "unknown_item")
+    expect is_refused(
+      set_sales(leeds, "leeds", "2027-03-01", [(4011, 1), (4011, 2)]),
+      400,
+      "repeated_item",
+    )
+    expect set_sales(leeds, "leeds", "2027-03-01", [(4011, -1)]).status() == 400
+    expect has_sales("leeds", "2027-03-01", [(4011, 1)])
+  })
+}
+
+test "a week that's sent by several at once is saved whole, and once" {
+  with_server(() => {
+    add_standard_menu()
+    leeds = add_store("leeds")
+    sent = [[(4011, 1), (4048, 1)], [(4048, 2), (4131, 2)], [(4133, 3), (4562, 3)]]
+    statuses = simulate(
+      only: [],
+      () => tasks.map_index(3, at => set_sales(leeds, "leeds", "2026-06-01", sent[at]).status()),
+    )
+    expect statuses == [204, 204, 204]
+    expect sent.any(sales => has_sales("leeds", "2026-06-01", sales))
+  })
+}
+
+test "a week is whole after a lost reply, and a retry doesn't count it twice" {
+  with_server(() => {
+    add_standard_menu()
+    (leeds, week) = (add_store("leeds"), "2026-06-01")
+    (earlier, later) = ([(4011, 1), (4048, 1)], [(4048, 2), (4131, 2)])
+    _ = set_sales(leeds, "leeds", week, earlier)
+    _ = simulate(only: [:lost_reply], () => set_sales(leeds, "leeds", week, later))
+    expect has_sales("leeds", week, earlier) or has_sales("leeds", week, later)
+    expect set_sales(leeds, "leeds", week, later).status() == 204
+    expect has_sales("leeds", week, later)
   })
 }

@@ -1,0 +1,71 @@
+// How often a store rang each item up, week by week. A week goes by the date of its Monday.
+import error
+import json { Json }
+import sql { Row }
+import time { Date }
+import server/db { Tx }
+import server/http
+import server/verbs { Verbs }
+import ./access { AtStore }
+import ./items { max_items }
+import ./names { Plu }
+
+pub fn add_routes(edit router: http.Router<Text>) {
+  router.query("GET /stores/:store/sales/:week", show_week)
+  router.change("PUT /stores/:store/sales/:week", save_week)
+}
+
+type WeeklyCount = Int where 0 <= it <= 1_000_000
+data Line is Json, Row { plu: Plu, count: WeeklyCount }
+type Lines = List<Line> where it.size <= max_items
+data Week is Json { sales: Lines }
+
+// Weeks that overlapped would count a day's sales twice.
+fn check_is_monday(week: Date) {
+  if week.weekday() != 1 {
+    fail error.bad_request("a week goes by the date of its Monday", code: "not_a_monday")
+  }
+}
+
+fn show_week(at: AtStore, edit tx: Tx, week: Date) -> Week {
+  check_is_monday(week)
+  Week {
+    sales: tx.all<Line>(
+      "select plu, count from {access.sales(at)} where week = {week} order by plu"
+    ),
+  }
+}
+
+const first_year = 2000
+
+// A week begins up to 14 hours before it does in UTC. The bounds also limit what a store can save.
+fn can_have_sales(week: Date, now: Moment) -> Bool {
+  week.year >= first_year and week.start_of_day() <= now + 14h
+}
+
+data SaleRow is Row { store_id: Text, week: Date, plu: Plu, count: WeeklyCount }
+
+// Replaces the week, so that sending it again never counts it twice. An item needn't be in the
+// range, since that may have changed since.
+fn save_week(at: AtStore, edit tx: Tx, week: Date, sent: Week) {
+  check_is_monday(week)
+  if not can_have_sales(week, Clock.now()) {
+    fail error.bad_request(
+      "the week is before {first_year}, or hasn't begun",
+      code: "week_out_of_range",
+    )
+  }
+
+  plus = sent.sales.map(line => line.plu)
+  items.check_no_repeats(plus)
+  items.check_in_catalog(edit tx, plus)
+
+  rows = access.sales_to_edit(edit tx, at)
+  tx.execute("delete from {rows} where week = {week}")
+  _ = tx.insert_all(rows, sent.sales.map(line => SaleRow {
+    store_id: at.store.id,
+    week,
+    plu: line.plu,
+    count: line.count,
+  }))
+}
