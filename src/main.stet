@@ -12,8 +12,9 @@ import ./access { Role }
 import ./database
 import ./items
 import ./menus
+import ./proposals
 import ./ranges
-import ./reports
+import ./store_layouts
 import ./stores
 import ./weekly_sales
 
@@ -25,8 +26,9 @@ fn add_routes(edit router: http.Router<Text>) {
   menus.add_routes(edit router)
   stores.add_routes(edit router)
   ranges.add_routes(edit router)
-  reports.add_routes(edit router)
+  store_layouts.add_routes(edit router)
   weekly_sales.add_routes(edit router)
+  proposals.add_routes(edit router)
   router.health("/healthz", () => true)
 }
 

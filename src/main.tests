@@ -354,3 +354,81 @@ test "a week is whole after a lost reply, and a retry doesn't count it twice" {
     expect has_sales("leeds", week, later)
   })
 }
+
+// ## Proposals
+
+const summer: Str = "from=2026-06-01&to=2026-08-31"
+
+fn add_busy_store(id: Str) -> TestClient {
+  manager = add_store(id)
+  _ = set_range(manager, id, everything)
+  _ = set_sales(manager, id, "2026-06-01", [(4011, 60), (4048, 5), (4133, 9), (4562, 10)])
+  _ = set_sales(manager, id, "2026-08-31", [(4011, 40), (4562, 20), (4629, 3)])
+  manager
+}
+
+test "a proposal saves taps on bananas, and counts the carrots that it pushes to page two" {
+  with_server(() => {
+    add_standard_menu()
+    proposal = add_busy_store("leeds").get("/stores/leeds/proposal?{summer}&max_shortcuts=1")
+    expect proposal.json_at("shortcuts") == `[{"plu":4011,"name":"Bananas"}]`
+    expect proposal.int_at("taps_before") == 355 and proposal.int_at("taps_after") == 185
+    expect proposal.int_at("taps_saved") == 170 and proposal.int_at("weeks") == 2
+    expect proposal.json_at("items.4")
+      == `{"plu":4562,"name":"Carrots","sales":30,"taps_before":1,"taps_after":2,"taps_saved":-30}`
+
+    names = [0, 1, 2].map(at => proposal.text_at("home.pages.0.{at}.name"))
+    expect names == ["Bananas", "Fruit", "Gala"] and proposal.int_at("home.pages.0.size") == 3
+  })
+}
+
+test "with no limit, a proposal may use every slot that isn't pinned" {
+  with_server(() => {
+    add_standard_menu()
+    leeds = add_busy_store("leeds")
+    proposal = leeds.get("/stores/leeds/proposal?{summer}")
+    expect proposal.int_at("shortcuts.size") == 2 and proposal.int_at("taps_saved") == 195
+
+    unchanged = leeds.get("/stores/leeds/proposal?{summer}&max_shortcuts=0")
+    expect unchanged.int_at("taps_saved") == 0
+    expect unchanged.json_at("home") == leeds.get("/stores/leeds/layout").json_at("home")
+  })
+}
+
+test "only this store's sales count, of the season's weeks and the current range" {
+  with_server(() => {
+    add_standard_menu()
+    (leeds, york) = (add_busy_store("leeds"), add_busy_store("york"))
+    for week in ["2026-05-25", "2026-09-07"] {
+      _ = set_sales(leeds, "leeds", week, [(4131, 9_000)])
+    }
+
+    expect leeds.get("/stores/leeds/proposal?{summer}").int_at("taps_before") == 355
+    expect york.get("/stores/leeds/proposal?{summer}").status() == 404
+
+    _ = set_range(leeds, "leeds", [4048, 4131, 4133, 4562, 4629])
+    proposal = leeds.get("/stores/leeds/proposal?{summer}")
+    expect proposal.json_at("not_in_range") == `[{"plu":4011,"count":100}]`
+    expect proposal.int_at("taps_before") == 55
+  })
+}
+
+test "a season without sales gets no shortcuts, and a bad one is refused" {
+  with_server(() => {
+    add_standard_menu()
+    leeds = add_busy_store("leeds")
+    quiet = leeds.get("/stores/leeds/proposal?from=9999-01-01&to=9999-12-31")
+    expect quiet.int_at("weeks") == 0 and quiet.json_at("shortcuts") == "[]"
+    expect leeds.get("/stores/leeds/proposal?from=0001-01-01&to=9999-12-31").int_at("weeks") == 2
+    expect leeds.get("/stores/leeds/proposal?from=0000-01-01&to=9999-12-31").text_at("field")
+      == "from"
+
+    expect is_refused(
+      leeds.get("/stores/leeds/proposal?from=2026-06-02&to=2026-06-01"),
+      400,
+      "bad_season",
+    )
+    expect leeds.get("/stores/leeds/proposal?from=2026-06-01").status() == 400
+    expect leeds.get("/stores/leeds/proposal?{summer}&max_shortcuts=-1").status() == 400
+  })
+}

@@ -99,6 +99,11 @@ pub fn propose(home: [Tile], page_size: PageSize, sales: [Sale], limit: Size) ->
   claim result.home == changed_by(home, result.shortcuts)
   claim every plu in result.shortcuts { taps_to(result.home, page_size, plu) == 1 }
   claim every plu: Plu { reaches(result.home, plu) == reaches(home, plu) }
+  claim every slot, tile in home {
+    if tile.is_pinned() { slot < result.home.size and result.home[slot] == tile }
+  }
+
+  claim every tile in home { tile is :blank or result.home.has(tile) }
   claim result.savings == savings.compare(home, result.home, page_size, sales)
   claim result.savings.taps_saved
     == taps_spent(home, page_size, sales) - taps_spent(result.home, page_size, sales)

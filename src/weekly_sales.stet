@@ -5,6 +5,7 @@ import sql { Row }
 import time { Date }
 import server/db { Tx }
 import server/http
+import server/row
 import server/verbs { Verbs }
 import ./access { AtStore }
 import ./items { max_items }
@@ -14,6 +15,9 @@ pub fn add_routes(edit router: http.Router<Text>) {
   router.query("GET /stores/:store/sales/:week", show_week)
   router.change("PUT /stores/:store/sales/:week", save_week)
 }
+
+// A Date may be in the year 0, which neither the calendar nor Postgres has.
+pub type Day = Date where it.year >= 1
 
 type WeeklyCount = Int where 0 <= it <= 1_000_000
 data Line is Json, Row { plu: Plu, count: WeeklyCount }
@@ -27,7 +31,7 @@ fn check_is_monday(week: Date) {
   }
 }
 
-fn show_week(at: AtStore, edit tx: Tx, week: Date) -> Week {
+fn show_week(at: AtStore, edit tx: Tx, week: Day) -> Week {
   check_is_monday(week)
   Week {
     sales: tx.all<Line>(
@@ -47,7 +51,7 @@ data SaleRow is Row { store_id: Text, week: Date, plu: Plu, count: WeeklyCount }
 
 // Replaces the week, so that sending it again never counts it twice. An item needn't be in the
 // range, since that may have changed since.
-fn save_week(at: AtStore, edit tx: Tx, week: Date, sent: Week) {
+fn save_week(at: AtStore, edit tx: Tx, week: Day, sent: Week) {
   check_is_monday(week)
   if not can_have_sales(week, Clock.now()) {
     fail error.bad_request(
@@ -68,4 +72,21 @@ fn save_week(at: AtStore, edit tx: Tx, week: Date, sent: Week) {
     plu: line.plu,
     count: line.count,
   }))
+}
+
+// The weeks whose Mondays are from one date to another, both included.
+pub data Season { from: Day, to: Day }
+
+// `weeks` counts those that have sales, so that a manager can tell if some are missing.
+pub data Totals { weeks: Int, counts: Map<Plu, Size> }
+
+data Total is Row { plu: Plu, count: Size }
+
+pub fn totals(edit tx: Tx, at: AtStore, season: Season) -> Totals {
+  rows = access.sales(at).where("week between {season.from} and {season.to}")
+  sums = tx.all<Total>("select plu, sum(count) as count from {rows} group by plu order by plu")
+  Totals {
+    weeks: row.required(tx.one<Int>("select count(distinct week) from {rows}")),
+    counts: Map.of(sums, total => (total.plu, total.count)),
+  }
 }

@@ -1,4 +1,5 @@
-// What a manager is shown. It's worked out afresh for each request, so it's never stale.
+// A store's pages, and the taps to each item. It's worked out afresh for each request, so it's
+// never stale.
 import json { Json }
 import server/db { Tx }
 import server/http
@@ -17,14 +18,12 @@ pub fn add_routes(edit router: http.Router<Text>) {
 }
 
 // A store's menu, and the name of each item in its range, in order of PLU.
-data Setup { design: Design, range: Map<Plu, Name> }
+pub data Setup { design: Design, range: Map<Plu, Name> }
 
-fn read_setup(edit tx: Tx, at: AtStore) -> Setup {
+pub fn read_setup(edit tx: Tx, at: AtStore) -> Setup {
   design = menus.find(edit tx, at.store.menu) else panic("a foreign key keeps a store's menu")
   Setup { design, range: Map.of(ranges.items_of(edit tx, at), item => (item.plu, copy item.name)) }
 }
-
-// ## The layout
 
 data ItemTaps { plu: Plu, name: Name, taps: Int }
 
