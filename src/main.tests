@@ -2,6 +2,7 @@
 import json
 import keys { FakeKeys }
 import tasks
+import server/access_test { Customer }
 import server/db { Schema }
 import server/scenarios { Reply, TestClient, anonymous, as_user, kill, start }
 import server/test_db
@@ -431,4 +432,37 @@ test "a season without sales gets no shortcuts, and a bad one is refused" {
     expect leeds.get("/stores/leeds/proposal?from=2026-06-01").status() == 400
     expect leeds.get("/stores/leeds/proposal?{summer}&max_shortcuts=-1").status() == 400
   })
+}
+
+// ## Access
+
+fn with_menu(scene: fn()) {
+  with_server(() => {
+    add_standard_menu()
+    scene()
+  })
+}
+
+fn set_up_store(name: Str) -> Customer {
+  id = name.lower_ascii()
+  manager = add_busy_store(id)
+  _ = office().post("/items", produce)
+  _ = office().put("/menus/standard", standard_menu)
+  _ = manager.get("/stores/{id}/sales/2026-06-01")
+  _ = manager.get("/stores/{id}/proposal?{summer}")
+  _ = manager.get("/menus/standard")
+  Customer {
+    people: [manager],
+    staff: [office()],
+    staff_only: [
+      "POST /items", "PUT /menus/:id", "PUT /stores/:store", "/stores/:store/managers/*",
+    ],
+  }
+}
+
+// This finds each route by itself, and fails if one store's manager can see or change another's
+// data.
+test "each route keeps stores apart" {
+  set_time_limit(5m)
+  access_test.run(with_menu, set_up_store, [:shared("GET /items"), :shared("GET /menus/*")])
 }
