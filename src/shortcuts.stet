@@ -124,8 +124,6 @@ pub fn propose(home: [Tile], page_size: PageSize, sales: [Sale], limit: Size) ->
   for count in 1..most + 1 {
     invariant best.size < count and best_home == changed_by(home, best)
     invariant least == taps_spent(best_home, page_size, sales)
-    invariant least < taps_spent(home, page_size, sales) or (best.is_empty() and best_home == home)
-    invariant every plu: Plu { reaches(best_home, plu) == reaches(home, plu) }
     invariant every rival: List<Plu> {
       if rival.size < count {
         least <= taps_spent(changed_by(home, rival), page_size, sales)

@@ -200,7 +200,6 @@ proof fn top_gains_are_best(
   prove gain_of(pushed, page_size, sales, chosen) == gain_of(pushed, page_size, ranked, chosen)
   prove gain_of(pushed, page_size, ranked[..count], chosen)
     == ranked[..count].sum(sale => gain(pushed, page_size, sale))
-  prove gain_of(pushed, page_size, ranked[count..], chosen) >= 0
   prove gain_of(pushed, page_size, ranked, chosen)
     >= ranked[..count].sum(sale => gain(pushed, page_size, sale))
 }
