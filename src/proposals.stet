@@ -8,10 +8,10 @@ import ./access { AtStore, Item }
 import ./layout { has_pin }
 import ./menus
 import ./names { Name, Plu }
-import ./store_layouts { Setup }
 import ./savings { Sale, taps_spent }
 import ./screens { Screen, fits, shows }
 import ./shortcuts { has_no_repeats }
+import ./store_layouts { Setup }
 import ./tiles { Menu, PageSize, reaches }
 import ./weekly_sales { Day, Season, Totals }
 
@@ -99,6 +99,16 @@ fn report(setup: Setup, totals: Totals, plan: Plan) -> Report {
   claim result.taps_before == saved.taps_before
     and result.taps_after == saved.taps_after
     and result.taps_saved == saved.taps_saved
+  claim result.items.size == saved.lines.size
+  claim every at, item in result.items {
+    saved.lines[at] == savings.Line {
+      plu: item.plu,
+      sales: item.sales,
+      taps_before: item.taps_before,
+      taps_after: item.taps_after,
+      taps_saved: item.taps_saved,
+    }
+  }
 
   proposal = plan.proposal
   Report {

@@ -18,10 +18,13 @@ pub spec fn fits(screen: Screen, page_size: PageSize) -> Bool {
   }
 }
 
-// Whether each of the menu's tiles is on the page and in the position that its slot gives.
+// Whether each of the menu's tiles is on the page and in the position that its slot gives, and
+// there are no others.
 pub spec fn shows(screen: Screen, menu: Menu, page_size: PageSize) -> Bool {
   screen.name == menu.name
     and screen.is_pinned == menu.is_pinned
+    and screen.pages.size == menu.tiles.size.ceil_div(page_size)
+    and (every number, page in screen.pages { number * page_size + page.size <= menu.tiles.size })
     and every slot in 0..menu.tiles.size {
       slot / page_size < screen.pages.size
         and slot % page_size < screen.pages[slot / page_size].size

@@ -9,7 +9,10 @@ import ./tiles { ItemTile, PageSize, Tile, arrange, dealt, movable, reaches }
 // How many shortcuts fit beside the first page's pins.
 pub fn room(home: [Tile], page_size: PageSize) -> Int {
   claim 0 <= result <= page_size
+  claim result
+    == range_list(0, page_size).count(slot => slot >= home.size or not home[slot].is_pinned())
 
+  proof free_slots(home, page_size)
   page_size - home.first_items(page_size).count(tile => tile.is_pinned())
 }
 

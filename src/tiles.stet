@@ -109,6 +109,7 @@ pub fn pages<T: Copy + Equal>(tiles: [T], page_size: PageSize) -> List<List<T>> 
   }
 
   claim result.size == tiles.size.ceil_div(page_size)
+  claim every number, page in result { number * page_size + page.size <= tiles.size }
   claim every slot, tile in tiles {
     slot % page_size < result[slot / page_size].size
       and result[slot / page_size][slot % page_size] == tile

@@ -1,6 +1,14 @@
 // Why the items with the top gains are the best shortcuts of their number.
 part of shortcuts
 
+proof fn free_slots(home: [Tile], slots: Int) {
+  require slots >= 0
+  claim range_list(0, slots).count(slot => slot >= home.size or not home[slot].is_pinned())
+    == slots - home[..min(slots, home.size)].count(tile => tile.is_pinned())
+
+  if slots > 0 { free_slots(home, slots - 1) }
+}
+
 // Whether the item is as far behind each tile of one list as of the other.
 spec fn is_alike(a: [Tile], b: [Tile], page_size: PageSize, plu: Plu) -> Bool {
   a.size == b.size and every at in 0..a.size {
