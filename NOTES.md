@@ -12,6 +12,10 @@ Each has the answer that the service goes by for now.
   the end of the home menu.
 - **Does the button that turns the page take a tile's room?** No.
 - **What is a season?** Any span of dates that the manager asks about, such as last summer.
+  Its sales are set against today's menu and range, so a store should send the coming season's range
+  first.
+- **Does a manager adopt a proposal here?** No. It comes with its pages, but nothing is saved, and a
+  store's layout never has shortcuts. The pictures also stay with the checkouts.
 
 ## Rules that must always hold
 1. A shopper can reach every item that the store sells, with or without shortcuts.
@@ -29,3 +33,9 @@ Each has the answer that the service goes by for now.
   PLU. So if nothing saves a tap, nothing is proposed.
 - A pinned tile keeps its page even if the pages ahead of it are left blank, and turning those counts.
 - An item that ends up twice in one menu, because a submenu was skipped, keeps both tiles.
+- A saving is measured from the store's layout, so it never includes what removing and skipping saved.
+- If the home menu's single choice is an unpinned menu, that menu becomes the home menu.
+- Items are never removed, and a menu, a range or a week's sales may only name items in the catalog.
+- A week's sales may name an item that isn't in the range. An item may sell up to 1,000,000 times a week.
+- Sales are refused for a week before the year 2000, or one that hasn't yet begun anywhere.
+- Head office has one token. A manager who asks about another store gets 404.

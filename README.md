@@ -2,3 +2,87 @@
 
 An HTTP service on Postgres. It measures the routes through a self-checkout's produce menus against
 real sales, and proposes the shortcuts that save shoppers the most taps.
+
+Head office keeps the items and menus, and each store supplies its range and weekly sales. For each
+store, the service removes empty branches, skips menus with a single choice, and counts the taps to
+every item by its shortest route. A tile is one tap, and so is each page turn. A shortcut is an extra
+tile for an item on the first page of the home menu, and pushes the unpinned tiles back.
+
+## Running it
+It needs Postgres 14 or later, and creates its own tables. `HOST` and `PORT` default to 127.0.0.1 and
+8080. If it's called by a public name, list that in `HOSTS`.
+
+    stet build
+    export ADMIN_TOKEN=$(openssl rand -hex 16)   # head office's token
+    DATABASE_URL=postgres://localhost/taps tmp/main &
+
+To try it on a development database instead, start it with `kit/bin/with-database tmp/main &`. Then:
+
+    url=127.0.0.1:8080 office="Authorization: Bearer $ADMIN_TOKEN"
+    curl $url/items -H "$office" --json '{"items": [{"plu": 4011, "name": "Bananas"},
+      {"plu": 4048, "name": "Limes"}, {"plu": 4562, "name": "Carrots"}]}'
+    curl -X PUT $url/menus/standard -H "$office" --json '{"name": "Produce", "tiles_per_page": 2,
+      "tiles": [
+        {"type": "menu", "name": "Fruit", "tiles": [
+          {"type": "item", "plu": 4048, "is_pinned": true}, {"type": "item", "plu": 4011}]},
+        {"type": "menu", "name": "Roots", "tiles": [{"type": "item", "plu": 4562}]}]}'
+    curl -X PUT $url/stores/leeds -H "$office" --json '{"name": "Leeds", "menu": "standard"}'
+    token=$(curl -s $url/stores/leeds/managers -H "$office" --json '{"name": "ann"}' | cut -d'"' -f4)
+
+    ann="Authorization: Bearer $token"
+    curl -X PUT $url/stores/leeds/range -H "$ann" --json '{"plus": [4011, 4048, 4562]}'
+    curl -X PUT $url/stores/leeds/sales/2026-06-01 -H "$ann" --json '{"sales": [
+      {"plu": 4011, "count": 100}, {"plu": 4048, "count": 7}, {"plu": 4562, "count": 30}]}'
+    curl "$url/stores/leeds/proposal?from=2026-06-01&to=2026-08-31&max_shortcuts=1" -H "$ann"
+
+That proposes Bananas, with `"taps_saved":70`: 100 taps fewer for bananas, and 30 more for the carrots,
+which go to the second page.
+
+## Routes
+"Store" means head office or one of that store's managers. Each `PUT` replaces what was there.
+
+| Route | Who | What |
+|-|-|-|
+| `POST /items` | Head office | Adds or renames items. Each goes by its price look-up number, or PLU |
+| `PUT /menus/:id` | Head office | A tree of tiles of the types `item`, `menu` and `blank`. One that `is_pinned` keeps the place that it has in its list, and blanks can pad that out |
+| `GET /items`, `/menus`, `/menus/:id` | Anyone signed in | Reads those |
+| `PUT /stores/:store` | Head office | A store's `name` and `menu` |
+| `POST /stores/:store/managers` | Head office | Returns a new token for the manager with that `name`, and ends their last one |
+| `GET /stores/:store/managers`, `DELETE /stores/:store/managers/:name` | Head office | Lists or removes managers |
+| `GET /stores`, `/stores/:store` | Store | Reads stores |
+| `PUT` or `GET /stores/:store/range` | Store | The items that it sells |
+| `PUT` or `GET /stores/:store/sales/:monday` | Store | How many times each item was rung up in that week |
+| `GET /stores/:store/layout` | Store | Its pages in `home`, the taps to its `items`, and those that are `not_in_menu` |
+| `GET /stores/:store/proposal?from=&to=` | Store | The best `shortcuts` for the weeks whose Mondays are in those dates, both included. `max_shortcuts` limits them, and otherwise the first page does |
+| `GET /healthz` | Anyone | Whether it's up |
+
+A proposal also has `taps_before`, `taps_after` and `taps_saved`, in total and for each of its `items`,
+and the pages with the shortcuts in `home`. `weeks` says how many weeks had sales, and `not_in_range`
+has the sales that were left out because the store no longer has the item.
+
+Lists come as `{"items": […], "next": …}`. Pass `next` as `?after=` for more. An error is
+`{"error": …}`, often with a `code` or a `field`. A body may have 2 MB and a list 5,000 items, and a menu
+10,000 tiles on 20 levels, with up to 100 to a page. At those sizes, a proposal from a year of sales takes
+about a quarter of a second.
+
+## What's proved
+These hold for any menu, range and sales totals, whenever an answer is given:
+- Every item in the range can be reached, and no other, with or without shortcuts.
+- No page holds more tiles than fit.
+- A pinned tile that leads to an item in the range keeps its page and position, in the same menu. If it
+  opened a single choice, that choice is there instead.
+- No empty submenu is left, and none with a single choice, unless that choice is pinned.
+- An item's taps are the fewest that any route takes, with its page turns.
+- The saving is exactly the taps before less the taps after, weighted by sales, over the whole range. The
+  items' savings, some of which may be negative, add up to it.
+- Each shortcut takes one tap, and no other choice of up to the allowed number saves more. If none saves
+  anything, none is proposed.
+
+## What's only tested
+- Saving menus, ranges and sales, adding up a season's weeks, and reading and writing JSON. That includes
+  uploads that race or are sent again.
+- Who may do what, and that stores are kept apart.
+- That removing and skipping menus never adds a tap, that a menu with a real choice is never skipped, that
+  unpinned tiles keep their order, and how ties are broken. Random menus are compared with a model that
+  tries every route and every choice of shortcuts.
+- That the largest inputs get an answer (test/largest.py). Overflow is checked as the program runs.
