@@ -30,7 +30,7 @@ To try it on a development database instead, start it with `kit/bin/with-databas
     token=$(curl -s $url/stores/leeds/managers -H "$office" --json '{"name": "ann"}' | cut -d'"' -f4)
 
     ann="Authorization: Bearer $token"
-    curl -X PUT $url/stores/leeds/range -H "$ann" --json '{"plus": [4011, 4048, 4562]}'
+    curl -X PUT $url/stores/leeds/range -H "$ann" --json '{"items": [4011, 4048, 4562]}'
     curl -X PUT $url/stores/leeds/sales/2026-06-01 -H "$ann" --json '{"sales": [
       {"plu": 4011, "count": 100}, {"plu": 4048, "count": 7}, {"plu": 4562, "count": 30}]}'
     curl "$url/stores/leeds/proposal?from=2026-06-01&to=2026-08-31&max_shortcuts=1" -H "$ann"

@@ -189,7 +189,7 @@ test "a store needs a menu, and a manager needs a store" {
 // ## Ranges
 
 fn set_range(client: TestClient, store: Str, plus: [Int]) -> Reply {
-  client.put("/stores/{store}/range", "\{\"plus\":{plus}}")
+  client.put("/stores/{store}/range", "\{\"items\":{plus}}")
 }
 
 test "a new range replaces that store's last one, unless it's refused" {
@@ -204,8 +204,8 @@ test "a new range replaces that store's last one, unless it's refused" {
     expect is_refused(set_range(leeds, "leeds", [4011, 4011]), 400, "repeated_item")
     expect set_range(york, "leeds", []).status() == 404
 
-    expect leeds.get("/stores/leeds/range").json_at("plus") == "[4011,4131]"
-    expect york.get("/stores/york/range").json_at("plus") == "[4562]"
+    expect leeds.get("/stores/leeds/range").json_at("items") == "[4011,4131]"
+    expect york.get("/stores/york/range").json_at("items") == "[4562]"
   })
 }
 
@@ -219,7 +219,7 @@ test "ranges that are sent at once are never mixed" {
       () => tasks.map_index(3, at => set_range(leeds, "leeds", sent[at]).status()),
     )
     expect statuses == [204, 204, 204]
-    saved = leeds.get("/stores/leeds/range").json_at("plus")
+    saved = leeds.get("/stores/leeds/range").json_at("items")
     expect saved is "[4011,4048]" | "[4048,4131]" | "[4133,4562]"
   })
 }

@@ -21,19 +21,19 @@ pub fn items_of(edit tx: Tx, at: AtStore) -> List<Item> {
 }
 
 type PluList = List<Plu> where it.size <= max_items
-data Range is Json { plus: PluList }
+data Range is Json { items: PluList }
 
 fn show_range(at: AtStore, edit tx: Tx) -> Range {
-  Range { plus: items_of(edit tx, at).map(item => item.plu) }
+  Range { items: items_of(edit tx, at).map(item => item.plu) }
 }
 
 data RangeRow is Row { store_id: Text, plu: Plu }
 
 fn save_range(at: AtStore, edit tx: Tx, range: Range) {
-  items.check_no_repeats(range.plus)
-  items.check_in_catalog(edit tx, range.plus)
+  items.check_no_repeats(range.items)
+  items.check_in_catalog(edit tx, range.items)
 
   rows = access.range_to_edit(edit tx, at)
   tx.execute("delete from {rows}")
-  _ = tx.insert_all(rows, range.plus.map(plu => RangeRow { store_id: at.store.id, plu }))
+  _ = tx.insert_all(rows, range.items.map(plu => RangeRow { store_id: at.store.id, plu }))
 }

@@ -70,8 +70,8 @@ def check():
     timed("PUT", "/menus/big", {"name": "Produce", "tiles_per_page": 100, "tiles": tiles})
     timed("GET", "/menus/big")
     timed("PUT", "/stores/big", {"name": "Big", "menu": "big"})
-    timed("PUT", "/stores/big/range", {"plus": plus})
-    assert timed("GET", "/stores/big/range")["plus"] == sorted(plus)
+    timed("PUT", "/stores/big/range", {"items": plus})
+    assert timed("GET", "/stores/big/range")["items"] == sorted(plus)
 
     counts = {plu: 1_000_000 // (at + 1) for at, plu in enumerate(plus)}
     week = {"sales": [{"plu": plu, "count": count} for plu, count in counts.items()]}
