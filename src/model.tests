@@ -76,21 +76,34 @@ pub fn total_taps(home: [Tile], page_size: Size, sales: [(Plu, Int)]) -> Int {
   sales.sum(((plu, count)) => count * (taps(home, page_size, plu) else panic("it's out of reach")))
 }
 
-// Tries every set of items whose shortcuts all land on the first page. Returns the most taps that
-// one saves, and the fewest shortcuts that save as many.
-pub fn best_saving(home: [Tile], page_size: Size, sales: [(Plu, Int)], limit: Int) -> (Int, Int) {
+// Tries every set of items whose shortcuts all land on the first page. Returns those that save the
+// most, each in order of PLU.
+pub fn best_choices(
+  home: [Tile],
+  page_size: Size,
+  sales: [(Plu, Int)],
+  limit: Int,
+) -> List<List<Plu>> {
+  free = range_of(page_size).count(slot => not (home.get(slot) is some(tile) and pinned(tile)))
   var choices: List<List<Plu>> = [[]]
-  for (plu, _) in sales { choices.append(choices.map(choice => choice + [plu])) }
+  for (plu, _) in sales.sorted() { choices.append(choices.map(choice => choice + [plu])) }
+  choices.retain(choice => choice.size <= min(limit, free))
 
-  var best = (0, 0)
-  for choice in choices.sorted_by(choice => choice.size) {
-    changed = with_shortcuts(home, choice)
-    free = range_of(page_size).count(slot => not (home.get(slot) is some(tile) and pinned(tile)))
-    saved = total_taps(home, page_size, sales) - total_taps(changed, page_size, sales)
-    if choice.size <= min(limit, free) and saved > best.0 { best = (saved, choice.size) }
-  }
-
-  best
+  totals = choices.map(choice => total_taps(with_shortcuts(home, choice), page_size, sales))
+  range_of(choices.size).filter(at => totals[at] == totals.min()).map(at => copy choices[at])
 }
+
+// Of the best choices, the one with the fewest shortcuts, and then the lowest PLUs. The shortcut
+// that its shoppers would miss the most comes first.
+pub fn best_choice(home: [Tile], page_size: Size, sales: [(Plu, Int)], limit: Int) -> List<Plu> {
+  choices = best_choices(home, page_size, sales, limit)
+  best = choices.min_by(choice => (choice.size, copy choice)) else panic("none is always a choice")
+  best.sorted_by(plu => {
+    without = best.map(each => if each == plu { never_sold } else { each })
+    (-total_taps(with_shortcuts(home, without), page_size, sales), plu)
+  })
+}
+
+const never_sold: Plu = 999
 
 fn range_of(size: Size) -> List<Int> { List.filled_by(size, at => at) }

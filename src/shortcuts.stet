@@ -62,7 +62,7 @@ fn best_of_size(home: [Tile], page_size: PageSize, sales: [Sale], count: Size) -
   blanks = List.filled(count, Tile.blank)
   pushed = arrange(home, blanks)
   counted = taps.count(pushed, page_size)
-  ranked = sales.sorted_by(sale => -(sale.count * (counted[sale.plu] - 1)))
+  ranked = sales.sorted_by(sale => (-(sale.count * (counted[sale.plu] - 1)), sale.plu))
   chosen = ranked[..count].map(sale => sale.plu)
 
   prove every sale in sales { reaches(pushed, sale.plu) }
@@ -95,7 +95,7 @@ fn best_of_size(home: [Tile], page_size: PageSize, sales: [Sale], count: Size) -
 pub data Proposal { shortcuts: List<Plu>, home: List<Tile>, savings: Savings }
 
 // Proposes at most `limit` shortcuts, the one that gains the most first. Of choices that save the
-// same, it takes one with the fewest shortcuts, and then the items that come first in `sales`.
+// same, it takes one with the fewest shortcuts, and then the lower PLUs.
 pub fn propose(home: [Tile], page_size: PageSize, sales: [Sale], limit: Size) -> Proposal {
   proved require reaches_all(home, sales) and has_no_repeats(sales)
   claim result.shortcuts.size <= min(limit, room(home, page_size))

@@ -43,24 +43,46 @@ test "shortcuts go around pins, and a first page full of pins has room for none"
   expect propose(home, 1, sold([9, 0, 1, 1]), 3).shortcuts.is_empty()
 }
 
-test "a tie goes to the earlier item, and what never sold gets no shortcut" {
+test "a tie goes to the lower PLU, and what never sold gets no shortcut" {
   expect propose([fruit()], 4, sold([5, 5]), 1).shortcuts == [1]
   expect propose([fruit()], 4, sold([0, 5]), 3).shortcuts == [2]
   expect propose([fruit()], 4, sold([0, 0]), 3).shortcuts.is_empty()
 }
 
-test "a proposal saves as much as the best of all choices, with as few shortcuts" (seed: u64) {
-  var rng = random.new(seed)
-  (full, counts) = (samples.random_tiles(edit rng), samples.random_sales(edit rng))
-  (page_size, limit) = (1 + rng.below(5), rng.below(6))
-  home = layout.for_store(samples.home(full), counts.map(sale => sale.0)).tiles
+test "a tie goes to the lower PLU, in whatever order the sales come" {
+  expect propose([fruit()], 4, sold([5, 5]).reversed(), 1).shortcuts == [1]
+  expect propose([fruit()], 4, sold([5, 5]).reversed(), 2).shortcuts == [1, 2]
+}
 
+fn check_with_model(full: [Tile], page_size: PageSize, counts: [(Plu, Int)], limit: Size) {
+  home = layout.for_store(samples.home(full), counts.map(sale => sale.0)).tiles
   proposal = propose(home, page_size, counts.map(((plu, count)) => Sale { plu, count }), limit)
-  saved = proposal.savings.taps_saved
-  expect (saved, proposal.shortcuts.size) == model.best_saving(home, page_size, counts, limit)
+  expect proposal.shortcuts == model.best_choice(home, page_size, counts, limit)
   expect proposal.home == model.with_shortcuts(home, proposal.shortcuts)
-  expect saved
+  expect proposal.savings.taps_saved
     == model.total_taps(home, page_size, counts)
       - model.total_taps(proposal.home, page_size, counts)
   expect proposal.shortcuts.all(plu => model.taps(proposal.home, page_size, plu) == 1)
+}
+
+test "a proposal is the best of all choices" (seed: u64) {
+  var rng = random.new(seed)
+  (full, counts) = (samples.random_tiles(edit rng), samples.random_sales(edit rng))
+  check_with_model(full, 1 + rng.below(5), counts, rng.below(6))
+}
+
+// Random sales seldom tie, so these are drawn from 0, 1 and 2.
+test "ties go to the fewest shortcuts, and then to the lower PLU" (seed: u64) {
+  var rng = random.new(seed)
+  full = samples.random_tiles(edit rng)
+  var counts = samples.random_sales(edit rng).map(sale => (sale.0, rng.below(3)))
+  rng.shuffle(edit counts)
+  check_with_model(full, 1 + rng.below(5), counts, rng.below(6))
+}
+
+// With 2 sales at two taps or 1 at three, items at different depths tie too.
+test "every tie in a small menu is broken as the model breaks it" {
+  full = [menu("A", [item(4), menu("B", [item(3), item(1)])]), item(2)]
+  counts: List<(Plu, Int)> = [(3, each(0..3)), (1, each(0..3)), (4, each(0..3)), (2, each(0..3))]
+  check_with_model(full, each(2..5), counts, each(1..4))
 }
