@@ -44,6 +44,15 @@ pub spec fn has_no_repeats(sales: [Sale]) -> Bool {
   every sale in sales { sales.count(other => other.plu == sale.plu) == 1 }
 }
 
+// Whether each item that only `chosen` has comes before each item on sale that only `rival` has.
+pub spec fn has_lower_plus(chosen: [Plu], rival: [Plu], sales: [Sale]) -> Bool {
+  every plu in chosen {
+    every sale in sales {
+      if not rival.has(plu) and rival.has(sale.plu) and not chosen.has(sale.plu) { plu < sale.plu }
+    }
+  }
+}
+
 // Returns the best choice of exactly `count` shortcuts. How far they push the other tiles depends
 // only on how many they are. So make room for them first, and then take the items that gain the
 // most from being a single tap.
@@ -56,6 +65,14 @@ fn best_of_size(home: [Tile], page_size: PageSize, sales: [Sale], count: Size) -
     if rival.size == count {
       taps_spent(changed_by(home, result), page_size, sales)
         <= taps_spent(changed_by(home, rival), page_size, sales)
+    }
+  }
+
+  claim every rival: List<Plu> {
+    if rival.size == count
+        and taps_spent(changed_by(home, result), page_size, sales)
+          == taps_spent(changed_by(home, rival), page_size, sales) {
+      has_lower_plus(result, rival, sales)
     }
   }
 
@@ -89,6 +106,17 @@ fn best_of_size(home: [Tile], page_size: PageSize, sales: [Sale], count: Size) -
     top_gains_are_best(home, page_size, sales, ranked, blanks, pushed, chosen, rival)
   }
 
+  prove ties_go_by_plu(pushed, page_size, ranked)
+  prove every rival: List<Plu> {
+    if rival.size == count
+        and taps_spent(changed_by(home, chosen), page_size, sales)
+          == taps_spent(changed_by(home, rival), page_size, sales) {
+      has_lower_plus(chosen, rival, sales)
+    }
+  } by {
+    equals_have_higher_plus(home, page_size, sales, ranked, blanks, pushed, chosen, rival)
+  }
+
   chosen
 }
 
@@ -118,6 +146,14 @@ pub fn propose(home: [Tile], page_size: PageSize, sales: [Sale], limit: Size) ->
     }
   }
 
+  // One that does as well has more shortcuts, or as many with higher PLUs.
+  claim every rival: List<Plu> {
+    if rival.size <= result.shortcuts.size
+        and result.savings.taps_after == taps_spent(changed_by(home, rival), page_size, sales) {
+      rival.size == result.shortcuts.size and has_lower_plus(result.shortcuts, rival, sales)
+    }
+  }
+
   // Shoppers are never asked to learn a new menu that's no better than the old one.
   claim result.savings.taps_saved > 0 or (result.shortcuts.is_empty() and result.home == home)
 
@@ -130,6 +166,13 @@ pub fn propose(home: [Tile], page_size: PageSize, sales: [Sale], limit: Size) ->
     invariant every rival: List<Plu> {
       if rival.size < count {
         least <= taps_spent(changed_by(home, rival), page_size, sales)
+      }
+    }
+
+    invariant every rival: List<Plu> {
+      if rival.size <= best.size
+          and least == taps_spent(changed_by(home, rival), page_size, sales) {
+        rival.size == best.size and has_lower_plus(best, rival, sales)
       }
     }
 

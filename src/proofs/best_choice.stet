@@ -211,3 +211,83 @@ proof fn top_gains_are_best(
   prove gain_of(pushed, page_size, ranked, chosen)
     >= ranked[..count].sum(sale => gain(pushed, page_size, sale))
 }
+
+// ## Ties
+
+spec fn ties_go_by_plu(pushed: [Tile], page_size: PageSize, ranked: [Sale]) -> Bool {
+  every j in 0..ranked.size {
+    every i in 0..j {
+      if gain(pushed, page_size, ranked[i]) == gain(pushed, page_size, ranked[j]) {
+        ranked[i].plu <= ranked[j].plu
+      }
+    }
+  }
+}
+
+spec fn swapped(shortcuts: [Plu], out: Plu, new: Plu) -> [Plu] {
+  claim result.size == shortcuts.size
+  claim every plu: Plu {
+    result.has(plu) == ((plu != out and shortcuts.has(plu)) or (plu == new and shortcuts.has(out)))
+  }
+
+  shortcuts.map(plu => if plu == out { new } else { plu })
+}
+
+proof fn gain_of_one(pushed: [Tile], page_size: PageSize, sales: [Sale], one: Sale) {
+  require sales.has(one) and sales.count(sale => sale.plu == one.plu) == 1
+  claim gain_of(pushed, page_size, sales, [one.plu]) == gain(pushed, page_size, one)
+}
+
+proof fn gain_of_swap(
+  pushed: [Tile],
+  page_size: PageSize,
+  sales: [Sale],
+  rival: [Plu],
+  out: Plu,
+  new: Plu,
+) {
+  require rival.has(out) and not rival.has(new)
+  claim gain_of(pushed, page_size, sales, swapped(rival, out, new))
+      + gain_of(pushed, page_size, sales, [out])
+    == gain_of(pushed, page_size, sales, rival) + gain_of(pushed, page_size, sales, [new])
+
+  if not sales.is_empty() {
+    gain_of_swap(pushed, page_size, sales[..sales.size - 1], rival, out, new)
+  }
+}
+
+// If a rival does as well without a chosen item, what it has instead gains as much, or else
+// swapping the two would beat the best. So only their PLUs put them in order.
+proof fn equals_have_higher_plus(
+  home: [Tile],
+  page_size: PageSize,
+  sales: [Sale],
+  ranked: [Sale],
+  blanks: [Tile],
+  pushed: [Tile],
+  chosen: [Plu],
+  rival: [Plu],
+) {
+  require 1 <= blanks.size <= sales.size and every tile in blanks { tile is :blank }
+  require blanks.size + home[..min(page_size, home.size)].count(tile => tile.is_pinned())
+    <= page_size
+  require pushed == dealt(home, blanks + movable(home))
+  require has_no_repeats(sales) and is_permutation(ranked, sales)
+  require is_ranked(pushed, page_size, ranked) and ties_go_by_plu(pushed, page_size, ranked)
+  require chosen == ranked[..blanks.size].map(sale => sale.plu) and rival.size == blanks.size
+  require taps_spent(changed_by(home, chosen), page_size, sales)
+    == taps_spent(changed_by(home, rival), page_size, sales)
+  claim has_lower_plus(chosen, rival, sales)
+
+  spent_with(home, page_size, sales, blanks, pushed, rival)
+  prove every i in 0..blanks.size, j in blanks.size..ranked.size {
+    if not rival.has(ranked[i].plu) and rival.has(ranked[j].plu) { ranked[i].plu < ranked[j].plu }
+  } by {
+    other = swapped(rival, ranked[j].plu, ranked[i].plu)
+    top_gains_are_best(home, page_size, sales, ranked, blanks, pushed, chosen, other)
+    spent_with(home, page_size, sales, blanks, pushed, other)
+    gain_of_swap(pushed, page_size, sales, rival, ranked[j].plu, ranked[i].plu)
+    gain_of_one(pushed, page_size, sales, ranked[i])
+    gain_of_one(pushed, page_size, sales, ranked[j])
+  }
+}
