@@ -4,7 +4,7 @@ part proofs/best_choice
 import ./names { Plu }
 import ./savings { Sale, Savings, reaches_all, taps_spent }
 import ./taps { taps_behind, taps_to }
-import ./tiles { ItemTile, PageSize, Tile, arrange, dealt, movable, reaches }
+import ./tiles { ItemTile, PageSize, Tile, arrange, dealt, has_same_pins, movable, reaches }
 
 // How many shortcuts fit beside the first page's pins.
 pub fn room(home: [Tile], page_size: PageSize) -> Int {
@@ -22,6 +22,12 @@ pub spec fn changed_by(home: [Tile], shortcuts: [Plu]) -> [Tile] {
   if shortcuts.is_empty() { home } else { dealt(home, tiles_for(shortcuts) + movable(home)) }
 }
 
+// Whether the shortcuts are all that's new. Each pinned tile is in its slot, and the others follow
+// the shortcuts in their old order. Submenus are compared whole, so the pins inside them stay too.
+pub spec fn only_adds(before: [Tile], after: [Tile], shortcuts: [Plu]) -> Bool {
+  has_same_pins(before, after) and movable(after) == tiles_for(shortcuts) + movable(before)
+}
+
 // Puts shortcuts in the first slots that aren't pinned, and pushes the unpinned tiles back.
 pub fn with_shortcuts(home: [Tile], shortcuts: [Plu]) -> List<Tile> {
   claim result == changed_by(home, shortcuts)
@@ -29,14 +35,12 @@ pub fn with_shortcuts(home: [Tile], shortcuts: [Plu]) -> List<Tile> {
     reaches(result, plu) == (reaches(home, plu) or shortcuts.has(plu))
   }
 
-  claim every slot, tile in home {
-    if tile.is_pinned() { slot < result.size and result[slot] == tile }
-  }
-
-  // Submenus are carried over whole, so the pins inside them stay too.
+  claim only_adds(home, result, shortcuts)
   claim every tile in home { tile is :blank or result.has(tile) }
 
   if shortcuts.is_empty() { return home }
+  proof tiles.dealing_keeps_pins(home, tiles_for(shortcuts) + movable(home))
+  proof tiles.dealing_keeps_order(home, tiles_for(shortcuts) + movable(home))
   arrange(home, shortcuts.map(plu => Tile.item(ItemTile { plu })))
 }
 
@@ -130,10 +134,7 @@ pub fn propose(home: [Tile], page_size: PageSize, sales: [Sale], limit: Size) ->
   claim result.home == changed_by(home, result.shortcuts)
   claim every plu in result.shortcuts { taps_to(result.home, page_size, plu) == 1 }
   claim every plu: Plu { reaches(result.home, plu) == reaches(home, plu) }
-  claim every slot, tile in home {
-    if tile.is_pinned() { slot < result.home.size and result.home[slot] == tile }
-  }
-
+  claim only_adds(home, result.home, result.shortcuts)
   claim every tile in home { tile is :blank or result.home.has(tile) }
   claim result.savings == savings.compare(home, result.home, page_size, sales)
   claim result.savings.taps_saved
@@ -162,6 +163,7 @@ pub fn propose(home: [Tile], page_size: PageSize, sales: [Sale], limit: Size) ->
   var least = savings.total_taps(home, page_size, sales)
   for count in 1..most + 1 {
     invariant best.size < count and best_home == changed_by(home, best)
+    invariant only_adds(home, best_home, best)
     invariant least == taps_spent(best_home, page_size, sales)
     invariant every rival: List<Plu> {
       if rival.size < count {

@@ -1,5 +1,7 @@
 // Menus and their tiles. A tile's index in its menu is its slot, and slots fill one page after
 // another: with 6 tiles to a page, slot 7 is the second tile of the second page.
+part proofs/dealing
+
 import json { Json }
 import ./names { Name, Plu }
 
@@ -17,6 +19,8 @@ pub fn Tile.is_pinned(self) -> Bool {
     :menu(menu) => menu.is_pinned
   }
 }
+
+pub fn Tile.is_movable(self) -> Bool { self is not :blank and not @is_pinned() }
 
 // Whether the tile is the item, or opens menus that end in it.
 pub spec fn leads_to(tile: Tile, plu: Plu) -> Bool {
@@ -39,8 +43,25 @@ pub spec fn dealt(tiles: [Tile], waiting: [Tile]) -> [Tile] {
   [waiting[0]] + dealt(tiles[1..], waiting[1..])
 }
 
-pub spec fn movable(tiles: [Tile]) -> [Tile] {
-  tiles.filter(tile => tile is not :blank and not tile.is_pinned())
+pub spec fn movable(tiles: [Tile]) -> [Tile] { tiles.filter(tile => tile.is_movable()) }
+
+// Whether both have the same pinned tiles, each in the same slot.
+pub spec fn has_same_pins(a: [Tile], b: [Tile]) -> Bool {
+  (every slot, tile in a {
+    if tile.is_pinned() { slot < b.size and b[slot] == tile }
+  })
+    and every slot, tile in b {
+      if tile.is_pinned() { slot < a.size and a[slot] == tile }
+    }
+}
+
+// Whether every blank is needed: a pinned tile comes after it, and no tile that could fill it does.
+pub spec fn has_no_gaps(tiles: [Tile]) -> Bool {
+  tiles.last() is not some(:blank) and every later, tile in tiles {
+    if tile.is_movable() {
+      every slot in 0..later { tiles[slot] is not :blank }
+    }
+  }
 }
 
 // Leaves the pinned tiles where they are, and fills the other slots in order: first with `front`,
@@ -59,7 +80,7 @@ pub fn arrange(tiles: [Tile], front: [Tile]) -> List<Tile> {
     == front.count(tile => tile is not :blank) + tiles.count(tile => tile is not :blank)
 
   var waiting = copy front
-  waiting.append(tiles.filter(tile => tile is not :blank and not tile.is_pinned()))
+  waiting.append(tiles.filter(tile => tile.is_movable()))
   pins_end = if tiles.find_last_where(tile => tile.is_pinned()) is some(slot) {
     slot + 1
   } else {
@@ -92,11 +113,9 @@ pub fn arrange(tiles: [Tile], front: [Tile]) -> List<Tile> {
 
   prove tiles[pins_end..].count(tile => tile.is_pinned()) == 0
   prove tiles.count(tile => tile is not :blank)
-    == tiles.count(tile => tile.is_pinned())
-      + tiles.count(tile => tile is not :blank and not tile.is_pinned())
+    == tiles.count(tile => tile.is_pinned()) + tiles.count(tile => tile.is_movable())
   prove waiting.count(tile => tile is not :blank)
-    == front.count(tile => tile is not :blank)
-      + tiles.count(tile => tile is not :blank and not tile.is_pinned())
+    == front.count(tile => tile is not :blank) + tiles.count(tile => tile.is_movable())
   arranged.extend(waiting[placed..])
   arranged
 }

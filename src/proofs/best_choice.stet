@@ -38,23 +38,6 @@ proof fn alike_take_the_same_taps(a: [Tile], b: [Tile], page_size: PageSize, plu
   }
 }
 
-// The waiting tile `at` lands in the first `slots`, if their pins leave it room.
-proof fn lands_early(home: [Tile], waiting: [Tile], at: Int, slots: Int) {
-  require 0 <= at < waiting.size and slots >= 0
-  require at + home[..min(slots, home.size)].count(tile => tile.is_pinned()) < slots
-  claim any slot in 0..min(slots, dealt(home, waiting).size) {
-    dealt(home, waiting)[slot] == waiting[at]
-  }
-
-  if home.any(tile => tile.is_pinned()) {
-    if home[0].is_pinned() {
-      lands_early(home[1..], waiting, at, slots - 1)
-    } else if at > 0 {
-      lands_early(home[1..], waiting[1..], at - 1, slots - 1)
-    }
-  }
-}
-
 proof fn first_page_takes_one_tap(home: [Tile], page_size: PageSize, plu: Plu, slot: Int) {
   require 0 <= slot < min(page_size, home.size) and home[slot] == :item(ItemTile { plu })
   claim taps_to(home, page_size, plu) == 1
@@ -71,7 +54,7 @@ proof fn shortcut_takes_one_tap(home: [Tile], page_size: PageSize, shortcuts: [P
   claim taps_to(changed_by(home, shortcuts), page_size, shortcuts[at]) == 1
 
   changed = changed_by(home, shortcuts)
-  lands_early(home, tiles_for(shortcuts) + movable(home), at, page_size)
+  tiles.lands_early(home, tiles_for(shortcuts) + movable(home), at, page_size)
   prove every slot in 0..min(page_size, changed.size) {
     if changed[slot] == :item(ItemTile { plu: shortcuts[at] }) {
       taps_to(changed, page_size, shortcuts[at]) == 1
