@@ -1,15 +1,13 @@
 // Turns head office's menu into the one that a store's checkouts show.
-import ./names { Name, Plu }
-import ./tiles { ItemTile, Menu, Tile, arrange, leads_to, reaches }
+part proofs/trimming
 
-// Whether this menu, or one inside it, has that name and a pinned tile in that slot which leads to
-// the item.
-pub spec fn has_pin(menu: Menu, name: Name, slot: Int, plu: Plu) -> Bool {
-  is_here = menu.name == name
-    and 0 <= slot < menu.tiles.size
-    and menu.tiles[slot].is_pinned()
-    and leads_to(menu.tiles[slot], plu)
-  is_here or any tile in menu.tiles { tile is :menu(inner) and has_pin(inner, name, slot, plu) }
+import ./layout_rules {
+  is_choice, is_pinned_choice, is_skipped, keeps_order, keeps_pins, stands_for, unpinned_choices,
+}
+import ./names { Plu }
+import ./tiles {
+  ItemTile, Menu, Tile, arrange, dealing_keeps_order, dealing_keeps_pins, dealing_leaves_no_gaps,
+  place_in_order, dealt, has_no_gaps, leads_to, movable, reaches,
 }
 
 // Whether every menu from this tile down offers a real choice, or else holds a pinned tile.
@@ -37,13 +35,8 @@ fn trim(tile: Tile, range: Set<Plu>) -> Tile {
 
   claim result is :blank or result.is_pinned() == tile.is_pinned()
   claim is_tidy(result)
-  claim if tile is :menu(before) {
-    every name: Name, slot: Int, plu: Plu {
-      if has_pin(before, name, slot, plu) and range.has(plu) {
-        result is :menu(after) and has_pin(after, name, slot, plu)
-      }
-    }
-  }
+  claim (result is not :blank) == is_choice(tile, range)
+  claim result is :blank or stands_for(result, tile, range)
 
   match tile {
     :blank => :blank
@@ -51,14 +44,24 @@ fn trim(tile: Tile, range: Set<Plu>) -> Tile {
     :menu(menu) => {
       var kept = List<Tile>()
       for inner in menu.tiles { kept.push(trim(inner, range)) }
+      prove are_trimmed(kept, menu.tiles, range)
+      proof counts_choices(kept, menu.tiles, range)
       choices = kept.filter(inner => inner is not :blank)
       if choices.is_empty() { return :blank }
 
       // Skipping a menu moves its choice to the menu above, which a pin forbids.
       if choices.size == 1 and not choices[0].is_pinned() {
+        proof skipping_keeps_the_choice(
+          kept,
+          menu,
+          range,
+          choices[0],
+          with_pin(choices[0], menu.is_pinned),
+        )
         return with_pin(choices[0], menu.is_pinned)
       }
 
+      proof closing_up_keeps_choices(kept, menu.tiles, range)
       :menu(Menu { name: menu.name, is_pinned: menu.is_pinned, tiles: arrange(kept, []) })
     }
   }
@@ -94,19 +97,39 @@ pub fn unlisted(menu: Menu, range: [Plu]) -> List<Plu> {
   range.filter(plu => not listed.has(plu))
 }
 
-// Returns the store's home menu, which is the first that a shopper sees.
-pub fn for_store(menu: Menu, range: [Plu]) -> Menu {
-  claim every plu: Plu { reaches(result.tiles, plu) == range.has(plu) }
-  claim is_tidy(:menu(result)) or result.tiles is [] | [:item(_)]
-  claim every name: Name, slot: Int, plu: Plu {
-    if has_pin(menu, name, slot, plu) and range.has(plu) { has_pin(result, name, slot, plu) }
-  }
+// Head office's menu, with the items that it leaves out in a last submenu.
+pub fn with_unlisted(menu: Menu, range: [Plu]) -> Menu {
+  claim result.name == menu.name and not result.is_pinned
+  claim result.tiles.size == menu.tiles.size + 1 and result.tiles[..menu.tiles.size] == menu.tiles
+  claim result.tiles.last() is some(:menu(other))
+    and other.name == "Other"
+    and not other.is_pinned
+    and other.tiles == unlisted(menu, range).map(plu => Tile.item(ItemTile { plu }))
 
   others: List<Tile> = unlisted(menu, range).map(plu => Tile.item(ItemTile { plu }))
   var whole = Menu { name: menu.name, tiles: menu.tiles }
   whole.tiles.push(:menu(Menu { name: "Other", tiles: others }))
+  whole
+}
 
-  match trim(:menu(whole), Set.of(range)) {
+// Whether `home` is the store's version of head office's home menu. It can't be skipped in favor of
+// an item, or removed, since a checkout has to start somewhere.
+pub spec fn is_home_for(home: Menu, whole: Menu, range: Set<Plu>) -> Bool {
+  if not is_choice(:menu(whole), range) { return home.name == whole.name and home.tiles is [] }
+  stands_for(:menu(home), :menu(whole), range)
+    or (home.name == whole.name
+      and home.tiles is [:item(only)]
+      and not only.is_pinned
+      and stands_for(:item(only), :menu(whole), range))
+}
+
+// Returns the store's home menu, which is the first that a shopper sees.
+pub fn for_store(menu: Menu, range: [Plu]) -> Menu {
+  claim every plu: Plu { reaches(result.tiles, plu) == range.has(plu) }
+  claim is_tidy(:menu(result)) or result.tiles is [] | [:item(_)]
+  claim is_home_for(result, with_unlisted(menu, range), Set.of(range)) and not result.is_pinned
+
+  match trim(:menu(with_unlisted(menu, range)), Set.of(range)) {
     :blank => Menu { name: menu.name, tiles: [] }
     :item(item) => Menu { name: menu.name, tiles: [:item(item)] }
     :menu(home) => home

@@ -35,6 +35,20 @@ test "a pinned tile that leads to nothing in the range gives up its slot" {
   expect for_store(home([pinned_item(1), item(2), item(3)]), [2, 3]) == home([item(2), item(3)])
 }
 
+test "menus that share a name each keep their own pins" {
+  organic = menu("Organic", [item(1), pinned_item(2), item(3)])
+  full = home([menu("Fruit", [organic, item(4)]), menu("Vegetables", [item(5), organic])])
+  trimmed = menu("Organic", [item(3), pinned_item(2)])
+  expect for_store(full, [2, 3, 4, 5])
+    == home([menu("Fruit", [trimmed, item(4)]), menu("Vegetables", [item(5), trimmed])])
+}
+
+test "two pinned tiles that lead to the same item aren't swapped" {
+  full = home([pinned_menu("A", [item(1), item(2)]), item(3), pinned_item(1)])
+  expect for_store(full, [1, 2])
+    == home([pinned_menu("A", [item(1), item(2)]), :blank, pinned_item(1)])
+}
+
 test "items that the menu leaves out go at the end" {
   full = home([item(1)])
   expect for_store(full, [1, 8, 9]) == home([item(1), menu("Other", [item(8), item(9)])])

@@ -5,7 +5,7 @@ import server/db
 import server/http
 import server/verbs { Verbs }
 import ./access { AtStore, Item }
-import ./layout { has_pin }
+import ./layout
 import ./menus
 import ./names { Name, Plu }
 import ./savings { Sale, taps_spent }
@@ -40,11 +40,8 @@ fn plan(setup: Setup, totals: Totals, limit: Size) -> Plan {
   claim result.proposal.savings.taps_saved
     == taps_spent(result.before.tiles, page_size, sales)
       - taps_spent(result.after.tiles, page_size, sales)
-  claim every name: Name, slot: Int, plu: Plu {
-    if has_pin(setup.design.home(), name, slot, plu) and setup.range.has(plu) {
-      has_pin(result.after, name, slot, plu)
-    }
-  }
+  claim result.after.name == result.before.name and not result.after.is_pinned
+  claim shortcuts.only_adds(result.before.tiles, result.after.tiles, result.proposal.shortcuts)
 
   before = layout.for_store(setup.design.home(), setup.range.keys())
   proposal = shortcuts.propose(
@@ -54,20 +51,7 @@ fn plan(setup: Setup, totals: Totals, limit: Size) -> Plan {
     limit,
   )
   after = Menu { name: before.name, tiles: proposal.home }
-  proof pins_carry_over(before, after)
   Plan { before, after, proposal }
-}
-
-proof fn pins_carry_over(before: Menu, after: Menu) {
-  require after.name == before.name
-  require every slot, tile in before.tiles {
-    if tile.is_pinned() { slot < after.tiles.size and after.tiles[slot] == tile }
-  }
-
-  require every tile in before.tiles { tile is :blank or after.tiles.has(tile) }
-  claim every name: Name, slot: Int, plu: Plu {
-    if has_pin(before, name, slot, plu) { has_pin(after, name, slot, plu) }
-  }
 }
 
 data ItemSaving {

@@ -1,0 +1,68 @@
+// How a store's menu has to correspond to head office's. Only claims use this. A tile is known by
+// where it is and never by its name, since two menus may share one.
+import ./names { Plu }
+import ./tiles { Menu, Tile, has_no_gaps, movable }
+
+// Whether the store sells the tile's item, or anything behind it.
+pub spec fn is_choice(tile: Tile, range: Set<Plu>) -> Bool {
+  match tile {
+    :blank => false
+    :item(item) => range.has(item.plu)
+    :menu(menu) => any inner in menu.tiles { is_choice(inner, range) }
+  }
+}
+
+pub spec fn is_pinned_choice(tile: Tile, range: Set<Plu>) -> Bool {
+  is_choice(tile, range) and tile.is_pinned()
+}
+
+pub spec fn unpinned_choices(tiles: [Tile], range: Set<Plu>) -> Int {
+  tiles.count(tile => is_choice(tile, range) and not tile.is_pinned())
+}
+
+pub spec fn is_skipped(menu: Menu, range: Set<Plu>) -> Bool {
+  unpinned_choices(menu.tiles, range) == 1
+    and not any tile in menu.tiles { is_pinned_choice(tile, range) }
+}
+
+// Whether `kept` is the store's version of head office's `tile`: the same item, the same menu with
+// all of its choices, or a skipped menu's single choice. The menu around it decides if it's pinned.
+pub spec fn stands_for(kept: Tile, tile: Tile, range: Set<Plu>) -> Bool {
+  match tile {
+    :blank => false
+    :item(item) => kept is :item(same) and same.plu == item.plu
+    :menu(menu) => if is_skipped(menu, range) {
+      every inner in menu.tiles {
+        if is_choice(inner, range) { stands_for(kept, inner, range) }
+      }
+    } else {
+      kept is :menu(same)
+        and same.name == menu.name
+        and keeps_pins(same.tiles, menu.tiles, range)
+        and keeps_order(same.tiles, menu.tiles, range)
+        and has_no_gaps(same.tiles)
+    }
+  }
+}
+
+// Whether each pinned choice is in its own slot, and nothing else is pinned.
+pub spec fn keeps_pins(kept: [Tile], tiles: [Tile], range: Set<Plu>) -> Bool {
+  (every slot, tile in tiles {
+    if is_pinned_choice(tile, range) {
+      slot < kept.size and kept[slot].is_pinned() and stands_for(kept[slot], tile, range)
+    }
+  })
+    and every slot, tile in kept {
+      if tile.is_pinned() { slot < tiles.size and is_pinned_choice(tiles[slot], range) }
+    }
+}
+
+// Whether the unpinned tiles are the unpinned choices, one for one and in the same order.
+pub spec fn keeps_order(kept: [Tile], tiles: [Tile], range: Set<Plu>) -> Bool {
+  movable(kept).size == unpinned_choices(tiles, range) and every slot, tile in tiles {
+    if is_choice(tile, range) and not tile.is_pinned() {
+      movable(kept).get(unpinned_choices(tiles[..slot], range)) is some(same)
+        and stands_for(same, tile, range)
+    }
+  }
+}

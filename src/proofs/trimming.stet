@@ -1,0 +1,89 @@
+// Why trimming each tile, and then skipping the menu or closing it up, follows layout_rules.stet.
+part of layout
+
+// Whether each tile has been replaced by the store's version of it, or by a blank, in the same
+// slot.
+spec fn are_trimmed(kept: [Tile], tiles: [Tile], range: Set<Plu>) -> Bool {
+  kept.size == tiles.size and every slot in 0..tiles.size {
+    if is_choice(tiles[slot], range) {
+      kept[slot] is not :blank
+        and kept[slot].is_pinned() == tiles[slot].is_pinned()
+        and stands_for(kept[slot], tiles[slot], range)
+    } else {
+      kept[slot] is :blank
+    }
+  }
+}
+
+proof fn counts_choices(kept: [Tile], tiles: [Tile], range: Set<Plu>) {
+  require are_trimmed(kept, tiles, range)
+  claim kept.count(tile => tile.is_movable()) == unpinned_choices(tiles, range)
+  claim kept.count(tile => tile is not :blank)
+    == unpinned_choices(tiles, range) + kept.count(tile => tile.is_pinned())
+
+  if not tiles.is_empty() {
+    counts_choices(kept[..kept.size - 1], tiles[..tiles.size - 1], range)
+  }
+}
+
+proof fn own_pin_is_ignored(a: Tile, b: Tile, tile: Tile, range: Set<Plu>) {
+  require differ_only_in_pin(a, b) and stands_for(a, tile, range)
+  claim stands_for(b, tile, range)
+
+  if tile is :menu(menu) and is_skipped(menu, range) {
+    prove every inner in menu.tiles {
+      if is_choice(inner, range) { stands_for(b, inner, range) }
+    } by {
+      own_pin_is_ignored(a, b, inner, range)
+    }
+  }
+}
+
+spec fn differ_only_in_pin(a: Tile, b: Tile) -> Bool {
+  match a {
+    :blank => b is :blank
+    :item(item) => b is :item(same) and same.plu == item.plu
+    :menu(menu) => b is :menu(same) and same.name == menu.name and identical(same.tiles, menu.tiles)
+  }
+}
+
+proof fn skipping_keeps_the_choice(
+  kept: [Tile],
+  menu: Menu,
+  range: Set<Plu>,
+  only: Tile,
+  moved: Tile,
+) {
+  require are_trimmed(kept, menu.tiles, range)
+  require kept.filter(tile => tile is not :blank) == [only] and not only.is_pinned()
+  require differ_only_in_pin(only, moved)
+  claim stands_for(moved, :menu(menu), range)
+
+  counts_choices(kept, menu.tiles, range)
+  prove every tile in kept { tile is :blank or tile == only }
+  prove is_skipped(menu, range)
+  prove stands_for(only, :menu(menu), range)
+  own_pin_is_ignored(only, moved, :menu(menu), range)
+}
+
+proof fn closing_up_keeps_choices(kept: [Tile], tiles: [Tile], range: Set<Plu>) {
+  require are_trimmed(kept, tiles, range)
+
+  spec closed = dealt(kept, movable(kept))
+  claim keeps_pins(closed, tiles, range)
+  claim keeps_order(closed, tiles, range)
+  claim has_no_gaps(closed)
+
+  dealing_keeps_pins(kept, movable(kept))
+  dealing_keeps_order(kept, movable(kept))
+  dealing_leaves_no_gaps(kept, movable(kept))
+  counts_choices(kept, tiles, range)
+  prove every slot, tile in tiles {
+    if is_choice(tile, range) and not tile.is_pinned() {
+      movable(kept).get(unpinned_choices(tiles[..slot], range)) == kept[slot]
+    }
+  } by {
+    counts_choices(kept[..slot], tiles[..slot], range)
+    place_in_order(kept, slot)
+  }
+}
