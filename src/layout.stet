@@ -5,9 +5,11 @@ import ./layout_rules {
   is_choice, is_pinned_choice, is_skipped, keeps_order, keeps_pins, stands_for, unpinned_choices,
 }
 import ./names { Plu }
+import ./taps { is_no_slower, is_within, takes_the_best_tile, taps_behind, taps_to }
 import ./tiles {
-  ItemTile, Menu, Tile, arrange, dealing_keeps_order, dealing_keeps_pins, dealing_leaves_no_gaps,
-  place_in_order, dealt, has_no_gaps, leads_to, movable, reaches,
+  PageSize, closing_up_moves_nothing_back, ItemTile, Menu, Tile, arrange, dealing_keeps_order,
+  dealing_keeps_pins, dealing_leaves_no_gaps, place_in_order, dealt, has_no_gaps, leads_to, movable,
+  reaches,
 }
 
 // Whether every menu from this tile down offers a real choice, or else holds a pinned tile.
@@ -16,6 +18,15 @@ pub spec fn is_tidy(tile: Tile) -> Bool {
   is_worth_a_tap = menu.tiles.count(inner => inner is not :blank) >= 2
     or any inner in menu.tiles { inner.is_pinned() }
   is_worth_a_tap and every inner in menu.tiles { is_tidy(inner) }
+}
+
+// Whether no item in the range is farther behind `kept` than behind `tile`, at any size of page.
+spec fn is_as_quick(kept: Tile, tile: Tile, range: Set<Plu>) -> Bool {
+  every page_size: PageSize, plu: Plu {
+    if range.has(plu) {
+      is_no_slower(taps_behind(kept, page_size, plu), taps_behind(tile, page_size, plu))
+    }
+  }
 }
 
 fn with_pin(take tile: Tile, is_pinned: Bool) -> Tile {
@@ -37,6 +48,7 @@ fn trim(tile: Tile, range: Set<Plu>) -> Tile {
   claim is_tidy(result)
   claim (result is not :blank) == is_choice(tile, range)
   claim result is :blank or stands_for(result, tile, range)
+  claim is_as_quick(result, tile, range)
 
   match tile {
     :blank => :blank
@@ -51,18 +63,16 @@ fn trim(tile: Tile, range: Set<Plu>) -> Tile {
 
       // Skipping a menu moves its choice to the menu above, which a pin forbids.
       if choices.size == 1 and not choices[0].is_pinned() {
-        proof skipping_keeps_the_choice(
-          kept,
-          menu,
-          range,
-          choices[0],
-          with_pin(choices[0], menu.is_pinned),
-        )
-        return with_pin(choices[0], menu.is_pinned)
+        moved = with_pin(choices[0], menu.is_pinned)
+        proof skipping_keeps_the_choice(kept, menu, range, choices[0], moved)
+        proof skipping_adds_no_tap(kept, menu, range, choices[0], moved)
+        return moved
       }
 
+      closed = Menu { name: menu.name, is_pinned: menu.is_pinned, tiles: arrange(kept, []) }
       proof closing_up_keeps_choices(kept, menu.tiles, range)
-      :menu(Menu { name: menu.name, is_pinned: menu.is_pinned, tiles: arrange(kept, []) })
+      proof closing_up_adds_no_tap(kept, menu, range, closed)
+      :menu(closed)
     }
   }
 }
@@ -128,6 +138,13 @@ pub fn for_store(menu: Menu, range: [Plu]) -> Menu {
   claim every plu: Plu { reaches(result.tiles, plu) == range.has(plu) }
   claim is_tidy(:menu(result)) or result.tiles is [] | [:item(_)]
   claim is_home_for(result, with_unlisted(menu, range), Set.of(range)) and not result.is_pinned
+
+  // Nothing takes more taps than it would in head office's own menu.
+  claim every page_size: PageSize, plu: Plu {
+    if range.has(plu) {
+      is_no_slower(taps_to(result.tiles, page_size, plu), taps_to(menu.tiles, page_size, plu))
+    }
+  }
 
   match trim(:menu(with_unlisted(menu, range)), Set.of(range)) {
     :blank => Menu { name: menu.name, tiles: [] }

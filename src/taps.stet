@@ -36,6 +36,25 @@ pub spec fn taps_to(tiles: [Tile], page_size: PageSize, plu: Plu) -> Int? {
   fewer(taps_to(tiles[..slot], page_size, plu), by_last)
 }
 
+// Whether there's a route, and it takes at most `most` taps.
+pub spec fn is_within(taps: Int?, most: Int) -> Bool { taps is some(count) and count <= most }
+
+// Whether an item that took `before` taps can still be reached, in no more.
+pub spec fn is_no_slower(after: Int?, before: Int?) -> Bool {
+  count = before else return true
+  is_within(after, count)
+}
+
+pub proof fn takes_the_best_tile(tiles: [Tile], page_size: PageSize, plu: Plu, most: Int) {
+  claim is_within(taps_to(tiles, page_size, plu), most) == any slot, tile in tiles {
+    is_within(taps_behind(tile, page_size, plu), most - slot / page_size - 1)
+  }
+
+  if not tiles.is_empty() {
+    takes_the_best_tile(tiles[..tiles.size - 1], page_size, plu, most)
+  }
+}
+
 // ## Counting them
 
 // Walks a menu that took `spent` taps to open, and records each route that beats the best so far.

@@ -5,13 +5,14 @@ part of layout
 // slot.
 spec fn are_trimmed(kept: [Tile], tiles: [Tile], range: Set<Plu>) -> Bool {
   kept.size == tiles.size and every slot in 0..tiles.size {
-    if is_choice(tiles[slot], range) {
-      kept[slot] is not :blank
-        and kept[slot].is_pinned() == tiles[slot].is_pinned()
-        and stands_for(kept[slot], tiles[slot], range)
-    } else {
-      kept[slot] is :blank
-    }
+    is_as_quick(kept[slot], tiles[slot], range)
+      and if is_choice(tiles[slot], range) {
+        kept[slot] is not :blank
+          and kept[slot].is_pinned() == tiles[slot].is_pinned()
+          and stands_for(kept[slot], tiles[slot], range)
+      } else {
+        kept[slot] is :blank
+      }
   }
 }
 
@@ -85,5 +86,38 @@ proof fn closing_up_keeps_choices(kept: [Tile], tiles: [Tile], range: Set<Plu>) 
   } by {
     counts_choices(kept[..slot], tiles[..slot], range)
     place_in_order(kept, slot)
+  }
+}
+
+// ## Taps
+
+proof fn skipping_adds_no_tap(kept: [Tile], menu: Menu, range: Set<Plu>, only: Tile, moved: Tile) {
+  require are_trimmed(kept, menu.tiles, range)
+  require kept.filter(tile => tile is not :blank) == [only] and differ_only_in_pin(only, moved)
+  claim is_as_quick(moved, :menu(menu), range)
+
+  prove every tile in kept { tile is :blank or tile == only }
+  prove every page_size: PageSize, plu: Plu {
+    if range.has(plu) {
+      is_no_slower(taps_behind(only, page_size, plu), taps_to(menu.tiles, page_size, plu))
+    }
+  } by {
+    takes_the_best_tile(menu.tiles, page_size, plu, taps_to(menu.tiles, page_size, plu) else 0)
+  }
+}
+
+proof fn closing_up_adds_no_tap(kept: [Tile], menu: Menu, range: Set<Plu>, closed: Menu) {
+  require are_trimmed(kept, menu.tiles, range) and closed.tiles == dealt(kept, movable(kept))
+  claim is_as_quick(:menu(closed), :menu(menu), range)
+
+  closing_up_moves_nothing_back(kept)
+  prove every page_size: PageSize, plu: Plu {
+    if range.has(plu) {
+      is_no_slower(taps_to(closed.tiles, page_size, plu), taps_to(menu.tiles, page_size, plu))
+    }
+  } by {
+    most = taps_to(menu.tiles, page_size, plu) else 0
+    takes_the_best_tile(menu.tiles, page_size, plu, most)
+    takes_the_best_tile(closed.tiles, page_size, plu, most)
   }
 }
