@@ -99,6 +99,7 @@ pub fn items_in(menu: Menu) -> Set<Plu> {
 
 // The items in the range that head office's menu leaves out.
 pub fn unlisted(menu: Menu, range: [Plu]) -> List<Plu> {
+  claim result == range.filter(plu => not reaches(menu.tiles, plu))
   claim every plu: Plu {
     result.has(plu) == (range.has(plu) and not reaches(menu.tiles, plu))
   }
@@ -109,6 +110,7 @@ pub fn unlisted(menu: Menu, range: [Plu]) -> List<Plu> {
 
 // Head office's menu, with the items that it leaves out in a last submenu.
 pub fn with_unlisted(menu: Menu, range: [Plu]) -> Menu {
+  claim every plu in range { reaches(result.tiles, plu) }
   claim result.name == menu.name and not result.is_pinned
   claim result.tiles.size == menu.tiles.size + 1 and result.tiles[..menu.tiles.size] == menu.tiles
   claim result.tiles.last() is some(:menu(other))

@@ -1,6 +1,9 @@
 // A menu as the checkout shows it: in pages, with a name on every tile.
+part proofs/counting_pages
+
 import json { Json }
 import ./names { Name, Plu }
+import ./taps { is_within, takes_the_best_tile, taps_behind, taps_to }
 import ./tiles { Menu, PageSize, Tile }
 
 pub type ShownTile = blank | item(ShownItem) | menu(Screen)
@@ -16,6 +19,37 @@ pub spec fn fits(screen: Screen, page_size: PageSize) -> Bool {
       if shown is :menu(inner) { fits(inner, page_size) }
     }
   }
+}
+
+// Whether each item on this screen, or on any behind it, is in `item_names` and has that name.
+pub spec fn has_names(screen: Screen, item_names: Map<Plu, Name>) -> Bool {
+  every page in screen.pages {
+    every shown in page {
+      match shown {
+        :blank => true
+        :item(item) => item_names.get(item.plu) == item.name
+        :menu(inner) => has_names(inner, item_names)
+      }
+    }
+  }
+}
+
+// Whether a shopper who has only these pages to go by can ring the item up in at most `most` taps.
+pub spec fn can_ring_up(screen: Screen, plu: Plu, most: Int) -> Bool {
+  any turns, page in screen.pages {
+    any shown in page {
+      match shown {
+        :blank => false
+        :item(item) => item.plu == plu and turns + 1 <= most
+        :menu(inner) => can_ring_up(inner, plu, most - turns - 1)
+      }
+    }
+  }
+}
+
+// Whether the item can be rung up in that many taps, and in no fewer.
+pub spec fn takes(screen: Screen, plu: Plu, taps: Int) -> Bool {
+  can_ring_up(screen, plu, taps) and not can_ring_up(screen, plu, taps - 1)
 }
 
 // Whether each of the menu's tiles is on the page and in the position that its slot gives, and
@@ -47,13 +81,21 @@ pub spec fn shows_tile(shown: ShownTile, tile: Tile, page_size: PageSize) -> Boo
 // `item_names` has a name for every item in the menu.
 pub fn show(menu: Menu, page_size: PageSize, item_names: Map<Plu, Name>) -> Screen {
   claim fits(result, page_size) and shows(result, menu, page_size)
+  claim has_names(result, item_names)
+  claim every plu: Plu {
+    if taps_to(menu.tiles, page_size, plu) is some(count) { takes(result, plu, count) }
+  }
 
   var shown = List<ShownTile>()
   for slot, tile in menu.tiles {
     invariant shown.size == slot
     invariant every at in 0..slot { shows_tile(shown[at], menu.tiles[at], page_size) }
     invariant every each in shown {
-      if each is :menu(inner) { fits(inner, page_size) }
+      match each {
+        :blank => true
+        :item(item) => item_names.get(item.plu) == item.name
+        :menu(inner) => fits(inner, page_size) and has_names(inner, item_names)
+      }
     }
 
     shown.push(match tile {
@@ -64,5 +106,12 @@ pub fn show(menu: Menu, page_size: PageSize, item_names: Map<Plu, Name>) -> Scre
     })
   }
 
-  Screen { name: menu.name, is_pinned: menu.is_pinned, pages: tiles.pages(shown, page_size) }
+  screen = Screen {
+    name: menu.name,
+    is_pinned: menu.is_pinned,
+    pages: tiles.pages(shown, page_size),
+  }
+
+  proof pages_take_the_counted_taps(screen, menu, page_size)
+  screen
 }

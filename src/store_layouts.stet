@@ -9,9 +9,9 @@ import ./layout
 import ./menus { Design }
 import ./names { Name, Plu }
 import ./ranges
-import ./screens { Screen, fits, shows }
+import ./screens { Screen, fits, has_names, shows, takes }
 import ./taps { taps_to }
-import ./tiles { PageSize }
+import ./tiles { Menu, PageSize, reaches }
 
 pub fn add_routes(edit router: http.Router<Text>) {
   router.query("GET /stores/:store/layout", show_layout)
@@ -25,33 +25,34 @@ pub fn read_setup(edit tx: Tx, at: AtStore) -> Setup {
   Setup { design, range: Map.of(ranges.items_of(edit tx, at), item => (item.plu, copy item.name)) }
 }
 
-data ItemTaps { plu: Plu, name: Name, taps: Int }
+// The store's home menu, without shortcuts.
+pub fn Setup.home(self) -> Menu { layout.for_store(@design.home(), @range.keys()) }
 
-data Layout is Json {
+pub data ItemTaps { plu: Plu, name: Name, taps: Int }
+
+pub data Layout is Json {
   tiles_per_page: PageSize,
   items: List<ItemTaps>,
   not_in_menu: List<Plu>,
   home: Screen,
 }
 
-fn lay_out(setup: Setup) -> Layout {
-  claim fits(result.home, setup.design.tiles_per_page)
-  claim shows(
-    result.home,
-    layout.for_store(setup.design.home(), setup.range.keys()),
-    setup.design.tiles_per_page,
-  )
+pub fn lay_out(setup: Setup) -> Layout {
+  claim result.tiles_per_page == setup.design.tiles_per_page
+  claim fits(result.home, result.tiles_per_page) and has_names(result.home, setup.range)
+  claim shows(result.home, setup.home(), result.tiles_per_page)
+  claim result.not_in_menu == setup.range.keys().filter(plu => not reaches(setup.design.tiles, plu))
+
+  // Each item in the range is listed, with the taps that it takes on the pages of this same reply.
   claim result.items.map(item => item.plu) == setup.range.keys()
   claim every item in result.items {
-    taps_to(
-      layout.for_store(setup.design.home(), setup.range.keys()).tiles,
-      setup.design.tiles_per_page,
-      item.plu,
-    ) == item.taps
+    setup.range.get(item.plu) == item.name
+      and takes(result.home, item.plu, item.taps)
+      and taps_to(setup.home().tiles, result.tiles_per_page, item.plu) == item.taps
   }
 
   (page_size, plus) = (setup.design.tiles_per_page, setup.range.keys())
-  home = layout.for_store(setup.design.home(), plus)
+  home = setup.home()
   counted = taps.count(home.tiles, page_size)
   Layout {
     tiles_per_page: page_size,
