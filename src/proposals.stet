@@ -8,10 +8,11 @@ import ./access { AtStore, Item }
 import ./layout
 import ./menus
 import ./names { Name, Plu }
-import ./savings { Sale, taps_spent }
-import ./screens { Screen, fits, shows }
+import ./savings { Line, Sale, taps_spent }
+import ./screens { Screen, fits, has_names, shows, takes }
 import ./shortcuts { has_no_repeats }
-import ./store_layouts { Setup }
+import ./store_layouts { Setup, lay_out }
+import ./taps { taps_to }
 import ./tiles { Menu, PageSize, reaches }
 import ./weekly_sales { Day, Season, Totals }
 
@@ -28,32 +29,6 @@ fn sales_in_range(setup: Setup, totals: Totals) -> List<Sale> {
   setup.range.keys().map(plu => Sale { plu, count: totals.counts.get(plu) else 0 })
 }
 
-// A store's home menu without shortcuts, and with them.
-data Plan { before: Menu, after: Menu, proposal: shortcuts.Proposal }
-
-fn plan(setup: Setup, totals: Totals, limit: Size) -> Plan {
-  spec page_size = setup.design.tiles_per_page
-  spec sales = sales_in_range(setup, totals)
-  claim result.before == layout.for_store(setup.design.home(), setup.range.keys())
-  claim result.proposal == shortcuts.propose(result.before.tiles, page_size, sales, limit)
-  claim every plu: Plu { reaches(result.after.tiles, plu) == setup.range.has(plu) }
-  claim result.proposal.savings.taps_saved
-    == taps_spent(result.before.tiles, page_size, sales)
-      - taps_spent(result.after.tiles, page_size, sales)
-  claim result.after.name == result.before.name and not result.after.is_pinned
-  claim shortcuts.only_adds(result.before.tiles, result.after.tiles, result.proposal.shortcuts)
-
-  before = layout.for_store(setup.design.home(), setup.range.keys())
-  proposal = shortcuts.propose(
-    before.tiles,
-    setup.design.tiles_per_page,
-    sales_in_range(setup, totals),
-    limit,
-  )
-  after = Menu { name: before.name, tiles: proposal.home }
-  Plan { before, after, proposal }
-}
-
 data ItemSaving {
   plu: Plu,
   name: Name,
@@ -61,6 +36,35 @@ data ItemSaving {
   taps_before: Int,
   taps_after: Int,
   taps_saved: Int,
+}
+
+fn item_savings(lines: [Line], item_names: Map<Plu, Name>) -> List<ItemSaving> {
+  claim result.size == lines.size
+  claim every at, item in result {
+    item_names.get(item.plu) == item.name
+      and lines[at] == Line {
+        plu: item.plu,
+        sales: item.sales,
+        taps_before: item.taps_before,
+        taps_after: item.taps_after,
+        taps_saved: item.taps_saved,
+      }
+  }
+
+  claim result.sum(item => item.sales * item.taps_before)
+    == lines.sum(line => line.sales * line.taps_before)
+  claim result.sum(item => item.sales * item.taps_after)
+    == lines.sum(line => line.sales * line.taps_after)
+  claim result.sum(item => item.taps_saved) == lines.sum(line => line.taps_saved)
+
+  lines.map(line => ItemSaving {
+    plu: line.plu,
+    name: item_names[line.plu],
+    sales: line.sales,
+    taps_before: line.taps_before,
+    taps_after: line.taps_after,
+    taps_saved: line.taps_saved,
+  })
 }
 
 data Report is Json {
@@ -75,53 +79,103 @@ data Report is Json {
   home: Screen,
 }
 
-fn report(setup: Setup, totals: Totals, plan: Plan) -> Report {
-  spec saved = plan.proposal.savings
-  claim fits(result.home, setup.design.tiles_per_page)
-  claim shows(result.home, plan.after, setup.design.tiles_per_page)
-  claim result.shortcuts.map(item => item.plu) == plan.proposal.shortcuts
-  claim result.taps_before == saved.taps_before
-    and result.taps_after == saved.taps_after
-    and result.taps_saved == saved.taps_saved
-  claim result.items.size == saved.lines.size
-  claim every at, item in result.items {
-    saved.lines[at] == savings.Line {
-      plu: item.plu,
-      sales: item.sales,
-      taps_before: item.taps_before,
-      taps_after: item.taps_after,
-      taps_saved: item.taps_saved,
-    }
+// The sales that a proposal leaves out, because the store no longer has the item.
+fn sales_not_in_range(setup: Setup, totals: Totals) -> List<Sale> {
+  claim has_no_repeats(result)
+  claim every sale: Sale {
+    result.has(sale)
+      == (totals.counts.get(sale.plu) == sale.count and not setup.range.has(sale.plu))
   }
 
-  proposal = plan.proposal
+  totals.counts.keys()
+    .filter(plu => not setup.range.has(plu))
+    .map(plu => Sale { plu, count: totals.counts[plu] })
+}
+
+fn report(setup: Setup, totals: Totals, limit: Size) -> Report {
+  spec chosen = shortcuts.propose(
+    setup.home().tiles,
+    setup.design.tiles_per_page,
+    sales_in_range(setup, totals),
+    limit,
+  )
+  claim result.weeks == totals.weeks and result.not_in_range == sales_not_in_range(setup, totals)
+  claim result.tiles_per_page == setup.design.tiles_per_page
+  claim fits(result.home, result.tiles_per_page) and has_names(result.home, setup.range)
+
+  // The pages are the store's layout with the best shortcuts added, and each of those takes one
+  // tap.
+  claim result.shortcuts.map(item => item.plu) == chosen.shortcuts
+  claim shows(
+    result.home,
+    Menu { name: setup.home().name, tiles: chosen.home },
+    result.tiles_per_page,
+  )
+  claim every item in result.shortcuts {
+    setup.range.get(item.plu) == item.name and takes(result.home, item.plu, 1)
+  }
+
+  // Each item in the range is listed. Its taps before are those on the pages of the store's layout,
+  // and its taps after are those on the pages of this same reply.
+  claim result.items.map(item => item.plu) == setup.range.keys()
+  claim every item in result.items {
+    setup.range.get(item.plu) == item.name
+      and item.sales == (totals.counts.get(item.plu) else 0)
+      and takes(result.home, item.plu, item.taps_after)
+      and item.taps_saved == item.sales * (item.taps_before - item.taps_after)
+  }
+
+  claim if lay_out(setup) returns current {
+    every item in result.items { takes(current.home, item.plu, item.taps_before) }
+  }
+
+  claim result.taps_before == result.items.sum(item => item.sales * item.taps_before)
+  claim result.taps_after == result.items.sum(item => item.sales * item.taps_after)
+  claim result.taps_saved == result.items.sum(item => item.taps_saved)
+  claim result.taps_saved == result.taps_before - result.taps_after
+  claim result.taps_saved == chosen.savings.taps_saved
+  claim result.taps_saved > 0 or (result.taps_saved == 0 and result.shortcuts.is_empty())
+
+  (page_size, before) = (setup.design.tiles_per_page, setup.home())
+  proposal = shortcuts.propose(before.tiles, page_size, sales_in_range(setup, totals), limit)
+  home = screens.show(Menu { name: before.name, tiles: proposal.home }, page_size, setup.range)
+  items = item_savings(proposal.savings.lines, setup.range)
+  prove every item in items {
+    taps_to(setup.home().tiles, page_size, item.plu) == item.taps_before
+  }
+
+  prove every item in items { takes(home, item.plu, item.taps_after) }
   Report {
     weeks: totals.weeks,
     shortcuts: proposal.shortcuts.map(plu => Item { plu, name: setup.range[plu] }),
     taps_before: proposal.savings.taps_before,
     taps_after: proposal.savings.taps_after,
     taps_saved: proposal.savings.taps_saved,
-    items: proposal.savings.lines.map(line => ItemSaving {
-      plu: line.plu,
-      name: setup.range[line.plu],
-      sales: line.sales,
-      taps_before: line.taps_before,
-      taps_after: line.taps_after,
-      taps_saved: line.taps_saved,
-    }),
-    not_in_range: totals.counts.filter_map((plu, count) => if setup.range.has(plu) {
-      none
-    } else {
-      Sale { plu, count }
-    }),
-    tiles_per_page: setup.design.tiles_per_page,
-    home: screens.show(plan.after, setup.design.tiles_per_page, setup.range),
+    items,
+    not_in_range: sales_not_in_range(setup, totals),
+    tiles_per_page: page_size,
+    home,
   }
 }
 
 data Wanted is http.Query { from: Day, to: Day, max_shortcuts: Size? = none }
 
 fn show_proposal(at: AtStore, request: http.Request, wanted: Wanted) -> http.Response {
+  // The reply is the report on what was read, for the season and the limit that were asked for.
+  claim before weekly_sales.totals(_, _, season) {
+    season.from == wanted.from and season.to == wanted.to
+  }
+
+  claim before report(setup, totals, limit) {
+    (any store_layouts.read_setup(_, _) returned found { identical(found, setup) })
+      and (any weekly_sales.totals(_, _, _) returned found { identical(found, totals) })
+      and limit == (wanted.max_shortcuts else setup.design.tiles_per_page)
+  }
+
+  claim if succeeds {
+    any report(_, _, _) returned made { identical(result, http.json(200, menus.to_json(made))) }
+  }
+
   if wanted.to < wanted.from {
     fail error.bad_request("the season ends before it begins", code: "bad_season")
   }
@@ -132,8 +186,5 @@ fn show_proposal(at: AtStore, request: http.Request, wanted: Wanted) -> http.Res
   )
 
   limit = wanted.max_shortcuts else setup.design.tiles_per_page
-  http.json(
-    200,
-    request.compute(() => menus.to_json(report(setup, totals, plan(setup, totals, limit)))),
-  )
+  http.json(200, request.compute(() => menus.to_json(report(setup, totals, limit))))
 }

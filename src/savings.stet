@@ -45,6 +45,8 @@ pub fn compare(before: [Tile], after: [Tile], page_size: PageSize, sales: [Sale]
       and line.taps_saved == line.sales * (line.taps_before - line.taps_after)
   }
 
+  claim result.lines.sum(line => line.sales * line.taps_before) == result.taps_before
+  claim result.lines.sum(line => line.sales * line.taps_after) == result.taps_after
   claim result.lines.sum(line => line.taps_saved) == result.taps_saved
 
   (old_taps, new_taps) = (taps.count(before, page_size), taps.count(after, page_size))

@@ -26,7 +26,12 @@ pub fn read_setup(edit tx: Tx, at: AtStore) -> Setup {
 }
 
 // The store's home menu, without shortcuts.
-pub fn Setup.home(self) -> Menu { layout.for_store(@design.home(), @range.keys()) }
+pub fn Setup.home(self) -> Menu {
+  claim result == layout.for_store(Menu { name: @design.name, tiles: @design.tiles }, @range.keys())
+  claim every plu: Plu { reaches(result.tiles, plu) == @range.has(plu) }
+
+  layout.for_store(@design.home(), @range.keys())
+}
 
 pub data ItemTaps { plu: Plu, name: Name, taps: Int }
 
@@ -46,9 +51,13 @@ pub fn lay_out(setup: Setup) -> Layout {
   // Each item in the range is listed, with the taps that it takes on the pages of this same reply.
   claim result.items.map(item => item.plu) == setup.range.keys()
   claim every item in result.items {
-    setup.range.get(item.plu) == item.name
-      and takes(result.home, item.plu, item.taps)
-      and taps_to(setup.home().tiles, result.tiles_per_page, item.plu) == item.taps
+    setup.range.get(item.plu) == item.name and takes(result.home, item.plu, item.taps)
+  }
+
+  claim every plu: Plu {
+    if taps_to(setup.home().tiles, result.tiles_per_page, plu) is some(count) {
+      takes(result.home, plu, count)
+    }
   }
 
   (page_size, plus) = (setup.design.tiles_per_page, setup.range.keys())
@@ -63,5 +72,11 @@ pub fn lay_out(setup: Setup) -> Layout {
 }
 
 fn show_layout(at: AtStore, edit tx: Tx) -> http.Response {
+  claim if succeeds {
+    any read_setup(_, _) returned setup {
+      identical(result, http.json(200, menus.to_json(lay_out(setup))))
+    }
+  }
+
   http.json(200, menus.to_json(lay_out(read_setup(edit tx, at))))
 }
