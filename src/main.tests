@@ -4,8 +4,10 @@ import keys { FakeKeys }
 import tasks
 import server/access_test { Customer }
 import server/db { Schema }
+import server/request_search
 import server/scenarios { Reply, TestClient, anonymous, as_user, kill, start }
 import server/test_db
+import server/two_worlds
 
 with scenarios
 
@@ -52,6 +54,17 @@ test "a bad list of items saves nothing" {
     expect office().post("/items", `{"items":[{"plu":1,"name":" "}]}`).status() == 400
     expect office().post("/items", `{"items":[{"plu":0,"name":"A"}]}`).status() == 400
     expect test_db.rows("select plu from item").is_empty()
+  })
+}
+
+test "a name that Postgres can't hold is refused" {
+  with_server(() => {
+    add_standard_menu()
+    expect office().post("/items", `{"items":[{"plu":1,"name":"a\u0000"}]}`).status() == 400
+    expect office().put("/stores/a", `{"name":"a\u0000","menu":"standard"}`).status() == 400
+    expect office().put("/menus/a", menu_called(`a\u0000`)).status() == 400
+    expect office().put("/menus/a", menu_of(`{"type":"menu","name":"a\u0000","tiles":[]}`)).status()
+      == 400
   })
 }
 
@@ -162,6 +175,27 @@ test "a manager can't do head office's work" {
     expect leeds.get("/stores/leeds/managers").status() == 403
     expect leeds.post("/stores/leeds/managers", `{"name":"pal"}`).status() == 403
     expect leeds.delete("/stores/leeds/managers/leeds-manager").status() == 403
+  })
+}
+
+// The access test can't make up a tile, whose type contains itself, and says so in a note.
+test "only head office can save a menu, whatever its tiles" {
+  tile = each(
+    `{"type":"blank"}`,
+    `{"type":"item","plu":4011,"is_pinned":true}`,
+    `{"type":"menu","name":"A","tiles":[{"type":"blank"},{"type":"item","plu":4011}]}`,
+  )
+  with_server(() => {
+    add_standard_menu()
+    (leeds, before) = (add_store("leeds"), test_db.rows("select * from menu"))
+    for path in ["/menus/standard", "/menus/new"] {
+      expect leeds.put(path, menu_of(tile)).status() == 403
+      expect anonymous().put(path, menu_of(tile)).status() == 401
+    }
+
+    expect test_db.rows("select * from menu") == before
+    expect office().put("/menus/standard", menu_of(tile)).status() == 204
+    expect test_db.rows("select * from menu") != before
   })
 }
 
@@ -436,33 +470,87 @@ test "a season without sales gets no shortcuts, and a bad one is refused" {
 
 // ## Access
 
-fn with_menu(scene: fn()) {
+// York is always there, so that there are rows which a manager mustn't change.
+fn with_neighbor(scene: fn()) {
   with_server(() => {
     add_standard_menu()
+    _ = add_busy_store("york")
     scene()
   })
 }
 
+// A store with this menu has `name` in its layout and its proposals, which is how the access test
+// knows whose they are.
+fn menu_called(name: Str) -> Text { standard_menu.replace("Produce", name) }
+
 fn set_up_store(name: Str) -> Customer {
   id = name.lower_ascii()
-  manager = add_busy_store(id)
-  _ = office().post("/items", produce)
-  _ = office().put("/menus/standard", standard_menu)
-  _ = manager.get("/stores/{id}/sales/2026-06-01")
-  _ = manager.get("/stores/{id}/proposal?{summer}")
-  _ = manager.get("/menus/standard")
+  (manager, spare) = (add_busy_store(id), add_manager(id, "{id}-spare"))
+  _ = add_manager(id, "{id}-gone")
+  expect office().delete("/stores/{id}/managers/{id}-gone").status() == 204
+  details = json.object().put("name", "The {name} store").put("menu", id).finish()
+  expect office().post("/items", produce).status() == 204
+  expect office().put("/menus/{id}", menu_called("Produce at {name}")).status() == 204
+  expect office().put("/stores/{id}", details).status() == 204
+  expect manager.get("/stores/{id}/sales/2026-06-01").status() == 200
+  expect manager.get("/stores/{id}/proposal?{summer}").contains(name)
+  expect manager.get("/menus/standard").status() == 200
   Customer {
     people: [manager],
     staff: [office()],
     staff_only: [
       "POST /items", "PUT /menus/:id", "PUT /stores/:store", "/stores/:store/managers/*",
     ],
+    never_changes: [
+      ([manager], "select * from item"),
+      ([manager], "select * from menu"),
+      ([manager], "select * from store"),
+      ([manager], "select id, store_id, name, token_hash::text from manager"),
+      ([manager], "select * from range_item where store_id <> {id}"),
+      ([manager], "select * from sale where store_id <> {id}"),
+    ],
+    leavers: [(spare, office().new_request("DELETE", "/stores/{id}/managers/{id}-spare", ""))],
   }
 }
 
 // This finds each route by itself, and fails if one store's manager can see or change another's
-// data.
+// data, or can change head office's.
 test "each route keeps stores apart" {
   set_time_limit(5m)
-  access_test.run(with_menu, set_up_store, [:shared("GET /items"), :shared("GET /menus/*")])
+  access_test.run(
+    with_neighbor,
+    set_up_store,
+    [:shared("GET /items"), :shared("GET /menus/*")],
+    read_rows: test_db.rows,
+  )
+}
+
+type Secret = store | manager | range | sales
+
+// The access test knows a leak by a name, but a range and sales are only numbers. This compares
+// every reply to an outsider, refusals included, with and without each secret.
+test "nothing that a manager is sent depends on another store" {
+  set_time_limit(5m)
+  secret = each(Secret.all)
+
+  // Every word and number here is tried in every input, so the scene is as small as can be.
+  two_worlds.run(with_server, worlds => {
+    _ = office().post("/items", `{"items":[{"plu":1,"name":"a"}]}`)
+    _ = office().put("/menus/a", `{"name":"a","tiles_per_page":1,"tiles":[]}`)
+    for id in ["a", "b"] { _ = office().put("/stores/{id}", `{"name":"a","menu":"a"}`) }
+    outsider = add_manager("a", "a")
+    _ = worlds.secretly(owner: office(), outsiders: [outsider], () => match secret {
+      :store => office().put("/stores/c", `{"name":"a","menu":"a"}`)
+      :manager => office().post("/stores/b/managers", `{"name":"a"}`)
+      :range => set_range(office(), "b", [1])
+      :sales => set_sales(office(), "b", "2026-06-01", [(1, 1)])
+    })
+
+    worlds.also_get(["/stores/a/proposal?from=2026-06-01&to=2026-06-01"])
+  })
+}
+
+test "no request gets a 500" (seed: request_search.Seed) {
+  set_time_limit(5m)
+  request_search.run(with_neighbor, seed, set_up_store)
 }
