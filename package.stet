@@ -8,3 +8,8 @@ limits src/main.stet
   // One file says which rows a statement can reach.
   only src/access may use server/tables
   nobody may use db.unchecked
+
+  // Without the library's opt-outs, it takes head office to change an item or a menu.
+  only src/access may use auth.by_hash, auth.by_proof_lookup
+  only src/main may use db.all_read_committed, Tls.any_name, Tls.any_trust
+  nobody may use other opt-outs

@@ -24,6 +24,11 @@ data TokenOwner is Row { id: Int }
 
 // Head office's token is a setting. A manager's is stored, as its hash.
 pub fn sign_in(request: http.SignInRequest, admin_token: keys.Key) -> auth.SignIn<Text> {
+  // Only ADMIN_TOKEN makes a caller head office.
+  claim if result is :known(caller) and caller.role >= Int(Role.head_office) {
+    auth.verify_key(_, _, k: admin_token) returned some(_)
+  }
+
   proof = auth.verify_key("ADMIN_TOKEN", request.bearer(), admin_token) catch e {
     return auth.key_unavailable(e)
   }

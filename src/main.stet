@@ -18,7 +18,38 @@ import ./store_layouts
 import ./stores
 import ./weekly_sales
 
+// Only these functions write to the database.
+claim never uses Db.write except [
+  db.Database.migrate,
+  items.save_items,
+  menus.save_menu,
+  stores.save_store,
+  stores.issue_token,
+  stores.remove_manager,
+  ranges.save_range,
+  weekly_sales.save_week,
+]
+
+claim never uses access.menus_to_edit except [menus.save_menu]
+
+// A route that's for staff is for head office.
+claim before http.serve(_, _, http_config, _, _, _) {
+  http_config.staff_role == Int(Role.head_office)
+}
+
 fn add_routes(edit router: http.Router<Text>) {
+  // A manager can write a store's range and sales, and every other write is head office's.
+  claim before http.Router.adds(_, route, _) {
+    not route.writes
+      or route.entry is :staff
+      or route.text is "PUT /stores/:store/range" | "PUT /stores/:store/sales/:week"
+  }
+
+  // Only the health check is open to strangers.
+  claim before http.Router.adds(_, route, _) {
+    route.entry is :credential | :maybe_staff | :staff or route.text == "GET /healthz"
+  }
+
   // Every write is safe to repeat as it is.
   router.ignore_idempotency_keys()
 
