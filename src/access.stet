@@ -7,7 +7,7 @@ import keys
 import sql { Row }
 import server/auth
 import server/db { Tx }
-import server/http { MaybeStaff, Staff }
+import server/http { MaybeStaff, SignedIn, Staff }
 import server/tables
 import server/verbs
 import ./names { Name, Plu, Slug }
@@ -53,8 +53,35 @@ pub AtStore is verbs.Caller<Text> {
   checks = ["manager of the store, or head office"]
 
   fn admit(take by: MaybeStaff<Text>, given: StorePath, edit tx: Tx) -> AtStore {
-    AtStore { store: error.found(tx.find<Store>(visible_stores(by), given.store)) }
+    claim if succeeds { result.store.id == given.store }
+    claim if succeeds and by.staff is none {
+      any own_store(_, manager) returned found {
+        manager.id == by.caller.id and found == result.store
+      }
+    }
+
+    // A manager is never refused their own store.
+    claim every own_store(_, _) returned found {
+      if found is some(own) and own.id == given.store { succeeds }
+    }
+
+    // A manager's query leaves the path out, so what they're told can't depend on another store.
+    store = error.found(
+      if by.staff is none {
+        own_store(edit tx, by.caller)
+      } else {
+        tx.find<Store>(Store.rows(), given.store)
+      }
+    )
+
+    if store.id != given.store { fail error.not_found() }
+    AtStore { store }
   }
+}
+
+// It's none if the manager has been removed since they signed in.
+fn own_store(edit tx: Tx, manager: SignedIn<Text>) -> Store? {
+  tx.one<Store>("select * from {stores_of(manager)}")
 }
 
 // ## Head office's tables
@@ -105,13 +132,20 @@ Managers is tables.Shared {
   fixed = ["store_id"]
 }
 
+fn stores_of(manager: SignedIn<Text>) -> sql.Rows<Store> {
+  id = manager.id.to_int() else panic("a manager signs in by the id of their row")
+  Store.rows()
+    .where("id in (select manager.store_id from {Managers.rows()} where manager.id = {id})")
+    .read_only()
+}
+
 // Head office sees every store, and a manager only their own.
 pub fn visible_stores(user: MaybeStaff<Text>) -> sql.Rows<Store> {
-  if user.staff is not none { return Store.rows().read_only() }
-  manager = user.caller.id.to_int() else panic("a manager signs in by the id of their row")
-  Store.rows()
-    .where("id in (select manager.store_id from {Managers.rows()} where manager.id = {manager})")
-    .read_only()
+  claim if user.staff is none {
+    any stores_of(manager) returned own { manager.id == user.caller.id and identical(own, result) }
+  }
+
+  if user.staff is none { stores_of(user.caller) } else { Store.rows().read_only() }
 }
 
 pub fn stores_to_edit(_office: HeadOffice) -> sql.Writable<Store, sql.Everyone> { Store.rows() }

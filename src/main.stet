@@ -8,7 +8,7 @@ import system
 import server/config
 import server/db { Db }
 import server/http
-import ./access { Role }
+import ./access { AtStore, Role }
 import ./database
 import ./items
 import ./menus
@@ -31,6 +31,16 @@ claim never uses Db.write except [
 ]
 
 claim never uses access.menus_to_edit except [menus.save_menu]
+
+// A request only reaches the range and sales of the store that it was admitted to.
+claim before access.range(at) inside http.run_route { was_admitted(at) }
+claim before access.range_to_edit(_, at) inside http.run_route { was_admitted(at) }
+claim before access.sales(at) inside http.run_route { was_admitted(at) }
+claim before access.sales_to_edit(_, at) inside http.run_route { was_admitted(at) }
+
+spec fn was_admitted(at: AtStore) -> Bool {
+  any AtStore.admit(_, _, _) returned admitted { admitted.store.id == at.store.id }
+}
 
 // A route that's for staff is for head office.
 claim before http.serve(_, _, http_config, _, _, _) {
