@@ -1,6 +1,7 @@
 // These tests run the real server beside an empty database, on a simulated network and clock.
 import json
 import keys { FakeKeys }
+import random
 import tasks
 import server/access_test { Customer }
 import server/db { Schema }
@@ -8,6 +9,9 @@ import server/request_search
 import server/scenarios { Reply, TestClient, anonymous, as_user, kill, start }
 import server/test_db
 import server/two_worlds
+import ./model
+import ./names { Plu }
+import ./samples
 
 with scenarios
 
@@ -465,6 +469,100 @@ test "a season without sales gets no shortcuts, and a bad one is refused" {
     )
     expect leeds.get("/stores/leeds/proposal?from=2026-06-01").status() == 400
     expect leeds.get("/stores/leeds/proposal?{summer}&max_shortcuts=-1").status() == 400
+  })
+}
+
+// ## The whole server against the model
+
+const store_ids: List<Text> = ["leeds", "york"]
+const mondays: List<Text> = ["2025-12-29", "2026-01-05", "2026-01-12"]
+
+// A season may begin or end on a Monday, or on the day before or after one.
+const season_days: List<Text> = [
+  "2025-12-29", "2025-12-30", "2026-01-04", "2026-01-05", "2026-01-12",
+]
+
+data ModelStore { range: List<Plu> = [], weeks: Map<Text, List<(Int, Int)>> = Map() }
+
+fn ints_in(reply: Reply, list: Str, field: Str) -> List<Int> {
+  List.filled_by(reply.int_at("{list}.size"), at => reply.int_at("{list}.{at}.{field}"))
+}
+
+fn check_store(
+  manager: TestClient,
+  id: Str,
+  store: ModelStore,
+  design: menus.Design,
+  edit rng: random.Rng,
+) {
+  (range, page_size) = (store.range.sorted(), design.tiles_per_page)
+  home = model.home_for(design.tiles, range)
+  layout = manager.get("/stores/{id}/layout")
+  expect ints_in(layout, "items", "plu") == range
+  expect range.map(plu => model.taps(home, page_size, plu))
+    == taps_in(layout).map(taps => some(taps))
+
+  days = [rng.below(5), rng.below(5)].sorted()
+  (from, to, limit) = (season_days[days[0]], season_days[days[1]], rng.below(4))
+  var sold = Map<Int, Int>(), weeks = 0
+  for monday, sales in store.weeks {
+    if monday < from or monday > to or sales.is_empty() { continue }
+    weeks += 1
+    for (plu, count) in sales { sold.get_or_insert(plu, 0) += count }
+  }
+
+  counts = range.map(plu => (plu, sold.get(plu) else 0))
+  best = model.best_choice(home, page_size, counts, limit)
+  proposal = manager.get("/stores/{id}/proposal?from={from}&to={to}&max_shortcuts={limit}")
+  expect proposal.int_at("weeks") == weeks
+  expect ints_in(proposal, "items", "sales") == counts.map(sale => sale.1)
+  expect proposal.json_at("not_in_range") == sales_json(
+    sold.map((plu, count) => (plu, count)).filter(sale => not range.has(Plu(sale.0))).sorted()
+  )
+  expect ints_in(proposal, "shortcuts", "plu") == best
+  expect proposal.int_at("taps_saved")
+    == model.total_taps(home, page_size, counts)
+      - model.total_taps(model.with_shortcuts(home, best), page_size, counts)
+}
+
+// The proofs start from what was read from the database. This covers the way there and back.
+test "two stores' layouts and proposals follow what was sent" (seed: u64) {
+  set_time_limit(2m)
+  with_server(() => {
+    var rng = random.new(seed)
+    add_standard_menu()
+    catalog = List.filled_by(8, at => access.Item { plu: at + 1, name: "Item {at + 1}" })
+    expect office().post("/items", json.object().put("items", catalog).finish()).status() == 204
+    managers = store_ids.map(id => add_store(id))
+    var stores = store_ids.map(_ => ModelStore {})
+
+    for _ in 0..3 {
+      design = menus.Design {
+        name: "Home",
+        tiles_per_page: 1 + rng.below(4),
+        tiles: samples.random_tiles(edit rng),
+      }
+
+      expect office().put("/menus/standard", menus.to_json(design)).status() == 204
+      for _ in 0..5 {
+        at = rng.below(2)
+        var sales = samples.random_sales(edit rng).map(((plu, count)) => (Int(plu), count))
+        rng.shuffle(edit sales)
+        if rng.below(3) == 0 {
+          stores[at].range = sales.map(sale => Plu(sale.0))
+          expect set_range(managers[at], store_ids[at], stores[at].range).status() == 204
+        } else {
+          monday = mondays[rng.below(3)]
+          if rng.below(6) == 0 { sales.clear() }
+          expect set_sales(managers[at], store_ids[at], monday, sales).status() == 204
+          stores[at].weeks[monday] = sales
+        }
+      }
+
+      for at, store in stores {
+        check_store(managers[at], store_ids[at], store, design, edit rng)
+      }
+    }
   })
 }
 
