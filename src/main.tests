@@ -472,6 +472,25 @@ test "a season without sales gets no shortcuts, and a bad one is refused" {
   })
 }
 
+test "a proposal that's asked for during an upload has all of that week or none" {
+  with_server(() => {
+    add_standard_menu()
+    (leeds, path) = (add_busy_store("leeds"), "/stores/leeds/proposal?{summer}")
+    before = leeds.get(path).body
+    replies = simulate(only: [], () => tasks.map_index(3, at => if at == 1 {
+      set_sales(leeds, "leeds", "2026-06-08", [(4131, 500), (4562, 500)])
+    } else {
+      leeds.get(path)
+    }))
+
+    after = leeds.get(path).body
+    expect replies[1].status() == 204 and after != before
+    for at in [0, 2] {
+      expect replies[at].body == before or replies[at].body == after
+    }
+  })
+}
+
 // ## The whole server against the model
 
 const store_ids: List<Text> = ["leeds", "york"]
