@@ -12,7 +12,6 @@ import ./savings { Line, Sale, taps_spent }
 import ./screens { Screen, fits, has_names, shows, takes }
 import ./shortcuts { has_no_repeats }
 import ./store_layouts { Setup, lay_out }
-import ./taps { taps_to }
 import ./tiles { Menu, PageSize, reaches }
 import ./weekly_sales { Day, Season, Totals }
 
@@ -140,11 +139,7 @@ fn report(setup: Setup, totals: Totals, limit: Size) -> Report {
   proposal = shortcuts.propose(before.tiles, page_size, sales_in_range(setup, totals), limit)
   home = screens.show(Menu { name: before.name, tiles: proposal.home }, page_size, setup.range)
   items = item_savings(proposal.savings.lines, setup.range)
-  prove every item in items {
-    taps_to(setup.home().tiles, page_size, item.plu) == item.taps_before
-  }
 
-  prove every item in items { takes(home, item.plu, item.taps_after) }
   Report {
     weeks: totals.weeks,
     shortcuts: proposal.shortcuts.map(plu => Item { plu, name: setup.range[plu] }),

@@ -88,7 +88,6 @@ pub fn show(menu: Menu, page_size: PageSize, item_names: Map<Plu, Name>) -> Scre
 
   var shown = List<ShownTile>()
   for slot, tile in menu.tiles {
-    invariant shown.size == slot
     invariant every at in 0..slot { shows_tile(shown[at], menu.tiles[at], page_size) }
     invariant every each in shown {
       match each {

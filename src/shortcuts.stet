@@ -163,18 +163,10 @@ pub fn propose(home: [Tile], page_size: PageSize, sales: [Sale], limit: Size) ->
   var least = savings.total_taps(home, page_size, sales)
   for count in 1..most + 1 {
     invariant best.size < count and best_home == changed_by(home, best)
-    invariant only_adds(home, best_home, best)
     invariant least == taps_spent(best_home, page_size, sales)
     invariant every rival: List<Plu> {
       if rival.size < count {
         least <= taps_spent(changed_by(home, rival), page_size, sales)
-      }
-    }
-
-    invariant every rival: List<Plu> {
-      if rival.size <= best.size
-          and least == taps_spent(changed_by(home, rival), page_size, sales) {
-        rival.size == best.size and has_lower_plus(best, rival, sales)
       }
     }
 

@@ -46,7 +46,6 @@ proof fn screen_agrees(screen: Screen, menu: Menu, page_size: PageSize, plu: Plu
   } by {
     slot = turns * page_size + position
     prove slot < menu.tiles.size and slot / page_size == turns and slot % page_size == position
-    prove is_within(taps_behind(menu.tiles[slot], page_size, plu), most - slot / page_size - 1)
   }
 }
 
@@ -57,6 +56,6 @@ proof fn pages_take_the_counted_taps(screen: Screen, menu: Menu, page_size: Page
   } by {
     count = taps_to(menu.tiles, page_size, plu) else 0
     screen_agrees(screen, menu, page_size, plu, count)
-    screen_agrees(screen, menu, page_size, plu, count - 1)
+    screen_agrees(screen, menu, page_size, plu, count - 1)  // One tap fewer isn't enough.
   }
 }

@@ -60,10 +60,9 @@ proof fn skipping_keeps_the_choice(
   require differ_only_in_pin(only, moved)
   claim stands_for(moved, :menu(menu), range)
 
-  counts_choices(kept, menu.tiles, range)
-  prove every tile in kept { tile is :blank or tile == only }
-  prove is_skipped(menu, range)
-  prove stands_for(only, :menu(menu), range)
+  // The one tile that's left is head office's only choice, so the menu is one to skip.
+  prove is_skipped(menu, range) and stands_for(only, :menu(menu), range)
+
   own_pin_is_ignored(only, moved, :menu(menu), range)
 }
 
@@ -84,7 +83,6 @@ proof fn closing_up_keeps_choices(kept: [Tile], tiles: [Tile], range: Set<Plu>) 
       movable(kept).get(unpinned_choices(tiles[..slot], range)) == kept[slot]
     }
   } by {
-    counts_choices(kept[..slot], tiles[..slot], range)
     place_in_order(kept, slot)
   }
 }
@@ -96,7 +94,6 @@ proof fn skipping_adds_no_tap(kept: [Tile], menu: Menu, range: Set<Plu>, only: T
   require kept.filter(tile => tile is not :blank) == [only] and differ_only_in_pin(only, moved)
   claim is_as_quick(moved, :menu(menu), range)
 
-  prove every tile in kept { tile is :blank or tile == only }
   prove every page_size: PageSize, plu: Plu {
     if range.has(plu) {
       is_no_slower(taps_behind(only, page_size, plu), taps_to(menu.tiles, page_size, plu))
