@@ -12,7 +12,11 @@ pub data ItemTile { plu: Plu, is_pinned: Bool = false }
 pub data Menu { name: Name, is_pinned: Bool = false, tiles: List<Tile> }
 pub Tile is Json { tag = :member("type") }
 
+// The code and its claims both go by this, so a slip here would fool them both.
 pub fn Tile.is_pinned(self) -> Bool {
+  claim result
+    == (self is :item(ItemTile { is_pinned: true, .. }) | :menu(Menu { is_pinned: true, .. }))
+
   match self {
     :blank => false
     :item(item) => item.is_pinned
