@@ -25,12 +25,14 @@ Each has the answer that the service goes by for now.
 4. A tile that head office pinned never moves.
 5. No other choice of shortcuts would have saved more, and a proposal never costs more than it saves.
 6. Only head office changes the menus, and a manager never sees or changes another store's data.
+7. A store's layout keeps head office's choices in their order, and never makes an item take more taps.
 
 ## Other rules
 - A shortcut may be for an item that's already on the home menu, as when the other shortcuts would
   push it off the first page. It then has two tiles there.
 - Of the choices that save the same, the one with the fewest shortcuts is proposed, and then the lower
   PLU. So if nothing saves a tap, nothing is proposed.
+- Shortcuts are in order of the taps that each saves, and then of PLU. Items are in order of PLU.
 - A pinned tile keeps its page even if the pages ahead of it are left blank, and turning those counts.
 - An item that ends up twice in one menu, because a submenu was skipped, keeps both tiles.
 - A saving is measured from the store's layout, so it never includes what removing and skipping saved.

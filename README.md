@@ -66,23 +66,49 @@ Lists come as `{"items": […], "next": …}`. Pass `next` as `?after=` for more
 about a quarter of a second.
 
 ## What's proved
-These hold for any menu, range and sales totals, whenever an answer is given:
+**Layouts and proposals.** These hold for any menu, range and sales totals, whenever an answer is given.
+They start from what was read from the database, and end at the record that's written as JSON.
 - Every item in the range can be reached, and no other, with or without shortcuts.
 - No page holds more tiles than fit.
-- A pinned tile that leads to an item in the range keeps its page and position, in the same menu. If it
-  opened a single choice, that choice is there instead.
-- No empty submenu is left, and none with a single choice, unless that choice is pinned.
-- An item's taps are the fewest that any route takes, with its page turns.
+- A store's menu matches head office's tile for tile, even where menus share a name. A pinned tile that
+  leads to an item in the range keeps its page and position, in its own menu. If it opened a single
+  choice, that choice is there instead. Nothing else is pinned.
+- Every real choice is kept, and the unpinned ones stay in order. No empty submenu is left, and none with
+  a single choice, unless that choice is pinned. A slot is only blank if a pin comes after it and no
+  unpinned tile does. src/layout_rules.stet has the exact words.
+- No item takes more taps in the store's layout than in head office's own menu.
+- A proposal adds its shortcuts and nothing else. The pins stay, and the other tiles keep their order.
+- The taps in a reply are the fewest that a shopper needs on that reply's pages, with page turns. A
+  proposal's `taps_before` are those on the pages of the layout for the same menu and range.
 - The saving is exactly the taps before less the taps after, weighted by sales, over the whole range. The
   items' savings, some of which may be negative, add up to it.
-- Each shortcut takes one tap, and no other choice of up to the allowed number saves more. If none saves
-  anything, none is proposed.
+- Each shortcut takes one tap, and no other choice of up to the allowed number saves more. One that saves
+  as much has more shortcuts, or as many with higher PLUs. If none saves anything, none is proposed.
+- `not_in_menu` and `not_in_range` list just what they should. `weeks`, `tiles_per_page`, and each item's
+  name and sales are those that were read. The dates and the limit that are used are those in the request.
+
+**Access.** These cover every route, including any that's added. They trust the server library to check
+tokens and roles, and they stop short of what a SQL statement does.
+- Every route but `/healthz` needs a token, and only one that matches `ADMIN_TOKEN` signs in as head office.
+- Every route that writes is head office's alone, apart from a store's range and sales. The compiler
+  refuses code that writes to items or menus without head office as its caller.
+- A manager is let in to a store's routes only if it's the store that was looked up for them, and then
+  always. A request only asks for the range and sales of the store that it was let in to.
 
 ## What's only tested
-- Saving menus, ranges and sales, adding up a season's weeks, and reading and writing JSON. That includes
-  uploads that race or are sent again.
-- Who may do what, and that stores are kept apart.
-- That removing and skipping menus never adds a tap, that a menu with a real choice is never skipped, that
-  unpinned tiles keep their order, and how ties are broken. Random menus are compared with a model that
-  tries every route and every choice of shortcuts.
-- That the largest inputs get an answer (test/largest.py). Overflow is checked as the program runs.
+- The SQL: finding a manager and their store, picking out one store's rows, saving menus, ranges and
+  sales, and adding up and counting a season's weeks. Two stores' random uploads are compared with a
+  model that tries every route and every choice of shortcuts. Uploads also race each other and
+  proposals, and are sent again.
+- So that a manager never sees or changes another store's data rests on tests too. The access test tries
+  each route, and watches every table. Another test has a manager get the same replies, refusals
+  included, whether or not another store has a range, sales or a new manager, or exists at all.
+  Neither looks at timing.
+- That a token stops working when it's replaced, or its manager is removed.
+- Reading and writing JSON, refusing bad input, and the order of the items and the shortcuts in a reply.
+- That a valid request gets an answer. Generated requests get no 500, and test/largest.py sends the
+  largest inputs. Overflow is checked as the program runs.
+
+The access test leaves one "Not tested" note, on `PUT /menus/:id`. It can't make up every kind of tile,
+since a tile's type contains itself. That route is proved to be head office's whatever its body, and a
+plain test sends it each kind of tile.
