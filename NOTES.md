@@ -32,7 +32,8 @@ Each has the answer that the service goes by for now.
   push it off the first page. It then has two tiles there.
 - Of the choices that save the same, the one with the fewest shortcuts is proposed, and then the lower
   PLU. So if nothing saves a tap, nothing is proposed.
-- Shortcuts are in order of the taps that each saves, and then of PLU. Items are in order of PLU.
+- Shortcuts are in order of the taps that each saves once there's room for them all, and then of PLU.
+  Items are in order of PLU.
 - A pinned tile keeps its page even if the pages ahead of it are left blank, and turning those counts.
 - An item that ends up twice in one menu, because a submenu was skipped, keeps both tiles.
 - A saving is measured from the store's layout, so it never includes what removing and skipping saved.

@@ -669,5 +669,5 @@ test "nothing that a manager is sent depends on another store" {
 
 test "no request gets a 500" (seed: request_search.Seed) {
   set_time_limit(5m)
-  request_search.run(with_neighbor, seed, set_up_store)
+  request_search.run(with_neighbor, seed, set_up_store, requests: 200)
 }
