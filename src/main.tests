@@ -6,7 +6,7 @@ import tasks
 import server/access_test { Customer }
 import server/db { Schema }
 import server/request_search
-import server/scenarios { Reply, TestClient, anonymous, as_user, kill, start }
+import server/scenarios { Reply, TestClient, anonymous, as_user, kill, start, wait }
 import server/test_db
 import server/two_worlds
 import ./model
@@ -259,6 +259,24 @@ test "ranges that are sent at once are never mixed" {
     expect statuses == [204, 204, 204]
     saved = leeds.get("/stores/leeds/range").json_at("items")
     expect saved is "[4011,4048]" | "[4048,4131]" | "[4133,4562]"
+  })
+}
+
+test "a token that's replaced can't finish an upload that it began" {
+  with_server(() => {
+    add_standard_menu()
+    thief = add_store("leeds").with_slow_body(1s)
+    _ = set_range(office(), "leeds", [4011])
+    (wiped, _) = tasks.all(
+      () => set_range(thief, "leeds", []),
+      () => {
+        wait(500ms)
+        _ = add_manager("leeds", "leeds-manager")
+      },
+    )
+
+    expect office().get("/stores/leeds/range").json_at("items") == "[4011]"
+    expect wiped.status() == 404
   })
 }
 
