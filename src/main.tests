@@ -509,6 +509,83 @@ test "a proposal that's asked for during an upload has all of that week or none"
   })
 }
 
+// ## Requests that are under way when a token ends
+
+type Ending = replaced | removed
+
+fn end_token(ending: Ending) {
+  match ending {
+    :replaced => _ = add_manager("leeds", "leeds-manager")
+    :removed => expect office().delete("/stores/leeds/managers/leeds-manager").status() == 204
+  }
+}
+
+// Every route that a manager can write by, as a claim in main.stet has it.
+type Upload = range | sales
+
+fn upload(client: TestClient, kind: Upload, plu: Int) -> Reply {
+  match kind {
+    :range => set_range(client, "leeds", [plu])
+    :sales => set_sales(client, "leeds", "2026-06-01", [(plu, 1)])
+  }
+}
+
+fn uploaded_rows() -> List<List<Text?>> {
+  test_db.rows("select * from range_item order by plu")
+    + test_db.rows("select * from sale order by week, plu")
+}
+
+test "a request whose body comes after its token has ended gets nothing of the store's" {
+  ending = each(Ending.all)
+  requests = [
+    ("PUT", "/range", `{"items":[]}`),
+    ("PUT", "/sales/2026-06-01", `{"sales":[]}`),
+    ("GET", "", "\{}"),
+    ("GET", "/range", "\{}"),
+    ("GET", "/sales/2026-06-01", "\{}"),
+    ("GET", "/layout", "\{}"),
+    ("GET", "/proposal?from=2026-06-01&to=2026-08-31", "\{}"),
+  ]
+
+  with_server(() => {
+    add_standard_menu()
+    (slow, before) = (add_busy_store("leeds").with_slow_body(1s), uploaded_rows())
+    (statuses, _) = tasks.all(
+      () => tasks.map_index(requests.size, at => {
+        (method, path, body) = requests[at]
+        slow.call(method, "/stores/leeds{path}", body).status()
+      }),
+      () => {
+        wait(500ms)
+        end_token(ending)
+      },
+    )
+
+    expect statuses.all(status => status == 404) and uploaded_rows() == before
+  })
+}
+
+test "nothing that a token sent is saved once head office has been told that it's ended" {
+  (kind, ending) = (each(Upload.all), each(Ending.all))
+  with_server(() => {
+    add_standard_menu()
+    leeds = add_busy_store("leeds")
+    (_, _, when_told) = simulate(
+      only: [],
+      () => tasks.all(
+        () => upload(leeds, kind, 4131),
+        () => upload(leeds, kind, 4133),
+        () => {
+          end_token(ending)
+          uploaded_rows()
+        },
+      ),
+    )
+
+    expect uploaded_rows() == when_told
+  })
+}
+
 // ## The whole server against the model
 
 const store_ids: List<Text> = ["leeds", "york"]
