@@ -26,6 +26,8 @@ Each has the answer that the service goes by for now.
 5. No other choice of shortcuts would have saved more, and a proposal never costs more than it saves.
 6. Only head office changes the menus, and a manager never sees or changes another store's data.
 7. A store's layout keeps head office's choices in their order, and never makes an item take more taps.
+8. Once head office is told that a token is replaced or its manager removed, nothing that was sent with
+   that token is saved.
 
 ## Other rules
 - A shortcut may be for an item that's already on the home menu, as when the other shortcuts would
@@ -42,3 +44,5 @@ Each has the answer that the service goes by for now.
 - A week's sales may name an item that isn't in the range. An item may sell up to 1,000,000 times a week.
 - Sales are refused for a week before the year 2000, or one that hasn't yet begun anywhere.
 - Head office has one token. A manager who asks about another store gets 404.
+- A request to a store's routes that's under way when its token ends gets 404, unless it was already
+  being served. One for the catalog or the menus, which every store shares, may still be answered.

@@ -104,7 +104,8 @@ tokens and roles, and they stop short of what a SQL statement does.
   each route, and watches every table. Another test has a manager get the same replies, refusals
   included, whether or not another store has a range, sales or a new manager, or exists at all.
   Neither looks at timing.
-- That a token stops working when it's replaced, or its manager is removed.
+- That a token stops working when it's replaced, or its manager is removed, even for an upload that's
+  under way.
 - Reading and writing JSON, refusing bad input, and the order of the items and the shortcuts in a reply.
 - That a valid request gets an answer. Generated requests get no 500, and test/largest.py sends the
   largest inputs. Overflow is checked as the program runs.

@@ -44,7 +44,10 @@ pub fn sign_in(request: http.SignInRequest, admin_token: keys.Key) -> auth.SignI
 }
 
 // Head office, or a manager of the store in the path. To anyone else, that store doesn't exist.
-pub check AtStore { pub readonly store: Store }
+pub check AtStore {
+  pub readonly store: Store,
+  manager_id: Int?,  // none for head office
+}
 
 pub data StorePath { store: Slug }
 
@@ -75,11 +78,11 @@ pub AtStore is verbs.Caller<Text> {
     )
 
     if store.id != given.store { fail error.not_found() }
-    AtStore { store }
+    AtStore { store, manager_id: if by.staff is none { row_id(by.caller) } else { none } }
   }
 }
 
-// It's none if the manager has been removed since they signed in.
+// It's none if the manager's token has ended since they signed in.
 fn own_store(edit tx: Tx, manager: SignedIn<Text>) -> Store? {
   tx.one<Store>("select * from {stores_of(manager)}")
 }
@@ -132,8 +135,12 @@ Managers is tables.Shared {
   fixed = ["store_id"]
 }
 
+fn row_id(manager: SignedIn<Text>) -> Int {
+  manager.id.to_int() else panic("a manager signs in by the id of their row")
+}
+
 fn stores_of(manager: SignedIn<Text>) -> sql.Rows<Store> {
-  id = manager.id.to_int() else panic("a manager signs in by the id of their row")
+  id = row_id(manager)
   Store.rows()
     .where("id in (select manager.store_id from {Managers.rows()} where manager.id = {id})")
     .read_only()
@@ -154,9 +161,14 @@ pub fn managers(_office: HeadOffice) -> sql.Writable<Managers, sql.Everyone> { M
 
 // ## What a store supplies
 
-// Without this, two requests that each replace a list could leave a mix of both.
 fn wait_for_turn(edit tx: Tx, at: AtStore) {
+  // Without this, two requests that each replace a list could leave a mix of both.
   _ = error.found(tx.find_for_update<Store>(Store.rows(), at.store.id))
+
+  // The token may have ended during that wait. If it hasn't, it now can't until this is saved.
+  if at.manager_id is some(id) {
+    _ = error.found(tx.find_for_update<TokenOwner>(Managers.rows(), id))
+  }
 }
 
 pub type Ranges {}

@@ -51,14 +51,15 @@ fn list_managers(
   tx.page<Manager>(access.managers(office).where("store_id = {store}"), "name", paging.page())
 }
 
-// Adds the manager if they're new. Otherwise their last token stops working.
+// Adds the manager if they're new. Otherwise their last token stops working, and their row gets a
+// new id, since a request that has already signed in with that token goes by the old one.
 fn issue_token(office: HeadOffice, edit tx: Tx, store: Slug, manager: Manager) -> http.Response {
   _ = error.found(tx.find<Store>(access.stores_to_edit(office), store))
   token = auth.new_token()
   tx.execute("""
     insert into {access.managers(office)} (store_id, name, token_hash)
     values ({store}, {manager.name}, {token.hash})
-    on conflict (store_id, name) do update set token_hash = excluded.token_hash
+    on conflict (store_id, name) do update set id = excluded.id, token_hash = excluded.token_hash
     """)
   http.json_with_token(201, "token", token)
 }
