@@ -14,6 +14,11 @@ test "a chain of single choices is skipped" {
   expect for_store(full, [1, 2, 3]) == home([menu("B", [item(1), item(2)]), item(3)])
 }
 
+test "a menu that only offers one item is skipped, though that item is in two places" {
+  fruit = menu("Fruit", [menu("Citrus", [item(1), item(2)]), menu("Tropical", [item(1), item(3)])])
+  expect for_store(home([fruit, item(4)]), [1, 4]) == home([item(1), item(4)])
+}
+
 test "the home menu is skipped if its one choice is a menu" {
   full = home([menu("A", [item(1), item(2)]), item(3)])
   expect for_store(full, [1, 2]) == Menu { name: "A", tiles: [item(1), item(2)] }
