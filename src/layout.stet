@@ -12,12 +12,23 @@ import ./tiles {
   reaches,
 }
 
+// Whether the tile leads to any other item than this one, or has a pinned tile behind it.
+spec fn has_more_than(tile: Tile, plu: Plu) -> Bool {
+  match tile {
+    :blank => false
+    :item(item) => item.plu != plu
+    :menu(menu) => any inner in menu.tiles { inner.is_pinned() or has_more_than(inner, plu) }
+  }
+}
+
 // Whether every menu from this tile down offers a real choice, or else holds a pinned tile.
 pub spec fn is_tidy(tile: Tile) -> Bool {
   :menu(menu) = tile else return true
   is_worth_a_tap = menu.tiles.count(inner => inner is not :blank) >= 2
     or any inner in menu.tiles { inner.is_pinned() }
-  is_worth_a_tap and every inner in menu.tiles { is_tidy(inner) }
+  is_worth_a_tap
+    and (every plu: Plu { has_more_than(tile, plu) })
+    and every inner in menu.tiles { is_tidy(inner) }
 }
 
 // Whether no item in the range is farther behind `kept` than behind `tile`, at any size of page.
