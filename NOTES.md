@@ -7,6 +7,8 @@ Each has the answer that the service goes by for now.
 - **What if a menu's single choice is pinned?** Skipping the menu would move that tile, so the menu
   stays.
 - **What if a pinned tile opens a menu with a single choice?** The choice takes over the pinned slot.
+- **What if an item ends up twice in a menu that has other choices?** It keeps both tiles, and so does a
+  submenu. Dropping the second could bring another tile onto an earlier page.
 - **What if a store sells nothing behind a pinned tile?** The tile is removed like any empty branch.
 - **What if a store sells an item that its menu leaves out?** It goes in a menu called "Other", at
   the end of the home menu.
@@ -37,7 +39,7 @@ Each has the answer that the service goes by for now.
 - Shortcuts are in order of the taps that each saves once there's room for them all, and then of PLU.
   Items are in order of PLU.
 - A pinned tile keeps its page even if the pages ahead of it are left blank, and turning those counts.
-- An item that ends up twice in one menu, because a submenu was skipped, keeps both tiles.
+- A menu whose tiles are all for the same item has a single choice, unless one of them is pinned.
 - A saving is measured from the store's layout, so it never includes what removing and skipping saved.
 - If the home menu's single choice is an unpinned menu, that menu becomes the home menu.
 - Items are never removed, and a menu, a range or a week's sales may only name items in the catalog.

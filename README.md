@@ -74,8 +74,8 @@ They start from what was read from the database, and end at the record that's wr
   leads to an item in the range keeps its page and position, in its own menu. If it opened a single
   choice, that choice is there instead. Nothing else is pinned.
 - Every real choice is kept, and the unpinned ones stay in order. No empty submenu is left, and none with
-  a single choice, unless that choice is pinned. A slot is only blank if a pin comes after it and no
-  unpinned tile does. src/layout_rules.stet has the exact words.
+  a single tile or that leads to just one item, unless a tile inside it is pinned. A slot is only blank
+  if a pin comes after it and no unpinned tile does. src/layout_rules.stet has the exact words.
 - No item takes more taps in the store's layout than in head office's own menu.
 - A proposal adds its shortcuts and nothing else. The pins stay, and the other tiles keep their order.
 - The taps in a reply are the fewest that a shopper needs on that reply's pages, with page turns. A

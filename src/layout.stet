@@ -2,7 +2,8 @@
 part proofs/trimming
 
 import ./layout_rules {
-  is_choice, is_pinned_choice, is_skipped, keeps_order, keeps_pins, stands_for, unpinned_choices,
+  is_choice, is_pinned_choice, is_skipped, keeps_order, keeps_pins, offers_only, stands_for,
+  unpinned_choices,
 }
 import ./names { Plu }
 import ./taps { is_no_slower, is_within, takes_the_best_tile, taps_behind, taps_to }
@@ -48,6 +49,15 @@ fn with_pin(take tile: Tile, is_pinned: Bool) -> Tile {
   }
 }
 
+// An item is a single choice however many tiles it has.
+fn is_single(choices: [Tile]) -> Bool {
+  match choices {
+    [_] => true
+    [:item(_), ..] => choices.all(choice => choice == choices[0])
+    else => false
+  }
+}
+
 // Returns what takes this tile's place in a store: a blank if nothing behind it is in the range,
 // and its one choice if it has no other.
 fn trim(tile: Tile, range: Set<Plu>) -> Tile {
@@ -60,6 +70,7 @@ fn trim(tile: Tile, range: Set<Plu>) -> Tile {
   claim (result is not :blank) == is_choice(tile, range)
   claim result is :blank or stands_for(result, tile, range)
   claim is_as_quick(result, tile, range)
+  claim shows_if_one_item(result, tile, range)
 
   match tile {
     :blank => :blank
@@ -73,7 +84,7 @@ fn trim(tile: Tile, range: Set<Plu>) -> Tile {
       if choices.is_empty() { return :blank }
 
       // Skipping a menu moves its choice to the menu above, which a pin forbids.
-      if choices.size == 1 and not choices[0].is_pinned() {
+      if is_single(choices) and not choices[0].is_pinned() {
         moved = with_pin(choices[0], menu.is_pinned)
         proof skipping_keeps_the_choice(kept, menu, range, choices[0], moved)
         proof skipping_adds_no_tap(kept, menu, range, choices[0], moved)
@@ -81,6 +92,8 @@ fn trim(tile: Tile, range: Set<Plu>) -> Tile {
       }
 
       closed = Menu { name: menu.name, is_pinned: menu.is_pinned, tiles: arrange(kept, []) }
+      prove is_not_one_item(kept)
+      proof what_stays_is_not_one_item(kept, menu, range, closed)
       proof closing_up_keeps_choices(kept, menu.tiles, range)
       proof closing_up_adds_no_tap(kept, menu, range, closed)
       :menu(closed)

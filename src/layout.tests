@@ -19,6 +19,17 @@ test "a menu that only offers one item is skipped, though that item is in two pl
   expect for_store(home([fruit, item(4)]), [1, 4]) == home([item(1), item(4)])
 }
 
+test "an item keeps both of its tiles beside another choice, or if one is pinned" {
+  for tiles in [
+    [item(1), item(1), item(2)],
+    [item(1), item(2), item(1)],
+    [item(1), :blank, pinned_item(1)],
+  ] {
+    full = home([menu("A", copy tiles[..]), item(3)])
+    expect for_store(full, [1, 2, 3]).tiles[0] == full.tiles[0]
+  }
+}
+
 test "the home menu is skipped if its one choice is a menu" {
   full = home([menu("A", [item(1), item(2)]), item(3)])
   expect for_store(full, [1, 2]) == Menu { name: "A", tiles: [item(1), item(2)] }

@@ -20,8 +20,21 @@ pub spec fn unpinned_choices(tiles: [Tile], range: Set<Plu>) -> Int {
   tiles.count(tile => is_choice(tile, range) and not tile.is_pinned())
 }
 
+// Whether the store sells no other item behind the tile, and no choice behind it is pinned.
+pub spec fn offers_only(tile: Tile, plu: Plu, range: Set<Plu>) -> Bool {
+  match tile {
+    :blank => true
+    :item(item) => item.plu == plu or not range.has(item.plu)
+    :menu(menu) => every inner in menu.tiles {
+      offers_only(inner, plu, range) and not is_pinned_choice(inner, range)
+    }
+  }
+}
+
+// A menu is skipped if one tile is left in it, or several that all come down to the same item.
 pub spec fn is_skipped(menu: Menu, range: Set<Plu>) -> Bool {
-  unpinned_choices(menu.tiles, range) == 1
+  choices = unpinned_choices(menu.tiles, range)
+  (choices == 1 or (choices > 1 and any plu: Plu { offers_only(:menu(menu), plu, range) }))
     and not any tile in menu.tiles { is_pinned_choice(tile, range) }
 }
 

@@ -27,7 +27,7 @@ fn trimmed(tile: Tile, range: [Plu]) -> Tile {
   inner = lay_out(menu.tiles.map(each => trimmed(each, range)), [])
   match inner {
     [] => :blank
-    [:item(only)] if not only.is_pinned =>
+    [:item(only), ..] if inner == List.filled(inner.size, tile_for(only.plu)) =>
       :item(ItemTile { plu: only.plu, is_pinned: menu.is_pinned })
     [:menu(only)] if not only.is_pinned => :menu(Menu { ..copy only, is_pinned: menu.is_pinned })
     else => :menu(Menu { name: menu.name, is_pinned: menu.is_pinned, tiles: inner })

@@ -1,11 +1,19 @@
 // Why trimming each tile, and then skipping the menu or closing it up, follows layout_rules.stet.
 part of layout
 
+// Whether `kept` is an item or a blank just when that's all that `tile` comes down to.
+spec fn shows_if_one_item(kept: Tile, tile: Tile, range: Set<Plu>) -> Bool {
+  every plu: Plu {
+    offers_only(tile, plu, range) == (kept is :blank or (kept is :item(item) and item.plu == plu))
+  }
+}
+
 // Whether each tile has been replaced by the store's version of it, or by a blank, in the same
 // slot.
 spec fn are_trimmed(kept: [Tile], tiles: [Tile], range: Set<Plu>) -> Bool {
   kept.size == tiles.size and every slot in 0..tiles.size {
     is_as_quick(kept[slot], tiles[slot], range)
+      and shows_if_one_item(kept[slot], tiles[slot], range)
       and if is_choice(tiles[slot], range) {
         kept[slot] is not :blank
           and kept[slot].is_pinned() == tiles[slot].is_pinned()
@@ -48,6 +56,10 @@ spec fn differ_only_in_pin(a: Tile, b: Tile) -> Bool {
   }
 }
 
+spec fn is_all_that_is_left(only: Tile, kept: [Tile]) -> Bool {
+  only is not :blank and kept.has(only) and every tile in kept { tile is :blank or tile == only }
+}
+
 proof fn skipping_keeps_the_choice(
   kept: [Tile],
   menu: Menu,
@@ -56,14 +68,30 @@ proof fn skipping_keeps_the_choice(
   moved: Tile,
 ) {
   require are_trimmed(kept, menu.tiles, range)
-  require kept.filter(tile => tile is not :blank) == [only] and not only.is_pinned()
+  require is_all_that_is_left(only, kept) and not only.is_pinned()
+  require only is :item(_) or kept.count(tile => tile is not :blank) == 1
   require differ_only_in_pin(only, moved)
   claim stands_for(moved, :menu(menu), range)
 
-  // The one tile that's left is head office's only choice, so the menu is one to skip.
+  // The tile that's left is head office's only choice, so the menu is one to skip.
   prove is_skipped(menu, range) and stands_for(only, :menu(menu), range)
 
   own_pin_is_ignored(only, moved, :menu(menu), range)
+}
+
+spec fn is_not_one_item(kept: [Tile]) -> Bool {
+  every plu: Plu {
+    any tile in kept {
+      tile.is_pinned() or tile is :menu(_) or (tile is :item(item) and item.plu != plu)
+    }
+  }
+}
+
+proof fn what_stays_is_not_one_item(kept: [Tile], menu: Menu, range: Set<Plu>, closed: Menu) {
+  require are_trimmed(kept, menu.tiles, range) and is_not_one_item(kept)
+  require every tile in kept { is_tidy(tile) and (tile is :blank or closed.tiles.has(tile)) }
+  claim every plu: Plu { not offers_only(:menu(menu), plu, range) }
+  claim every plu: Plu { has_more_than(:menu(closed), plu) }
 }
 
 proof fn closing_up_keeps_choices(kept: [Tile], tiles: [Tile], range: Set<Plu>) {
@@ -91,7 +119,7 @@ proof fn closing_up_keeps_choices(kept: [Tile], tiles: [Tile], range: Set<Plu>) 
 
 proof fn skipping_adds_no_tap(kept: [Tile], menu: Menu, range: Set<Plu>, only: Tile, moved: Tile) {
   require are_trimmed(kept, menu.tiles, range)
-  require kept.filter(tile => tile is not :blank) == [only] and differ_only_in_pin(only, moved)
+  require is_all_that_is_left(only, kept) and differ_only_in_pin(only, moved)
   claim is_as_quick(moved, :menu(menu), range)
 
   prove every page_size: PageSize, plu: Plu {
