@@ -509,6 +509,32 @@ test "a proposal that's asked for during an upload has all of that week or none"
   })
 }
 
+fn move_store(id: Str, menu: Str) {
+  details = json.object().put("name", "The {id} store").put("menu", menu).finish()
+  expect office().put("/stores/{id}", details).status() == 204
+}
+
+test "a proposal never has an edit to a menu that the store had already left" {
+  with_server(() => {
+    add_standard_menu()
+    leeds = add_busy_store("leeds")
+    _ = office().put("/menus/winter", menu_called("Winter"))
+    (proposal, _) = simulate(
+      only: [:slow],
+      () => tasks.all(
+        () => leeds.get("/stores/leeds/proposal?{summer}"),
+        () => {
+          wait(10ms)
+          move_store("leeds", "winter")
+          _ = office().put("/menus/standard", menu_called("Draft"))
+        },
+      ),
+    )
+
+    expect proposal.text_at("home.name") is "Produce" | "Winter"
+  })
+}
+
 // ## Requests that are under way when a token ends
 
 type Ending = replaced | removed
