@@ -509,9 +509,25 @@ test "a proposal that's asked for during an upload has all of that week or none"
   })
 }
 
-fn move_store(id: Str, menu: Str) {
-  details = json.object().put("name", "The {id} store").put("menu", menu).finish()
-  expect office().put("/stores/{id}", details).status() == 204
+// A transaction that's held up for over 3 seconds is rolled back, and its caller is told to retry.
+fn with_retry(send: fn() -> Reply) -> Reply {
+  reply = send()
+  if reply.status() == 503 { send() } else { reply }
+}
+
+// Each thing that a layout or a proposal is worked out from.
+type Change = store | menu | names | range | sales
+
+fn make_change(change: Change) {
+  reply = with_retry(() => match change {
+    :store => office().put("/stores/leeds", `{"name":"Leeds","menu":"winter"}`)
+    :menu => office().put("/menus/standard", menu_called("Draft"))
+    :names => office().post("/items", `{"items":[{"plu":4011,"name":"Plantains"}]}`)
+    :range => set_range(office(), "leeds", [4011, 4048, 4562])
+    :sales => set_sales(office(), "leeds", "2026-06-08", [(4048, 500)])
+  })
+
+  expect reply.status() == 204
 }
 
 test "a proposal never has an edit to a menu that the store had already left" {
@@ -522,16 +538,43 @@ test "a proposal never has an edit to a menu that the store had already left" {
     (proposal, _) = simulate(
       only: [:slow],
       () => tasks.all(
-        () => leeds.get("/stores/leeds/proposal?{summer}"),
+        () => with_retry(() => leeds.get("/stores/leeds/proposal?{summer}")),
         () => {
           wait(10ms)
-          move_store("leeds", "winter")
-          _ = office().put("/menus/standard", menu_called("Draft"))
+          for change in [Change.store, Change.menu] { make_change(change) }
         },
       ),
     )
 
     expect proposal.text_at("home.name") is "Produce" | "Winter"
+  })
+}
+
+// In one order or the other, any mix of before and after is a state that the store was never in.
+test "a layout or a proposal is of the store as it was at one moment, however slow its queries" {
+  set_time_limit(5m)
+  path = each("/stores/leeds/layout", "/stores/leeds/proposal?from=2026-06-01&to=2026-08-31")
+  changes = if each(false, true) { Change.all.reversed() } else { copy Change.all[..] }
+  with_server(() => {
+    add_standard_menu()
+    leeds = add_busy_store("leeds")
+    _ = office().put("/menus/winter", menu_called("Winter"))
+    first = leeds.get(path).body
+    (reply, later) = simulate(
+      only: [:slow],
+      () => tasks.all(
+        () => with_retry(() => leeds.get(path)),
+        () => {
+          wait(10ms)
+          changes.map(change => {
+            make_change(change)
+            with_retry(() => office().get(path)).body
+          })
+        },
+      ),
+    )
+
+    expect reply.status() == 200 and (reply.body == first or later.has(reply.body))
   })
 }
 
