@@ -100,6 +100,7 @@ tokens and roles, and they stop short of what a SQL statement does.
   sales, and adding up and counting a season's weeks. Two stores' random uploads are compared with a
   model that tries every route and every choice of shortcuts. Uploads also race each other and
   proposals, and are sent again.
+- That a layout or a proposal has the store's menu, range and sales as they were at one moment.
 - So that a manager never sees or changes another store's data rests on tests too. The access test tries
   each route, and watches every table. Another test has a manager get the same replies, refusals
   included, whether or not another store has a range, sales or a new manager, or exists at all.

@@ -44,8 +44,9 @@ pub fn sign_in(request: http.SignInRequest, admin_token: keys.Key) -> auth.SignI
 }
 
 // Head office, or a manager of the store in the path. To anyone else, that store doesn't exist.
+// It has only the store's id, since a handler may read in a later transaction than `admit` did.
 pub check AtStore {
-  pub readonly store: Store,
+  pub readonly store_id: Slug,
   manager_id: Int?,  // none for head office
 }
 
@@ -56,10 +57,10 @@ pub AtStore is verbs.Caller<Text> {
   checks = ["manager of the store, or head office"]
 
   fn admit(take by: MaybeStaff<Text>, given: StorePath, edit tx: Tx) -> AtStore {
-    claim if succeeds { result.store.id == given.store }
+    claim if succeeds { result.store_id == given.store }
     claim if succeeds and by.staff is none {
       any own_store(_, manager) returned found {
-        manager.id == by.caller.id and found == result.store
+        manager.id == by.caller.id and found is some(own) and own.id == result.store_id
       }
     }
 
@@ -78,7 +79,10 @@ pub AtStore is verbs.Caller<Text> {
     )
 
     if store.id != given.store { fail error.not_found() }
-    AtStore { store, manager_id: if by.staff is none { row_id(by.caller) } else { none } }
+    AtStore {
+      store_id: store.id,
+      manager_id: if by.staff is none { row_id(by.caller) } else { none },
+    }
   }
 }
 
@@ -146,6 +150,10 @@ fn stores_of(manager: SignedIn<Text>) -> sql.Rows<Store> {
     .read_only()
 }
 
+pub fn read_store(edit tx: Tx, at: AtStore) -> Store {
+  tx.find<Store>(Store.rows(), at.store_id) else panic("a store is never deleted")
+}
+
 // Head office sees every store, and a manager only their own.
 pub fn visible_stores(user: MaybeStaff<Text>) -> sql.Rows<Store> {
   claim if user.staff is none {
@@ -163,7 +171,7 @@ pub fn managers(_office: HeadOffice) -> sql.Writable<Managers, sql.Everyone> { M
 
 fn wait_for_turn(edit tx: Tx, at: AtStore) {
   // Without this, two requests that each replace a list could leave a mix of both.
-  _ = error.found(tx.find_for_update<Store>(Store.rows(), at.store.id))
+  _ = error.found(tx.find_for_update<Store>(Store.rows(), at.store_id))
 
   // The token may have ended during that wait. If it hasn't, it now can't until this is saved.
   if at.manager_id is some(id) {
@@ -175,22 +183,22 @@ pub type Ranges {}
 Ranges is tables.Shared { name = "range_item" }
 
 pub fn range(at: AtStore) -> sql.Rows<Ranges> {
-  Ranges.rows().where("store_id = {at.store.id}").read_only()
+  Ranges.rows().where("store_id = {at.store_id}").read_only()
 }
 
 pub fn range_to_edit(edit tx: Tx, at: AtStore) -> sql.Writable<Ranges, sql.Everyone> {
   wait_for_turn(edit tx, at)
-  Ranges.rows().restrict_to("store_id = {at.store.id}")
+  Ranges.rows().restrict_to("store_id = {at.store_id}")
 }
 
 pub type Sales {}
 Sales is tables.Shared { name = "sale" }
 
 pub fn sales(at: AtStore) -> sql.Rows<Sales> {
-  Sales.rows().where("store_id = {at.store.id}").read_only()
+  Sales.rows().where("store_id = {at.store_id}").read_only()
 }
 
 pub fn sales_to_edit(edit tx: Tx, at: AtStore) -> sql.Writable<Sales, sql.Everyone> {
   wait_for_turn(edit tx, at)
-  Sales.rows().restrict_to("store_id = {at.store.id}")
+  Sales.rows().restrict_to("store_id = {at.store_id}")
 }

@@ -39,7 +39,7 @@ claim before access.sales(at) inside http.run_route { was_admitted(at) }
 claim before access.sales_to_edit(_, at) inside http.run_route { was_admitted(at) }
 
 spec fn was_admitted(at: AtStore) -> Bool {
-  any AtStore.admit(_, _, _) returned admitted { admitted.store.id == at.store.id }
+  any AtStore.admit(_, _, _) returned admitted { admitted.store_id == at.store_id }
 }
 
 // A route that's for staff is for head office.

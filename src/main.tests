@@ -509,10 +509,16 @@ test "a proposal that's asked for during an upload has all of that week or none"
   })
 }
 
+const most_faults = 3  // in one run of a simulation
+
 // A transaction that's held up for over 3 seconds is rolled back, and its caller is told to retry.
 fn with_retry(send: fn() -> Reply) -> Reply {
-  reply = send()
-  if reply.status() == 503 { send() } else { reply }
+  var reply = send()
+  for _ in 0..most_faults {
+    if reply.status() == 503 { reply = send() }
+  }
+
+  reply
 }
 
 // Each thing that a layout or a proposal is worked out from.

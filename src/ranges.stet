@@ -35,5 +35,5 @@ fn save_range(at: AtStore, edit tx: Tx, range: Range) {
 
   rows = access.range_to_edit(edit tx, at)
   tx.execute("delete from {rows}")
-  _ = tx.insert_all(rows, range.items.map(plu => RangeRow { store_id: at.store.id, plu }))
+  _ = tx.insert_all(rows, range.items.map(plu => RangeRow { store_id: at.store_id, plu }))
 }

@@ -21,7 +21,8 @@ pub fn add_routes(edit router: http.Router<Text>) {
 pub data Setup { design: Design, range: Map<Plu, Name> }
 
 pub fn read_setup(edit tx: Tx, at: AtStore) -> Setup {
-  design = menus.find(edit tx, at.store.menu) else panic("a foreign key keeps a store's menu")
+  store = access.read_store(edit tx, at)
+  design = menus.find(edit tx, store.menu) else panic("a foreign key keeps a store's menu")
   Setup { design, range: Map.of(ranges.items_of(edit tx, at), item => (item.plu, copy item.name)) }
 }
 

@@ -12,7 +12,7 @@ import ./names { Name, Slug }
 
 pub fn add_routes(edit router: http.Router<Text>) {
   router.read("GET /stores", list_stores)
-  router.read("GET /stores/:store", show_store)
+  router.query("GET /stores/:store", show_store)
   router.change("PUT /stores/:store", save_store)
   router.query("GET /stores/:store/managers", list_managers)
   router.change("POST /stores/:store/managers", issue_token)
@@ -23,7 +23,7 @@ fn list_stores(user: MaybeStaff<Text>, paging: owned.Wanted<1000>) -> Page<Store
   db.page<Store>(access.visible_stores(user), "id", paging.page())
 }
 
-fn show_store(at: AtStore) -> Store { at.store }
+fn show_store(at: AtStore, edit tx: Tx) -> Store { access.read_store(edit tx, at) }
 
 data StoreDetails is Json { name: Name, menu: Slug }
 

@@ -67,7 +67,7 @@ fn save_week(at: AtStore, edit tx: Tx, week: Day, sent: Week) {
   rows = access.sales_to_edit(edit tx, at)
   tx.execute("delete from {rows} where week = {week}")
   _ = tx.insert_all(rows, sent.sales.map(line => SaleRow {
-    store_id: at.store.id,
+    store_id: at.store_id,
     week,
     plu: line.plu,
     count: line.count,
