@@ -6,6 +6,8 @@ Each has the answer that the service goes by for now.
   keeps its other tiles. Shortcuts to a submenu, inside one, or on a later page aren't considered.
 - **What if a menu's single choice is pinned?** Skipping the menu would move that tile, so the menu
   stays.
+- **Does a pin also hold the menus that lead to it?** No. It keeps its place in its own menu, but the tile
+  that opens that menu can move, or be pushed onto a later page, unless it's pinned too.
 - **What if a pinned tile opens a menu with a single choice?** The choice takes over the pinned slot.
 - **What if an item ends up twice in a menu that has other choices?** It keeps both tiles, and so does a
   submenu. Dropping the second could bring another tile onto an earlier page.
@@ -44,7 +46,8 @@ Each has the answer that the service goes by for now.
 - If the home menu's single choice is an unpinned menu, that menu becomes the home menu.
 - Items are never removed, and a menu, a range or a week's sales may only name items in the catalog.
 - A week's sales may name an item that isn't in the range. An item may sell up to 1,000,000 times a week.
+- A proposal's `weeks` counts a week that lists any item, even with a count of 0, but not an empty one.
 - Sales are refused for a week before the year 2000, or one that hasn't yet begun anywhere.
 - Head office has one token. A manager who asks about another store gets 404.
-- A request to a store's routes that's under way when its token ends gets 404, unless it was already
+- A request to a store's routes that's under way when its token ends is refused, unless it was already
   being served. One for the catalog or the menus, which every store shares, may still be answered.
