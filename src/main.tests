@@ -11,7 +11,8 @@ import server/test_db
 import server/two_worlds
 import ./model
 import ./names { Plu }
-import ./samples
+import ./samples { item, menu }
+import ./tiles { Tile }
 
 with scenarios
 
@@ -581,6 +582,69 @@ test "a layout or a proposal is of the store as it was at one moment, however sl
     )
 
     expect reply.status() == 200 and (reply.body == first or later.has(reply.body))
+  })
+}
+
+// ## An item that's in a menu more than once
+
+const bananas = 4011
+const limes = 4048
+const mango = 4051
+const lemons = 4053
+const carrots = 4562
+
+// Returns the manager of a store that has this home menu, with 2 tiles to a page.
+fn add_small_store(take home: List<Tile>, range: [Int]) -> TestClient {
+  catalog = """
+    \{"items": [
+      \{"plu": 4011, "name": "Bananas"}, \{"plu": 4048, "name": "Limes"}, \{"plu": 4051, "name": "Mango"},
+      \{"plu": 4053, "name": "Lemons"}, \{"plu": 4562, "name": "Carrots"}]}
+    """
+  design = menus.Design { name: "Produce", tiles_per_page: 2, tiles: home }
+  expect office().post("/items", catalog).status() == 204
+  expect office().put("/menus/standard", menus.to_json(design)).status() == 204
+  leeds = add_store("leeds")
+  expect set_range(leeds, "leeds", range).status() == 204
+  leeds
+}
+
+// Writes the pages of the menu at `path` as in "[Limes*, Bananas] [Carrots]", where * marks a pin.
+fn pages_in(reply: Reply, path: Str) -> Text {
+  List
+    .filled_by(reply.int_at("{path}.pages.size"), number => {
+      page = "{path}.pages.{number}"
+      labels = List.filled_by(reply.int_at("{page}.size"), at => {
+        pin = if reply.json_at("{page}.{at}.is_pinned") == "true" { "*" } else { "" }
+        reply.text_at("{page}.{at}.name") + pin
+      })
+
+      "[{labels.join(", ")}]"
+    })
+    .join(" ")
+}
+
+fn totals_in(proposal: Reply) -> (Int, Int, Int) {
+  (proposal.int_at("taps_before"), proposal.int_at("taps_after"), proposal.int_at("taps_saved"))
+}
+
+fn limes_in_two_menus() -> List<Tile> {
+  citrus = menu("Citrus", [item(limes), item(lemons)])
+  tropical = menu("Tropical", [item(limes), item(mango)])
+  [menu("Fruit", [citrus, tropical, item(bananas)]), item(carrots)]
+}
+
+test "an item that two skipped menus bring together is shown once, and no saving is claimed for it" {
+  with_server(() => {
+    leeds = add_small_store(limes_in_two_menus(), [bananas, limes, carrots])
+    layout = leeds.get("/stores/leeds/layout")
+    expect pages_in(layout, "home") == "[Fruit, Carrots]"
+    expect pages_in(layout, "home.pages.0.0") == "[Limes, Bananas]"
+    expect taps_in(layout) == [2, 2, 1]
+
+    _ = set_sales(leeds, "leeds", "2026-06-01", [(bananas, 100), (limes, 7), (carrots, 30)])
+    proposal = leeds.get("/stores/leeds/proposal?{summer}&max_shortcuts=1")
+    expect ints_in(proposal, "shortcuts", "plu") == [bananas]
+    expect totals_in(proposal) == (244, 174, 70)
   })
 }
 
