@@ -32,6 +32,20 @@ pub spec fn is_tidy(tile: Tile) -> Bool {
     and every inner in menu.tiles { is_tidy(inner) }
 }
 
+// Whether no unpinned tile repeats an item that has an earlier tile in the same menu, from this
+// tile down.
+pub spec fn shows_items_once(tile: Tile) -> Bool {
+  :menu(menu) = tile else return true
+  every slot, inner in menu.tiles {
+    shows_items_once(inner)
+      and if inner is :item(item) and not item.is_pinned {
+        every earlier in 0..slot {
+          not (menu.tiles[earlier] is :item(other) and other.plu == item.plu)
+        }
+      }
+  }
+}
+
 // Whether no item in the range is farther behind `kept` than behind `tile`, at any size of page.
 spec fn is_as_quick(kept: Tile, tile: Tile, range: Set<Plu>) -> Bool {
   every page_size: PageSize, plu: Plu {
@@ -67,6 +81,7 @@ fn trim(tile: Tile, range: Set<Plu>) -> Tile {
 
   claim result is :blank or result.is_pinned() == tile.is_pinned()
   claim is_tidy(result)
+  claim shows_items_once(result)
   claim (result is not :blank) == is_choice(tile, range)
   claim result is :blank or stands_for(result, tile, range)
   claim is_as_quick(result, tile, range)
@@ -163,6 +178,7 @@ pub spec fn is_home_for(home: Menu, whole: Menu, range: Set<Plu>) -> Bool {
 pub fn for_store(menu: Menu, range: [Plu]) -> Menu {
   claim every plu: Plu { reaches(result.tiles, plu) == range.has(plu) }
   claim is_tidy(:menu(result)) or result.tiles is [] | [:item(_)]
+  claim shows_items_once(:menu(result))
   claim is_home_for(result, with_unlisted(menu, range), Set.of(range)) and not result.is_pinned
 
   // Nothing takes more taps than it would in head office's own menu.
