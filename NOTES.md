@@ -2,6 +2,9 @@
 
 ## Open questions about the spec
 Each has the answer that the service goes by for now.
+- **What if leaving out one repeat brings a tile ahead of a pin for its item?** It stays, since "earlier"
+  goes by the pages that the store ends up with. With * for a pin, Mango, Mango, Limes*, Limes becomes
+  Mango, Limes, Limes*.
 - **What is a shortcut?** An extra tile for one item, on the first page of the home menu. The item
   keeps its other tiles. Shortcuts to a submenu, inside one, or on a later page aren't considered.
 - **What if a menu's single choice is pinned?** Skipping the menu would move that tile, so the menu
@@ -9,8 +12,6 @@ Each has the answer that the service goes by for now.
 - **Does a pin also hold the menus that lead to it?** No. It keeps its place in its own menu, but the tile
   that opens that menu can move, or be pushed onto a later page, unless it's pinned too.
 - **What if a pinned tile opens a menu with a single choice?** The choice takes over the pinned slot.
-- **What if an item ends up twice in a menu that has other choices?** It keeps both tiles, and so does a
-  submenu. Dropping the second could bring another tile onto an earlier page.
 - **What if a store sells nothing behind a pinned tile?** The tile is removed like any empty branch.
 - **What if a store sells an item that its menu leaves out?** It goes in a menu called "Other", at
   the end of the home menu.
@@ -29,11 +30,20 @@ Each has the answer that the service goes by for now.
 4. A tile that head office pinned never moves.
 5. No other choice of shortcuts would have saved more, and a proposal never costs more than it saves.
 6. Only head office changes the menus, and a manager never sees or changes another store's data.
-7. A store's layout keeps head office's choices in their order, and never makes an item take more taps.
+7. A store's layout keeps head office's choices in their order, apart from the repeats of rule 9, and
+   never makes an item take more taps.
 8. Once head office is told that a token is replaced or its manager removed, nothing that was sent with
    that token is saved.
+9. In a store's layout, no unpinned tile repeats an item that has an earlier tile in the same menu, and
+   no other choice is lost.
+10. Leaving out a repeat never makes any item take more taps, and never moves a pinned tile.
 
 ## Other rules
+- A tile is a repeat if it lands after another for its item, once the store's branches are removed and
+  skipped and its tiles have closed up. So an unpinned tile that lands ahead of a pinned one stays.
+- A pinned tile is never left out as a repeat, and nor is a submenu, however like another it is. An item
+  may be in several menus, or in a menu and also in its submenu.
+- Leaving out repeats doesn't change which menus are skipped, or the menu that head office reads back.
 - A shortcut may be for an item that's already on the home menu, as when the other shortcuts would
   push it off the first page. It then has two tiles there.
 - Of the choices that save the same, the one with the fewest shortcuts is proposed, and then the lower
@@ -42,7 +52,8 @@ Each has the answer that the service goes by for now.
   Items are in order of PLU.
 - A pinned tile keeps its page even if the pages ahead of it are left blank, and turning those counts.
 - A menu whose tiles are all for the same item has a single choice, unless one of them is pinned.
-- A saving is measured from the store's layout, so it never includes what removing and skipping saved.
+- A saving is measured from the store's layout, so it never includes what was saved by removing,
+  skipping or leaving out repeats.
 - If the home menu's single choice is an unpinned menu, that menu becomes the home menu.
 - Items are never removed, and a menu, a range or a week's sales may only name items in the catalog.
 - A week's sales may name an item that isn't in the range. An item may sell up to 1,000,000 times a week.

@@ -4,9 +4,10 @@ An HTTP service on Postgres. It measures the routes through a self-checkout's pr
 real sales, and proposes the shortcuts that save shoppers the most taps.
 
 Head office keeps the items and menus, and each store supplies its range and weekly sales. For each
-store, the service removes empty branches, skips menus with a single choice, and counts the taps to
-every item by its shortest route. A tile is one tap, and so is each page turn. A shortcut is an extra
-tile for an item on the first page of the home menu, and pushes the unpinned tiles back.
+store, the service removes empty branches, skips menus with a single choice, leaves out unpinned tiles
+that repeat an item in the same menu, and counts the taps to every item by its shortest route. A tile
+is one tap, and so is each page turn. A shortcut is an extra tile for an item on the first page of the
+home menu, and pushes the unpinned tiles back.
 
 ## Running it
 It needs Postgres 14 or later, and creates its own tables. `HOST` and `PORT` default to 127.0.0.1 and

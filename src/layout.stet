@@ -6,6 +6,7 @@ import ./layout_rules {
   unpinned_choices,
 }
 import ./names { Plu }
+import ./repeats
 import ./taps { is_no_slower, is_within, takes_the_best_tile, taps_behind, taps_to }
 import ./tiles {
   PageSize, closing_up_moves_nothing_back, ItemTile, Menu, Tile, arrange, dealing_keeps_order,
@@ -106,7 +107,7 @@ fn trim(tile: Tile, range: Set<Plu>) -> Tile {
         return moved
       }
 
-      closed = Menu { name: menu.name, is_pinned: menu.is_pinned, tiles: arrange(kept, []) }
+      closed = Menu { name: menu.name, is_pinned: menu.is_pinned, tiles: repeats.close_up(kept) }
       prove is_not_one_item(kept)
       proof what_stays_is_not_one_item(kept, menu, range, closed)
       proof closing_up_keeps_choices(kept, menu.tiles, range)

@@ -19,15 +19,16 @@ test "a menu that only offers one item is skipped, though that item is in two pl
   expect for_store(home([fruit, item(4)]), [1, 4]) == home([item(1), item(4)])
 }
 
-test "an item keeps both of its tiles beside another choice, or if one is pinned" {
-  for tiles in [
-    [item(1), item(1), item(2)],
-    [item(1), item(2), item(1)],
-    [item(1), :blank, pinned_item(1)],
-  ] {
+test "an item keeps only its first tile beside another choice" {
+  for tiles in [[item(1), item(1), item(2)], [item(1), item(2), item(1)]] {
     full = home([menu("A", copy tiles[..]), item(3)])
-    expect for_store(full, [1, 2, 3]).tiles[0] == full.tiles[0]
+    expect for_store(full, [1, 2, 3]).tiles[0] == menu("A", [item(1), item(2)])
   }
+}
+
+test "an item keeps both of its tiles if the later one is pinned" {
+  full = home([menu("A", [item(1), :blank, pinned_item(1)]), item(3)])
+  expect for_store(full, [1, 2, 3]).tiles[0] == full.tiles[0]
 }
 
 test "the home menu is skipped if its one choice is a menu" {

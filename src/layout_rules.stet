@@ -39,7 +39,8 @@ pub spec fn is_skipped(menu: Menu, range: Set<Plu>) -> Bool {
 }
 
 // Whether `kept` is the store's version of head office's `tile`: the same item, the same menu with
-// all of its choices, or a skipped menu's single choice. The menu around it decides if it's pinned.
+// all of its choices but the repeats, or a skipped menu's single choice. The menu around it decides
+// if it's pinned.
 pub spec fn stands_for(kept: Tile, tile: Tile, range: Set<Plu>) -> Bool {
   match tile {
     :blank => false
@@ -70,12 +71,40 @@ pub spec fn keeps_pins(kept: [Tile], tiles: [Tile], range: Set<Plu>) -> Bool {
     }
 }
 
-// Whether the unpinned tiles are the unpinned choices, one for one and in the same order.
+// Whether the item has a tile ahead of the next free slot, once the first `placed` of the waiting
+// tiles have been dealt around the pins.
+pub spec fn is_ahead(plu: Plu, pins: [Tile], waiting: [Tile], placed: Int) -> Bool {
+  (any at, tile in waiting { at < placed and tile is :item(item) and item.plu == plu })
+    or any slot, tile in pins {
+      tile is :item(pin)
+        and pin.is_pinned
+        and pin.plu == plu
+        and pins[..slot].count(each => not each.is_pinned()) <= placed
+    }
+}
+
+// Whether head office's `tile` is to be the next unpinned tile of `kept`, after `placed` others. It
+// has to be an unpinned choice, and not come down to an item that has a tile ahead of that slot.
+pub spec fn is_placed(tile: Tile, kept: [Tile], placed: Int, range: Set<Plu>) -> Bool {
+  is_choice(tile, range) and not tile.is_pinned() and not any plu: Plu {
+    offers_only(tile, plu, range) and is_ahead(plu, kept, movable(kept), placed)
+  }
+}
+
+// How many of these tiles of head office's are to be unpinned tiles of `kept`.
+pub spec fn count_placed(tiles: [Tile], kept: [Tile], range: Set<Plu>) -> Int {
+  last = tiles.last() else return 0
+  placed = count_placed(tiles[..tiles.size - 1], kept, range)
+  if is_placed(last, kept, placed, range) { placed + 1 } else { placed }
+}
+
+// Whether the unpinned tiles are the unpinned choices that aren't repeats, one for one and in the
+// same order.
 pub spec fn keeps_order(kept: [Tile], tiles: [Tile], range: Set<Plu>) -> Bool {
-  movable(kept).size == unpinned_choices(tiles, range) and every slot, tile in tiles {
-    if is_choice(tile, range) and not tile.is_pinned() {
-      movable(kept).get(unpinned_choices(tiles[..slot], range)) is some(same)
-        and stands_for(same, tile, range)
+  movable(kept).size == count_placed(tiles, kept, range) and every slot, tile in tiles {
+    placed = count_placed(tiles[..slot], kept, range)
+    if is_placed(tile, kept, placed, range) {
+      movable(kept).get(placed) is some(same) and stands_for(same, tile, range)
     }
   }
 }

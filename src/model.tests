@@ -21,6 +21,29 @@ fn lay_out(tiles: [Tile], first: [Tile]) -> List<Tile> {
   slots
 }
 
+// Takes out the first unpinned tile whose item has an earlier one, and closes up, until there's
+// none.
+fn without_repeats(tiles: [Tile]) -> List<Tile> {
+  for slot, tile in tiles {
+    :item(item) = tile else continue
+    is_repeat = tiles[..slot].any(earlier => earlier is :item(other) and other.plu == item.plu)
+    if is_repeat and not pinned(tile) {
+      var rest = copy tiles
+      rest[slot] = :blank
+      return without_repeats(lay_out(rest, []))
+    }
+  }
+
+  tiles
+}
+
+fn shown_once(tiles: [Tile]) -> List<Tile> {
+  without_repeats(tiles).map(tile => match tile {
+    :menu(menu) => Tile.menu(Menu { ..copy menu, tiles: shown_once(menu.tiles) })
+    else => copy tile
+  })
+}
+
 fn trimmed(tile: Tile, range: [Plu]) -> Tile {
   if tile is :item(item) and not range.has(item.plu) { return :blank }
   :menu(menu) = tile else return tile
@@ -35,6 +58,10 @@ fn trimmed(tile: Tile, range: [Plu]) -> Tile {
 }
 
 pub fn home_for(tiles: [Tile], range: [Plu]) -> List<Tile> {
+  shown_once(home_with_repeats(tiles, range))
+}
+
+pub fn home_with_repeats(tiles: [Tile], range: [Plu]) -> List<Tile> {
   others: List<Tile> = range.filter(plu => taps(tiles, 1, plu) is none).map(plu => tile_for(plu))
   other: List<Tile> = [:menu(Menu { name: "Other", tiles: others })]
   match trimmed(:menu(Menu { name: "Home", tiles: tiles + other }), range) {
