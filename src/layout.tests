@@ -31,6 +31,29 @@ test "an item keeps both of its tiles if the later one is pinned" {
   expect for_store(full, [1, 2, 3]).tiles[0] == full.tiles[0]
 }
 
+test "a tile stays if leaving out a repeat brings it ahead of a pin for its item" {
+  expect for_store(home([item(1), item(1), pinned_item(2), item(2), item(2)]), [1, 2])
+    == home([item(1), item(2), pinned_item(2)])
+}
+
+test "a menu that's left with just a pin isn't skipped" {
+  full = home([menu("A", [pinned_item(1), item(1)]), item(2)])
+  expect for_store(full, [1, 2]) == home([menu("A", [pinned_item(1)]), item(2)])
+}
+
+test "submenus that are alike both stay, and so does an item that's also inside one" {
+  both = menu("A", [item(1), item(2)])
+  for full in [home([both, both]), home([item(1), both]), home([both, item(1)])] {
+    expect for_store(full, [1, 2]) == full
+  }
+}
+
+test "every short menu of two items, pins and blanks agrees with the model" {
+  kinds = [item(1), item(2), pinned_item(1), pinned_item(2), :blank]
+  full = List.filled_by(5, _ => copy kinds[each(0..5)])
+  expect for_store(home(full), [1, 2]).tiles == model.home_for(full, [1, 2])
+}
+
 test "the home menu is skipped if its one choice is a menu" {
   full = home([menu("A", [item(1), item(2)]), item(3)])
   expect for_store(full, [1, 2]) == Menu { name: "A", tiles: [item(1), item(2)] }
@@ -80,9 +103,11 @@ test "a store's menu and its taps agree with the model, and trimming never adds 
   expect trimmed == model.home_for(full, range)
 
   counted = taps.count(trimmed, page_size)
+  with_repeats = model.home_with_repeats(full, range)
   expect counted.size == range.size
   for plu in range {
     expect counted.get(plu) == model.taps(trimmed, page_size, plu)
     if model.taps(full, page_size, plu) is some(untrimmed) { expect counted[plu] <= untrimmed }
+    expect model.taps(with_repeats, page_size, plu) is some(before) and counted[plu] <= before
   }
 }

@@ -11,7 +11,7 @@ import server/test_db
 import server/two_worlds
 import ./model
 import ./names { Plu }
-import ./samples { item, menu }
+import ./samples { item, menu, pinned_item, pinned_menu }
 import ./tiles { Tile }
 
 with scenarios
@@ -645,6 +645,67 @@ test "an item that two skipped menus bring together is shown once, and no saving
     proposal = leeds.get("/stores/leeds/proposal?{summer}&max_shortcuts=1")
     expect ints_in(proposal, "shortcuts", "plu") == [bananas]
     expect totals_in(proposal) == (244, 174, 70)
+  })
+}
+
+test "an item may still be in two menus" {
+  with_server(() => {
+    leeds = add_small_store(limes_in_two_menus(), [bananas, limes, mango, lemons, carrots])
+    layout = leeds.get("/stores/leeds/layout")
+    expect pages_in(layout, "home.pages.0.0") == "[Citrus, Tropical] [Bananas]"
+    expect pages_in(layout, "home.pages.0.0.pages.0.0") == "[Limes, Lemons]"
+    expect pages_in(layout, "home.pages.0.0.pages.0.1") == "[Limes, Mango]"
+  })
+}
+
+// Lays out a store that sells just bananas and limes.
+fn expect_home(take home: List<Tile>, pages: Str, taps: [Int]) {
+  with_server(() => {
+    layout = add_small_store(home, [bananas, limes]).get("/stores/leeds/layout")
+    expect pages_in(layout, "home") == pages and taps_in(layout) == taps
+  })
+}
+
+test "an item that takes over a pinned menu's slot isn't shown again after it" {
+  citrus = pinned_menu("Citrus", [item(limes), item(lemons)])
+  tropical = menu("Tropical", [item(limes), item(mango)])
+  expect_home([citrus, tropical, item(bananas)], "[Limes*, Bananas]", [1, 1])
+}
+
+test "a tile that lands ahead of a pin for its item stays" {
+  expect_home(
+    [item(mango), item(lemons), pinned_item(limes), item(limes), item(bananas)],
+    "[Limes, Bananas] [Limes*]",
+    [1, 1],
+  )
+}
+
+test "a pin is never left out, even beside another for its item" {
+  expect_home(
+    [pinned_item(limes), pinned_item(limes), item(limes), item(bananas)],
+    "[Limes*, Limes*] [Bananas]",
+    [2, 1],
+  )
+}
+
+test "tiles close up around a pin when a repeat is left out, and head office's menu keeps it" {
+  with_server(() => {
+    sent: List<Tile> = [item(limes), item(limes), pinned_item(carrots), item(bananas)]
+    layout = add_small_store(sent, [bananas, limes, carrots]).get("/stores/leeds/layout")
+    expect pages_in(layout, "home") == "[Limes, Bananas] [Carrots*]"
+    expect taps_in(layout) == [1, 1, 2]
+    expect json.decode<menus.Design>(office().get("/menus/standard").body).tiles == sent
+  })
+}
+
+test "an item with a shortcut keeps its other tile on the home menu" {
+  with_server(() => {
+    leeds = add_small_store([item(bananas), item(carrots), item(limes)], [bananas, limes, carrots])
+    _ = set_sales(leeds, "leeds", "2026-06-01", [(bananas, 1), (carrots, 1), (limes, 100)])
+    proposal = leeds.get("/stores/leeds/proposal?{summer}&max_shortcuts=1")
+    expect ints_in(proposal, "shortcuts", "plu") == [limes]
+    expect totals_in(proposal) == (202, 103, 99)
+    expect pages_in(proposal, "home") == "[Limes, Bananas] [Carrots, Limes]"
   })
 }
 

@@ -59,6 +59,18 @@ def routes(screen, page_size, spent=0):
                 yield from routes(tile, page_size, spent + turns + 1)
 
 
+def shows_items_once(screen):
+    shown = set()
+    for tile in (tile for page in screen["pages"] for tile in page):
+        if tile["type"] == "item":
+            if tile["plu"] in shown and not tile["is_pinned"]:
+                return False
+            shown.add(tile["plu"])
+        elif tile["type"] == "menu" and not shows_items_once(tile):
+            return False
+    return True
+
+
 def taps_in(reply):
     return dict(sorted(routes(reply["home"], reply["tiles_per_page"]), key=lambda route: -route[1]))
 
@@ -87,6 +99,7 @@ def check():
         proposal = timed("GET", f"/stores/big/proposal?from={mondays[-1]}&to={mondays[0]}")
         before, after = taps_in(layout), taps_in(proposal)
         assert set(before) == set(after) == set(plus)
+        assert shows_items_once(layout["home"])
         assert {item["plu"]: item["taps"] for item in layout["items"]} == before
         assert proposal["shortcuts"] and proposal["weeks"] == WEEKS
         assert proposal["taps_saved"] == sum(WEEKS * counts[plu] * (before[plu] - after[plu]) for plu in plus)
@@ -95,6 +108,12 @@ def check():
         for slot, tile in enumerate(tiles):
             if tile["is_pinned"] and tile["type"] == "item":
                 assert pages[slot // page_size][slot % page_size]["plu"] == tile["plu"]
+
+    # The longest single menu has each item twice.
+    twice = [{"type": "item", "plu": plu} for plu in plus * (TILES // ITEMS)]
+    call("PUT", "/menus/big", {"name": "Produce", "tiles_per_page": 100, "tiles": twice})
+    pages = timed("GET", "/stores/big/layout")["home"]["pages"]
+    assert [tile["plu"] for page in pages for tile in page] == plus
 
 
 server = subprocess.Popen([os.environ["PROGRAM"]], env={**os.environ, "ADMIN_TOKEN": TOKEN})
