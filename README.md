@@ -71,12 +71,15 @@ about a quarter of a second.
 They start from what was read from the database, and end at the record that's written as JSON.
 - Every item in the range can be reached, and no other, with or without shortcuts.
 - No page holds more tiles than fit.
-- A store's menu matches head office's tile for tile, even where menus share a name. A pinned tile that
-  leads to an item in the range keeps its page and position, in its own menu. If it opened a single
-  choice, that choice is there instead. Nothing else is pinned.
-- Every real choice is kept, and the unpinned ones stay in order. No empty submenu is left, and none with
-  a single tile or that leads to just one item, unless a tile inside it is pinned. A slot is only blank
-  if a pin comes after it and no unpinned tile does. src/layout_rules.stet has the exact words.
+- A store's menu matches head office's tile for tile, apart from repeats, even where menus share a name.
+  A pinned tile that leads to an item in the range keeps its page and position, in its own menu. If it
+  opened a single choice, that choice is there instead. Nothing else is pinned.
+- In a store's layout, no unpinned tile repeats an item that has an earlier tile in the same menu.
+- Every other real choice is kept, and the unpinned ones stay in order. No empty submenu is left, and none
+  with a single tile or that leads to just one item, unless a tile inside it is pinned. A slot is only
+  blank if a pin comes after it and no unpinned tile does. src/layout_rules.stet has the exact words.
+- Leaving out a menu's repeats moves none of its pins, and no item takes more taps from that menu than
+  if they had stayed.
 - No item takes more taps in the store's layout than in head office's own menu.
 - A proposal adds its shortcuts and nothing else. The pins stay, and the other tiles keep their order.
 - The taps in a reply are the fewest that a shopper needs on that reply's pages, with page turns. A
@@ -101,6 +104,8 @@ tokens and roles, and they stop short of what a SQL statement does.
   sales, and adding up and counting a season's weeks. Two stores' random uploads are compared with a
   model that tries every route and every choice of shortcuts. Uploads also race each other and
   proposals, and are sent again.
+- That no item takes more taps than in the whole layout with every repeat kept. The proof is of one menu
+  at a time.
 - That a layout or a proposal has the store's menu, range and sales as they were at one moment.
 - So that a manager never sees or changes another store's data rests on tests too. The access test tries
   each route, and watches every table. Another test has a manager get the same replies, refusals

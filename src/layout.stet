@@ -2,16 +2,15 @@
 part proofs/trimming
 
 import ./layout_rules {
-  is_choice, is_pinned_choice, is_skipped, keeps_order, keeps_pins, offers_only, stands_for,
-  unpinned_choices,
+  count_placed, is_ahead, is_choice, is_pinned_choice, is_placed, is_skipped, keeps_order,
+  keeps_pins, offers_only, stands_for, unpinned_choices,
 }
 import ./names { Plu }
-import ./repeats
+import ./repeats { closed_up, firsts, is_like }
 import ./taps { is_no_slower, is_within, takes_the_best_tile, taps_behind, taps_to }
 import ./tiles {
-  PageSize, closing_up_moves_nothing_back, ItemTile, Menu, Tile, arrange, dealing_keeps_order,
-  dealing_keeps_pins, dealing_leaves_no_gaps, place_in_order, dealt, has_no_gaps, leads_to, movable,
-  reaches,
+  ItemTile, Menu, PageSize, Tile, closing_up_moves_nothing_back, dealt, has_no_gaps, leads_to,
+  movable, reaches,
 }
 
 // Whether the tile leads to any other item than this one, or has a pinned tile behind it.
@@ -110,7 +109,9 @@ fn trim(tile: Tile, range: Set<Plu>) -> Tile {
       closed = Menu { name: menu.name, is_pinned: menu.is_pinned, tiles: repeats.close_up(kept) }
       prove is_not_one_item(kept)
       proof what_stays_is_not_one_item(kept, menu, range, closed)
-      proof closing_up_keeps_choices(kept, menu.tiles, range)
+      proof repeats.closing_up_loses_no_choice(kept, closed.tiles)
+      proof closing_up_shows_items_once(kept, closed)
+      proof closing_up_keeps_choices(kept, menu.tiles, range, closed.tiles)
       proof closing_up_adds_no_tap(kept, menu, range, closed)
       :menu(closed)
     }

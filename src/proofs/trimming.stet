@@ -89,29 +89,93 @@ spec fn is_not_one_item(kept: [Tile]) -> Bool {
 
 proof fn what_stays_is_not_one_item(kept: [Tile], menu: Menu, range: Set<Plu>, closed: Menu) {
   require are_trimmed(kept, menu.tiles, range) and is_not_one_item(kept)
-  require every tile in kept { is_tidy(tile) and (tile is :blank or closed.tiles.has(tile)) }
+  require kept.count(tile => tile is not :blank) >= 2 or any tile in kept { tile.is_pinned() }
+  require every tile in kept { is_tidy(tile) } and closed.tiles == closed_up(kept)
   claim every plu: Plu { not offers_only(:menu(menu), plu, range) }
   claim every plu: Plu { has_more_than(:menu(closed), plu) }
+  claim is_tidy(:menu(closed))
+
+  repeats.closing_up_deals_the_firsts(kept)
+  repeats.closing_up_loses_no_choice(kept, closed.tiles)
 }
 
-proof fn closing_up_keeps_choices(kept: [Tile], tiles: [Tile], range: Set<Plu>) {
-  require are_trimmed(kept, tiles, range)
+proof fn closing_up_shows_items_once(kept: [Tile], closed: Menu) {
+  require closed.tiles == closed_up(kept) and every tile in kept { shows_items_once(tile) }
+  claim shows_items_once(:menu(closed))
 
-  spec closed = dealt(kept, movable(kept))
+  repeats.closing_up_loses_no_choice(kept, closed.tiles)
+  prove every slot, inner in closed.tiles {
+    every earlier in 0..slot {
+      not (inner.is_movable() and inner is :item(_) and is_like(closed.tiles[earlier], inner))
+    }
+  } by {
+    repeats.no_repeat_is_left(kept, closed.tiles, slot)
+  }
+}
+
+// The code and the rule agree on whether the tile in this slot is the next to be placed.
+proof fn places_the_next(kept: [Tile], tiles: [Tile], range: Set<Plu>, closed: [Tile], slot: Int) {
+  require are_trimmed(kept, tiles, range) and closed == closed_up(kept) and 0 <= slot < tiles.size
+
+  spec before = firsts(kept, movable(kept[..slot]))
+  spec after = firsts(kept, movable(kept[..slot + 1]))
+  claim after
+    == if is_placed(tiles[slot], closed, before.size, range) {
+      before + [kept[slot]]
+    } else {
+      before
+    }
+
+  claim after.is_prefix_of(movable(closed))
+
+  repeats.closing_up_deals_the_firsts(kept)
+  prove movable(kept[..slot + 1]).is_prefix_of(movable(kept))
+  prove movable(kept[..slot + 1])
+    == if kept[slot].is_movable() {
+      movable(kept[..slot]) + [kept[slot]]
+    } else {
+      movable(kept[..slot])
+    }
+
+  repeats.firsts_only_grow(kept, movable(kept), movable(kept[..slot + 1]).size)
+  prove before.is_prefix_of(after)
+  repeats.ahead_stays_ahead(kept, closed, before, movable(closed))
+  prove is_placed(tiles[slot], closed, before.size, range)
+    == (kept[slot].is_movable()
+      and not (kept[slot] is :item(item) and is_ahead(item.plu, kept, before, before.size)))
+}
+
+proof fn counts_the_firsts(
+  kept: [Tile],
+  tiles: [Tile],
+  range: Set<Plu>,
+  closed: [Tile],
+  slot: Int,
+) {
+  require are_trimmed(kept, tiles, range) and closed == closed_up(kept) and 0 <= slot <= tiles.size
+  claim count_placed(tiles[..slot], closed, range) == firsts(kept, movable(kept[..slot])).size
+  decreases slot
+
+  if slot > 0 {
+    counts_the_firsts(kept, tiles, range, closed, slot - 1)
+    places_the_next(kept, tiles, range, closed, slot - 1)
+  }
+}
+
+proof fn closing_up_keeps_choices(kept: [Tile], tiles: [Tile], range: Set<Plu>, closed: [Tile]) {
+  require are_trimmed(kept, tiles, range) and closed == closed_up(kept)
   claim keeps_pins(closed, tiles, range)
   claim keeps_order(closed, tiles, range)
   claim has_no_gaps(closed)
 
-  dealing_keeps_pins(kept, movable(kept))
-  dealing_keeps_order(kept, movable(kept))
-  dealing_leaves_no_gaps(kept, movable(kept))
-  counts_choices(kept, tiles, range)
+  repeats.closing_up_deals_the_firsts(kept)
+  counts_the_firsts(kept, tiles, range, closed, tiles.size)
   prove every slot, tile in tiles {
-    if is_choice(tile, range) and not tile.is_pinned() {
-      movable(kept).get(unpinned_choices(tiles[..slot], range)) == kept[slot]
-    }
+    placed = count_placed(tiles[..slot], closed, range)
+    if is_placed(tile, closed, placed, range) { movable(closed).get(placed) == kept[slot] }
   } by {
-    place_in_order(kept, slot)
+    counts_the_firsts(kept, tiles, range, closed, slot)
+    places_the_next(kept, tiles, range, closed, slot)
   }
 }
 
@@ -132,10 +196,11 @@ proof fn skipping_adds_no_tap(kept: [Tile], menu: Menu, range: Set<Plu>, only: T
 }
 
 proof fn closing_up_adds_no_tap(kept: [Tile], menu: Menu, range: Set<Plu>, closed: Menu) {
-  require are_trimmed(kept, menu.tiles, range) and closed.tiles == dealt(kept, movable(kept))
+  require are_trimmed(kept, menu.tiles, range) and closed.tiles == closed_up(kept)
   claim is_as_quick(:menu(closed), :menu(menu), range)
 
   closing_up_moves_nothing_back(kept)
+  repeats.leaving_out_adds_no_tap(kept)
   prove every page_size: PageSize, plu: Plu {
     if range.has(plu) {
       is_no_slower(taps_to(closed.tiles, page_size, plu), taps_to(menu.tiles, page_size, plu))
@@ -143,6 +208,6 @@ proof fn closing_up_adds_no_tap(kept: [Tile], menu: Menu, range: Set<Plu>, close
   } by {
     most = taps_to(menu.tiles, page_size, plu) else 0
     takes_the_best_tile(menu.tiles, page_size, plu, most)
-    takes_the_best_tile(closed.tiles, page_size, plu, most)
+    takes_the_best_tile(dealt(kept, movable(kept)), page_size, plu, most)
   }
 }
