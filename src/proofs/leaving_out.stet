@@ -30,7 +30,7 @@ proof fn shown_is_ahead(landing: Int, shown: Set<Plu>, tiles: [Tile], placed: [T
   require landing < tiles.size and not tiles[landing].is_pinned()
   claim every plu: Plu { shown.has(plu) == is_ahead(plu, tiles, placed, placed.size) }
 
-  free_slots_ahead(tiles, landing)
+  free_slots_ahead(tiles, landing)  // The pins that were passed are just those that are ahead.
 }
 
 proof fn same_pins_deal_alike(a: [Tile], b: [Tile], waiting: [Tile]) {
@@ -64,12 +64,6 @@ pub proof fn ahead_stays_ahead(a: [Tile], b: [Tile], before: [Tile], all: [Tile]
   require has_same_pins(a, b) and before.is_prefix_of(all)
   claim every plu: Plu {
     is_ahead(plu, a, before, before.size) == is_ahead(plu, b, all, before.size)
-  }
-
-  prove every slot in 0..min(a.size, b.size) {
-    a[..slot].count(each => not each.is_pinned()) == b[..slot].count(each => not each.is_pinned())
-  } by {
-    same_pins_count_alike(a, b, slot)
   }
 }
 
@@ -130,7 +124,6 @@ pub proof fn no_repeat_is_left(tiles: [Tile], closed: [Tile], slot: Int) {
         place_in_order(closed, earlier)
         prove closed[..earlier].count(tile => tile.is_movable()) < place
       } else if closed[earlier].is_pinned() {
-        free_slots_are_filled(closed, slot)
         free_slots_ahead(closed, slot)
         same_pins_count_alike(tiles, closed, earlier)
       }

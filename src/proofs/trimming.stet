@@ -130,19 +130,9 @@ proof fn places_the_next(kept: [Tile], tiles: [Tile], range: Set<Plu>, closed: [
 
   repeats.closing_up_deals_the_firsts(kept)
   prove movable(kept[..slot + 1]).is_prefix_of(movable(kept))
-  prove movable(kept[..slot + 1])
-    == if kept[slot].is_movable() {
-      movable(kept[..slot]) + [kept[slot]]
-    } else {
-      movable(kept[..slot])
-    }
 
   repeats.firsts_only_grow(kept, movable(kept), movable(kept[..slot + 1]).size)
-  prove before.is_prefix_of(after)
   repeats.ahead_stays_ahead(kept, closed, before, movable(closed))
-  prove is_placed(tiles[slot], closed, before.size, range)
-    == (kept[slot].is_movable()
-      and not (kept[slot] is :item(item) and is_ahead(item.plu, kept, before, before.size)))
 }
 
 proof fn counts_the_firsts(
@@ -174,7 +164,6 @@ proof fn closing_up_keeps_choices(kept: [Tile], tiles: [Tile], range: Set<Plu>, 
     placed = count_placed(tiles[..slot], closed, range)
     if is_placed(tile, closed, placed, range) { movable(closed).get(placed) == kept[slot] }
   } by {
-    counts_the_firsts(kept, tiles, range, closed, slot)
     places_the_next(kept, tiles, range, closed, slot)
   }
 }
