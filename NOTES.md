@@ -5,22 +5,6 @@ Each has the answer that the service goes by for now.
 - **What if leaving out one repeat brings a tile ahead of a pin for its item?** It stays, since "earlier"
   goes by the pages that the store ends up with. With * for a pin, Mango, Mango, Limes*, Limes becomes
   Mango, Limes, Limes*.
-- **What is a shortcut?** An extra tile for one item, on the first page of the home menu. The item
-  keeps its other tiles. Shortcuts to a submenu, inside one, or on a later page aren't considered.
-- **What if a menu's single choice is pinned?** Skipping the menu would move that tile, so the menu
-  stays.
-- **Does a pin also hold the menus that lead to it?** No. It keeps its place in its own menu, but the tile
-  that opens that menu can move, or be pushed onto a later page, unless it's pinned too.
-- **What if a pinned tile opens a menu with a single choice?** The choice takes over the pinned slot.
-- **What if a store sells nothing behind a pinned tile?** The tile is removed like any empty branch.
-- **What if a store sells an item that its menu leaves out?** It goes in a menu called "Other", at
-  the end of the home menu.
-- **Does the button that turns the page take a tile's room?** No.
-- **What is a season?** Any span of dates that the manager asks about, such as last summer.
-  Its sales are set against today's menu and range, so a store should send the coming season's range
-  first.
-- **Does a manager adopt a proposal here?** No. It comes with its pages, but nothing is saved, and a
-  store's layout never has shortcuts. The pictures also stay with the checkouts.
 
 ## Rules that must always hold
 1. A shopper can reach every item that the store sells, with or without shortcuts.
@@ -39,6 +23,20 @@ Each has the answer that the service goes by for now.
 10. Leaving out a repeat never makes any item take more taps, and never moves a pinned tile.
 
 ## Other rules
+- A shortcut is an extra tile for one item, on the first page of the home menu. The item keeps its other
+  tiles, even on the home menu. Shortcuts to a submenu, inside one, or on a later page aren't considered.
+- A menu whose single choice is pinned stays, since skipping it would move that tile.
+- A pin doesn't hold the menus above it. It keeps its place in its own menu, but the tile that opens that
+  menu can move, or be pushed onto a later page, unless it's pinned too.
+- If a pinned tile opens a menu with a single choice, that choice takes over the pinned slot.
+- A pinned tile is removed like any empty branch if the store sells nothing behind it.
+- An item that a store sells and its menu leaves out goes in a menu called "Other", at the end of the
+  home menu.
+- The button that turns the page doesn't take a tile's room.
+- A season is any span of dates that the manager asks about, such as last summer. Its sales are set
+  against today's menu and range, so a store should send the coming season's range first.
+- A manager doesn't adopt a proposal here. It comes with its pages, but nothing is saved, and a store's
+  layout never has shortcuts. The pictures also stay with the checkouts.
 - A tile is a repeat if it lands after another for its item, once the store's branches are removed and
   skipped and its tiles have closed up. So an unpinned tile that lands ahead of a pinned one stays.
 - A pinned tile is never left out as a repeat, and nor is a submenu, however like another it is. An item
@@ -59,6 +57,7 @@ Each has the answer that the service goes by for now.
 - A week's sales may name an item that isn't in the range. An item may sell up to 1,000,000 times a week.
 - A proposal's `weeks` counts a week that lists any item, even with a count of 0, but not an empty one.
 - Sales are refused for a week before the year 2000, or one that hasn't yet begun anywhere.
+- Managers have no quota.
 - Head office has one token. A manager who asks about another store gets 404.
 - A request to a store's routes that's under way when its token ends is refused, unless it was already
   being served. One for the catalog or the menus, which every store shares, may still be answered.
