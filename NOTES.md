@@ -1,26 +1,30 @@
 # Notes
 
 ## Open questions about the spec
-Each has the answer that the service goes by for now.
-- **What if leaving out one repeat brings a tile ahead of a pin for its item?** It stays, since "earlier"
-  goes by the pages that the store ends up with. With * for a pin, Mango, Mango, Limes*, Limes becomes
-  Mango, Limes, Limes*.
+None.
 
 ## Rules that must always hold
-1. A shopper can reach every item that the store sells, with or without shortcuts.
+1. A shopper can reach every item that the store sells, and no other, whatever its list of shortcuts,
+   and however its menu or range changes later.
 2. No page holds more tiles than fit.
 3. The saving that a manager is shown is the exact difference in taps, weighted by sales, and counts
    the items that were pushed onto later pages.
 4. A tile that head office pinned never moves.
-5. No other choice of shortcuts would have saved more, and a proposal never costs more than it saves.
-6. Only head office changes the menus, and a manager never sees or changes another store's data.
-7. A store's layout keeps head office's choices in their order, apart from the repeats of rule 9, and
-   never makes an item take more taps.
+5. No other choice of shortcuts that meets `keep` and the limit would have saved more. A saving is
+   only negative if `keep` or the limit rules out the shown shortcuts.
+6. Only head office changes the menus, and a manager never sees or changes another store's data, which
+   includes its list of shortcuts.
+7. Before its shortcuts go in, a store's layout keeps head office's choices in their order, apart from
+   the repeats of rule 9, and never makes an item take more taps.
 8. Once head office is told that a token is replaced or its manager removed, nothing that was sent with
    that token is saved.
-9. In a store's layout, no unpinned tile repeats an item that has an earlier tile in the same menu, and
-   no other choice is lost.
-10. Leaving out a repeat never makes any item take more taps, and never moves a pinned tile.
+9. Before its shortcuts go in, no unpinned tile of a store's layout repeats an item that has an earlier
+   tile in the same menu, and no other choice is lost.
+10. Leaving out a repeat never makes any item take more taps before the shortcuts go in, and never moves
+    a pinned tile.
+11. Saving a proposal's shortcuts gives a layout with exactly its pages and its `taps_after`, while the
+    menu and range stay the same.
+12. Only a `PUT` of a store's list changes it, and the list never blocks a change of range or menu.
 
 ## Other rules
 - A shortcut is an extra tile for one item, on the first page of the home menu. The item keeps its other
@@ -35,25 +39,38 @@ Each has the answer that the service goes by for now.
 - The button that turns the page doesn't take a tile's room.
 - A season is any span of dates that the manager asks about, such as last summer. Its sales are set
   against today's menu and range, so a store should send the coming season's range first.
-- A manager doesn't adopt a proposal here. It comes with its pages, but nothing is saved, and a store's
-  layout never has shortcuts. The pictures also stay with the checkouts.
+- The pictures stay with the checkouts.
+- A store's list has up to 100 items, in order of priority, and starts empty. Its layout has the items
+  that are `shown` as shortcuts, in that order. One that isn't shown takes no room, and comes back by
+  itself when it can.
+- A listed item is `already_pinned` by the store's own home menu, as when it has taken over the slot of
+  a pinned menu. A pin on a later page doesn't count, and nor does an unpinned tile on the first.
+- A proposal is a whole list, to replace the store's, and asking for one changes nothing.
+- The items in `keep` are among a proposal's shortcuts even at a loss, and count toward the limit. It's
+  refused if they're over the limit, or wouldn't all be shown as a store's list.
+- If the shown shortcuts include all of `keep`, in any order, and are within the limit, and no allowed
+  choice saves more, they're proposed as they are. That comes before the rules for ties and order.
+- A proposal refuses a query name that it doesn't know. The other routes ignore one.
 - A tile is a repeat if it lands after another for its item, once the store's branches are removed and
   skipped and its tiles have closed up. So an unpinned tile that lands ahead of a pinned one stays.
+- So does a tile that only gets ahead of a pin for its item because an earlier repeat was left out. With
+  * for a pin, Mango, Mango, Limes*, Limes becomes Mango, Limes, Limes*.
 - A pinned tile is never left out as a repeat, and nor is a submenu, however like another it is. An item
   may be in several menus, or in a menu and also in its submenu.
 - Leaving out repeats doesn't change which menus are skipped, or the menu that head office reads back.
 - A shortcut may be for an item that's already on the home menu, as when the other shortcuts would
   push it off the first page. It then has two tiles there.
 - Of the choices that save the same, the one with the fewest shortcuts is proposed, and then the lower
-  PLU. So if nothing saves a tap, nothing is proposed.
-- Shortcuts are in order of the taps that each saves once there's room for them all, and then of PLU.
-  Items are in order of PLU.
+  PLU. So a shortcut that saves nothing is only proposed if it's kept or already shown.
+- The kept shortcuts come first, in the order of `keep`. The rest are in order of the taps that each
+  saves once there's room for them all, and then of PLU. Items are in order of PLU.
 - A pinned tile keeps its page even if the pages ahead of it are left blank, and turning those counts.
 - A menu whose tiles are all for the same item has a single choice, unless one of them is pinned.
 - A saving is measured from the store's layout, so it never includes what was saved by removing,
-  skipping or leaving out repeats.
+  skipping or leaving out repeats, or by the shortcuts that are already shown.
 - If the home menu's single choice is an unpinned menu, that menu becomes the home menu.
-- Items are never removed, and a menu, a range or a week's sales may only name items in the catalog.
+- Items are never removed, and a menu, a range, a list or a week's sales may only name items in the
+  catalog.
 - A week's sales may name an item that isn't in the range. An item may sell up to 1,000,000 times a week.
 - A proposal's `weeks` counts a week that lists any item, even with a count of 0, but not an empty one.
 - Sales are refused for a week before the year 2000, or one that hasn't yet begun anywhere.
