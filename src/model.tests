@@ -103,6 +103,30 @@ pub fn total_taps(home: [Tile], page_size: Size, sales: [(Plu, Int)]) -> Int {
   sales.sum(((plu, count)) => count * (taps(home, page_size, plu) else panic("it's out of reach")))
 }
 
+// Goes down a store's list, and gives each item that's shown a slot of the first page.
+pub fn statuses(home: [Tile], page_size: Size, list: [Plu]) -> List<Text> {
+  pins = home.first_items(page_size).filter(tile => pinned(tile))
+  var found = List<Text>()
+  for plu in list {
+    found.push(if taps(home, page_size, plu) is none {
+      "not_in_range"
+    } else if pins.any(tile => tile is :item(item) and item.plu == plu) {
+      "already_pinned"
+    } else if pins.size + found.count(status => status == "shown") == page_size {
+      "no_room"
+    } else {
+      "shown"
+    })
+  }
+
+  found
+}
+
+pub fn shown(home: [Tile], page_size: Size, list: [Plu]) -> List<Plu> {
+  found = statuses(home, page_size, list)
+  range_of(list.size).filter(at => found[at] == "shown").map(at => list[at])
+}
+
 // Tries every set of items whose shortcuts all land on the first page. Returns those that save the
 // most, each in order of PLU.
 pub fn best_choices(

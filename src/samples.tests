@@ -42,3 +42,10 @@ pub fn random_sales(edit rng: random.Rng) -> List<(Plu, Int)> {
 
   sales
 }
+
+// Up to `most` of the items 1 to 8, in any order.
+pub fn random_list(edit rng: random.Rng, most: Size) -> List<Plu> {
+  var plus: List<Plu> = [1, 2, 3, 4, 5, 6, 7, 8]
+  rng.shuffle(edit plus)
+  plus.first_items(rng.below(most + 1))
+}

@@ -16,6 +16,10 @@ pub fn room(home: [Tile], page_size: PageSize) -> Int {
   page_size - home.first_items(page_size).count(tile => tile.is_pinned())
 }
 
+pub fn is_pinned_on_first_page(home: [Tile], page_size: PageSize, plu: Plu) -> Bool {
+  home.first_items(page_size).has(:item(ItemTile { plu, is_pinned: true }))
+}
+
 spec fn tiles_for(shortcuts: [Plu]) -> [Tile] { shortcuts.map(plu => Tile.item(ItemTile { plu })) }
 
 pub spec fn changed_by(home: [Tile], shortcuts: [Plu]) -> [Tile] {
