@@ -202,3 +202,15 @@ pub fn sales_to_edit(edit tx: Tx, at: AtStore) -> sql.Writable<Sales, sql.Everyo
   wait_for_turn(edit tx, at)
   Sales.rows().restrict_to("store_id = {at.store_id}")
 }
+
+pub type Shortcuts {}
+Shortcuts is tables.Shared { name = "shortcut" }
+
+pub fn shortcuts(at: AtStore) -> sql.Rows<Shortcuts> {
+  Shortcuts.rows().where("store_id = {at.store_id}").read_only()
+}
+
+pub fn shortcuts_to_edit(edit tx: Tx, at: AtStore) -> sql.Writable<Shortcuts, sql.Everyone> {
+  wait_for_turn(edit tx, at)
+  Shortcuts.rows().restrict_to("store_id = {at.store_id}")
+}

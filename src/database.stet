@@ -60,5 +60,16 @@ pub Migrations is db.Schema {
           primary key (store_id, week, plu))
         """,
     ),
+    db.step(
+      "create_shortcut",
+      """
+        create table shortcut (
+          store_id text not null references store,
+          position integer not null check (position >= 0),
+          plu bigint not null references item,
+          primary key (store_id, position),
+          unique (store_id, plu))
+        """,
+    ),
   ]
 }

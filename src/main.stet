@@ -14,6 +14,7 @@ import ./items
 import ./menus
 import ./proposals
 import ./ranges
+import ./shortcut_lists
 import ./store_layouts
 import ./stores
 import ./weekly_sales
@@ -28,15 +29,18 @@ claim never uses Db.write except [
   stores.remove_manager,
   ranges.save_range,
   weekly_sales.save_week,
+  shortcut_lists.save_list,
 ]
 
 claim never uses access.menus_to_edit except [menus.save_menu]
 
-// A request only reaches the range and sales of the store that it was admitted to.
+// A request only reaches the range, sales and shortcuts of the store that it was admitted to.
 claim before access.range(at) inside http.run_route { was_admitted(at) }
 claim before access.range_to_edit(_, at) inside http.run_route { was_admitted(at) }
 claim before access.sales(at) inside http.run_route { was_admitted(at) }
 claim before access.sales_to_edit(_, at) inside http.run_route { was_admitted(at) }
+claim before access.shortcuts(at) inside http.run_route { was_admitted(at) }
+claim before access.shortcuts_to_edit(_, at) inside http.run_route { was_admitted(at) }
 
 spec fn was_admitted(at: AtStore) -> Bool {
   any AtStore.admit(_, _, _) returned admitted { admitted.store_id == at.store_id }
@@ -48,11 +52,13 @@ claim before http.serve(_, _, http_config, _, _, _) {
 }
 
 fn add_routes(edit router: http.Router<Text>) {
-  // A manager can write a store's range and sales, and every other write is head office's.
+  // A manager can write a store's range, sales and shortcuts, and every other write is head
+  // office's.
   claim before http.Router.adds(_, route, _) {
     not route.writes
       or route.entry is :staff
       or route.text is "PUT /stores/:store/range" | "PUT /stores/:store/sales/:week"
+      or route.text == "PUT /stores/:store/shortcuts"
   }
 
   // Only the health check is open to strangers.
@@ -70,6 +76,7 @@ fn add_routes(edit router: http.Router<Text>) {
   store_layouts.add_routes(edit router)
   weekly_sales.add_routes(edit router)
   proposals.add_routes(edit router)
+  shortcut_lists.add_routes(edit router)
   router.health("/healthz", () => true)
 }
 

@@ -591,6 +591,7 @@ const bananas = 4011
 const limes = 4048
 const mango = 4051
 const lemons = 4053
+const onions = 4082
 const carrots = 4562
 
 // Returns the manager of a store that has this home menu, with 2 tiles to a page.
@@ -709,6 +710,135 @@ test "an item with a shortcut keeps its other tile on the home menu" {
   })
 }
 
+// ## A store's list of shortcuts
+
+const all_six: List<Int> = [bananas, limes, mango, lemons, onions, carrots]
+
+fn fruit() -> Tile {
+  pinned_menu("Fruit", [item(limes), item(lemons), item(mango), item(bananas)])
+}
+
+fn veg() -> Tile { menu("Veg", [item(carrots), item(onions)]) }
+
+fn set_menu(take home: List<Tile>, tiles_per_page: tiles.PageSize) {
+  design = menus.Design { name: "Produce", tiles_per_page, tiles: home }
+  expect office().put("/menus/standard", menus.to_json(design)).status() == 204
+}
+
+fn set_list(client: TestClient, store: Str, plus: [Int]) -> Reply {
+  client.put("/stores/{store}/shortcuts", "\{\"items\":{plus}}")
+}
+
+// Returns the manager of a store that sells all six items, and has saved this list.
+fn add_grocer(list: [Int]) -> TestClient {
+  expect office().post("/items", `{"items":[{"plu":4082,"name":"Onions"}]}`).status() == 204
+  leeds = add_small_store([], all_six)
+  set_menu([fruit(), veg()], 3)
+  sales = [(bananas, 100), (limes, 40), (mango, 10), (lemons, 5), (onions, 10), (carrots, 20)]
+  expect set_sales(leeds, "leeds", "2026-06-01", sales).status() == 204
+  if not list.is_empty() { expect set_list(leeds, "leeds", list).status() == 200 }
+  leeds
+}
+
+fn texts_in(reply: Reply, list: Str, field: Str) -> List<Text> {
+  List.filled_by(reply.int_at("{list}.size"), at => reply.text_at("{list}.{at}.{field}"))
+}
+
+fn list_of(store: Str) -> List<Int> {
+  ints_in(office().get("/stores/{store}/shortcuts"), "items", "plu")
+}
+
+fn statuses_now() -> List<Text> {
+  texts_in(office().get("/stores/leeds/shortcuts"), "items", "status")
+}
+
+test "a list starts empty, is replaced whole, and outlasts a restart" {
+  with_server(() => {
+    leeds = add_grocer([])
+    expect leeds.get("/stores/leeds/shortcuts").body == `{"items":[]}`
+    expect set_list(office(), "leeds", [bananas, mango, onions]).status() == 200
+
+    saved = set_list(leeds, "leeds", [limes, bananas])
+    expect saved.status() == 200 and saved.int_at("items.size") == 2
+    expect saved.json_at("items.0") == `{"plu":4048,"name":"Limes","status":"shown"}`
+    expect saved.json_at("items.1") == `{"plu":4011,"name":"Bananas","status":"shown"}`
+
+    kill()
+    start([])
+    expect leeds.get("/stores/leeds/shortcuts").body == saved.body
+  })
+}
+
+test "a list may have 100 items, which the store needn't sell, and no more" {
+  with_server(() => {
+    leeds = add_grocer([])
+    catalog = List.filled_by(101, at => access.Item { plu: at + 1, name: "Item {at + 1}" })
+    expect office().post("/items", json.object().put("items", catalog).finish()).status() == 204
+
+    plus = catalog.map(each => Int(each.plu)).reversed()
+    saved = set_list(leeds, "leeds", plus[1..])
+    expect saved.json_at("items.0") == `{"plu":100,"name":"Item 100","status":"not_in_range"}`
+    expect set_list(leeds, "leeds", plus).status() == 400
+    expect list_of("leeds") == plus[1..]
+  })
+}
+
+test "a list that's refused changes nothing, and another store's manager can't reach it" {
+  with_server(() => {
+    (leeds, york) = (add_grocer([bananas]), add_store("york"))
+    _ = set_range(york, "york", all_six)
+    expect is_refused(set_list(leeds, "leeds", [limes, limes]), 400, "repeated_item")
+    expect is_refused(set_list(leeds, "leeds", [limes, 9999]), 422, "unknown_item")
+    expect york.get("/stores/leeds/shortcuts").status() == 404
+    expect set_list(york, "leeds", [limes]).status() == 404
+
+    expect list_of("leeds") == [bananas] and list_of("york").is_empty()
+    expect pages_in(york.get("/stores/york/layout"), "home") == "[Fruit*, Veg]"
+  })
+}
+
+test "a listed item makes way while it's out of the range, and comes back by itself" {
+  with_server(() => {
+    leeds = add_grocer([mango, carrots, bananas])
+    expect statuses_now() == ["shown", "shown", "no_room"]
+
+    expect set_range(leeds, "leeds", all_six.filter(plu => plu != mango)).status() == 204
+    expect statuses_now() == ["not_in_range", "shown", "shown"]
+
+    expect set_range(leeds, "leeds", all_six).status() == 204
+    expect statuses_now() == ["shown", "shown", "no_room"]
+  })
+}
+
+test "a list gives way to head office's pins, and to a smaller page" {
+  with_server(() => {
+    _ = add_grocer([bananas, limes, mango])
+    set_menu([fruit(), pinned_item(bananas), veg()], 3)
+    expect statuses_now() == ["already_pinned", "shown", "no_room"]
+
+    set_menu([fruit(), pinned_item(bananas), veg()], 2)
+    expect statuses_now() == ["already_pinned", "no_room", "no_room"]
+  })
+}
+
+test "an item that takes over a pinned menu's slot is already pinned" {
+  with_server(() => {
+    leeds = add_grocer([bananas, carrots])
+    _ = set_range(leeds, "leeds", [bananas, onions, carrots])
+    expect statuses_now() == ["already_pinned", "shown"]
+  })
+}
+
+test "lists that are sent at once are never mixed, and each is answered with itself" {
+  with_server(() => {
+    leeds = add_grocer([])
+    sent = [[bananas, limes], [limes, mango], [carrots, onions]]
+    replies = simulate(only: [], () => tasks.map_index(3, at => set_list(leeds, "leeds", sent[at])))
+    for at, reply in replies { expect ints_in(reply, "items", "plu") == sent[at] }
+    expect sent.any(list => list_of("leeds") == list)
+  })
+}
+
 // ## Requests that are under way when a token ends
 
 type Ending = replaced | removed
@@ -721,18 +851,20 @@ fn end_token(ending: Ending) {
 }
 
 // Every route that a manager can write by, as a claim in main.stet has it.
-type Upload = range | sales
+type Upload = range | sales | list
 
 fn upload(client: TestClient, kind: Upload, plu: Int) -> Reply {
   match kind {
     :range => set_range(client, "leeds", [plu])
     :sales => set_sales(client, "leeds", "2026-06-01", [(plu, 1)])
+    :list => set_list(client, "leeds", [plu])
   }
 }
 
 fn uploaded_rows() -> List<List<Text?>> {
   test_db.rows("select * from range_item order by plu")
     + test_db.rows("select * from sale order by week, plu")
+    + test_db.rows("select * from shortcut order by position")
 }
 
 test "a request whose body comes after its token has ended gets nothing of the store's" {
@@ -740,9 +872,11 @@ test "a request whose body comes after its token has ended gets nothing of the s
   requests = [
     ("PUT", "/range", `{"items":[]}`),
     ("PUT", "/sales/2026-06-01", `{"sales":[]}`),
+    ("PUT", "/shortcuts", `{"items":[4011]}`),
     ("GET", "", "\{}"),
     ("GET", "/range", "\{}"),
     ("GET", "/sales/2026-06-01", "\{}"),
+    ("GET", "/shortcuts", "\{}"),
     ("GET", "/layout", "\{}"),
     ("GET", "/proposal?from=2026-06-01&to=2026-08-31", "\{}"),
   ]
@@ -886,7 +1020,7 @@ test "two stores' layouts and proposals follow what was sent" (seed: u64) {
 fn with_neighbor(scene: fn()) {
   with_server(() => {
     add_standard_menu()
-    _ = add_busy_store("york")
+    _ = set_list(add_busy_store("york"), "york", [4011])
     scene()
   })
 }
@@ -904,6 +1038,7 @@ fn set_up_store(name: Str) -> Customer {
   expect office().post("/items", produce).status() == 204
   expect office().put("/menus/{id}", menu_called("Produce at {name}")).status() == 204
   expect office().put("/stores/{id}", details).status() == 204
+  expect set_list(manager, id, [4011, 4048]).status() == 200
   expect manager.get("/stores/{id}/sales/2026-06-01").status() == 200
   expect manager.get("/stores/{id}/proposal?{summer}").contains(name)
   expect manager.get("/menus/standard").status() == 200
@@ -920,6 +1055,7 @@ fn set_up_store(name: Str) -> Customer {
       ([manager], "select id, store_id, name, token_hash::text from manager"),
       ([manager], "select * from range_item where store_id <> {id}"),
       ([manager], "select * from sale where store_id <> {id}"),
+      ([manager], "select * from shortcut where store_id <> {id}"),
     ],
     leavers: [(spare, office().new_request("DELETE", "/stores/{id}/managers/{id}-spare", ""))],
   }
@@ -937,10 +1073,10 @@ test "each route keeps stores apart" {
   )
 }
 
-type Secret = store | manager | range | sales
+type Secret = store | manager | range | sales | list
 
-// The access test knows a leak by a name, but a range and sales are only numbers. This compares
-// every reply to an outsider, refusals included, with and without each secret.
+// The access test knows a leak by a name, but a range, sales and a list are only numbers. This
+// compares every reply to an outsider, refusals included, with and without each secret.
 test "nothing that a manager is sent depends on another store" {
   set_time_limit(5m)
   secret = each(Secret.all)
@@ -956,6 +1092,7 @@ test "nothing that a manager is sent depends on another store" {
       :manager => office().post("/stores/b/managers", `{"name":"a"}`)
       :range => set_range(office(), "b", [1])
       :sales => set_sales(office(), "b", "2026-06-01", [(1, 1)])
+      :list => set_list(office(), "b", [1])
     })
 
     worlds.also_get(["/stores/a/proposal?from=2026-06-01&to=2026-06-01"])

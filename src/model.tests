@@ -108,15 +108,17 @@ pub fn statuses(home: [Tile], page_size: Size, list: [Plu]) -> List<Text> {
   pins = home.first_items(page_size).filter(tile => pinned(tile))
   var found = List<Text>()
   for plu in list {
-    found.push(if taps(home, page_size, plu) is none {
-      "not_in_range"
-    } else if pins.any(tile => tile is :item(item) and item.plu == plu) {
-      "already_pinned"
-    } else if pins.size + found.count(status => status == "shown") == page_size {
-      "no_room"
-    } else {
-      "shown"
-    })
+    found.push(
+      if taps(home, page_size, plu) is none {
+        "not_in_range"
+      } else if pins.any(tile => tile is :item(item) and item.plu == plu) {
+        "already_pinned"
+      } else if pins.size + found.count(status => status == "shown") == page_size {
+        "no_room"
+      } else {
+        "shown"
+      }
+    )
   }
 
   found

@@ -4,7 +4,7 @@ import json { Json }
 import server/db { Tx }
 import server/http
 import server/verbs { Verbs }
-import ./access { AtStore }
+import ./access { AtStore, Item }
 import ./layout
 import ./menus { Design }
 import ./names { Name, Plu }
@@ -17,13 +17,23 @@ pub fn add_routes(edit router: http.Router<Text>) {
   router.query("GET /stores/:store/layout", show_layout)
 }
 
-// A store's menu, and the name of each item in its range, in order of PLU.
-pub data Setup { design: Design, range: Map<Plu, Name> }
+// A store's menu, and the names of its items.
+pub data Setup {
+  design: Design,
+  range: Map<Plu, Name>,  // in order of PLU
+  list: Map<Plu, Name>,   // those that it wants as shortcuts, in order of priority
+}
+
+fn names_of(items: [Item]) -> Map<Plu, Name> { Map.of(items, item => (item.plu, copy item.name)) }
 
 pub fn read_setup(edit tx: Tx, at: AtStore) -> Setup {
   store = access.read_store(edit tx, at)
   design = menus.find(edit tx, store.menu) else panic("a foreign key keeps a store's menu")
-  Setup { design, range: Map.of(ranges.items_of(edit tx, at), item => (item.plu, copy item.name)) }
+  listed = tx.all<Item>("""
+    select plu, item.name from {access.shortcuts(at)} join {access.items()} using (plu)
+    order by position
+    """)
+  Setup { design, range: names_of(ranges.items_of(edit tx, at)), list: names_of(listed) }
 }
 
 // The store's home menu, without shortcuts.

@@ -1,0 +1,56 @@
+// The items that a store wants as shortcuts, in order of priority. Their statuses aren't saved, so
+// they follow the menu and the range.
+import json { Json }
+import sql { Row }
+import server/db { Tx }
+import server/http
+import server/verbs { Verbs }
+import ./access { AtStore }
+import ./items
+import ./names { Name, Plu }
+import ./statuses { Status }
+import ./store_layouts { Setup, read_setup }
+
+pub fn add_routes(edit router: http.Router<Text>) {
+  router.query("GET /stores/:store/shortcuts", show_list)
+  router.change("PUT /stores/:store/shortcuts", save_list)
+}
+
+data Entry { plu: Plu, name: Name, status: Status }
+data ShortcutList is Json { items: List<Entry> }
+
+fn describe(setup: Setup) -> ShortcutList {
+  plus = setup.list.keys()
+  found = statuses.of(setup.home().tiles, setup.design.tiles_per_page, setup.range, plus)
+  ShortcutList {
+    items: List.filled_by(plus.size, at => Entry {
+      plu: plus[at],
+      name: setup.list[plus[at]],
+      status: found[at],
+    }),
+  }
+}
+
+fn show_list(at: AtStore, edit tx: Tx) -> ShortcutList { describe(read_setup(edit tx, at)) }
+
+const max_listed = 100
+
+type PluList = List<Plu> where it.size <= max_listed
+data NewList is Json { items: PluList }
+data ShortcutRow is Row { store_id: Text, position: Int, plu: Plu }
+
+fn save_list(at: AtStore, edit tx: Tx, list: NewList) -> ShortcutList {
+  items.check_no_repeats(list.items)
+  items.check_in_catalog(edit tx, list.items)
+
+  rows = access.shortcuts_to_edit(edit tx, at)
+  tx.execute("delete from {rows}")
+  _ = tx.insert_all(rows, List.filled_by(list.items.size, position => ShortcutRow {
+    store_id: at.store_id,
+    position,
+    plu: list.items[position],
+  }))
+
+  // It's still this request's turn, so the store's range and choice of menu can't change under it.
+  describe(read_setup(edit tx, at))
+}
