@@ -752,6 +752,8 @@ fn statuses_now() -> List<Text> {
   texts_in(office().get("/stores/leeds/shortcuts"), "items", "status")
 }
 
+fn home_now() -> Text { pages_in(office().get("/stores/leeds/layout"), "home") }
+
 test "a list starts empty, is replaced whole, and outlasts a restart" {
   with_server(() => {
     leeds = add_grocer([])
@@ -797,16 +799,46 @@ test "a list that's refused changes nothing, and another store's manager can't r
   })
 }
 
+test "a layout has the shown shortcuts and counts them, until the list is emptied" {
+  with_server(() => {
+    leeds = add_grocer([])
+    plain = leeds.get("/stores/leeds/layout")
+    expect pages_in(plain, "home") == "[Fruit*, Veg]" and plain.json_at("shortcuts") == "[]"
+
+    expect texts_in(set_list(leeds, "leeds", [bananas, limes]), "items", "status")
+      == ["shown", "shown"]
+    layout = leeds.get("/stores/leeds/layout")
+    expect pages_in(layout, "home") == "[Fruit*, Bananas, Limes] [Veg]"
+    expect layout.json_at("shortcuts")
+      == `[{"plu":4011,"name":"Bananas"},{"plu":4048,"name":"Limes"}]`
+    expect ints_in(layout, "items", "plu") == all_six and taps_in(layout) == [1, 1, 2, 2, 3, 3]
+
+    expect set_list(leeds, "leeds", []).body == `{"items":[]}`
+    expect leeds.get("/stores/leeds/layout").body == plain.body
+  })
+}
+
+test "a shortcut isn't left out as a repeat, and nor is the tile that it repeats" {
+  with_server(() => {
+    leeds = add_small_store([item(bananas), item(carrots)], [bananas, carrots])
+    expect set_list(leeds, "leeds", [bananas]).text_at("items.0.status") == "shown"
+    expect home_now() == "[Bananas, Bananas] [Carrots]"
+  })
+}
+
 test "a listed item makes way while it's out of the range, and comes back by itself" {
   with_server(() => {
     leeds = add_grocer([mango, carrots, bananas])
     expect statuses_now() == ["shown", "shown", "no_room"]
+    expect home_now() == "[Fruit*, Mango, Carrots] [Veg]"
 
     expect set_range(leeds, "leeds", all_six.filter(plu => plu != mango)).status() == 204
     expect statuses_now() == ["not_in_range", "shown", "shown"]
+    expect home_now() == "[Fruit*, Carrots, Bananas] [Veg]"
 
     expect set_range(leeds, "leeds", all_six).status() == 204
     expect statuses_now() == ["shown", "shown", "no_room"]
+    expect home_now() == "[Fruit*, Mango, Carrots] [Veg]"
   })
 }
 
@@ -815,9 +847,11 @@ test "a list gives way to head office's pins, and to a smaller page" {
     _ = add_grocer([bananas, limes, mango])
     set_menu([fruit(), pinned_item(bananas), veg()], 3)
     expect statuses_now() == ["already_pinned", "shown", "no_room"]
+    expect home_now() == "[Fruit*, Bananas*, Limes] [Veg]"
 
     set_menu([fruit(), pinned_item(bananas), veg()], 2)
     expect statuses_now() == ["already_pinned", "no_room", "no_room"]
+    expect home_now() == "[Fruit*, Bananas*] [Veg]"
   })
 }
 
@@ -826,6 +860,7 @@ test "an item that takes over a pinned menu's slot is already pinned" {
     leeds = add_grocer([bananas, carrots])
     _ = set_range(leeds, "leeds", [bananas, onions, carrots])
     expect statuses_now() == ["already_pinned", "shown"]
+    expect home_now() == "[Bananas*, Carrots, Veg]"
   })
 }
 

@@ -142,7 +142,7 @@ fn report(setup: Setup, totals: Totals, limit: Size) -> Report {
 
   Report {
     weeks: totals.weeks,
-    shortcuts: proposal.shortcuts.map(plu => Item { plu, name: setup.range[plu] }),
+    shortcuts: setup.named(proposal.shortcuts),
     taps_before: proposal.savings.taps_before,
     taps_after: proposal.savings.taps_after,
     taps_saved: proposal.savings.taps_saved,

@@ -10,6 +10,8 @@ import ./menus { Design }
 import ./names { Name, Plu }
 import ./ranges
 import ./screens { Screen, fits, has_names, shows, takes }
+import ./shortcuts { changed_by, with_shortcuts }
+import ./statuses
 import ./taps { taps_to }
 import ./tiles { Menu, PageSize, reaches }
 
@@ -44,19 +46,31 @@ pub fn Setup.home(self) -> Menu {
   layout.for_store(@design.home(), @range.keys())
 }
 
+// Those of these items that would be shortcuts, if they were the store's list.
+pub spec fn Setup.would_show(self, plus: [Plu]) -> [Plu] {
+  statuses.shown(@home().tiles, @design.tiles_per_page, @range, plus)
+}
+
+pub fn Setup.named(self, plus: [Plu]) -> List<Item> {
+  plus.map(plu => Item { plu, name: @range[plu] })
+}
+
 pub data ItemTaps { plu: Plu, name: Name, taps: Int }
 
 pub data Layout is Json {
   tiles_per_page: PageSize,
+  shortcuts: List<Item>,
   items: List<ItemTaps>,
   not_in_menu: List<Plu>,
   home: Screen,
 }
 
 pub fn lay_out(setup: Setup) -> Layout {
+  spec listed = setup.would_show(setup.list.keys())
+  spec changed = changed_by(setup.home().tiles, listed)
   claim result.tiles_per_page == setup.design.tiles_per_page
   claim fits(result.home, result.tiles_per_page) and has_names(result.home, setup.range)
-  claim shows(result.home, setup.home(), result.tiles_per_page)
+  claim shows(result.home, Menu { name: setup.home().name, tiles: changed }, result.tiles_per_page)
   claim result.not_in_menu == setup.range.keys().filter(plu => not reaches(setup.design.tiles, plu))
 
   // Each item in the range is listed, with the taps that it takes on the pages of this same reply.
@@ -66,16 +80,19 @@ pub fn lay_out(setup: Setup) -> Layout {
   }
 
   claim every plu: Plu {
-    if taps_to(setup.home().tiles, result.tiles_per_page, plu) is some(count) {
+    if taps_to(changed, result.tiles_per_page, plu) is some(count) {
       takes(result.home, plu, count)
     }
   }
 
   (page_size, plus) = (setup.design.tiles_per_page, setup.range.keys())
-  home = setup.home()
+  plain = setup.home()
+  shown = statuses.shown(plain.tiles, page_size, setup.range, setup.list.keys())
+  home = Menu { name: plain.name, tiles: with_shortcuts(plain.tiles, shown) }
   counted = taps.count(home.tiles, page_size)
   Layout {
     tiles_per_page: page_size,
+    shortcuts: setup.named(shown),
     items: plus.map(plu => ItemTaps { plu, name: setup.range[plu], taps: counted[plu] }),
     not_in_menu: layout.unlisted(setup.design.home(), plus),
     home: screens.show(home, page_size, setup.range),
