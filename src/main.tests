@@ -754,6 +754,12 @@ fn statuses_now() -> List<Text> {
 
 fn home_now() -> Text { pages_in(office().get("/stores/leeds/layout"), "home") }
 
+fn ask(options: Str) -> Reply { office().get("/stores/leeds/proposal?{summer}{options}") }
+
+fn proposes(proposal: Reply, plus: [Int], totals: (Int, Int, Int)) -> Bool {
+  ints_in(proposal, "shortcuts", "plu") == plus and totals_in(proposal) == totals
+}
+
 test "a list starts empty, is replaced whole, and outlasts a restart" {
   with_server(() => {
     leeds = add_grocer([])
@@ -835,6 +841,7 @@ test "a listed item makes way while it's out of the range, and comes back by its
     expect set_range(leeds, "leeds", all_six.filter(plu => plu != mango)).status() == 204
     expect statuses_now() == ["not_in_range", "shown", "shown"]
     expect home_now() == "[Fruit*, Carrots, Bananas] [Veg]"
+    expect proposes(ask(""), [carrots, bananas], (240, 240, 0))
 
     expect set_range(leeds, "leeds", all_six).status() == 204
     expect statuses_now() == ["shown", "shown", "no_room"]
@@ -852,6 +859,7 @@ test "a list gives way to head office's pins, and to a smaller page" {
     set_menu([fruit(), pinned_item(bananas), veg()], 2)
     expect statuses_now() == ["already_pinned", "no_room", "no_room"]
     expect home_now() == "[Fruit*, Bananas*] [Veg]"
+    expect proposes(ask(""), [], (310, 310, 0))
   })
 }
 
@@ -861,6 +869,47 @@ test "an item that takes over a pinned menu's slot is already pinned" {
     _ = set_range(leeds, "leeds", [bananas, onions, carrots])
     expect statuses_now() == ["already_pinned", "shown"]
     expect home_now() == "[Bananas*, Carrots, Veg]"
+  })
+}
+
+test "a proposal that's saved becomes the layout, and then saves nothing more" {
+  with_server(() => {
+    leeds = add_grocer([])
+    proposal = ask("")
+    expect proposes(proposal, [bananas, limes], (470, 260, 210))
+
+    _ = set_list(leeds, "leeds", [bananas, limes])
+    expect leeds.get("/stores/leeds/layout").json_at("home") == proposal.json_at("home")
+    expect proposes(ask(""), [bananas, limes], (260, 260, 0))
+  })
+}
+
+test "a proposal is a whole list, measured from the shown one, which it leaves alone" {
+  with_server(() => {
+    _ = add_grocer([bananas])
+    expect home_now() == "[Fruit*, Bananas, Veg]"
+    proposal = ask("")
+    expect proposes(proposal, [bananas, limes], (270, 260, 10))
+    expect ints_in(proposal, "items", "plu") == all_six
+    expect ints_in(proposal, "items", "taps_saved") == [0, 40, 0, 0, -10, -20]
+    expect list_of("leeds") == [bananas]
+  })
+}
+
+test "a limit that rules out the shown shortcuts can cost taps" {
+  with_server(() => {
+    _ = add_grocer([bananas, limes])
+    expect proposes(ask("&max_shortcuts=1"), [bananas], (260, 270, -10))
+    expect proposes(ask("&max_shortcuts=0"), [], (260, 470, -210))
+  })
+}
+
+test "shown shortcuts that can't be beaten are proposed in their own order" {
+  with_server(() => {
+    leeds = add_grocer([limes, bananas])
+    expect proposes(ask(""), [limes, bananas], (260, 260, 0))
+    quiet = leeds.get("/stores/leeds/proposal?from=2025-06-01&to=2025-08-31")
+    expect proposes(quiet, [limes, bananas], (0, 0, 0))
   })
 }
 
@@ -995,7 +1044,7 @@ fn check_store(
   }
 
   counts = range.map(plu => (plu, sold.get(plu) else 0))
-  best = model.best_choice(home, page_size, counts, limit)
+  best = model.best_choice(home, page_size, counts, limit, [])
   proposal = manager.get("/stores/{id}/proposal?from={from}&to={to}&max_shortcuts={limit}")
   expect proposal.int_at("weeks") == weeks
   expect ints_in(proposal, "items", "sales") == counts.map(sale => sale.1)

@@ -146,10 +146,18 @@ pub fn best_choices(
   range_of(choices.size).filter(at => totals[at] == totals.min()).map(at => copy choices[at])
 }
 
-// Of the best choices, the one with the fewest shortcuts, and then the lowest PLUs. The shortcut
-// that its shoppers would miss the most comes first.
-pub fn best_choice(home: [Tile], page_size: Size, sales: [(Plu, Int)], limit: Int) -> List<Plu> {
+// The current shortcuts, if they're among the best choices. Otherwise the one with the fewest
+// shortcuts, and then the lowest PLUs. The shortcut that its shoppers would miss the most comes
+// first.
+pub fn best_choice(
+  home: [Tile],
+  page_size: Size,
+  sales: [(Plu, Int)],
+  limit: Int,
+  current: [Plu],
+) -> List<Plu> {
   choices = best_choices(home, page_size, sales, limit)
+  if choices.has(current.sorted()) { return current }
   best = choices.min_by(choice => (choice.size, copy choice)) else panic("none is always a choice")
   best.sorted_by(plu => {
     without = best.map(each => if each == plu { never_sold } else { each })

@@ -11,6 +11,7 @@ import ./names { Name, Plu }
 import ./savings { Line, Sale, taps_spent }
 import ./screens { Screen, fits, has_names, shows, takes }
 import ./shortcuts { has_no_repeats }
+import ./statuses
 import ./store_layouts { Setup, lay_out }
 import ./tiles { Menu, PageSize, reaches }
 import ./weekly_sales { Day, Season, Totals }
@@ -92,18 +93,20 @@ fn sales_not_in_range(setup: Setup, totals: Totals) -> List<Sale> {
 }
 
 fn report(setup: Setup, totals: Totals, limit: Size) -> Report {
+  spec listed = setup.would_show(setup.list.keys())
   spec chosen = shortcuts.propose(
     setup.home().tiles,
     setup.design.tiles_per_page,
     sales_in_range(setup, totals),
     limit,
+    statuses.shown(setup.home().tiles, setup.design.tiles_per_page, setup.range, setup.list.keys()),
   )
   claim result.weeks == totals.weeks and result.not_in_range == sales_not_in_range(setup, totals)
   claim result.tiles_per_page == setup.design.tiles_per_page
   claim fits(result.home, result.tiles_per_page) and has_names(result.home, setup.range)
 
-  // The pages are the store's layout with the best shortcuts added, and each of those takes one
-  // tap.
+  // The pages are the store's own with the best shortcuts in place of its list, and each of those
+  // takes one tap.
   claim result.shortcuts.map(item => item.plu) == chosen.shortcuts
   claim shows(
     result.home,
@@ -133,11 +136,14 @@ fn report(setup: Setup, totals: Totals, limit: Size) -> Report {
   claim result.taps_saved == result.items.sum(item => item.taps_saved)
   claim result.taps_saved == result.taps_before - result.taps_after
   claim result.taps_saved == chosen.savings.taps_saved
-  claim result.taps_saved > 0 or (result.taps_saved == 0 and result.shortcuts.is_empty())
+  claim if listed.size <= limit {
+    result.taps_saved > 0 or (result.taps_saved == 0 and chosen.shortcuts == listed)
+  }
 
-  (page_size, before) = (setup.design.tiles_per_page, setup.home())
-  proposal = shortcuts.propose(before.tiles, page_size, sales_in_range(setup, totals), limit)
-  home = screens.show(Menu { name: before.name, tiles: proposal.home }, page_size, setup.range)
+  (page_size, plain) = (setup.design.tiles_per_page, setup.home())
+  shown = statuses.shown(plain.tiles, page_size, setup.range, setup.list.keys())
+  proposal = shortcuts.propose(plain.tiles, page_size, sales_in_range(setup, totals), limit, shown)
+  home = screens.show(Menu { name: plain.name, tiles: proposal.home }, page_size, setup.range)
   items = item_savings(proposal.savings.lines, setup.range)
 
   Report {

@@ -128,21 +128,74 @@ fn best_of_size(home: [Tile], page_size: PageSize, sales: [Sale], count: Size) -
   chosen
 }
 
+// Returns the best choice of at most `limit` shortcuts, the one that gains the most first. Of
+// choices that save the same, it takes one with the fewest shortcuts, and then the lower PLUs.
+fn best_choice(home: [Tile], page_size: PageSize, sales: [Sale], limit: Size) -> List<Plu> {
+  proved require reaches_all(home, sales) and has_no_repeats(sales)
+  spec spent = taps_spent(changed_by(home, result), page_size, sales)
+  claim result.size <= min(limit, room(home, page_size))
+  claim every plu in result { reaches(home, plu) }
+
+  // No other choice does better.
+  claim every rival: List<Plu> {
+    if rival.size <= min(min(limit, room(home, page_size)), sales.size) {
+      spent <= taps_spent(changed_by(home, rival), page_size, sales)
+    }
+  }
+
+  // One that does as well has more shortcuts, or as many with higher PLUs.
+  claim every rival: List<Plu> {
+    if rival.size <= result.size
+        and spent == taps_spent(changed_by(home, rival), page_size, sales) {
+      rival.size == result.size and has_lower_plus(result, rival, sales)
+    }
+  }
+
+  most = min(min(limit, room(home, page_size)), sales.size)
+  var best = List<Plu>(), least = savings.total_taps(home, page_size, sales)
+  for count in 1..most + 1 {
+    invariant best.size < count
+    invariant least == taps_spent(changed_by(home, best), page_size, sales)
+    invariant every rival: List<Plu> {
+      if rival.size < count {
+        least <= taps_spent(changed_by(home, rival), page_size, sales)
+      }
+    }
+
+    shortcuts = best_of_size(home, page_size, sales, count)
+    total = savings.total_taps(with_shortcuts(home, shortcuts), page_size, sales)
+    if total < least {
+      best = shortcuts
+      least = total
+    }
+  }
+
+  best
+}
+
 pub data Proposal { shortcuts: List<Plu>, home: List<Tile>, savings: Savings }
 
-// Proposes at most `limit` shortcuts, the one that gains the most first. Of choices that save the
-// same, it takes one with the fewest shortcuts, and then the lower PLUs.
-pub fn propose(home: [Tile], page_size: PageSize, sales: [Sale], limit: Size) -> Proposal {
+// Proposes at most `limit` shortcuts, in place of those that are `shown` now. `home` has neither.
+pub fn propose(
+  home: [Tile],
+  page_size: PageSize,
+  sales: [Sale],
+  limit: Size,
+  shown: [Plu] = [],
+) -> Proposal {
   proved require reaches_all(home, sales) and has_no_repeats(sales)
+  proved require shown.size <= room(home, page_size) and every plu in shown { reaches(home, plu) }
+  spec current = changed_by(home, shown)
   claim result.shortcuts.size <= min(limit, room(home, page_size))
   claim result.home == changed_by(home, result.shortcuts)
   claim every plu in result.shortcuts { taps_to(result.home, page_size, plu) == 1 }
   claim every plu: Plu { reaches(result.home, plu) == reaches(home, plu) }
   claim only_adds(home, result.home, result.shortcuts)
   claim every tile in home { tile is :blank or result.home.has(tile) }
-  claim result.savings == savings.compare(home, result.home, page_size, sales)
+  claim result.savings
+    == savings.compare(with_shortcuts(home, shown), result.home, page_size, sales)
   claim result.savings.taps_saved
-    == taps_spent(home, page_size, sales) - taps_spent(result.home, page_size, sales)
+    == taps_spent(current, page_size, sales) - taps_spent(result.home, page_size, sales)
 
   // No other choice does better.
   claim every rival: List<Plu> {
@@ -151,46 +204,37 @@ pub fn propose(home: [Tile], page_size: PageSize, sales: [Sale], limit: Size) ->
     }
   }
 
-  // One that does as well has more shortcuts, or as many with higher PLUs.
-  claim every rival: List<Plu> {
+  // Unless the shown shortcuts stay, one that does as well has more, or as many with higher PLUs.
+  claim result.shortcuts == shown or every rival: List<Plu> {
     if rival.size <= result.shortcuts.size
         and result.savings.taps_after == taps_spent(changed_by(home, rival), page_size, sales) {
       rival.size == result.shortcuts.size and has_lower_plus(result.shortcuts, rival, sales)
     }
   }
 
-  // Shoppers are never asked to learn a new menu that's no better than the old one.
-  claim result.savings.taps_saved > 0 or (result.shortcuts.is_empty() and result.home == home)
+  // Shoppers are never asked to learn a new menu that's no better than the old one, unless that's
+  // ruled out.
+  claim if shown.size <= limit {
+    result.savings.taps_saved > 0 or (result.shortcuts == shown and result.home == current)
+  }
 
-  most = min(min(limit, room(home, page_size)), sales.size)
-  var best = List<Plu>(), best_home = copy home
-  var least = savings.total_taps(home, page_size, sales)
-  for count in 1..most + 1 {
-    invariant best.size < count and best_home == changed_by(home, best)
-    invariant least == taps_spent(best_home, page_size, sales)
-    invariant every rival: List<Plu> {
-      if rival.size < count {
-        least <= taps_spent(changed_by(home, rival), page_size, sales)
-      }
+  before = with_shortcuts(home, shown)
+  best = best_choice(home, page_size, sales, limit)
+  after = with_shortcuts(home, best)
+  compared = savings.compare(before, after, page_size, sales)
+  proposal = if shown.size <= limit and compared.taps_saved <= 0 {
+    Proposal {
+      shortcuts: shown,
+      savings: savings.compare(before, before, page_size, sales),
+      home: before,
     }
-
-    shortcuts = best_of_size(home, page_size, sales, count)
-    changed = with_shortcuts(home, shortcuts)
-    total = savings.total_taps(changed, page_size, sales)
-    if total < least {
-      best = shortcuts
-      best_home = changed
-      least = total
-    }
+  } else {
+    Proposal { shortcuts: best, savings: compared, home: after }
   }
 
-  prove every at, plu in best { taps_to(best_home, page_size, plu) == 1 } by {
-    shortcut_takes_one_tap(home, page_size, best, at)
+  prove every at, plu in proposal.shortcuts { taps_to(proposal.home, page_size, plu) == 1 } by {
+    shortcut_takes_one_tap(home, page_size, proposal.shortcuts, at)
   }
 
-  Proposal {
-    shortcuts: best,
-    savings: savings.compare(home, best_home, page_size, sales),
-    home: best_home,
-  }
+  proposal
 }

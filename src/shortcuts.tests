@@ -54,13 +54,33 @@ test "a tie goes to the lower PLU, in whatever order the sales come" {
   expect propose([fruit()], 4, sold([5, 5]).reversed(), 2).shortcuts == [1, 2]
 }
 
-fn check_with_model(full: [Tile], page_size: PageSize, counts: [(Plu, Int)], limit: Size) {
+test "shown shortcuts stay as they are in a tie, even if one saves nothing" {
+  expect propose([fruit()], 4, sold([5, 5]), 1, shown: [2]).shortcuts == [2]
+  expect propose([fruit()], 4, sold([0, 5]), 3, shown: [1, 2]).shortcuts == [1, 2]
+  expect propose([fruit()], 4, sold([0, 5]), 1, shown: [1, 2]).shortcuts == [2]
+}
+
+test "shown shortcuts that only cost taps are proposed away" {
+  proposal = propose([fruit(), item(3)], 2, sold([0, 0, 30]), 2, shown: [1])
+  expect proposal.shortcuts.is_empty() and proposal.savings.taps_saved == 30
+}
+
+fn check_with_model(
+  full: [Tile],
+  page_size: PageSize,
+  counts: [(Plu, Int)],
+  limit: Size,
+  list: [Plu] = [],
+) {
   home = layout.for_store(samples.home(full), counts.map(sale => sale.0)).tiles
-  proposal = propose(home, page_size, counts.map(((plu, count)) => Sale { plu, count }), limit)
-  expect proposal.shortcuts == model.best_choice(home, page_size, counts, limit)
+  shown = model.shown(home, page_size, list)
+  sales = counts.map(((plu, count)) => Sale { plu, count })
+  proposal = propose(home, page_size, sales, limit, shown)
+  expect proposal.shortcuts == model.best_choice(home, page_size, counts, limit, shown)
+  expect model.shown(home, page_size, proposal.shortcuts) == proposal.shortcuts
   expect proposal.home == model.with_shortcuts(home, proposal.shortcuts)
   expect proposal.savings.taps_saved
-    == model.total_taps(home, page_size, counts)
+    == model.total_taps(model.with_shortcuts(home, shown), page_size, counts)
       - model.total_taps(proposal.home, page_size, counts)
   expect proposal.shortcuts.all(plu => model.taps(proposal.home, page_size, plu) == 1)
 }
@@ -78,6 +98,15 @@ test "ties go to the fewest shortcuts, and then to the lower PLU" (seed: u64) {
   var counts = samples.random_sales(edit rng).map(sale => (sale.0, rng.below(3)))
   rng.shuffle(edit counts)
   check_with_model(full, 1 + rng.below(5), counts, rng.below(6))
+}
+
+test "a store that has a list only gets another if that's better, or the list is ruled out" (
+  seed: u64,
+) {
+  var rng = random.new(seed)
+  (full, most_sold) = (samples.random_tiles(edit rng), each(2, 30))
+  counts = samples.random_sales(edit rng).map(sale => (sale.0, rng.below(most_sold)))
+  check_with_model(full, 1 + rng.below(5), counts, rng.below(6), samples.random_list(edit rng, 5))
 }
 
 // With 2 sales at two taps or 1 at three, items at different depths tie too.
