@@ -855,6 +855,7 @@ test "a list gives way to head office's pins, and to a smaller page" {
     set_menu([fruit(), pinned_item(bananas), veg()], 3)
     expect statuses_now() == ["already_pinned", "shown", "no_room"]
     expect home_now() == "[Fruit*, Bananas*, Limes] [Veg]"
+    expect is_refused(ask("&keep=4011"), 422, "cannot_keep")
 
     set_menu([fruit(), pinned_item(bananas), veg()], 2)
     expect statuses_now() == ["already_pinned", "no_room", "no_room"]
@@ -907,9 +908,42 @@ test "a limit that rules out the shown shortcuts can cost taps" {
 test "shown shortcuts that can't be beaten are proposed in their own order" {
   with_server(() => {
     leeds = add_grocer([limes, bananas])
-    expect proposes(ask(""), [limes, bananas], (260, 260, 0))
+    for options in ["", "&keep=", "&keep=4011", "&keep=4011,4048&max_shortcuts=2"] {
+      expect proposes(ask(options), [limes, bananas], (260, 260, 0))
+    }
+
     quiet = leeds.get("/stores/leeds/proposal?from=2025-06-01&to=2025-08-31")
     expect proposes(quiet, [limes, bananas], (0, 0, 0))
+  })
+}
+
+test "a manager can insist on an item at a loss, and price a list of their own" {
+  with_server(() => {
+    _ = add_grocer([bananas, limes])
+    expect proposes(ask("&keep=4051"), [mango, bananas], (260, 290, -30))
+    expect proposes(ask("&keep=4051&max_shortcuts=1"), [mango], (260, 460, -200))
+    expect proposes(ask("&keep=4562%2C4051"), [carrots, mango], (260, 450, -190))
+  })
+}
+
+test "a keep that can't be shown gets 422, and one that can't be read gets 400" {
+  with_server(() => {
+    leeds = add_grocer([])
+    for keep in ["4051,4053,4562", "4051,4053&max_shortcuts=1", "4051&max_shortcuts=0", "9999"] {
+      expect is_refused(ask("&keep={keep}"), 422, "cannot_keep")
+    }
+
+    expect is_refused(ask("&keep=4051,4051"), 400, "repeated_item")
+    expect is_refused(ask("&keep=9999,9999,9999"), 400, "repeated_item")
+    for keep in [
+      "mango", "4051,", ",", "0", "-1", "4051,+4053", "1000000000000000", "4051&keep=4053",
+    ] {
+      refusal = ask("&keep={keep}")
+      expect refusal.status() == 400 and refusal.text_at("field") == "keep"
+    }
+
+    _ = set_range(leeds, "leeds", all_six.filter(plu => plu != mango))
+    expect is_refused(ask("&keep=4051"), 422, "cannot_keep")
   })
 }
 
@@ -1044,7 +1078,7 @@ fn check_store(
   }
 
   counts = range.map(plu => (plu, sold.get(plu) else 0))
-  best = model.best_choice(home, page_size, counts, limit, [])
+  best = model.best_choice(home, page_size, counts, limit, [], [])
   proposal = manager.get("/stores/{id}/proposal?from={from}&to={to}&max_shortcuts={limit}")
   expect proposal.int_at("weeks") == weeks
   expect ints_in(proposal, "items", "sales") == counts.map(sale => sale.1)
@@ -1125,6 +1159,7 @@ fn set_up_store(name: Str) -> Customer {
   expect set_list(manager, id, [4011, 4048]).status() == 200
   expect manager.get("/stores/{id}/sales/2026-06-01").status() == 200
   expect manager.get("/stores/{id}/proposal?{summer}").contains(name)
+  expect manager.get("/stores/{id}/proposal?{summer}&keep=4011").status() == 200
   expect manager.get("/menus/standard").status() == 200
   Customer {
     people: [manager],

@@ -129,37 +129,39 @@ pub fn shown(home: [Tile], page_size: Size, list: [Plu]) -> List<Plu> {
   range_of(list.size).filter(at => found[at] == "shown").map(at => list[at])
 }
 
-// Tries every set of items whose shortcuts all land on the first page. Returns those that save the
-// most, each in order of PLU.
+// Tries every set of items that includes `keep`, and whose shortcuts all land on the first page.
+// Returns those that save the most, each in order of PLU.
 pub fn best_choices(
   home: [Tile],
   page_size: Size,
   sales: [(Plu, Int)],
   limit: Int,
+  keep: [Plu],
 ) -> List<List<Plu>> {
   free = range_of(page_size).count(slot => not (home.get(slot) is some(tile) and pinned(tile)))
   var choices: List<List<Plu>> = [[]]
   for (plu, _) in sales.sorted() { choices.append(choices.map(choice => choice + [plu])) }
-  choices.retain(choice => choice.size <= min(limit, free))
+  choices.retain(choice => choice.size <= min(limit, free) and keep.all(plu => choice.has(plu)))
 
   totals = choices.map(choice => total_taps(with_shortcuts(home, choice), page_size, sales))
   range_of(choices.size).filter(at => totals[at] == totals.min()).map(at => copy choices[at])
 }
 
 // The current shortcuts, if they're among the best choices. Otherwise the one with the fewest
-// shortcuts, and then the lowest PLUs. The shortcut that its shoppers would miss the most comes
-// first.
+// shortcuts, and then the lowest PLUs. After those to keep, the shortcut that its shoppers would
+// miss the most comes first.
 pub fn best_choice(
   home: [Tile],
   page_size: Size,
   sales: [(Plu, Int)],
   limit: Int,
   current: [Plu],
+  keep: [Plu],
 ) -> List<Plu> {
-  choices = best_choices(home, page_size, sales, limit)
+  choices = best_choices(home, page_size, sales, limit, keep)
   if choices.has(current.sorted()) { return current }
-  best = choices.min_by(choice => (choice.size, copy choice)) else panic("none is always a choice")
-  best.sorted_by(plu => {
+  best = choices.min_by(choice => (choice.size, copy choice)) else panic("keep is always a choice")
+  keep + best.filter(plu => not keep.has(plu)).sorted_by(plu => {
     without = best.map(each => if each == plu { never_sold } else { each })
     (-total_taps(with_shortcuts(home, without), page_size, sales), plu)
   })

@@ -5,12 +5,13 @@ import server/db
 import server/http
 import server/verbs { Verbs }
 import ./access { AtStore, Item }
+import ./items
 import ./layout
 import ./menus
 import ./names { Name, Plu }
 import ./savings { Line, Sale, taps_spent }
 import ./screens { Screen, fits, has_names, shows, takes }
-import ./shortcuts { has_no_repeats }
+import ./shortcuts { has_no_repeats, includes }
 import ./statuses
 import ./store_layouts { Setup, lay_out }
 import ./tiles { Menu, PageSize, reaches }
@@ -92,14 +93,20 @@ fn sales_not_in_range(setup: Setup, totals: Totals) -> List<Sale> {
     .map(plu => Sale { plu, count: totals.counts[plu] })
 }
 
-fn report(setup: Setup, totals: Totals, limit: Size) -> Report {
+fn can_keep(setup: Setup, limit: Size, keep: [Plu]) -> Bool {
+  keep.is_empty() or (keep.size <= limit and setup.would_show(keep) == keep)
+}
+
+fn report(setup: Setup, totals: Totals, limit: Size, keep: [Plu]) -> Report {
+  proved require can_keep(setup, limit, keep) and shortcuts.is_distinct(keep)
   spec listed = setup.would_show(setup.list.keys())
   spec chosen = shortcuts.propose(
     setup.home().tiles,
     setup.design.tiles_per_page,
     sales_in_range(setup, totals),
     limit,
-    statuses.shown(setup.home().tiles, setup.design.tiles_per_page, setup.range, setup.list.keys()),
+    listed,
+    keep,
   )
   claim result.weeks == totals.weeks and result.not_in_range == sales_not_in_range(setup, totals)
   claim result.tiles_per_page == setup.design.tiles_per_page
@@ -136,15 +143,15 @@ fn report(setup: Setup, totals: Totals, limit: Size) -> Report {
   claim result.taps_saved == result.items.sum(item => item.taps_saved)
   claim result.taps_saved == result.taps_before - result.taps_after
   claim result.taps_saved == chosen.savings.taps_saved
-  claim if listed.size <= limit {
+  claim if listed.size <= limit and includes(listed, keep) {
     result.taps_saved > 0 or (result.taps_saved == 0 and chosen.shortcuts == listed)
   }
 
   (page_size, plain) = (setup.design.tiles_per_page, setup.home())
   shown = statuses.shown(plain.tiles, page_size, setup.range, setup.list.keys())
-  proposal = shortcuts.propose(plain.tiles, page_size, sales_in_range(setup, totals), limit, shown)
+  proposal =
+    shortcuts.propose(plain.tiles, page_size, sales_in_range(setup, totals), limit, shown, keep)
   home = screens.show(Menu { name: plain.name, tiles: proposal.home }, page_size, setup.range)
-  items = item_savings(proposal.savings.lines, setup.range)
 
   Report {
     weeks: totals.weeks,
@@ -152,34 +159,55 @@ fn report(setup: Setup, totals: Totals, limit: Size) -> Report {
     taps_before: proposal.savings.taps_before,
     taps_after: proposal.savings.taps_after,
     taps_saved: proposal.savings.taps_saved,
-    items,
+    items: item_savings(proposal.savings.lines, setup.range),
     not_in_range: sales_not_in_range(setup, totals),
     tiles_per_page: page_size,
     home,
   }
 }
 
-data Wanted is http.Query { from: Day, to: Day, max_shortcuts: Size? = none }
+// PLUs in a query, as in 4051,4048.
+data Plus { list: List<Plu> }
+
+Plus is Shown {
+  fn text(self) -> Text { @list.map(plu => "{plu}").join(",") }
+}
+
+Plus is FromText {
+  misfit = "must be PLUs with commas between them"
+
+  fn read(text: Str) -> Plus? {
+    var list = List<Plu>()
+    for digits in text.split(',') { list.push(try Plu.of(try digits.bytes.parse_digits(10))) }
+    Plus { list }
+  }
+}
+
+data Wanted is http.Query { from: Day, to: Day, max_shortcuts: Size? = none, keep: Plus? = none }
 
 fn show_proposal(at: AtStore, request: http.Request, wanted: Wanted) -> http.Response {
-  // The reply is the report on what was read, for the season and the limit that were asked for.
+  // The reply is the report on what was read, for the season and the options that were asked for.
   claim before weekly_sales.totals(_, _, season) {
     season.from == wanted.from and season.to == wanted.to
   }
 
-  claim before report(setup, totals, limit) {
+  claim before report(setup, totals, limit, kept) {
     (any store_layouts.read_setup(_, _) returned found { identical(found, setup) })
       and (any weekly_sales.totals(_, _, _) returned found { identical(found, totals) })
       and limit == (wanted.max_shortcuts else setup.design.tiles_per_page)
+      and kept == (wanted.keep?.list else [])
   }
 
   claim if succeeds {
-    any report(_, _, _) returned made { identical(result, http.json(200, menus.to_json(made))) }
+    any report(_, _, _, _) returned made { identical(result, http.json(200, menus.to_json(made))) }
   }
 
   if wanted.to < wanted.from {
     fail error.bad_request("the season ends before it begins", code: "bad_season")
   }
+
+  keep = wanted.keep?.list else []
+  items.check_no_repeats(keep)
 
   season = Season { from: wanted.from, to: wanted.to }
   (setup, totals) = db.snapshot(
@@ -187,5 +215,9 @@ fn show_proposal(at: AtStore, request: http.Request, wanted: Wanted) -> http.Res
   )
 
   limit = wanted.max_shortcuts else setup.design.tiles_per_page
-  http.json(200, request.compute(() => menus.to_json(report(setup, totals, limit))))
+  if not can_keep(setup, limit, keep) {
+    fail error.new(422, "the items to keep can't all be shortcuts", code: "cannot_keep")
+  }
+
+  http.json(200, request.compute(() => menus.to_json(report(setup, totals, limit, keep))))
 }

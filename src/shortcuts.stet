@@ -61,16 +61,37 @@ pub spec fn has_lower_plus(chosen: [Plu], rival: [Plu], sales: [Sale]) -> Bool {
   }
 }
 
-// Returns the best choice of exactly `count` shortcuts. How far they push the other tiles depends
-// only on how many they are. So make room for them first, and then take the items that gain the
-// most from being a single tap.
-fn best_of_size(home: [Tile], page_size: PageSize, sales: [Sale], count: Size) -> List<Plu> {
+pub spec fn is_distinct(plus: [Plu]) -> Bool { plus.all_distinct(plu => plu) }
+
+pub spec fn includes(shortcuts: [Plu], keep: [Plu]) -> Bool {
+  every plu in keep { shortcuts.has(plu) }
+}
+
+// Whether these would all be shown, if they were a store's list.
+pub spec fn can_all_show(home: [Tile], page_size: PageSize, plus: [Plu]) -> Bool {
+  plus.size <= room(home, page_size) and is_distinct(plus) and every plu in plus {
+    reaches(home, plu) and not is_pinned_on_first_page(home, page_size, plu)
+  }
+}
+
+// Returns `keep`, and then the best items to make up exactly `count` shortcuts. `sales` are those
+// of the other items. How far shortcuts push the other tiles depends only on how many they are. So
+// make room for them first, and then take the items that gain the most from being a single tap.
+fn best_of_size(
+  home: [Tile],
+  page_size: PageSize,
+  sales: [Sale],
+  keep: [Plu],
+  count: Size,
+) -> List<Plu> {
   proved require reaches_all(home, sales) and has_no_repeats(sales)
-  proved require 1 <= count <= min(sales.size, room(home, page_size))
-  claim result.size == count
+  proved require can_all_show(home, page_size, keep)
+    and every sale in sales { not keep.has(sale.plu) }
+  proved require keep.size < count <= min(keep.size + sales.size, room(home, page_size))
+  claim result.size == count and result[..keep.size] == keep and is_distinct(result)
   claim every plu in result { reaches(home, plu) }
   claim every rival: List<Plu> {
-    if rival.size == count {
+    if rival.size == count and includes(rival, keep) {
       taps_spent(changed_by(home, result), page_size, sales)
         <= taps_spent(changed_by(home, rival), page_size, sales)
     }
@@ -78,6 +99,7 @@ fn best_of_size(home: [Tile], page_size: PageSize, sales: [Sale], count: Size) -
 
   claim every rival: List<Plu> {
     if rival.size == count
+        and includes(rival, keep)
         and taps_spent(changed_by(home, result), page_size, sales)
           == taps_spent(changed_by(home, rival), page_size, sales) {
       has_lower_plus(result, rival, sales)
@@ -88,7 +110,7 @@ fn best_of_size(home: [Tile], page_size: PageSize, sales: [Sale], count: Size) -
   pushed = arrange(home, blanks)
   counted = taps.count(pushed, page_size)
   ranked = sales.sorted_by(sale => (-(sale.count * (counted[sale.plu] - 1)), sale.plu))
-  chosen = ranked[..count].map(sale => sale.plu)
+  chosen = keep + ranked[..count - keep.size].map(sale => sale.plu)
 
   prove every sale in sales { reaches(pushed, sale.plu) }
   prove every sale in sales {
@@ -106,7 +128,7 @@ fn best_of_size(home: [Tile], page_size: PageSize, sales: [Sale], count: Size) -
   prove is_ranked(pushed, page_size, ranked)
   prove count + home[..min(page_size, home.size)].count(tile => tile.is_pinned()) <= page_size
   prove every rival: List<Plu> {
-    if rival.size == count {
+    if rival.size == count and includes(rival, keep) {
       taps_spent(changed_by(home, chosen), page_size, sales)
         <= taps_spent(changed_by(home, rival), page_size, sales)
     }
@@ -117,6 +139,7 @@ fn best_of_size(home: [Tile], page_size: PageSize, sales: [Sale], count: Size) -
   prove ties_go_by_plu(pushed, page_size, ranked)
   prove every rival: List<Plu> {
     if rival.size == count
+        and includes(rival, keep)
         and taps_spent(changed_by(home, chosen), page_size, sales)
           == taps_spent(changed_by(home, rival), page_size, sales) {
       has_lower_plus(chosen, rival, sales)
@@ -128,17 +151,26 @@ fn best_of_size(home: [Tile], page_size: PageSize, sales: [Sale], count: Size) -
   chosen
 }
 
-// Returns the best choice of at most `limit` shortcuts, the one that gains the most first. Of
-// choices that save the same, it takes one with the fewest shortcuts, and then the lower PLUs.
-fn best_choice(home: [Tile], page_size: PageSize, sales: [Sale], limit: Size) -> List<Plu> {
+// Returns the best choice of at most `limit` shortcuts that begins with `keep`. Of the rest, the
+// one that gains the most is first. Of choices that save the same, it takes one with the fewest
+// shortcuts, and then the lower PLUs.
+fn best_choice(
+  home: [Tile],
+  page_size: PageSize,
+  sales: [Sale],
+  limit: Size,
+  keep: [Plu],
+) -> List<Plu> {
   proved require reaches_all(home, sales) and has_no_repeats(sales)
+  proved require can_all_show(home, page_size, keep) and keep.size <= limit
   spec spent = taps_spent(changed_by(home, result), page_size, sales)
-  claim result.size <= min(limit, room(home, page_size))
+  claim keep.size <= result.size <= min(limit, room(home, page_size))
+  claim result[..keep.size] == keep and is_distinct(result)
   claim every plu in result { reaches(home, plu) }
 
   // No other choice does better.
   claim every rival: List<Plu> {
-    if rival.size <= min(min(limit, room(home, page_size)), sales.size) {
+    if rival.size <= min(min(limit, room(home, page_size)), sales.size) and includes(rival, keep) {
       spent <= taps_spent(changed_by(home, rival), page_size, sales)
     }
   }
@@ -146,23 +178,25 @@ fn best_choice(home: [Tile], page_size: PageSize, sales: [Sale], limit: Size) ->
   // One that does as well has more shortcuts, or as many with higher PLUs.
   claim every rival: List<Plu> {
     if rival.size <= result.size
+        and includes(rival, keep)
         and spent == taps_spent(changed_by(home, rival), page_size, sales) {
       rival.size == result.size and has_lower_plus(result, rival, sales)
     }
   }
 
-  most = min(min(limit, room(home, page_size)), sales.size)
-  var best = List<Plu>(), least = savings.total_taps(home, page_size, sales)
-  for count in 1..most + 1 {
+  others = sales.filter(sale => not keep.has(sale.plu))
+  most = min(min(limit, room(home, page_size)), keep.size + others.size)
+  var best = copy keep, least = savings.total_taps(with_shortcuts(home, keep), page_size, sales)
+  for count in keep.size + 1..most + 1 {
     invariant best.size < count
     invariant least == taps_spent(changed_by(home, best), page_size, sales)
     invariant every rival: List<Plu> {
-      if rival.size < count {
+      if rival.size < count and includes(rival, keep) {
         least <= taps_spent(changed_by(home, rival), page_size, sales)
       }
     }
 
-    shortcuts = best_of_size(home, page_size, sales, count)
+    shortcuts = best_of_size(home, page_size, others, keep, count)
     total = savings.total_taps(with_shortcuts(home, shortcuts), page_size, sales)
     if total < least {
       best = shortcuts
@@ -175,18 +209,23 @@ fn best_choice(home: [Tile], page_size: PageSize, sales: [Sale], limit: Size) ->
 
 pub data Proposal { shortcuts: List<Plu>, home: List<Tile>, savings: Savings }
 
-// Proposes at most `limit` shortcuts, in place of those that are `shown` now. `home` has neither.
+// Proposes at most `limit` shortcuts that include `keep`, in place of those that are `shown` now.
+// `home` has no shortcuts yet.
 pub fn propose(
   home: [Tile],
   page_size: PageSize,
   sales: [Sale],
   limit: Size,
   shown: [Plu] = [],
+  keep: [Plu] = [],
 ) -> Proposal {
   proved require reaches_all(home, sales) and has_no_repeats(sales)
-  proved require shown.size <= room(home, page_size) and every plu in shown { reaches(home, plu) }
+  proved require can_all_show(home, page_size, shown)
+  proved require can_all_show(home, page_size, keep) and keep.size <= limit
   spec current = changed_by(home, shown)
   claim result.shortcuts.size <= min(limit, room(home, page_size))
+  claim includes(result.shortcuts, keep)
+  claim result.shortcuts == shown or result.shortcuts.first_items(keep.size) == keep
   claim result.home == changed_by(home, result.shortcuts)
   claim every plu in result.shortcuts { taps_to(result.home, page_size, plu) == 1 }
   claim every plu: Plu { reaches(result.home, plu) == reaches(home, plu) }
@@ -199,7 +238,7 @@ pub fn propose(
 
   // No other choice does better.
   claim every rival: List<Plu> {
-    if rival.size <= min(min(limit, room(home, page_size)), sales.size) {
+    if rival.size <= min(min(limit, room(home, page_size)), sales.size) and includes(rival, keep) {
       result.savings.taps_after <= taps_spent(changed_by(home, rival), page_size, sales)
     }
   }
@@ -207,6 +246,7 @@ pub fn propose(
   // Unless the shown shortcuts stay, one that does as well has more, or as many with higher PLUs.
   claim result.shortcuts == shown or every rival: List<Plu> {
     if rival.size <= result.shortcuts.size
+        and includes(rival, keep)
         and result.savings.taps_after == taps_spent(changed_by(home, rival), page_size, sales) {
       rival.size == result.shortcuts.size and has_lower_plus(result.shortcuts, rival, sales)
     }
@@ -214,15 +254,16 @@ pub fn propose(
 
   // Shoppers are never asked to learn a new menu that's no better than the old one, unless that's
   // ruled out.
-  claim if shown.size <= limit {
+  claim if shown.size <= limit and includes(shown, keep) {
     result.savings.taps_saved > 0 or (result.shortcuts == shown and result.home == current)
   }
 
   before = with_shortcuts(home, shown)
-  best = best_choice(home, page_size, sales, limit)
+  best = best_choice(home, page_size, sales, limit, keep)
   after = with_shortcuts(home, best)
   compared = savings.compare(before, after, page_size, sales)
-  proposal = if shown.size <= limit and compared.taps_saved <= 0 {
+  may_stay = shown.size <= limit and keep.all(plu => shown.has(plu))
+  proposal = if may_stay and compared.taps_saved <= 0 {
     Proposal {
       shortcuts: shown,
       savings: savings.compare(before, before, page_size, sales),

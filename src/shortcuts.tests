@@ -65,18 +65,32 @@ test "shown shortcuts that only cost taps are proposed away" {
   expect proposal.shortcuts.is_empty() and proposal.savings.taps_saved == 30
 }
 
+test "kept items come first and in their order, even if they never sold" {
+  home = [menu("Fruit", [item(1), item(2), item(3), item(4)])]
+  expect propose(home, 5, sold([9, 0, 0, 5]), 5, keep: [3, 2]).shortcuts == [3, 2, 1, 4]
+  expect propose(home, 5, sold([9, 0, 0, 5]), 3, keep: [4, 1]).shortcuts == [4, 1]
+}
+
+test "a kept item can make another shortcut worth having" {
+  (home, sales) = ([fruit(), item(3)], sold([0, 0, 30]))
+  expect propose(home, 2, sales, 2, keep: [1]).shortcuts == [1, 3]
+  expect propose(home, 2, sales, 1, keep: [1]).savings.taps_saved == -30
+}
+
 fn check_with_model(
   full: [Tile],
   page_size: PageSize,
   counts: [(Plu, Int)],
   limit: Size,
   list: [Plu] = [],
+  wanted: [Plu] = [],
 ) {
   home = layout.for_store(samples.home(full), counts.map(sale => sale.0)).tiles
   shown = model.shown(home, page_size, list)
   sales = counts.map(((plu, count)) => Sale { plu, count })
-  proposal = propose(home, page_size, sales, limit, shown)
-  expect proposal.shortcuts == model.best_choice(home, page_size, counts, limit, shown)
+  keep = model.shown(home, page_size, wanted.first_items(limit))
+  proposal = propose(home, page_size, sales, limit, shown, keep)
+  expect proposal.shortcuts == model.best_choice(home, page_size, counts, limit, shown, keep)
   expect model.shown(home, page_size, proposal.shortcuts) == proposal.shortcuts
   expect proposal.home == model.with_shortcuts(home, proposal.shortcuts)
   expect proposal.savings.taps_saved
@@ -107,6 +121,14 @@ test "a store that has a list only gets another if that's better, or the list is
   (full, most_sold) = (samples.random_tiles(edit rng), each(2, 30))
   counts = samples.random_sales(edit rng).map(sale => (sale.0, rng.below(most_sold)))
   check_with_model(full, 1 + rng.below(5), counts, rng.below(6), samples.random_list(edit rng, 5))
+}
+
+test "the rest of a proposal is the best that can go with what's kept" (seed: u64) {
+  var rng = random.new(seed)
+  (full, most_sold) = (samples.random_tiles(edit rng), each(2, 30))
+  counts = samples.random_sales(edit rng).map(sale => (sale.0, rng.below(most_sold)))
+  (list, wanted) = (samples.random_list(edit rng, 5), samples.random_list(edit rng, 3))
+  check_with_model(full, 2 + rng.below(5), counts, 1 + rng.below(6), list, wanted)
 }
 
 // With 2 sales at two taps or 1 at three, items at different depths tie too.

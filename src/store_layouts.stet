@@ -47,7 +47,7 @@ pub fn Setup.home(self) -> Menu {
 }
 
 // Those of these items that would be shortcuts, if they were the store's list.
-pub spec fn Setup.would_show(self, plus: [Plu]) -> [Plu] {
+pub fn Setup.would_show(self, plus: [Plu]) -> List<Plu> {
   statuses.shown(@home().tiles, @design.tiles_per_page, @range, plus)
 }
 
