@@ -50,7 +50,8 @@ None.
   refused if they're over the limit, or wouldn't all be shown as a store's list.
 - If the shown shortcuts include all of `keep`, in any order, and are within the limit, and no allowed
   choice saves more, they're proposed as they are. That comes before the rules for ties and order.
-- A proposal refuses a query name that it doesn't know. The other routes ignore one.
+- A proposal refuses a query name that it doesn't know, with the code `unknown_option`. The other routes
+  ignore one. A repeat in `keep` gets `repeated_item`, as in a list.
 - A tile is a repeat if it lands after another for its item, once the store's branches are removed and
   skipped and its tiles have closed up. So an unpinned tile that lands ahead of a pinned one stays.
 - So does a tile that only gets ahead of a pin for its item because an earlier repeat was left out. With

@@ -947,6 +947,19 @@ test "a keep that can't be shown gets 422, and one that can't be read gets 400" 
   })
 }
 
+test "a proposal refuses a query name that it doesn't know" {
+  with_server(() => {
+    (leeds, york) = (add_grocer([]), add_store("york"))
+    for option in ["max_shortcut=1", "Keep=4051", "keep[]=4051", "x", "=1", "x=&keep=9999"] {
+      expect is_refused(ask("&{option}"), 400, "unknown_option")
+    }
+
+    expect proposes(ask("&&max%5Fshortcuts=1&"), [bananas], (470, 270, 200))
+    expect york.get("/stores/leeds/proposal?{summer}&max_shortcut=1").status() == 404
+    expect leeds.get("/stores/leeds/layout?max_shortcut=1").status() == 200
+  })
+}
+
 test "lists that are sent at once are never mixed, and each is answered with itself" {
   with_server(() => {
     leeds = add_grocer([])

@@ -1,6 +1,7 @@
 // The shortcuts that would have saved a store's shoppers the most taps over a season.
 import error
 import json { Json }
+import url
 import server/db
 import server/http
 import server/verbs { Verbs }
@@ -185,6 +186,19 @@ Plus is FromText {
 
 data Wanted is http.Query { from: Day, to: Day, max_shortcuts: Size? = none, keep: Plus? = none }
 
+// The library skips a name that Wanted doesn't have, so a misspelled option would go unnoticed.
+fn check_query_names(request: http.Request) {
+  query = request.target().cut('?').1 else return
+  for param in url.parse_query(query) {
+    if param.name is not "from" | "to" | "max_shortcuts" | "keep" {
+      fail error.bad_request(
+        "a proposal takes only from, to, max_shortcuts and keep",
+        code: "unknown_option",
+      )
+    }
+  }
+}
+
 fn show_proposal(at: AtStore, request: http.Request, wanted: Wanted) -> http.Response {
   // The reply is the report on what was read, for the season and the options that were asked for.
   claim before weekly_sales.totals(_, _, season) {
@@ -202,6 +216,7 @@ fn show_proposal(at: AtStore, request: http.Request, wanted: Wanted) -> http.Res
     any report(_, _, _, _) returned made { identical(result, http.json(200, menus.to_json(made))) }
   }
 
+  check_query_names(request)
   if wanted.to < wanted.from {
     fail error.bad_request("the season ends before it begins", code: "bad_season")
   }
