@@ -523,7 +523,7 @@ fn with_retry(send: fn() -> Reply) -> Reply {
 }
 
 // Each thing that a layout or a proposal is worked out from.
-type Change = store | menu | names | range | sales
+type Change = store | menu | names | range | sales | list
 
 fn make_change(change: Change) {
   reply = with_retry(() => match change {
@@ -532,9 +532,10 @@ fn make_change(change: Change) {
     :names => office().post("/items", `{"items":[{"plu":4011,"name":"Plantains"}]}`)
     :range => set_range(office(), "leeds", [4011, 4048, 4562])
     :sales => set_sales(office(), "leeds", "2026-06-08", [(4048, 500)])
+    :list => set_list(office(), "leeds", [4131, 4011])
   })
 
-  expect reply.status() == 204
+  expect reply.status() == if change is :list { 200 } else { 204 }
 }
 
 test "a proposal never has an edit to a menu that the store had already left" {
@@ -558,14 +559,19 @@ test "a proposal never has an edit to a menu that the store had already left" {
 }
 
 // In one order or the other, any mix of before and after is a state that the store was never in.
-test "a layout or a proposal is of the store as it was at one moment, however slow its queries" {
+test "a layout, a proposal or a list is of the store at one moment, however slow its queries" {
   set_time_limit(5m)
-  path = each("/stores/leeds/layout", "/stores/leeds/proposal?from=2026-06-01&to=2026-08-31")
+  path = each(
+    "/stores/leeds/layout",
+    "/stores/leeds/proposal?from=2026-06-01&to=2026-08-31",
+    "/stores/leeds/shortcuts",
+  )
   changes = if each(false, true) { Change.all.reversed() } else { copy Change.all[..] }
   with_server(() => {
     add_standard_menu()
     leeds = add_busy_store("leeds")
     _ = office().put("/menus/winter", menu_called("Winter"))
+    _ = set_list(leeds, "leeds", [4629, 4048])
     first = leeds.get(path).body
     (reply, later) = simulate(
       only: [:slow],
@@ -1061,11 +1067,17 @@ const season_days: List<Text> = [
   "2025-12-29", "2025-12-30", "2026-01-04", "2026-01-05", "2026-01-12",
 ]
 
-data ModelStore { range: List<Plu> = [], weeks: Map<Text, List<(Int, Int)>> = Map() }
+data ModelStore {
+  range: List<Plu> = [],
+  list: List<Plu> = [],
+  weeks: Map<Text, List<(Int, Int)>> = Map(),
+}
 
 fn ints_in(reply: Reply, list: Str, field: Str) -> List<Int> {
   List.filled_by(reply.int_at("{list}.size"), at => reply.int_at("{list}.{at}.{field}"))
 }
+
+fn keeping(path: Str, keep: [Plu]) -> Text { "{path}&keep={keep.map(plu => "{plu}").join(",")}" }
 
 fn check_store(
   manager: TestClient,
@@ -1076,9 +1088,16 @@ fn check_store(
 ) {
   (range, page_size) = (store.range.sorted(), design.tiles_per_page)
   home = model.home_for(design.tiles, range)
+  list = manager.get("/stores/{id}/shortcuts")
+  expect ints_in(list, "items", "plu") == store.list
+  expect texts_in(list, "items", "status") == model.statuses(home, page_size, store.list)
+
+  shown = model.shown(home, page_size, store.list)
+  current = model.with_shortcuts(home, shown)
   layout = manager.get("/stores/{id}/layout")
+  expect ints_in(layout, "shortcuts", "plu") == shown
   expect ints_in(layout, "items", "plu") == range
-  expect range.map(plu => model.taps(home, page_size, plu))
+  expect range.map(plu => model.taps(current, page_size, plu))
     == taps_in(layout).map(taps => some(taps))
 
   days = [rng.below(5), rng.below(5)].sorted()
@@ -1091,8 +1110,15 @@ fn check_store(
   }
 
   counts = range.map(plu => (plu, sold.get(plu) else 0))
-  best = model.best_choice(home, page_size, counts, limit, [], [])
-  proposal = manager.get("/stores/{id}/proposal?from={from}&to={to}&max_shortcuts={limit}")
+  path = "/stores/{id}/proposal?from={from}&to={to}&max_shortcuts={limit}"
+  var keep = samples.random_list(edit rng, 2)
+  if keep.size > limit or model.shown(home, page_size, keep) != keep {
+    expect is_refused(manager.get(keeping(path, keep)), 422, "cannot_keep")
+    keep.clear()
+  }
+
+  best = model.best_choice(home, page_size, counts, limit, shown, keep)
+  proposal = manager.get(keeping(path, keep))
   expect proposal.int_at("weeks") == weeks
   expect ints_in(proposal, "items", "sales") == counts.map(sale => sale.1)
   expect proposal.json_at("not_in_range") == sales_json(
@@ -1100,8 +1126,15 @@ fn check_store(
   )
   expect ints_in(proposal, "shortcuts", "plu") == best
   expect proposal.int_at("taps_saved")
-    == model.total_taps(home, page_size, counts)
+    == model.total_taps(current, page_size, counts)
       - model.total_taps(model.with_shortcuts(home, best), page_size, counts)
+
+  // Saving the proposal gives its pages and its taps. Then the store's own list is put back.
+  expect set_list(manager, id, best).status() == 200
+  adopted = manager.get("/stores/{id}/layout")
+  for field in ["home", "shortcuts"] { expect adopted.json_at(field) == proposal.json_at(field) }
+  expect taps_in(adopted) == ints_in(proposal, "items", "taps_after")
+  expect set_list(manager, id, store.list).body == list.body
 }
 
 // The proofs start from what was read from the database. This covers the way there and back.
@@ -1116,6 +1149,11 @@ test "two stores' layouts and proposals follow what was sent" (seed: u64) {
     var stores = store_ids.map(_ => ModelStore {})
 
     for _ in 0..3 {
+      // A list is saved ahead of the changes to the menu and the range.
+      lister = rng.below(2)
+      stores[lister].list = samples.random_list(edit rng, 6)
+      expect set_list(managers[lister], store_ids[lister], stores[lister].list).status() == 200
+
       design = menus.Design {
         name: "Home",
         tiles_per_page: 1 + rng.below(4),

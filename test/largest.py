@@ -1,11 +1,11 @@
 #!/usr/bin/env python3
-"""Sends the largest menu, range and a year of sales to the built server, and then checks its answers
-by walking the pages that it returns."""
+"""Sends the largest menu, range, list and a year of sales to the built server, and then checks its
+answers by walking the pages that it returns."""
 import datetime, json, os, random, subprocess, time, urllib.request
 from concurrent.futures import ThreadPoolExecutor
 
 TOKEN = "the token for this script"
-ITEMS, TILES, LEVELS = 5_000, 10_000, 20
+ITEMS, TILES, LEVELS, LISTED = 5_000, 10_000, 20, 100
 WEEKS = int(os.environ.get("WEEKS", 53))
 rng = random.Random(1)
 
@@ -21,7 +21,7 @@ def call(method, path, body=None):
 def timed(method, path, body=None):
     start = time.monotonic()
     reply = call(method, path, body)
-    print(f"{time.monotonic() - start:6.2f} s  {method} {path}", flush=True)
+    print(f"{time.monotonic() - start:6.2f} s  {method} {path[:90]}", flush=True)
     return reply
 
 
@@ -75,6 +75,26 @@ def taps_in(reply):
     return dict(sorted(routes(reply["home"], reply["tiles_per_page"]), key=lambda route: -route[1]))
 
 
+def check_lists(counts, path, proposal):
+    """Adopts the proposal, and then asks for others, in place of the longest list of poor sellers."""
+    timed("PUT", "/stores/big/shortcuts", {"items": [item["plu"] for item in proposal["shortcuts"]]})
+    assert timed("GET", "/stores/big/layout")["home"] == proposal["home"]
+
+    saved = timed("PUT", "/stores/big/shortcuts", {"items": list(counts)[-LISTED:]})
+    assert timed("GET", "/stores/big/shortcuts") == saved and len(saved["items"]) == LISTED
+    shown = [item["plu"] for item in saved["items"] if item["status"] == "shown"]
+    before = taps_in(call("GET", "/stores/big/layout"))
+    assert set(before) == set(counts) and all(before[plu] == 1 for plu in shown)
+
+    for keep in [shown[:1], shown]:
+        other = timed("GET", f"{path}&keep={','.join(map(str, keep))}")
+        after = taps_in(other)
+        assert [item["plu"] for item in other["shortcuts"]][:len(keep)] == keep
+        assert other["taps_saved"] == sum(WEEKS * counts[plu] * (before[plu] - after[plu]) for plu in counts)
+
+    call("PUT", "/stores/big/shortcuts", {"items": []})
+
+
 def check():
     plus = [10**15 - 1 - at for at in range(ITEMS)]
     tiles = largest_menu(plus)
@@ -96,7 +116,8 @@ def check():
     for page_size in [100, 12, 1]:
         call("PUT", "/menus/big", {"name": "Produce", "tiles_per_page": page_size, "tiles": tiles})
         layout = timed("GET", "/stores/big/layout")
-        proposal = timed("GET", f"/stores/big/proposal?from={mondays[-1]}&to={mondays[0]}")
+        path = f"/stores/big/proposal?from={mondays[-1]}&to={mondays[0]}"
+        proposal = timed("GET", path)
         before, after = taps_in(layout), taps_in(proposal)
         assert set(before) == set(after) == set(plus)
         assert shows_items_once(layout["home"])
@@ -108,6 +129,8 @@ def check():
         for slot, tile in enumerate(tiles):
             if tile["is_pinned"] and tile["type"] == "item":
                 assert pages[slot // page_size][slot % page_size]["plu"] == tile["plu"]
+
+        check_lists(counts, path, proposal)
 
     # The longest single menu has each item twice.
     twice = [{"type": "item", "plu": plu} for plu in plus * (TILES // ITEMS)]
