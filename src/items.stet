@@ -21,7 +21,7 @@ fn list_items(_: SignedIn<Text>, paging: owned.Wanted<1000>) -> Page<Item> {
 pub const max_items = 5_000
 
 pub fn check_no_repeats(plus: [Plu]) {
-  claim succeeds == plus.all_distinct(plu => plu)
+  claim if succeeds { plus.all_distinct(plu => plu) }
 
   var seen = Set<Plu>()
   for plu in plus {

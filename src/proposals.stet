@@ -230,9 +230,11 @@ fn show_proposal(at: AtStore, request: http.Request, wanted: Wanted) -> http.Res
   )
 
   limit = wanted.max_shortcuts else setup.design.tiles_per_page
-  if not can_keep(setup, limit, keep) {
-    fail error.new(422, "the items to keep can't all be shortcuts", code: "cannot_keep")
-  }
+  http.json(200, request.compute(() => {
+    if not can_keep(setup, limit, keep) {
+      fail error.new(422, "the items to keep can't all be shortcuts", code: "cannot_keep")
+    }
 
-  http.json(200, request.compute(() => menus.to_json(report(setup, totals, limit, keep))))
+    menus.to_json(report(setup, totals, limit, keep))
+  }))
 }

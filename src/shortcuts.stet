@@ -67,6 +67,10 @@ pub spec fn includes(shortcuts: [Plu], keep: [Plu]) -> Bool {
   every plu in keep { shortcuts.has(plu) }
 }
 
+spec fn leaves_out(sales: [Sale], keep: [Plu]) -> Bool {
+  every sale in sales { not keep.has(sale.plu) }
+}
+
 // Whether these would all be shown, if they were a store's list.
 pub spec fn can_all_show(home: [Tile], page_size: PageSize, plus: [Plu]) -> Bool {
   plus.size <= room(home, page_size) and is_distinct(plus) and every plu in plus {
@@ -85,8 +89,7 @@ fn best_of_size(
   count: Size,
 ) -> List<Plu> {
   proved require reaches_all(home, sales) and has_no_repeats(sales)
-  proved require can_all_show(home, page_size, keep)
-    and every sale in sales { not keep.has(sale.plu) }
+  proved require can_all_show(home, page_size, keep) and leaves_out(sales, keep)
   proved require keep.size < count <= min(keep.size + sales.size, room(home, page_size))
   claim result.size == count and result[..keep.size] == keep and is_distinct(result)
   claim every plu in result { reaches(home, plu) }
@@ -125,6 +128,7 @@ fn best_of_size(
 
   prove every sale in ranked { gain(pushed, page_size, sale) >= 0 }
   prove is_permutation(ranked, sales)
+  proof chosen_are_distinct(sales, keep, ranked, count - keep.size)
   prove is_ranked(pushed, page_size, ranked)
   prove count + home[..min(page_size, home.size)].count(tile => tile.is_pinned()) <= page_size
   prove every rival: List<Plu> {
@@ -133,7 +137,7 @@ fn best_of_size(
         <= taps_spent(changed_by(home, rival), page_size, sales)
     }
   } by {
-    top_gains_are_best(home, page_size, sales, ranked, blanks, pushed, chosen, rival)
+    top_gains_are_best(home, page_size, sales, keep, ranked, blanks, pushed, chosen, rival)
   }
 
   prove ties_go_by_plu(pushed, page_size, ranked)
@@ -145,7 +149,7 @@ fn best_of_size(
       has_lower_plus(chosen, rival, sales)
     }
   } by {
-    equals_have_higher_plus(home, page_size, sales, ranked, blanks, pushed, chosen, rival)
+    equals_have_higher_plus(home, page_size, sales, keep, ranked, blanks, pushed, chosen, rival)
   }
 
   chosen
@@ -187,8 +191,20 @@ fn best_choice(
   others = sales.filter(sale => not keep.has(sale.plu))
   most = min(min(limit, room(home, page_size)), keep.size + others.size)
   var best = copy keep, least = savings.total_taps(with_shortcuts(home, keep), page_size, sales)
+  proof serves_no_more(sales, [], keep)
+  prove sales.size <= keep.size + others.size
+  proof others_have_no_repeats(sales, keep)
+  prove every rival: List<Plu> {
+    if rival.size <= keep.size and includes(rival, keep) {
+      rival.size == keep.size and least == taps_spent(changed_by(home, rival), page_size, sales)
+    }
+  } by {
+    just_the_kept(home, page_size, sales, keep, rival)
+  }
+
   for count in keep.size + 1..most + 1 {
-    invariant best.size < count
+    invariant keep.size <= best.size < count and best[..keep.size] == keep and is_distinct(best)
+    invariant every plu in best { reaches(home, plu) }
     invariant least == taps_spent(changed_by(home, best), page_size, sales)
     invariant every rival: List<Plu> {
       if rival.size < count and includes(rival, keep) {
@@ -196,8 +212,28 @@ fn best_choice(
       }
     }
 
+    invariant every rival: List<Plu> {
+      if rival.size <= best.size
+          and includes(rival, keep)
+          and least == taps_spent(changed_by(home, rival), page_size, sales) {
+        rival.size == best.size and has_lower_plus(best, rival, sales)
+      }
+    }
+
     shortcuts = best_of_size(home, page_size, others, keep, count)
     total = savings.total_taps(with_shortcuts(home, shortcuts), page_size, sales)
+    prove includes(shortcuts, keep)
+    prove count + home[..min(page_size, home.size)].count(tile => tile.is_pinned()) <= page_size
+    prove every rival: List<Plu> {
+      if rival.size == count and includes(rival, keep) {
+        spec spent_by_rival = taps_spent(changed_by(home, rival), page_size, sales)
+        total <= spent_by_rival
+          and (total < spent_by_rival or has_lower_plus(shortcuts, rival, sales))
+      }
+    } by {
+      best_for_the_others_is_best(home, page_size, sales, others, keep, shortcuts, rival)
+    }
+
     if total < least {
       best = shortcuts
       least = total

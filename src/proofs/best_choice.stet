@@ -116,14 +116,19 @@ proof fn spent_with(
   }
 }
 
-// Each shortcut serves at most one of the sales.
-proof fn serves_no_more(sales: [Sale], shortcuts: [Plu]) {
-  require has_no_repeats(sales)
-  claim sales.count(sale => shortcuts.has(sale.plu)) <= shortcuts.size
+// Each shortcut serves at most one of the sales, or else one of the items to keep.
+proof fn serves_no_more(sales: [Sale], keep: [Plu], shortcuts: [Plu]) {
+  require has_no_repeats(sales) and is_distinct(keep) and leaves_out(sales, keep)
+  claim sales.count(sale => shortcuts.has(sale.plu)) + keep.count(plu => shortcuts.has(plu))
+    <= shortcuts.size
 
   if shortcuts.last() is some(last) {
     rest = shortcuts[..shortcuts.size - 1]
-    serves_no_more(sales, rest)
+    serves_no_more(sales, keep, rest)
+    prove keep.count(plu => plu == last) <= 1
+    prove keep.count(plu => shortcuts.has(plu))
+      <= keep.count(plu => rest.has(plu)) + keep.count(plu => plu == last)
+    prove keep.count(plu => plu == last) == 0 or sales.count(sale => sale.plu == last) == 0
     prove sales.count(sale => sale.plu == last) <= 1
     prove sales.count(sale => shortcuts.has(sale.plu))
       <= sales.count(sale => rest.has(sale.plu)) + sales.count(sale => sale.plu == last)
@@ -165,27 +170,32 @@ proof fn top_gains_are_best(
   home: [Tile],
   page_size: PageSize,
   sales: [Sale],
+  keep: [Plu],
   ranked: [Sale],
   blanks: [Tile],
   pushed: [Tile],
   chosen: [Plu],
   rival: [Plu],
 ) {
-  require 1 <= blanks.size <= sales.size and every tile in blanks { tile is :blank }
+  require keep.size < blanks.size <= keep.size + sales.size
+  require every tile in blanks { tile is :blank }
   require blanks.size + home[..min(page_size, home.size)].count(tile => tile.is_pinned())
     <= page_size
   require pushed == dealt(home, blanks + movable(home))
+  require is_distinct(keep) and leaves_out(sales, keep) and includes(rival, keep)
   require has_no_repeats(sales)
     and is_permutation(ranked, sales)
     and is_ranked(pushed, page_size, ranked)
-  require chosen == ranked[..blanks.size].map(sale => sale.plu) and rival.size == blanks.size
+  require chosen == keep + ranked[..blanks.size - keep.size].map(sale => sale.plu)
+  require rival.size == blanks.size
   claim taps_spent(changed_by(home, chosen), page_size, sales)
     <= taps_spent(changed_by(home, rival), page_size, sales)
 
-  count = blanks.size
+  count = blanks.size - keep.size
   spent_with(home, page_size, sales, blanks, pushed, chosen)
   spent_with(home, page_size, sales, blanks, pushed, rival)
-  serves_no_more(sales, rival)
+  serves_no_more(sales, keep, rival)
+  prove keep.count(plu => rival.has(plu)) == keep.size
   first_gain_most(pushed, page_size, ranked, rival, count)
   prove gain_of(pushed, page_size, sales, rival) == gain_of(pushed, page_size, ranked, rival)
   prove gain_of(pushed, page_size, sales, chosen) == gain_of(pushed, page_size, ranked, chosen)
@@ -245,32 +255,154 @@ proof fn equals_have_higher_plus(
   home: [Tile],
   page_size: PageSize,
   sales: [Sale],
+  keep: [Plu],
   ranked: [Sale],
   blanks: [Tile],
   pushed: [Tile],
   chosen: [Plu],
   rival: [Plu],
 ) {
-  require 1 <= blanks.size <= sales.size and every tile in blanks { tile is :blank }
+  require keep.size < blanks.size <= keep.size + sales.size
+  require every tile in blanks { tile is :blank }
+  require is_distinct(keep) and leaves_out(sales, keep) and includes(rival, keep)
   require blanks.size + home[..min(page_size, home.size)].count(tile => tile.is_pinned())
     <= page_size
   require pushed == dealt(home, blanks + movable(home))
   require has_no_repeats(sales) and is_permutation(ranked, sales)
   require is_ranked(pushed, page_size, ranked) and ties_go_by_plu(pushed, page_size, ranked)
-  require chosen == ranked[..blanks.size].map(sale => sale.plu) and rival.size == blanks.size
+  require chosen == keep + ranked[..blanks.size - keep.size].map(sale => sale.plu)
+  require rival.size == blanks.size
   require taps_spent(changed_by(home, chosen), page_size, sales)
     == taps_spent(changed_by(home, rival), page_size, sales)
   claim has_lower_plus(chosen, rival, sales)
 
   spent_with(home, page_size, sales, blanks, pushed, rival)
-  prove every i in 0..blanks.size, j in blanks.size..ranked.size {
+  count = blanks.size - keep.size
+  prove every i in 0..count, j in count..ranked.size {
     if not rival.has(ranked[i].plu) and rival.has(ranked[j].plu) { ranked[i].plu < ranked[j].plu }
   } by {
     other = swapped(rival, ranked[j].plu, ranked[i].plu)
-    top_gains_are_best(home, page_size, sales, ranked, blanks, pushed, chosen, other)
+    top_gains_are_best(home, page_size, sales, keep, ranked, blanks, pushed, chosen, other)
     spent_with(home, page_size, sales, blanks, pushed, other)
     gain_of_swap(pushed, page_size, sales, rival, ranked[j].plu, ranked[i].plu)
     gain_of_one(pushed, page_size, sales, ranked[i])
     gain_of_one(pushed, page_size, sales, ranked[j])
   }
+}
+
+// ## Items to keep
+
+// They take one tap with any choice that includes them, so only the other items tell two apart.
+proof fn kept_cost_the_same(
+  home: [Tile],
+  page_size: PageSize,
+  sales: [Sale],
+  keep: [Plu],
+  shortcuts: [Plu],
+) {
+  require includes(shortcuts, keep)
+  require shortcuts.size + home[..min(page_size, home.size)].count(tile => tile.is_pinned())
+    <= page_size
+  claim taps_spent(changed_by(home, shortcuts), page_size, sales)
+    == taps_spent(
+      changed_by(home, shortcuts),
+      page_size,
+      sales.filter(sale => not keep.has(sale.plu)),
+    ) + sales.sum(sale => if keep.has(sale.plu) { sale.count } else { 0 })
+
+  if sales.last() is some(last) {
+    if shortcuts.find(last.plu) is some(at) {
+      shortcut_takes_one_tap(home, page_size, shortcuts, at)
+    }
+
+    kept_cost_the_same(home, page_size, sales[..sales.size - 1], keep, shortcuts)
+  }
+}
+
+// The shortest choice that includes them has nothing else.
+proof fn just_the_kept(
+  home: [Tile],
+  page_size: PageSize,
+  sales: [Sale],
+  keep: [Plu],
+  rival: [Plu],
+) {
+  require is_distinct(keep) and includes(rival, keep) and rival.size <= keep.size
+  require keep.size + home[..min(page_size, home.size)].count(tile => tile.is_pinned()) <= page_size
+  claim rival.size == keep.size
+  claim taps_spent(changed_by(home, rival), page_size, sales)
+    == taps_spent(changed_by(home, keep), page_size, sales)
+
+  serves_no_more([], keep, rival)
+  prove keep.count(plu => rival.has(plu)) == keep.size
+  prove every plu in rival { keep.has(plu) } by {
+    if not keep.has(plu) { serves_no_more([Sale { plu, count: 0 }], keep, rival) }
+  }
+
+  if not keep.is_empty() {
+    blanks = keep.map(_ => Tile.blank)
+    pushed = dealt(home, blanks + movable(home))
+    spent_with(home, page_size, sales, blanks, pushed, keep)
+    spent_with(home, page_size, sales, blanks, pushed, rival)
+    prove gain_of(pushed, page_size, sales, rival) == gain_of(pushed, page_size, sales, keep)
+  }
+}
+
+proof fn others_have_no_repeats(sales: [Sale], keep: [Plu]) {
+  require has_no_repeats(sales)
+
+  spec others = sales.filter(sale => not keep.has(sale.plu))
+  claim has_no_repeats(others)
+
+  prove every sale in others { others.count(other => other.plu == sale.plu) == 1 } by {
+    others_are_all_there(sales, keep, sale.plu)
+  }
+}
+
+proof fn others_are_all_there(sales: [Sale], keep: [Plu], plu: Plu) {
+  require not keep.has(plu)
+  claim sales.filter(sale => not keep.has(sale.plu)).count(sale => sale.plu == plu)
+    == sales.count(sale => sale.plu == plu)
+
+  if not sales.is_empty() { others_are_all_there(sales[..sales.size - 1], keep, plu) }
+}
+
+proof fn chosen_are_distinct(sales: [Sale], keep: [Plu], ranked: [Sale], count: Int) {
+  require has_no_repeats(sales) and is_permutation(ranked, sales) and 0 <= count <= ranked.size
+  require is_distinct(keep) and leaves_out(sales, keep)
+  claim is_distinct(keep + ranked[..count].map(sale => sale.plu))
+
+  prove every j in 0..ranked.size {
+    every i in 0..j { ranked[i].plu != ranked[j].plu }
+  } by {
+    prove ranked.count(sale => sale.plu == ranked[j].plu) == 1
+    prove ranked[..j].count(sale => sale.plu == ranked[j].plu)
+        + ranked[j..].count(sale => sale.plu == ranked[j].plu)
+      == 1
+  }
+}
+
+// A rival of the same size that includes them does no better for their sales, so they can be left
+// out of the comparison.
+proof fn best_for_the_others_is_best(
+  home: [Tile],
+  page_size: PageSize,
+  sales: [Sale],
+  others: [Sale],
+  keep: [Plu],
+  chosen: [Plu],
+  rival: [Plu],
+) {
+  require others == sales.filter(sale => not keep.has(sale.plu))
+  require includes(chosen, keep) and includes(rival, keep) and rival.size == chosen.size
+  require chosen.size + home[..min(page_size, home.size)].count(tile => tile.is_pinned())
+    <= page_size
+  claim taps_spent(changed_by(home, chosen), page_size, sales)
+      - taps_spent(changed_by(home, rival), page_size, sales)
+    == taps_spent(changed_by(home, chosen), page_size, others)
+      - taps_spent(changed_by(home, rival), page_size, others)
+  claim if has_lower_plus(chosen, rival, others) { has_lower_plus(chosen, rival, sales) }
+
+  kept_cost_the_same(home, page_size, sales, keep, chosen)
+  kept_cost_the_same(home, page_size, sales, keep, rival)
 }
