@@ -8,7 +8,7 @@ import server/verbs { Verbs }
 import ./access { AtStore }
 import ./items
 import ./names { Name, Plu }
-import ./statuses { Status }
+import ./statuses { Status, shown_of, status_for }
 import ./store_layouts { Setup, read_setup }
 
 pub fn add_routes(edit router: http.Router<Text>) {
@@ -20,6 +20,14 @@ data Entry { plu: Plu, name: Name, status: Status }
 data ShortcutList is Json { items: List<Entry> }
 
 fn describe(setup: Setup) -> ShortcutList {
+  claim result.items.map(entry => entry.plu) == setup.list.keys()
+  claim every at, entry in result.items {
+    (home, page_size) = (setup.home().tiles, setup.design.tiles_per_page)
+    taken = shown_of(home, page_size, setup.range, setup.list.keys()[..at]).size
+    setup.list.get(entry.plu) == entry.name
+      and entry.status == status_for(home, page_size, setup.range, entry.plu, taken)
+  }
+
   plus = setup.list.keys()
   found = statuses.of(setup.home().tiles, setup.design.tiles_per_page, setup.range, plus)
   ShortcutList {

@@ -17,6 +17,10 @@ pub fn room(home: [Tile], page_size: PageSize) -> Int {
 }
 
 pub fn is_pinned_on_first_page(home: [Tile], page_size: PageSize, plu: Plu) -> Bool {
+  claim result == any slot, tile in home {
+    slot / page_size == 0 and tile is :item(item) and item.is_pinned and item.plu == plu
+  }
+
   home.first_items(page_size).has(:item(ItemTile { plu, is_pinned: true }))
 }
 
@@ -309,9 +313,6 @@ pub fn propose(
     Proposal { shortcuts: best, savings: compared, home: after }
   }
 
-  prove every at, plu in proposal.shortcuts { taps_to(proposal.home, page_size, plu) == 1 } by {
-    shortcut_takes_one_tap(home, page_size, proposal.shortcuts, at)
-  }
-
+  proof each_takes_one_tap(home, page_size, proposal.shortcuts)
   proposal
 }

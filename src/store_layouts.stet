@@ -10,7 +10,7 @@ import ./menus { Design }
 import ./names { Name, Plu }
 import ./ranges
 import ./screens { Screen, fits, has_names, shows, takes }
-import ./shortcuts { changed_by, with_shortcuts }
+import ./shortcuts { changed_by, only_adds, with_shortcuts }
 import ./statuses
 import ./taps { taps_to }
 import ./tiles { Menu, PageSize, reaches }
@@ -73,6 +73,13 @@ pub fn lay_out(setup: Setup) -> Layout {
   claim shows(result.home, Menu { name: setup.home().name, tiles: changed }, result.tiles_per_page)
   claim result.not_in_menu == setup.range.keys().filter(plu => not reaches(setup.design.tiles, plu))
 
+  // The shortcuts are the list's shown items. They move no pin, and each takes one tap.
+  claim result.shortcuts.map(item => item.plu) == listed
+  claim only_adds(setup.home().tiles, changed, listed)
+  claim every item in result.shortcuts {
+    setup.range.get(item.plu) == item.name and takes(result.home, item.plu, 1)
+  }
+
   // Each item in the range is listed, with the taps that it takes on the pages of this same reply.
   claim result.items.map(item => item.plu) == setup.range.keys()
   claim every item in result.items {
@@ -88,6 +95,7 @@ pub fn lay_out(setup: Setup) -> Layout {
   (page_size, plus) = (setup.design.tiles_per_page, setup.range.keys())
   plain = setup.home()
   shown = statuses.shown(plain.tiles, page_size, setup.range, setup.list.keys())
+  proof shortcuts.each_takes_one_tap(plain.tiles, page_size, shown)
   home = Menu { name: plain.name, tiles: with_shortcuts(plain.tiles, shown) }
   counted = taps.count(home.tiles, page_size)
   Layout {

@@ -64,6 +64,15 @@ proof fn shortcut_takes_one_tap(home: [Tile], page_size: PageSize, shortcuts: [P
   }
 }
 
+pub proof fn each_takes_one_tap(home: [Tile], page_size: PageSize, shortcuts: [Plu]) {
+  require shortcuts.size <= room(home, page_size)
+  claim every at, plu in shortcuts {
+    taps_to(changed_by(home, shortcuts), page_size, plu) == 1
+  } by {
+    shortcut_takes_one_tap(home, page_size, shortcuts, at)
+  }
+}
+
 // An item takes one tap if it has a shortcut, and otherwise what it would if the shortcuts were
 // blank.
 proof fn taps_with(home: [Tile], page_size: PageSize, shortcuts: [Plu], blanks: [Tile], plu: Plu) {
