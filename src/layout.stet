@@ -181,6 +181,7 @@ pub fn for_store(menu: Menu, range: [Plu]) -> Menu {
   claim every plu: Plu { reaches(result.tiles, plu) == range.has(plu) }
   claim is_tidy(:menu(result)) or result.tiles is [] | [:item(_)]
   claim shows_items_once(:menu(result))
+  claim has_no_gaps(result.tiles)
   claim is_home_for(result, with_unlisted(menu, range), Set.of(range)) and not result.is_pinned
 
   // Nothing takes more taps than it would in head office's own menu.
@@ -193,6 +194,13 @@ pub fn for_store(menu: Menu, range: [Plu]) -> Menu {
   match trim(:menu(with_unlisted(menu, range)), Set.of(range)) {
     :blank => Menu { name: menu.name, tiles: [] }
     :item(item) => Menu { name: menu.name, tiles: [:item(item)] }
-    :menu(home) => home
+    :menu(home) => {
+      proof what_stands_for_a_choice_has_no_gaps(
+        home,
+        :menu(with_unlisted(menu, range)),
+        Set.of(range),
+      )
+      home
+    }
   }
 }

@@ -12,7 +12,7 @@ import ./menus
 import ./names { Name, Plu }
 import ./savings { Line, Sale, taps_spent }
 import ./screens { Screen, fits, has_names, shows, takes }
-import ./shortcuts { has_no_repeats, includes }
+import ./shortcuts { can_all_show, has_no_repeats, includes, is_distinct }
 import ./statuses
 import ./store_layouts { Setup, lay_out }
 import ./tiles { Menu, PageSize, reaches }
@@ -95,11 +95,15 @@ fn sales_not_in_range(setup: Setup, totals: Totals) -> List<Sale> {
 }
 
 fn can_keep(setup: Setup, limit: Size, keep: [Plu]) -> Bool {
+  claim if setup.home() returns home and is_distinct(keep) {
+    result == (keep.size <= limit and can_all_show(home.tiles, setup.design.tiles_per_page, keep))
+  }
+
   keep.is_empty() or (keep.size <= limit and setup.would_show(keep) == keep)
 }
 
 fn report(setup: Setup, totals: Totals, limit: Size, keep: [Plu]) -> Report {
-  proved require can_keep(setup, limit, keep) and shortcuts.is_distinct(keep)
+  proved require can_keep(setup, limit, keep) and is_distinct(keep)
   spec listed = setup.would_show(setup.list.keys())
   spec chosen = shortcuts.propose(
     setup.home().tiles,
@@ -124,6 +128,10 @@ fn report(setup: Setup, totals: Totals, limit: Size, keep: [Plu]) -> Report {
   claim every item in result.shortcuts {
     setup.range.get(item.plu) == item.name and takes(result.home, item.plu, 1)
   }
+
+  // A store's list could have them all, and would show them all.
+  claim is_distinct(chosen.shortcuts) and chosen.shortcuts.size <= result.tiles_per_page
+  claim setup.would_show(chosen.shortcuts) == chosen.shortcuts
 
   // Each item in the range is listed. Its taps before are those on the pages of the store's layout,
   // and its taps after are those on the pages of this same reply.
@@ -164,6 +172,29 @@ fn report(setup: Setup, totals: Totals, limit: Size, keep: [Plu]) -> Report {
     not_in_range: sales_not_in_range(setup, totals),
     tiles_per_page: page_size,
     home,
+  }
+}
+
+// Saving a proposal's shortcuts gives a layout with exactly its pages and its taps.
+pub proof fn saving_gives_what_was_proposed(
+  setup: Setup,
+  totals: Totals,
+  limit: Size,
+  keep: [Plu],
+  list: Map<Plu, Name>,
+) {
+  require can_keep(setup, limit, keep) and is_distinct(keep)
+  claim if report(setup, totals, limit, keep) returns proposal
+      and lay_out(Setup { ..setup, list }) returns adopted
+      and list.keys() == proposal.shortcuts.map(item => item.plu) {
+    adopted.home == proposal.home
+      and adopted.shortcuts == proposal.shortcuts
+      and adopted.items.size == proposal.items.size
+      and every at, item in adopted.items {
+        item.plu == proposal.items[at].plu and item.taps == proposal.items[at].taps_after
+      }
+  } by {
+    screens.an_item_takes_one_count(report(setup, totals, limit, keep).home)
   }
 }
 

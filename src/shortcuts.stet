@@ -1,10 +1,12 @@
 // Chooses shortcuts. A shortcut is an extra tile for an item, on the first page of the home menu.
-part proofs/best_choice
+part proofs/best_choice, proofs/pinned_items
 
 import ./names { Plu }
 import ./savings { Sale, Savings, reaches_all, taps_spent }
-import ./taps { taps_behind, taps_to }
-import ./tiles { ItemTile, PageSize, Tile, arrange, dealt, has_same_pins, movable, reaches }
+import ./taps { is_no_slower, is_within, takes_the_best_tile, taps_behind, taps_to }
+import ./tiles {
+  ItemTile, PageSize, Tile, arrange, dealt, has_no_gaps, has_same_pins, movable, reaches,
+}
 
 // How many shortcuts fit beside the first page's pins.
 pub fn room(home: [Tile], page_size: PageSize) -> Int {
@@ -174,6 +176,7 @@ fn best_choice(
   spec spent = taps_spent(changed_by(home, result), page_size, sales)
   claim keep.size <= result.size <= min(limit, room(home, page_size))
   claim result[..keep.size] == keep and is_distinct(result)
+  claim if has_no_gaps(home) { can_all_show(home, page_size, result) }
   claim every plu in result { reaches(home, plu) }
 
   // No other choice does better.
@@ -209,6 +212,10 @@ fn best_choice(
   for count in keep.size + 1..most + 1 {
     invariant keep.size <= best.size < count and best[..keep.size] == keep and is_distinct(best)
     invariant every plu in best { reaches(home, plu) }
+    invariant if has_no_gaps(home) {
+      every plu in best { not is_pinned_on_first_page(home, page_size, plu) }
+    }
+
     invariant least == taps_spent(changed_by(home, best), page_size, sales)
     invariant every rival: List<Plu> {
       if rival.size < count and includes(rival, keep) {
@@ -239,6 +246,15 @@ fn best_choice(
     }
 
     if total < least {
+      prove every at, plu in shortcuts {
+        if has_no_gaps(home) { not is_pinned_on_first_page(home, page_size, plu) }
+      } by {
+        if is_pinned_on_first_page(home, page_size, plu) {
+          it_saves_nothing(home, page_size, sales, shortcuts, at)
+          prove includes(shortcuts.without(at), keep)
+        }
+      }
+
       best = shortcuts
       least = total
     }
@@ -264,6 +280,7 @@ pub fn propose(
   proved require can_all_show(home, page_size, keep) and keep.size <= limit
   spec current = changed_by(home, shown)
   claim result.shortcuts.size <= min(limit, room(home, page_size))
+  claim if has_no_gaps(home) { can_all_show(home, page_size, result.shortcuts) }
   claim includes(result.shortcuts, keep)
   claim result.shortcuts == shown or result.shortcuts.first_items(keep.size) == keep
   claim result.home == changed_by(home, result.shortcuts)

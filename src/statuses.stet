@@ -2,7 +2,7 @@
 part proofs/showing
 
 import ./names { Name, Plu }
-import ./shortcuts { is_distinct, is_pinned_on_first_page, room }
+import ./shortcuts { can_all_show, is_distinct, is_pinned_on_first_page, room }
 import ./tiles { PageSize, Tile }
 
 pub type Status = not_in_range | already_pinned | no_room | shown
@@ -45,6 +45,9 @@ pub fn shown(home: [Tile], page_size: PageSize, range: Map<Plu, Name>, list: [Pl
 
   claim if is_distinct(list) { is_distinct(result) }
   claim result == shown_of(home, page_size, range, list)
+  claim if can_all_show(home, page_size, list) and list.all(plu => range.has(plu)) {
+    result == list
+  }
 
   proof shown_are_the_first_wanted(home, page_size, range, list)
   wanted = list.filter(plu => range.has(plu) and not is_pinned_on_first_page(home, page_size, plu))

@@ -13,7 +13,7 @@ import ./screens { Screen, fits, has_names, shows, takes }
 import ./shortcuts { changed_by, only_adds, with_shortcuts }
 import ./statuses
 import ./taps { taps_to }
-import ./tiles { Menu, PageSize, reaches }
+import ./tiles { Menu, PageSize, has_no_gaps, reaches }
 
 pub fn add_routes(edit router: http.Router<Text>) {
   router.query("GET /stores/:store/layout", show_layout)
@@ -42,6 +42,7 @@ pub fn read_setup(edit tx: Tx, at: AtStore) -> Setup {
 pub fn Setup.home(self) -> Menu {
   claim result == layout.for_store(Menu { name: @design.name, tiles: @design.tiles }, @range.keys())
   claim every plu: Plu { reaches(result.tiles, plu) == @range.has(plu) }
+  claim has_no_gaps(result.tiles)
 
   layout.for_store(@design.home(), @range.keys())
 }

@@ -59,3 +59,27 @@ proof fn pages_take_the_counted_taps(screen: Screen, menu: Menu, page_size: Page
     screen_agrees(screen, menu, page_size, plu, count - 1)  // One tap fewer isn't enough.
   }
 }
+
+proof fn more_taps_are_enough(screen: Screen, plu: Plu, most: Int, more: Int) {
+  require most <= more
+  claim if can_ring_up(screen, plu, most) { can_ring_up(screen, plu, more) }
+
+  prove every turns, page in screen.pages {
+    every shown in page {
+      if is_in_reach(shown, plu, most - turns - 1) { is_in_reach(shown, plu, more - turns - 1) }
+    }
+  } by {
+    if shown is :menu(inner) {
+      more_taps_are_enough(inner, plu, most - turns - 1, more - turns - 1)
+    }
+  }
+}
+
+pub proof fn an_item_takes_one_count(screen: Screen) {
+  claim every plu: Plu, a: Int, b: Int {
+    if takes(screen, plu, a) and takes(screen, plu, b) { a == b }
+  } by {
+    if a < b { more_taps_are_enough(screen, plu, a, b - 1) }
+    if b < a { more_taps_are_enough(screen, plu, b, a - 1) }
+  }
+}

@@ -89,3 +89,38 @@ pub proof fn closing_up_moves_nothing_back(tiles: [Tile]) {
     lands_early(tiles, movable(tiles), tiles[..slot].count(each => each.is_movable()), slot + 1)
   }
 }
+
+pub proof fn closed_tiles_stay(tiles: [Tile]) {
+  require has_no_gaps(tiles)
+  claim dealt(tiles, movable(tiles)) == tiles
+
+  if not tiles.is_empty() {
+    prove has_no_gaps(tiles[1..])
+    closed_tiles_stay(tiles[1..])
+    prove movable(tiles) == movable(tiles[..1]) + movable(tiles[1..])
+    prove if tiles[0] is :blank {
+      movable(tiles).is_empty() and tiles[tiles.size - 1].is_pinned()
+    }
+  }
+}
+
+// Without the first of the waiting tiles, no other lands any later.
+pub proof fn one_fewer_moves_nothing_back(tiles: [Tile], first: Tile, waiting: [Tile], slot: Int) {
+  spec more = dealt(tiles, [first] + waiting)
+  spec fewer = dealt(tiles, waiting)
+
+  require 0 <= slot < more.size
+
+  claim more[slot] is :blank
+    or more[slot] == first
+    or any at in 0..min(slot + 1, fewer.size) { fewer[at] == more[slot] }
+
+  if tiles.any(tile => tile.is_pinned()) and slot > 0 {
+    if tiles[0].is_pinned() {
+      one_fewer_moves_nothing_back(tiles[1..], first, waiting, slot - 1)
+    } else if not waiting.is_empty() {
+      prove [waiting[0]] + waiting[1..] == waiting
+      one_fewer_moves_nothing_back(tiles[1..], waiting[0], waiting[1..], slot - 1)
+    }
+  }
+}

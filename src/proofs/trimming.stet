@@ -200,3 +200,14 @@ proof fn closing_up_adds_no_tap(kept: [Tile], menu: Menu, range: Set<Plu>, close
     takes_the_best_tile(dealt(kept, movable(kept)), page_size, plu, most)
   }
 }
+
+proof fn what_stands_for_a_choice_has_no_gaps(kept: Menu, tile: Tile, range: Set<Plu>) {
+  require stands_for(:menu(kept), tile, range)
+  claim has_no_gaps(kept.tiles)
+
+  if tile is :menu(menu) and is_skipped(menu, range) {
+    if menu.tiles.find_where(inner => is_choice(inner, range)) is some(at) {
+      what_stands_for_a_choice_has_no_gaps(kept, menu.tiles[at], range)
+    }
+  }
+}
