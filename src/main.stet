@@ -33,6 +33,7 @@ claim never uses Db.write except [
 ]
 
 claim never uses access.menus_to_edit except [menus.save_menu]
+claim never uses access.shortcuts_to_edit except [shortcut_lists.save_list]
 
 // A request only reaches the range, sales and shortcuts of the store that it was admitted to.
 claim before access.range(at) inside http.run_route { was_admitted(at) }

@@ -39,7 +39,13 @@ fn describe(setup: Setup) -> ShortcutList {
   }
 }
 
-fn show_list(at: AtStore, edit tx: Tx) -> ShortcutList { describe(read_setup(edit tx, at)) }
+fn show_list(at: AtStore, edit tx: Tx) -> ShortcutList {
+  claim if succeeds {
+    any read_setup(_, _) returned setup { identical(result, describe(setup)) }
+  }
+
+  describe(read_setup(edit tx, at))
+}
 
 const max_listed = 100
 
@@ -48,6 +54,10 @@ data NewList is Json { items: PluList }
 data ShortcutRow is Row { store_id: Text, position: Int, plu: Plu }
 
 fn save_list(at: AtStore, edit tx: Tx, list: NewList) -> ShortcutList {
+  claim if succeeds {
+    any read_setup(_, _) returned setup { identical(result, describe(setup)) }
+  }
+
   items.check_no_repeats(list.items)
   items.check_in_catalog(edit tx, list.items)
 
