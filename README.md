@@ -7,7 +7,7 @@ Head office keeps the items and menus, and each store supplies its range and wee
 store, the service removes empty branches, skips menus with a single choice, leaves out unpinned tiles
 that repeat an item in the same menu, and counts the taps to every item by its shortest route. A tile
 is one tap, and so is each page turn. A shortcut is an extra tile for an item on the first page of the
-home menu, and pushes the unpinned tiles back.
+home menu, and pushes the unpinned tiles back. A store adopts shortcuts by saving a list of them.
 
 ## Running it
 It needs Postgres 14 or later, and creates its own tables. `HOST` and `PORT` default to 127.0.0.1 and
@@ -37,7 +37,9 @@ To try it on a development database instead, start it with `kit/bin/with-databas
     curl "$url/stores/leeds/proposal?from=2026-06-01&to=2026-08-31&max_shortcuts=1" -H "$ann"
 
 That proposes Bananas, with `"taps_saved":70`: 100 taps fewer for bananas, and 30 more for the carrots,
-which go to the second page.
+which go to the second page. To put it in the store's layout:
+
+    curl -X PUT $url/stores/leeds/shortcuts -H "$ann" --json '{"items": [4011]}'
 
 ## Routes
 "Store" means head office or one of that store's managers. Each `PUT` replaces what was there.
@@ -53,24 +55,38 @@ which go to the second page.
 | `GET /stores`, `/stores/:store` | Store | Reads stores |
 | `PUT` or `GET /stores/:store/range` | Store | The items that it sells |
 | `PUT` or `GET /stores/:store/sales/:monday` | Store | How many times each item was rung up in that week |
-| `GET /stores/:store/layout` | Store | Its pages in `home`, the taps to its `items`, and those that are `not_in_menu` |
-| `GET /stores/:store/proposal?from=&to=` | Store | The best `shortcuts` for the weeks whose Mondays are in those dates, both included. `max_shortcuts` limits them, and otherwise the first page does |
+| `PUT` or `GET /stores/:store/shortcuts` | Store | Up to 100 `items` that it wants as shortcuts, in order of priority. Both answer with each one's `status` |
+| `GET /stores/:store/layout` | Store | Its pages in `home`, the `shortcuts` that are shown there, the taps to its `items`, and those that are `not_in_menu` |
+| `GET /stores/:store/proposal?from=&to=` | Store | The best `shortcuts` for the weeks whose Mondays are in those dates, both included. `max_shortcuts` limits them, and otherwise the first page does. `keep=4051,4048` names items that must be among them. Any other name gets 400 |
 | `GET /healthz` | Anyone | Whether it's up |
+
+A listed item's status is the first of these that fits, by the store's menu and range at that moment:
+`not_in_range`, `already_pinned` if it has a pinned tile on the home menu's first page, `no_room` if the
+shown items ahead of it fill that page's unpinned slots, or `shown`.
+
+A proposal is a whole list, to replace the store's. It's measured from the layout with the shown
+shortcuts, so its saving can be negative if `keep` or the limit rules those out. If `keep` is longer than
+the limit, or wouldn't all be shown as a list, the answer is 422 with the code `cannot_keep`.
 
 A proposal also has `taps_before`, `taps_after` and `taps_saved`, in total and for each of its `items`,
 and the pages with the shortcuts in `home`. `weeks` says how many weeks had sales, and `not_in_range`
 has the sales that were left out because the store no longer has the item.
 
 Lists come as `{"items": […], "next": …}`. Pass `next` as `?after=` for more. An error is
-`{"error": …}`, often with a `code` or a `field`. A body may have 2 MB and a list 5,000 items, and a menu
-10,000 tiles on 20 levels, with up to 100 to a page. At those sizes, a proposal from a year of sales takes
-about a quarter of a second.
+`{"error": …}`, often with a `code` or a `field`. A body may have 2 MB, a range or another upload 5,000
+items, and a menu 10,000 tiles on 20 levels, with up to 100 to a page. At those sizes, a proposal from a
+year of sales takes 0.2 to 0.4 seconds.
 
 ## What's proved
-**Layouts and proposals.** These hold for any menu, range and sales totals, whenever an answer is given.
-They start from what was read from the database, and end at the record that's written as JSON.
+**Layouts and proposals.** These hold for any menu, range, list and sales totals, whenever an answer is
+given. They start from what was read from the database, and end at the record that's written as JSON.
 - Every item in the range can be reached, and no other, with or without shortcuts.
 - No page holds more tiles than fit.
+- Each listed item has the first status that fits. A layout's shortcuts are just the shown items, in the
+  list's order, and each takes one tap.
+- Shortcuts are all that a list or a proposal adds. The pins stay, and the other tiles keep their order.
+
+Before the shortcuts go in:
 - A store's menu matches head office's tile for tile, apart from repeats, even where menus share a name.
   A pinned tile that leads to an item in the range keeps its page and position, in its own menu. If it
   opened a single choice, that choice is there instead. Nothing else is pinned.
@@ -81,39 +97,49 @@ They start from what was read from the database, and end at the record that's wr
 - Leaving out a menu's repeats moves none of its pins, and no item takes more taps from that menu than
   if they had stayed.
 - No item takes more taps in the store's layout than in head office's own menu.
-- A proposal adds its shortcuts and nothing else. The pins stay, and the other tiles keep their order.
+
+With them:
 - The taps in a reply are the fewest that a shopper needs on that reply's pages, with page turns. A
-  proposal's `taps_before` are those on the pages of the layout for the same menu and range.
+  proposal's `taps_before` are those on the pages of the layout for the same menu, range and list.
 - The saving is exactly the taps before less the taps after, weighted by sales, over the whole range. The
   items' savings, some of which may be negative, add up to it.
-- Each shortcut takes one tap, and no other choice of up to the allowed number saves more. One that saves
-  as much has more shortcuts, or as many with higher PLUs. If none saves anything, none is proposed.
+- A proposal's shortcuts include all of `keep`, and each takes one tap. No other choice of up to the
+  allowed number that includes `keep` saves more.
+- If the shown shortcuts meet `keep` and the limit, a proposal either saves taps or is those same
+  shortcuts, in their order. Any other proposal begins with `keep`, and a choice that saves as much has
+  more shortcuts, or as many with higher PLUs.
+- With a proposal's shortcuts as its list, and the same menu and range, a store's layout has exactly that
+  proposal's pages, shortcuts and `taps_after` for each item.
+- The check on `keep` passes just those that are within the limit and would all be shown.
 - `not_in_menu` and `not_in_range` list just what they should. `weeks`, `tiles_per_page`, and each item's
-  name and sales are those that were read. The dates and the limit that are used are those in the request.
+  name and sales are those that were read. The dates, the limit and the `keep` that are used are those
+  in the request.
 
 **Access.** These cover every route, including any that's added. They trust the server library to check
 tokens and roles, and they stop short of what a SQL statement does.
 - Every route but `/healthz` needs a token, and only one that matches `ADMIN_TOKEN` signs in as head office.
-- Every route that writes is head office's alone, apart from a store's range and sales. The compiler
-  refuses code that writes to items or menus without head office as its caller.
+- Every route that writes is head office's alone, apart from a store's range, sales and list. The
+  compiler refuses code that writes to items or menus without head office as its caller, or to a list
+  from anywhere but its `PUT`.
 - A manager is let in to a store's routes only if it's the store that was looked up for them, and then
-  always. A request only asks for the range and sales of the store that it was let in to.
+  always. A request only asks for the range, sales and list of the store that it was let in to.
 
 ## What's only tested
-- The SQL: finding a manager and their store, picking out one store's rows, saving menus, ranges and
-  sales, and adding up and counting a season's weeks. Two stores' random uploads are compared with a
-  model that tries every route and every choice of shortcuts. Uploads also race each other and
-  proposals, and are sent again.
+- The SQL: finding a manager and their store, picking out one store's rows, saving menus, ranges,
+  sales and lists, reading a list back in its order, and adding up and counting a season's weeks. Two
+  stores' random uploads are compared with a model that tries every route and every choice of shortcuts,
+  and each proposal is then saved. Uploads also race each other and proposals, and are sent again.
 - That no item takes more taps than in the whole layout with every repeat kept. The proof is of one menu
   at a time.
-- That a layout or a proposal has the store's menu, range and sales as they were at one moment.
+- That a layout, a proposal or a `GET` of a list has the store's data as it was at one moment.
 - So that a manager never sees or changes another store's data rests on tests too. The access test tries
   each route, and watches every table. Another test has a manager get the same replies, refusals
-  included, whether or not another store has a range, sales or a new manager, or exists at all.
+  included, whether or not another store has a range, sales, a list or a new manager, or exists at all.
   Neither looks at timing.
 - That a token stops working when it's replaced, or its manager is removed, even for an upload that's
   under way.
-- Reading and writing JSON, refusing bad input, and the order of the items and the shortcuts in a reply.
+- Reading and writing JSON, reading `keep`, refusing bad input, and the order of the items in a reply and
+  of the shortcuts that follow the kept ones.
 - That a valid request gets an answer. Generated requests get no 500, and test/largest.py sends the
   largest inputs. Overflow is checked as the program runs.
 
