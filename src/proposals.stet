@@ -15,6 +15,7 @@ import ./screens { Screen, fits, has_names, shows, takes }
 import ./shortcuts { can_all_show, has_no_repeats, includes, is_distinct }
 import ./statuses
 import ./store_layouts { Setup, lay_out }
+import ./taps
 import ./tiles { Menu, PageSize, reaches }
 import ./weekly_sales { Day, Season, Totals }
 
@@ -160,8 +161,13 @@ fn report(setup: Setup, totals: Totals, limit: Size, keep: [Plu]) -> Report {
   shown = statuses.shown(plain.tiles, page_size, setup.range, setup.list.keys())
   proposal =
     shortcuts.propose(plain.tiles, page_size, sales_in_range(setup, totals), limit, shown, keep)
-  home = screens.show(Menu { name: plain.name, tiles: proposal.home }, page_size, setup.range)
 
+  // `taps_before` is counted on the same tiles as the layout's pages show.
+  prove every line in proposal.savings.lines {
+    taps.taps_to(shortcuts.changed_by(plain.tiles, shown), page_size, line.plu) == line.taps_before
+  }
+
+  home = screens.show(Menu { name: plain.name, tiles: proposal.home }, page_size, setup.range)
   Report {
     weeks: totals.weeks,
     shortcuts: setup.named(proposal.shortcuts),

@@ -246,6 +246,7 @@ fn best_choice(
     }
 
     if total < least {
+      // These have no item that's already pinned, or they'd have done as well without it.
       prove every at, plu in shortcuts {
         if has_no_gaps(home) { not is_pinned_on_first_page(home, page_size, plu) }
       } by {

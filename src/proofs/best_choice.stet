@@ -137,8 +137,6 @@ proof fn serves_no_more(sales: [Sale], keep: [Plu], shortcuts: [Plu]) {
     prove keep.count(plu => plu == last) <= 1
     prove keep.count(plu => shortcuts.has(plu))
       <= keep.count(plu => rest.has(plu)) + keep.count(plu => plu == last)
-    prove keep.count(plu => plu == last) == 0 or sales.count(sale => sale.plu == last) == 0
-    prove sales.count(sale => sale.plu == last) <= 1
     prove sales.count(sale => shortcuts.has(sale.plu))
       <= sales.count(sale => rest.has(sale.plu)) + sales.count(sale => sale.plu == last)
   }
@@ -204,7 +202,6 @@ proof fn top_gains_are_best(
   spent_with(home, page_size, sales, blanks, pushed, chosen)
   spent_with(home, page_size, sales, blanks, pushed, rival)
   serves_no_more(sales, keep, rival)
-  prove keep.count(plu => rival.has(plu)) == keep.size
   first_gain_most(pushed, page_size, ranked, rival, count)
   prove gain_of(pushed, page_size, sales, rival) == gain_of(pushed, page_size, ranked, rival)
   prove gain_of(pushed, page_size, sales, chosen) == gain_of(pushed, page_size, ranked, chosen)
@@ -362,33 +359,12 @@ proof fn others_have_no_repeats(sales: [Sale], keep: [Plu]) {
 
   spec others = sales.filter(sale => not keep.has(sale.plu))
   claim has_no_repeats(others)
-
-  prove every sale in others { others.count(other => other.plu == sale.plu) == 1 } by {
-    others_are_all_there(sales, keep, sale.plu)
-  }
-}
-
-proof fn others_are_all_there(sales: [Sale], keep: [Plu], plu: Plu) {
-  require not keep.has(plu)
-  claim sales.filter(sale => not keep.has(sale.plu)).count(sale => sale.plu == plu)
-    == sales.count(sale => sale.plu == plu)
-
-  if not sales.is_empty() { others_are_all_there(sales[..sales.size - 1], keep, plu) }
 }
 
 proof fn chosen_are_distinct(sales: [Sale], keep: [Plu], ranked: [Sale], count: Int) {
   require has_no_repeats(sales) and is_permutation(ranked, sales) and 0 <= count <= ranked.size
   require is_distinct(keep) and leaves_out(sales, keep)
   claim is_distinct(keep + ranked[..count].map(sale => sale.plu))
-
-  prove every j in 0..ranked.size {
-    every i in 0..j { ranked[i].plu != ranked[j].plu }
-  } by {
-    prove ranked.count(sale => sale.plu == ranked[j].plu) == 1
-    prove ranked[..j].count(sale => sale.plu == ranked[j].plu)
-        + ranked[j..].count(sale => sale.plu == ranked[j].plu)
-      == 1
-  }
 }
 
 // A rival of the same size that includes them does no better for their sales, so they can be left

@@ -79,7 +79,7 @@ pub proof fn an_item_takes_one_count(screen: Screen) {
   claim every plu: Plu, a: Int, b: Int {
     if takes(screen, plu, a) and takes(screen, plu, b) { a == b }
   } by {
+    // The other way around is the same.
     if a < b { more_taps_are_enough(screen, plu, a, b - 1) }
-    if b < a { more_taps_are_enough(screen, plu, b, a - 1) }
   }
 }

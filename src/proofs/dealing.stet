@@ -94,14 +94,7 @@ pub proof fn closed_tiles_stay(tiles: [Tile]) {
   require has_no_gaps(tiles)
   claim dealt(tiles, movable(tiles)) == tiles
 
-  if not tiles.is_empty() {
-    prove has_no_gaps(tiles[1..])
-    closed_tiles_stay(tiles[1..])
-    prove movable(tiles) == movable(tiles[..1]) + movable(tiles[1..])
-    prove if tiles[0] is :blank {
-      movable(tiles).is_empty() and tiles[tiles.size - 1].is_pinned()
-    }
-  }
+  if not tiles.is_empty() { closed_tiles_stay(tiles[1..]) }
 }
 
 // Without the first of the waiting tiles, no other lands any later.
@@ -119,7 +112,6 @@ pub proof fn one_fewer_moves_nothing_back(tiles: [Tile], first: Tile, waiting: [
     if tiles[0].is_pinned() {
       one_fewer_moves_nothing_back(tiles[1..], first, waiting, slot - 1)
     } else if not waiting.is_empty() {
-      prove [waiting[0]] + waiting[1..] == waiting
       one_fewer_moves_nothing_back(tiles[1..], waiting[0], waiting[1..], slot - 1)
     }
   }

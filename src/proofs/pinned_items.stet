@@ -14,7 +14,6 @@ proof fn one_blank_fewer_is_no_slower(
 
   (more, fewer) = (dealt(home, [Tile.blank] + waiting), dealt(home, waiting))
   takes_the_best_tile(more, page_size, plu, most)
-  takes_the_best_tile(fewer, page_size, plu, most)
   prove every slot, tile in more {
     if is_within(taps_behind(tile, page_size, plu), most - slot / page_size - 1) {
       is_within(taps_to(fewer, page_size, plu), most)
@@ -52,10 +51,8 @@ proof fn no_item_needs_it(home: [Tile], page_size: PageSize, shortcuts: [Plu], a
 
   if plu == shortcuts[at] {
     pinned_item_takes_one_tap(home, page_size, rest, plu)
-  } else if shortcuts.has(plu) {
-    prove rest.has(plu)
-  } else if taps_to(changed_by(home, shortcuts), page_size, plu) is some(most) {
-    prove [Tile.blank] + blanks + movable(home) == [Tile.blank] + (blanks + movable(home))
+  } else if not shortcuts.has(plu)
+      and taps_to(changed_by(home, shortcuts), page_size, plu) is some(most) {
     one_blank_fewer_is_no_slower(home, page_size, blanks + movable(home), plu, most)
   }
 }
