@@ -1,7 +1,10 @@
 # Notes
 
 ## Open questions about the spec
-None.
+- May a manager borrow another store's sales? The ticket for `sales_from` doesn't say who may use it, but
+  the reply has the other store's sales of each item, which rule 6 keeps from a manager. So for now only
+  head office may, and it can then save the shortcuts for the store. Letting managers borrow would take
+  an exception to rule 6, such as for a store that head office has chosen for them.
 
 ## Rules that must always hold
 1. A shopper can reach every item that the store sells, and no other, whatever its list of shortcuts,
@@ -13,7 +16,7 @@ None.
 5. No other choice of shortcuts that meets `keep` and the limit would have saved more. A saving is
    only negative if `keep` or the limit rules out the shown shortcuts.
 6. Only head office changes the menus, and a manager never sees or changes another store's data, which
-   includes its list of shortcuts.
+   includes its list of shortcuts, and its sales by way of a proposal.
 7. Before its shortcuts go in, a store's layout keeps head office's choices in their order, apart from
    the repeats of rule 9, and never makes an item take more taps.
 8. Once head office is told that a token is replaced or its manager removed, nothing that was sent with
@@ -25,6 +28,8 @@ None.
 11. Saving a proposal's shortcuts gives a layout with exactly its pages and its `taps_after`, while the
     menu and range stay the same.
 12. Only a `PUT` of a store's list changes it, and the list never blocks a change of range or menu.
+13. A proposal from borrowed sales is exactly the one that the store would get if those sales were its own.
+14. Borrowing changes nothing in either store.
 
 ## Other rules
 - A shortcut is an extra tile for one item, on the first page of the home menu. The item keeps its other
@@ -52,6 +57,10 @@ None.
   choice saves more, they're proposed as they are. That comes before the rules for ties and order.
 - A proposal refuses a query name that it doesn't know, with the code `unknown_option`. The other routes
   ignore one. A repeat in `keep` gets `repeated_item`, as in a list.
+- With `sales_from`, a season's sales are all the named store's, even for a week or an item that it has
+  none of. The menu, the range and the list are still those of the proposal's own store.
+- A manager whose `sales_from` names any store but their own gets 422 `unknown_store`, with the same reply
+  whether or not it exists. `unknown_store` comes after any 400, and before `cannot_keep`.
 - A tile is a repeat if it lands after another for its item, once the store's branches are removed and
   skipped and its tiles have closed up. So an unpinned tile that lands ahead of a pinned one stays.
 - So does a tile that only gets ahead of a pin for its item because an earlier repeat was left out. With
@@ -76,6 +85,6 @@ None.
 - A proposal's `weeks` counts a week that lists any item, even with a count of 0, but not an empty one.
 - Sales are refused for a week before the year 2000, or one that hasn't yet begun anywhere.
 - Managers have no quota.
-- Head office has one token. A manager who asks about another store gets 404.
+- Head office has one token. A manager who asks for another store's path gets 404.
 - A request to a store's routes that's under way when its token ends is refused, unless it was already
   being served. One for the catalog or the menus, which every store shares, may still be answered.
