@@ -194,8 +194,21 @@ pub fn range_to_edit(edit tx: Tx, at: AtStore) -> sql.Writable<Ranges, sql.Every
 pub type Sales {}
 Sales is tables.Shared { name = "sale" }
 
-pub fn sales(at: AtStore) -> sql.Rows<Sales> {
-  Sales.rows().where("store_id = {at.store_id}").read_only()
+fn sales_of(store_id: Slug) -> sql.Rows<Sales> {
+  Sales.rows().where("store_id = {store_id}").read_only()
+}
+
+pub fn sales(at: AtStore) -> sql.Rows<Sales> { sales_of(at.store_id) }
+
+// The sales of any store that the caller may see, which for a manager is just their own. They're
+// refused without a query, so what they're told can't depend on whether another store exists.
+pub fn sales_from(edit tx: Tx, at: AtStore, source: Slug) -> sql.Rows<Sales> {
+  if source == at.store_id { return sales(at) }
+  if at.manager_id is not none or tx.find<Store>(Store.rows(), source) is none {
+    fail error.new(422, "sales_from names no store that you can see", code: "unknown_store")
+  }
+
+  sales_of(source)
 }
 
 pub fn sales_to_edit(edit tx: Tx, at: AtStore) -> sql.Writable<Sales, sql.Everyone> {

@@ -976,6 +976,163 @@ test "lists that are sent at once are never mixed, and each is answered with its
   })
 }
 
+// ## Borrowing another store's sales
+
+// Both sell all six items, but only York has sales. Returns Hull's manager.
+fn add_hull_and_york() -> TestClient {
+  catalog = """
+    \{"items": [
+      \{"plu": 4011, "name": "Bananas"}, \{"plu": 4048, "name": "Limes"}, \{"plu": 4051, "name": "Mango"},
+      \{"plu": 4053, "name": "Lemons"}, \{"plu": 4082, "name": "Onions"}, \{"plu": 4562, "name": "Carrots"}]}
+    """
+  expect office().post("/items", catalog).status() == 204
+  set_menu([fruit(), veg()], 3)
+  (hull, york) = (add_store("hull"), add_store("york"))
+  for id in ["hull", "york"] { expect set_range(office(), id, all_six).status() == 204 }
+  add_yorks_weeks(york, "york")
+  hull
+}
+
+fn add_yorks_weeks(client: TestClient, store: Str) {
+  replies = [
+    set_sales(client, store, "2026-06-01", [(bananas, 60), (limes, 40), (mango, 10)]),
+    set_sales(client, store, "2026-06-08", [
+      (bananas, 40),
+      (lemons, 5),
+      (onions, 10),
+      (carrots, 20),
+    ]),
+    set_sales(client, store, "2026-09-07", [(onions, 500)]),
+  ]
+
+  expect replies.all(reply => reply.status() == 204)
+}
+
+fn sell_carrots_in_hull() {
+  expect set_sales(office(), "hull", "2026-06-15", [(carrots, 300)]).status() == 204
+}
+
+fn ask_for_hull(options: Str, client: TestClient = office()) -> Reply {
+  client.get("/stores/hull/proposal?{summer}{options}")
+}
+
+fn stores_rows() -> List<List<Text?>> {
+  test_db.rows("select * from store order by id") + uploaded_rows()
+}
+
+test "a new store's proposal can come from another's sales, and that changes neither store" {
+  with_server(() => {
+    _ = add_hull_and_york()
+    (own, before) = (ask_for_hull(""), stores_rows())
+    expect proposes(own, [], (0, 0, 0)) and own.int_at("weeks") == 0
+
+    borrowed = ask_for_hull("&sales_from=york")
+    expect proposes(borrowed, [bananas, limes], (470, 260, 210)) and borrowed.int_at("weeks") == 2
+    expect ints_in(borrowed, "items", "plu") == all_six
+    expect ints_in(borrowed, "items", "sales") == [100, 40, 10, 5, 10, 20]
+
+    expect list_of("hull").is_empty() and has_sales("hull", "2026-06-01", [])
+    expect ask_for_hull("").body == own.body and stores_rows() == before
+
+    add_yorks_weeks(office(), "hull")
+    expect ask_for_hull("").body == borrowed.body
+  })
+}
+
+test "a store's own sales count only if it borrows none, or names itself" {
+  with_server(() => {
+    hull = add_hull_and_york()
+    borrowed = ask_for_hull("&sales_from=york")
+    sell_carrots_in_hull()
+    expect ask_for_hull("&sales_from=york").body == borrowed.body
+
+    own = ask_for_hull("")
+    expect proposes(own, [carrots], (600, 300, 300)) and own.int_at("weeks") == 1
+    for options in ["&sales_from=hull", "&sales_from="] {
+      expect ask_for_hull(options, hull).body == own.body and ask_for_hull(options).body == own.body
+    }
+  })
+}
+
+test "the lender's menu, range and list make no difference" {
+  with_server(() => {
+    _ = add_hull_and_york()
+    borrowed = ask_for_hull("&sales_from=york")
+    expect office().put("/menus/small", menu_of(`{"type":"item","plu":4011}`, 2)).status() == 204
+    expect office().put("/stores/york", `{"name":"York","menu":"small"}`).status() == 204
+    expect set_range(office(), "york", [bananas]).status() == 204
+    expect set_list(office(), "york", [bananas]).status() == 200
+    expect ask_for_hull("&sales_from=york").body == borrowed.body
+  })
+}
+
+test "borrowed sales are set against the borrower's range, and it can adopt the proposal" {
+  with_server(() => {
+    hull = add_hull_and_york()
+    _ = set_range(hull, "hull", all_six.filter(plu => plu != mango))
+    proposal = ask_for_hull("&sales_from=york")
+    expect proposes(proposal, [bananas, limes], (350, 240, 110))
+    expect proposal.json_at("not_in_range") == sales_json([(mango, 10)])
+
+    _ = set_list(hull, "hull", [bananas, limes])
+    layout = hull.get("/stores/hull/layout")
+    expect pages_in(layout, "home") == "[Fruit*, Bananas, Limes] [Veg]"
+    expect layout.json_at("home") == proposal.json_at("home")
+  })
+}
+
+test "borrowed sales are measured from the borrower's list, with its keep and its limit" {
+  with_server(() => {
+    _ = set_list(add_hull_and_york(), "hull", [bananas])
+    expect proposes(ask_for_hull("&sales_from=york"), [bananas, limes], (270, 260, 10))
+    expect proposes(ask_for_hull("&sales_from=york&keep=4051"), [mango, bananas], (270, 290, -20))
+    expect proposes(ask_for_hull("&sales_from=york&max_shortcuts=0"), [], (270, 470, -200))
+  })
+}
+
+test "a week that the lender lacks isn't filled in from the borrower's own" {
+  with_server(() => {
+    _ = add_hull_and_york()
+    sell_carrots_in_hull()
+    june = office().get("/stores/hull/proposal?from=2026-06-08&to=2026-06-15&sales_from=york")
+    expect proposes(june, [bananas, carrots], (190, 100, 90)) and june.int_at("weeks") == 1
+    rest = office().get("/stores/hull/proposal?from=2026-06-15&to=2026-08-31&sales_from=york")
+    expect proposes(rest, [], (0, 0, 0)) and rest.int_at("weeks") == 0
+  })
+}
+
+test "a sales_from that names no store gets 422, and one that can't be an id gets 400" {
+  with_server(() => {
+    for client in [add_hull_and_york(), office()] {
+      for id in ["bath", "bath&keep=9999", "a".repeat(64)] {
+        expect is_refused(ask_for_hull("&sales_from={id}", client), 422, "unknown_store")
+      }
+
+      for id in ["York!", "York", "+", "%00", "york,hull", "hull&sales_from=york", "a".repeat(65)] {
+        refusal = ask_for_hull("&sales_from={id}", client)
+        expect refusal.status() == 400 and refusal.text_at("field") == "sales_from"
+      }
+
+      expect is_refused(ask_for_hull("&sale_from=york", client), 400, "unknown_option")
+      expect is_refused(ask_for_hull("&sales_from=bath&keep=1,1", client), 400, "repeated_item")
+    }
+  })
+}
+
+test "a manager can't borrow another store's sales, or tell whether that store exists" {
+  with_server(() => {
+    (hull, york) = (add_hull_and_york(), add_manager("york", "bo"))
+    for options in ["", "&max_shortcuts=0", "&keep=9999"] {
+      refusal = ask_for_hull("&sales_from=york{options}", hull)
+      expect is_refused(refusal, 422, "unknown_store")
+      expect refusal.body == ask_for_hull("&sales_from=bath{options}", hull).body
+    }
+
+    // Nor does lending its sales let York's manager see Hull's pages.
+    expect ask_for_hull("&sales_from=york", york).status() == 404
+  })
+}
+
 // ## Requests that are under way when a token ends
 
 type Ending = replaced | removed

@@ -9,7 +9,7 @@ import ./access { AtStore, Item }
 import ./items
 import ./layout
 import ./menus
-import ./names { Name, Plu }
+import ./names { Name, Plu, Slug }
 import ./savings { Line, Sale, taps_spent }
 import ./screens { Screen, fits, has_names, shows, takes }
 import ./shortcuts { can_all_show, has_no_repeats, includes, is_distinct }
@@ -221,15 +221,21 @@ Plus is FromText {
   }
 }
 
-data Wanted is http.Query { from: Day, to: Day, max_shortcuts: Size? = none, keep: Plus? = none }
+data Wanted is http.Query {
+  from: Day,
+  to: Day,
+  max_shortcuts: Size? = none,
+  keep: Plus? = none,
+  sales_from: Slug? = none,
+}
 
 // The library skips a name that Wanted doesn't have, so a misspelled option would go unnoticed.
 fn check_query_names(request: http.Request) {
   query = request.target().cut('?').1 else return
   for param in url.parse_query(query) {
-    if param.name is not "from" | "to" | "max_shortcuts" | "keep" {
+    if param.name is not "from" | "to" | "max_shortcuts" | "keep" | "sales_from" {
       fail error.bad_request(
-        "a proposal takes only from, to, max_shortcuts and keep",
+        "a proposal takes only from, to, max_shortcuts, keep and sales_from",
         code: "unknown_option",
       )
     }
@@ -262,8 +268,9 @@ fn show_proposal(at: AtStore, request: http.Request, wanted: Wanted) -> http.Res
   items.check_no_repeats(keep)
 
   season = Season { from: wanted.from, to: wanted.to }
+  source = wanted.sales_from else at.store_id
   (setup, totals) = db.snapshot(
-    tx => (store_layouts.read_setup(edit tx, at), weekly_sales.totals(edit tx, at, season))
+    tx => (store_layouts.read_setup(edit tx, at), weekly_sales.totals(edit tx, at, season, source))
   )
 
   limit = wanted.max_shortcuts else setup.design.tiles_per_page

@@ -9,7 +9,7 @@ import server/row
 import server/verbs { Verbs }
 import ./access { AtStore }
 import ./items { max_items }
-import ./names { Plu }
+import ./names { Plu, Slug }
 
 pub fn add_routes(edit router: http.Router<Text>) {
   router.query("GET /stores/:store/sales/:week", show_week)
@@ -82,8 +82,9 @@ pub data Totals { weeks: Int, counts: Map<Plu, Size> }
 
 data Total is Row { plu: Plu, count: Size }
 
-pub fn totals(edit tx: Tx, at: AtStore, season: Season) -> Totals {
-  rows = access.sales(at).where("week between {season.from} and {season.to}")
+// Adds up the sales of the store `source`, which is `at`'s own unless it's borrowing.
+pub fn totals(edit tx: Tx, at: AtStore, season: Season, source: Slug) -> Totals {
+  rows = access.sales_from(edit tx, at, source).where("week between {season.from} and {season.to}")
   sums = tx.all<Total>("select plu, sum(count) as count from {rows} group by plu order by plu")
   Totals {
     weeks: row.required(tx.one<Int>("select count(distinct week) from {rows}")),
