@@ -1133,6 +1133,37 @@ test "a manager can't borrow another store's sales, or tell whether that store e
   })
 }
 
+// In one order or the other, any mix of before and after is a state that the stores were never in.
+test "a borrowed proposal is of both stores at one moment, however slow its queries" {
+  set_time_limit(2m)
+  order = each(["hull", "york"], ["york", "hull"])
+  with_server(() => {
+    _ = add_hull_and_york()
+    first = ask_for_hull("&sales_from=york").body
+    (reply, later) = simulate(
+      only: [:slow],
+      () => tasks.all(
+        () => with_retry(() => ask_for_hull("&sales_from=york")),
+        () => {
+          wait(10ms)
+          order.map(store => {
+            changed = with_retry(() => if store == "hull" {
+              set_range(office(), store, [bananas, limes, carrots])
+            } else {
+              set_sales(office(), store, "2026-06-15", [(mango, 500), (carrots, 500)])
+            })
+
+            expect changed.status() == 204
+            with_retry(() => ask_for_hull("&sales_from=york")).body
+          })
+        },
+      ),
+    )
+
+    expect reply.status() == 200 and (reply.body == first or later.has(reply.body))
+  })
+}
+
 // ## Requests that are under way when a token ends
 
 type Ending = replaced | removed
@@ -1236,6 +1267,32 @@ fn ints_in(reply: Reply, list: Str, field: Str) -> List<Int> {
 
 fn keeping(path: Str, keep: [Plu]) -> Text { "{path}&keep={keep.map(plu => "{plu}").join(",")}" }
 
+// Head office asks for the store's proposal from the other store's sales. Then those are copied in,
+// and the store has to get the same reply without the option. Its own are put back afterward.
+fn check_borrowing(stores: [ModelStore], at: Int, edit rng: random.Rng) {
+  (id, days) = (store_ids[at], [rng.below(5), rng.below(5)].sorted())
+  season = "from={season_days[days[0]]}&to={season_days[days[1]]}"
+  path = keeping(
+    "/stores/{id}/proposal?{season}&max_shortcuts={rng.below(4)}",
+    samples.random_list(edit rng, 1),
+  )
+
+  before = stores_rows()
+  borrowed = office().get("{path}&sales_from={store_ids[1 - at]}")
+  expect borrowed.status() == 200 or is_refused(borrowed, 422, "cannot_keep")
+  expect stores_rows() == before
+
+  set_weeks(id, stores[1 - at])
+  expect office().get(path).body == borrowed.body
+  set_weeks(id, stores[at])
+}
+
+fn set_weeks(id: Str, store: ModelStore) {
+  for monday in mondays {
+    expect set_sales(office(), id, monday, store.weeks.get(monday) else []).status() == 204
+  }
+}
+
 fn check_store(
   manager: TestClient,
   id: Str,
@@ -1296,7 +1353,7 @@ fn check_store(
 
 // The proofs start from what was read from the database. This covers the way there and back.
 test "two stores' layouts and proposals follow what was sent" (seed: u64) {
-  set_time_limit(2m)
+  set_time_limit(5m)
   with_server(() => {
     var rng = random.new(seed)
     add_standard_menu()
@@ -1336,6 +1393,8 @@ test "two stores' layouts and proposals follow what was sent" (seed: u64) {
       for at, store in stores {
         check_store(managers[at], store_ids[at], store, design, edit rng)
       }
+
+      check_borrowing(stores, rng.below(2), edit rng)
     }
   })
 }
@@ -1368,6 +1427,7 @@ fn set_up_store(name: Str) -> Customer {
   expect manager.get("/stores/{id}/sales/2026-06-01").status() == 200
   expect manager.get("/stores/{id}/proposal?{summer}").contains(name)
   expect manager.get("/stores/{id}/proposal?{summer}&keep=4011").status() == 200
+  expect manager.get("/stores/{id}/proposal?{summer}&sales_from={id}").status() == 200
   expect manager.get("/menus/standard").status() == 200
   Customer {
     people: [manager],
@@ -1422,7 +1482,8 @@ test "nothing that a manager is sent depends on another store" {
       :list => set_list(office(), "b", [1])
     })
 
-    worlds.also_get(["/stores/a/proposal?from=2026-06-01&to=2026-06-01"])
+    path = "/stores/a/proposal?from=2026-06-01&to=2026-06-01"
+    worlds.also_get([path, "{path}&sales_from=b", "{path}&sales_from=c"])
   })
 }
 

@@ -103,6 +103,8 @@ def check():
     timed("GET", "/menus/big")
     timed("PUT", "/stores/big", {"name": "Big", "menu": "big"})
     timed("PUT", "/stores/big/range", {"items": plus})
+    call("PUT", "/stores/new", {"name": "New", "menu": "big"})
+    call("PUT", "/stores/new/range", {"items": plus})
     assert timed("GET", "/stores/big/range")["items"] == sorted(plus)
 
     counts = {plu: 1_000_000 // (at + 1) for at, plu in enumerate(plus)}
@@ -118,6 +120,7 @@ def check():
         layout = timed("GET", "/stores/big/layout")
         path = f"/stores/big/proposal?from={mondays[-1]}&to={mondays[0]}"
         proposal = timed("GET", path)
+        assert timed("GET", path.replace("/big/", "/new/") + "&sales_from=big") == proposal
         before, after = taps_in(layout), taps_in(proposal)
         assert set(before) == set(after) == set(plus)
         assert shows_items_once(layout["home"])
