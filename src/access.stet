@@ -58,6 +58,7 @@ pub AtStore is verbs.Caller<Text> {
 
   fn admit(take by: MaybeStaff<Text>, given: StorePath, edit tx: Tx) -> AtStore {
     claim if succeeds { result.store_id == given.store }
+    claim if succeeds { (result.manager_id is none) == (by.staff is not none) }
     claim if succeeds and by.staff is none {
       any own_store(_, manager) returned found {
         manager.id == by.caller.id and found is some(own) and own.id == result.store_id
@@ -203,6 +204,17 @@ pub fn sales(at: AtStore) -> sql.Rows<Sales> { sales_of(at.store_id) }
 // The sales of any store that the caller may see, which for a manager is just their own. They're
 // refused without a query, so what they're told can't depend on whether another store exists.
 pub fn sales_from(edit tx: Tx, at: AtStore, source: Slug) -> sql.Rows<Sales> {
+  claim if succeeds {
+    any sales_of(store_id) returned rows { store_id == source and identical(rows, result) }
+  }
+
+  claim if source == at.store_id { succeeds }
+  claim if at.manager_id is not none { Tx.find<Store> never called }
+  claim if at.manager_id is not none and source != at.store_id { fails }
+
+  // Head office is never refused a store that was found.
+  claim if fails and at.manager_id is none { Tx.find<Store> never returned some(_) }
+
   if source == at.store_id { return sales(at) }
   if at.manager_id is not none or tx.find<Store>(Store.rows(), source) is none {
     fail error.new(422, "sales_from names no store that you can see", code: "unknown_store")

@@ -35,13 +35,23 @@ claim never uses Db.write except [
 claim never uses access.menus_to_edit except [menus.save_menu]
 claim never uses access.shortcuts_to_edit except [shortcut_lists.save_list]
 
-// A request only reaches the range, sales and shortcuts of the store that it was admitted to.
+// A request only reaches the range, sales and shortcuts of the store that it was admitted to, apart
+// from the sales that are borrowed for a proposal.
 claim before access.range(at) inside http.run_route { was_admitted(at) }
 claim before access.range_to_edit(_, at) inside http.run_route { was_admitted(at) }
 claim before access.sales(at) inside http.run_route { was_admitted(at) }
 claim before access.sales_to_edit(_, at) inside http.run_route { was_admitted(at) }
 claim before access.shortcuts(at) inside http.run_route { was_admitted(at) }
 claim before access.shortcuts_to_edit(_, at) inside http.run_route { was_admitted(at) }
+
+// Only head office can borrow.
+claim never uses access.sales_of except [access.sales, proposals.show_proposal]
+
+claim before access.sales_of(store_id) inside http.run_route {
+  any AtStore.admit(by, _, _) returned admitted {
+    admitted.store_id == store_id or by.staff is not none
+  }
+}
 
 spec fn was_admitted(at: AtStore) -> Bool {
   any AtStore.admit(_, _, _) returned admitted { admitted.store_id == at.store_id }

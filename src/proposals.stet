@@ -248,6 +248,10 @@ fn show_proposal(at: AtStore, request: http.Request, wanted: Wanted) -> http.Res
     season.from == wanted.from and season.to == wanted.to
   }
 
+  // It reads one store's sales, and the rest is this store's own, even if those are borrowed.
+  claim before access.sales_of(store_id) { store_id == (wanted.sales_from else at.store_id) }
+  claim before store_layouts.read_setup(_, own) { own.store_id == at.store_id }
+
   claim before report(setup, totals, limit, kept) {
     (any store_layouts.read_setup(_, _) returned found { identical(found, setup) })
       and (any weekly_sales.totals(_, _, _) returned found { identical(found, totals) })
