@@ -41,6 +41,12 @@ which go to the second page. To put it in the store's layout:
 
     curl -X PUT $url/stores/leeds/shortcuts -H "$ann" --json '{"items": [4011]}'
 
+A store that has just opened has no sales, so head office can borrow a similar store's for it:
+
+    curl -X PUT $url/stores/hull -H "$office" --json '{"name": "Hull", "menu": "standard"}'
+    curl -X PUT $url/stores/hull/range -H "$office" --json '{"items": [4011, 4048, 4562]}'
+    curl "$url/stores/hull/proposal?from=2026-06-01&to=2026-08-31&sales_from=leeds" -H "$office"
+
 ## Routes
 "Store" means head office or one of that store's managers. Each `PUT` replaces what was there.
 
@@ -57,7 +63,7 @@ which go to the second page. To put it in the store's layout:
 | `PUT` or `GET /stores/:store/sales/:monday` | Store | How many times each item was rung up in that week |
 | `PUT` or `GET /stores/:store/shortcuts` | Store | Up to 100 `items` that it wants as shortcuts, in order of priority. Both answer with each one's `status` |
 | `GET /stores/:store/layout` | Store | Its pages in `home`, the `shortcuts` that are shown there, the taps to its `items`, and those that are `not_in_menu` |
-| `GET /stores/:store/proposal?from=&to=` | Store | The best `shortcuts` for the weeks whose Mondays are in those dates, both included. `max_shortcuts` limits them, and otherwise the first page does. `keep=4051,4048` names items that must be among them. Any other name gets 400 |
+| `GET /stores/:store/proposal?from=&to=` | Store | The best `shortcuts` for the weeks whose Mondays are in those dates, both included. `max_shortcuts` limits them, and otherwise the first page does. `keep=4051,4048` names items that must be among them. `sales_from=york` uses that store's sales. Any other name gets 400 |
 | `GET /healthz` | Anyone | Whether it's up |
 
 A listed item's status is the first of these that fits, by the store's menu and range at that moment:
@@ -71,6 +77,13 @@ the limit, or wouldn't all be shown as a list, the answer is 422 with the code `
 A proposal also has `taps_before`, `taps_after` and `taps_saved`, in total and for each of its `items`,
 and the pages with the shortcuts in `home`. `weeks` says how many weeks had sales, and `not_in_range`
 has the sales that were left out because the store no longer has the item.
+
+With `sales_from`, the season's sales are the named store's, in place of the store's own, and `weeks`,
+each item's `sales` and `not_in_range` come from those. The menu, range and list are still the store's
+own, and nothing is saved. An empty `sales_from`, or the store's own id, is the same as none. One that
+can't be an id gets 400, and one that names no store gets 422 with the code `unknown_store`. **Only head
+office can borrow,** since the reply shows the other store's sales. A manager who names another store
+gets that same 422.
 
 Lists come as `{"items": […], "next": …}`. Pass `next` as `?after=` for more. An error is
 `{"error": …}`, often with a `code` or a `field`. A body may have 2 MB, a range or another upload 5,000
@@ -114,6 +127,9 @@ With them:
 - `not_in_menu` and `not_in_range` list just what they should. `weeks`, `tiles_per_page`, and each item's
   name and sales are those that were read. The dates, the limit and the `keep` that are used are those
   in the request.
+- A proposal asks for one store's sales: the one that `sales_from` names, or else its own. It asks for its
+  own store's menu, range and list, and is worked out in the same way whoever's sales they are. Asking
+  for one writes nothing.
 
 **Access.** These cover every route, including any that's added. They trust the server library to check
 tokens and roles, and they stop short of what a SQL statement does.
@@ -122,24 +138,29 @@ tokens and roles, and they stop short of what a SQL statement does.
   compiler refuses code that writes to items or menus without head office as its caller, or to a list
   from anywhere but its `PUT`.
 - A manager is let in to a store's routes only if it's the store that was looked up for them, and then
-  always. A request only asks for the range, sales and list of the store that it was let in to.
+  always. A request only asks for the range, sales and list of the store that it was let in to, except
+  that head office's request for a proposal may ask for another store's sales.
+- A manager whose `sales_from` names another store is refused.
 
 ## What's only tested
 - The SQL: finding a manager and their store, picking out one store's rows, saving menus, ranges,
   sales and lists, reading a list back in its order, and adding up and counting a season's weeks. Two
   stores' random uploads are compared with a model that tries every route and every choice of shortcuts,
   and each proposal is then saved. Uploads also race each other and proposals, and are sent again.
+- That a proposal from borrowed sales is exactly the one that the store gets once they're copied in, which
+  rests on that SQL, and that `unknown_store` is given to head office for just the stores that don't exist.
 - That no item takes more taps than in the whole layout with every repeat kept. The proof is of one menu
   at a time.
-- That a layout, a proposal or a `GET` of a list has the store's data as it was at one moment.
+- That a layout, a proposal or a `GET` of a list has the store's data as it was at one moment, and that
+  borrowed sales are from that same moment.
 - So that a manager never sees or changes another store's data rests on tests too. The access test tries
   each route, and watches every table. Another test has a manager get the same replies, refusals
   included, whether or not another store has a range, sales, a list or a new manager, or exists at all.
   Neither looks at timing.
 - That a token stops working when it's replaced, or its manager is removed, even for an upload that's
   under way.
-- Reading and writing JSON, reading `keep`, refusing bad input, and the order of the items in a reply and
-  of the shortcuts that follow the kept ones.
+- Reading and writing JSON, reading `keep` and `sales_from`, refusing bad input, and the order of the
+  items in a reply and of the shortcuts that follow the kept ones.
 - That a valid request gets an answer. Generated requests get no 500, and test/largest.py sends the
   largest inputs. Overflow is checked as the program runs.
 
