@@ -88,7 +88,7 @@ gets that same 422.
 Lists come as `{"items": […], "next": …}`. Pass `next` as `?after=` for more. An error is
 `{"error": …}`, often with a `code` or a `field`. A body may have 2 MB, a range or another upload 5,000
 items, and a menu 10,000 tiles on 20 levels, with up to 100 to a page. At those sizes, a proposal from a
-year of sales takes 0.2 to 0.4 seconds.
+year of sales, borrowed or not, takes 0.3 to 0.6 seconds.
 
 ## What's proved
 **Layouts and proposals.** These hold for any menu, range, list and sales totals, whenever an answer is
