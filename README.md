@@ -92,17 +92,19 @@ year of sales, borrowed or not, takes 0.3 to 0.6 seconds.
 
 ## What's proved
 **Layouts and proposals.** These hold for any menu, range, list and sales totals, whenever an answer is
-given. They start from what was read from the database, and end at the record that's written as JSON.
+given. Reading the request, fetching the store's data and writing the reply's JSON are only tested.
 - Every item in the range can be reached, and no other, with or without shortcuts.
 - No page holds more tiles than fit.
 - Each listed item has the first status that fits. A layout's shortcuts are just the shown items, in the
   list's order, and each takes one tap.
 - Shortcuts are all that a list or a proposal adds. The pins stay, and the other tiles keep their order.
+  A pin only holds a tile's place in its own menu, so an unpinned menu above it can still be pushed back.
 
 Before the shortcuts go in:
-- A store's menu matches head office's tile for tile, apart from repeats, even where menus share a name.
-  A pinned tile that leads to an item in the range keeps its page and position, in its own menu. If it
-  opened a single choice, that choice is there instead. Nothing else is pinned.
+- A store's menu is head office's, plus a last submenu, "Other", for the store's items that it lacks.
+  Then what the store doesn't sell is removed, single choices are skipped, and repeats are left out.
+- A pinned tile that leads to an item in the range keeps its page and position, in its own menu. If it
+  opened a menu with a single, unpinned choice, that choice is there instead. Nothing else is pinned.
 - In a store's layout, no unpinned tile repeats an item that has an earlier tile in the same menu.
 - Every other real choice is kept, and the unpinned ones stay in order. No empty submenu is left, and none
   with a single tile or that leads to just one item, unless a tile inside it is pinned. A slot is only
@@ -111,36 +113,40 @@ Before the shortcuts go in:
   if they had stayed.
 - No item takes more taps in the store's layout than in head office's own menu.
 
-With them:
+With the shortcuts in:
 - The taps in a reply are the fewest that a shopper needs on that reply's pages, with page turns. A
   proposal's `taps_before` are those on the pages of the layout for the same menu, range and list.
 - The saving is exactly the taps before less the taps after, weighted by sales, over the whole range. The
   items' savings, some of which may be negative, add up to it.
-- A proposal's shortcuts include all of `keep`, and each takes one tap. No other choice of up to the
-  allowed number that includes `keep` saves more.
+- A proposal's shortcuts include all of `keep`, and each takes one tap. No other choice saves more, of
+  those that include `keep`, are within the limit and fit beside the first page's pins.
 - If the shown shortcuts meet `keep` and the limit, a proposal either saves taps or is those same
-  shortcuts, in their order. Any other proposal begins with `keep`, and a choice that saves as much has
-  more shortcuts, or as many with higher PLUs.
+  shortcuts, in their order.
+- Unless it's the shown shortcuts, a proposal begins with `keep`, and a tie goes to the fewest shortcuts
+  and then to the lower PLUs.
 - With a proposal's shortcuts as its list, and the same menu and range, a store's layout has exactly that
   proposal's pages, shortcuts and `taps_after` for each item.
-- The check on `keep` passes just those that are within the limit and would all be shown.
-- `not_in_menu` and `not_in_range` list just what they should. `weeks`, `tiles_per_page`, and each item's
-  name and sales are those that were read. The dates, the limit and the `keep` that are used are those
-  in the request.
-- A proposal asks for one store's sales: the one that `sales_from` names, or else its own. It asks for its
-  own store's menu, range and list, and is worked out in the same way whoever's sales they are. Asking
-  for one writes nothing.
+- The check on `keep` accepts it just when it's within the limit and all of its items would be shown.
+- `not_in_menu` has just the items in the range that head office's menu lacks, and `not_in_range` just
+  the sales of items outside the range.
+- `weeks`, `tiles_per_page`, and each item's name and sales are those that were fetched. A proposal uses
+  the request's limit and `keep`, and asks for the sales of the request's dates.
+- A proposal asks for no sales but those of the store that `sales_from` names, or else its own. It asks
+  for its own store's menu, range and list, and is worked out in the same way whoever's sales they are.
+- Asking for a proposal writes nothing.
 
 **Access.** These cover every route, including any that's added. They trust the server library to check
-tokens and roles, and they stop short of what a SQL statement does.
+tokens and roles. Routes get their tables from the functions in src/access.stet, and what's proved is who
+may ask for a table. That those functions and the SQL then reach just the right rows is only tested.
 - Every route but `/healthz` needs a token, and only one that matches `ADMIN_TOKEN` signs in as head office.
 - Every route that writes is head office's alone, apart from a store's range, sales and list. The
   compiler refuses code that writes to items or menus without head office as its caller, or to a list
   from anywhere but its `PUT`.
-- A manager is let in to a store's routes only if it's the store that was looked up for them, and then
-  always. A request only asks for the range, sales and list of the store that it was let in to, except
-  that head office's request for a proposal may ask for another store's sales.
-- A manager whose `sales_from` names another store is refused.
+- The check that lets a manager in to a store accepts their own store, and no other. Finding which store
+  is theirs is only tested.
+- A request only asks for the range, sales and list of the store that it was let in to, except that head
+  office's request for a proposal may ask for another store's sales.
+- The check on `sales_from` refuses a manager who names another store.
 
 ## What's only tested
 - The SQL: finding a manager and their store, picking out one store's rows, saving menus, ranges,
@@ -153,10 +159,10 @@ tokens and roles, and they stop short of what a SQL statement does.
   at a time.
 - That a layout, a proposal or a `GET` of a list has the store's data as it was at one moment, and that
   borrowed sales are from that same moment.
-- So that a manager never sees or changes another store's data rests on tests too. The access test tries
-  each route, and watches every table. Another test has a manager get the same replies, refusals
-  included, whether or not another store has a range, sales, a list or a new manager, or exists at all.
-  Neither looks at timing.
+- That a manager never sees or changes another store's data, since that rests on the SQL too. The access
+  test tries each route, and watches every table. Another test has a manager get the same replies,
+  refusals included, whether or not another store has a range, sales, a list or a new manager, or exists
+  at all. Neither looks at timing.
 - That a token stops working when it's replaced, or its manager is removed, even for an upload that's
   under way.
 - Reading and writing JSON, reading `keep` and `sales_from`, refusing bad input, and the order of the
