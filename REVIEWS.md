@@ -33,3 +33,39 @@ a page. The menus have 2 tiles to a page.
    even for a best seller that takes 4 taps.
 6. **Should managers have a quota?** With 5,000 items for each week since 2000, one manager's 40 proposals
    at once held another store's layout up for 7.5 s. With a year of sales it was 0.6 s.
+
+## 2027-01-09, at a91058f: no bug found
+This looked where the review above didn't, again on the built program, on Postgres.
+- Upgrades. Data saved by the builds at ee3206d and 1064c60 gave the same replies as data saved by this
+  one. Each old build also ran beside this one, and after it. Five copies started at once on an empty
+  schema, and all served.
+- A database with other defaults for dates, time zone, client encoding, escapes and isolation, with 16
+  callers replacing one range. The replies were the same, and no uploads were mixed.
+- A chain of 1,100 stores with 200 items and a year of sales, which is 11 million rows. Each store uploaded
+  a week and asked for a proposal, 20 at a time. Every item's `sales` was right, and no store took over
+  0.4 s. Growing from 6 items to 5,000 on the old statistics slowed nothing.
+- The largest menus with the widest names, for replies of up to 13 MB. Alone, no request took over
+  0.2 s, and each menu that was read could be sent back.
+- 90 stalled uploads, and then 80 callers who never read their replies. Neither held anyone else up.
+  30 uploads that timed out on a lock got 503, and none of them was saved.
+- Bodies that might pass for an empty list, such as `{}` and `null`, and counts that might round or wrap.
+  All were refused. Odd paths and methods, and `?store=`, got a manager nothing of another store's.
+  3,000 wrong tokens locked nobody out, and the log had none of the real ones.
+
+### For the owner to decide
+None of these breaks SPEC.md, README.md or NOTES.md, but each could hurt a user.
+1. **Should restoring a backup end the managers' tokens?** Back up, remove Ann, and restore. Her token
+   works again, and can empty the store's range. README.md doesn't warn of that, and the toolchain's step
+   for marking a restored copy doesn't apply, since this database has no `st_origin`.
+2. **Should adopting a proposal keep the listed items that are out of season?** A store's list is Mango,
+   Limes, and Mango is out of its range for now. The proposal is Limes, which saves 0, and `keep` refuses
+   Mango. Saving that proposal drops Mango from the list, so its shortcut no longer comes back by itself.
+3. **Should a `PUT` be able to tell that someone else got there first?** The last one wins, and there's no
+   history. A `PUT` of a range replaces it even with `If-Match: "old"` or `If-None-Match: *`. So of two
+   managers who each read the range and add an item, one loses theirs, and shoppers can't find it.
+4. **Should unlisted items join head office's own "Other"?** With Fruit(…), Other(…), and two items in the
+   range that the menu lacks, the layout is [Fruit, Other] [Other]. The taps assume that a shopper knows
+   which "Other" to open. `not_in_menu` does list the two items.
+5. **Should one store's uploads be able to take every connection?** This adds to the question of a quota
+   above. With one store's row locked from psql, 30 of its uploads waited, and held another store's layout
+   up for 29 s. Without that lock, 156 of the largest weeks at once held it up for 0.8 s at most.
