@@ -30,6 +30,7 @@
 12. Only a `PUT` of a store's list changes it, and the list never blocks a change of range or menu.
 13. A proposal from borrowed sales is exactly the one that the store would get if those sales were its own.
 14. Borrowing changes nothing in either store.
+15. After a restore as README.md describes it, no manager's token from before works.
 
 ## Other rules
 - A shortcut is an extra tile for one item, on the first page of the home menu. The item keeps its other

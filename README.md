@@ -47,6 +47,35 @@ A store that has just opened has no sales, so head office can borrow a similar s
     curl -X PUT $url/stores/hull/range -H "$office" --json '{"items": [4011, 4048, 4562]}'
     curl "$url/stores/hull/proposal?from=2026-06-01&to=2026-08-31&sales_from=leeds" -H "$office"
 
+## Backing up and restoring
+You can back up while the service is running:
+
+    pg_dump -Fc -f taps.dump taps
+
+To restore, stop every copy of the service. Then, as the service's own database user, restore into a new
+database and mark it as restored:
+
+    createdb restored
+    pg_restore --exit-on-error -d restored taps.dump
+    psql -d restored -v ON_ERROR_STOP=1 <<'SQL'
+    do $$ begin
+      if to_regclass('st_origin') is not null then
+        update st_origin set is_copy = true;
+      else
+        delete from manager;
+      end if;
+    end $$
+    SQL
+
+Start the service with `DATABASE_URL` naming that database. A backup can't say who has left since, so
+that first start removes every manager, and nothing else. Head office then issues new tokens. An ordinary
+restart or upgrade removes nobody.
+
+**If you skip the mark, every token in the backup works again,** even a removed manager's. So mark the data
+after any other kind of restore too, such as from a snapshot, before the service starts. Builds from before
+this section was written ignore the mark, so don't start one on restored data. Their backups have nowhere
+to put it, which is why the step then removes the managers itself.
+
 ## Routes
 "Store" means head office or one of that store's managers. Each `PUT` replaces what was there.
 
@@ -165,6 +194,8 @@ may ask for a table. That those functions and the SQL then reach just the right 
   at all. Neither looks at timing.
 - That a token stops working when it's replaced, or its manager is removed, even for an upload that's
   under way.
+- That a restore ends every manager's token and changes nothing else. test/restore.py restores real
+  backups, and marks them with the SQL above.
 - Reading and writing JSON, reading `keep` and `sales_from`, refusing bad input, and the order of the
   items in a reply and of the shortcuts that follow the kept ones.
 - That a valid request gets an answer. Generated requests get no 500, and test/largest.py sends the

@@ -71,5 +71,7 @@ pub Migrations is db.Schema {
           unique (store_id, plu))
         """,
     ),
+    // A backup can't say who has left since. README.md has the step that marks a restored copy.
+    db.clear_in_copies("delete from manager"),
   ]
 }

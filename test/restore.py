@@ -1,8 +1,10 @@
 #!/usr/bin/env python3
-"""Backs up and restores the database with Postgres's own tools."""
-import subprocess
+"""Backs up and restores the database as README.md says."""
+import pathlib, re, subprocess
 from service import BANANAS, DATABASE, LIMES, MANGO, needs, psql, serving
 
+README = (pathlib.Path(__file__).resolve().parent.parent / "README.md").read_text()
+MARK = re.search(r"<<'SQL'\n(.*?)\n +SQL\n", README, re.DOTALL)[1]
 PATHS = ["/items", "/menus/standard", "/stores"] + [
     f"/stores/leeds/{part}" for part in ["range", "shortcuts", "sales/2026-06-01", "layout"]
 ]
@@ -14,10 +16,15 @@ def back_up():
 
 def restore():
     # A script may not create a database, so it empties its own.
-    for table in psql("select tablename from pg_tables where schemaname = current_schema()").stdout.split():
+    for table in psql("select tablename from pg_tables where schemaname = current_schema()").split():
         psql(f"drop table {table} cascade")
     subprocess.run(["pg_restore", "--exit-on-error", "-d", DATABASE, "taps.dump"], check=True)
-    psql("update st_origin set is_copy = true", check=False)
+    psql(MARK)
+
+
+def forget_marking():
+    """Leaves the database as a build from before the mark would have."""
+    psql("drop table st_origin; delete from st_step where name = 'stet/create_st_origin'")
 
 
 def everything_else(server):
@@ -54,3 +61,14 @@ with serving() as server:
 # Only the first start removes anyone.
 with serving() as server:
     assert statuses(server, new_bob, ann, bob) == [200, 401, 401]
+
+# An upgrade removes nobody, but restoring a backup from before it does.
+forget_marking()
+back_up()
+with serving() as server:
+    assert statuses(server, new_bob) == [200]
+
+restore()
+with serving() as server:
+    assert statuses(server, new_bob) == [401]
+    assert everything_else(server) == at_backup

@@ -16,9 +16,9 @@ def needs(*programs):
             raise SystemExit(0)
 
 
-def psql(statement, check=True):
+def psql(statement):
     command = ["psql", "-XAtq", "-d", DATABASE, "-c", statement]
-    return subprocess.run(command, check=check, stdout=subprocess.PIPE, text=True)
+    return subprocess.run(command, check=True, stdout=subprocess.PIPE, text=True).stdout
 
 
 class Server:
