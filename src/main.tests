@@ -1245,6 +1245,108 @@ test "nothing that a token sent is saved once head office has been told that it'
   })
 }
 
+// ## Edits that depend on what was read
+
+fn if_match(client: TestClient, tag: Str) -> TestClient { client.with_header("if-match", tag) }
+
+fn if_new(client: TestClient) -> TestClient { client.with_header("if-none-match", "*") }
+
+fn range_now() -> Text { office().get("/stores/leeds/range").json_at("items") }
+
+test "a range that's sent on a condition that doesn't hold is refused" {
+  with_server(() => {
+    ann = add_small_store([], [bananas])
+    for client in [if_match(ann, `"old"`), if_new(ann)] {
+      expect set_range(client, "leeds", [limes]).status() == 412
+      expect range_now() == "[4011]"
+    }
+
+    expect set_range(if_match(ann, "*"), "leeds", [limes]).status() == 204
+    expect set_range(ann, "leeds", [mango]).status() == 204 and range_now() == "[4051]"
+  })
+}
+
+test "of two managers who edit the same range, the second has to read it again" {
+  with_server(() => {
+    (ann, bob) = (add_small_store([], [bananas]), add_manager("leeds", "bob"))
+    tag = ann.get("/stores/leeds/range").header("etag")
+    expect bob.get("/stores/leeds/range").header("etag") == tag
+
+    expect set_range(if_match(ann, tag), "leeds", [bananas, limes]).status() == 204
+    expect set_range(if_match(bob, tag), "leeds", [bananas, mango]).status() == 412
+    expect range_now() == "[4011,4048]"
+
+    new_tag = bob.get("/stores/leeds/range").header("etag")
+    expect set_range(if_match(bob, new_tag), "leeds", [bananas, limes, mango]).status() == 204
+    expect range_now() == "[4011,4048,4051]"
+  })
+}
+
+test "a list's tag outlasts a change of range, and a restart" {
+  with_server(() => {
+    ann = add_grocer([mango])
+    tag = ann.get("/stores/leeds/shortcuts").header("etag")
+    expect set_range(ann, "leeds", [bananas]).status() == 204
+    kill()
+    start([])
+
+    // Its statuses have changed, so a GET mustn't say that it's not modified.
+    again = ann.with_header("if-none-match", tag).get("/stores/leeds/shortcuts")
+    expect again.status() == 200 and again.text_at("items.0.status") == "not_in_range"
+    expect set_list(if_match(ann, tag), "leeds", [mango, bananas]).status() == 200
+  })
+}
+
+test "a menu can be sent only to replace one, or only to add one" {
+  with_server(() => {
+    add_standard_menu()
+    expect if_match(office(), "*").put("/menus/new", standard_menu).status() == 412
+    expect office().get("/menus/new").status() == 404
+    expect if_new(office()).put("/menus/new", standard_menu).status() == 204
+    expect if_new(office()).put("/menus/new", standard_menu).status() == 412
+    expect if_match(office(), "*").put("/menus/new", menu_called("Winter")).status() == 204
+    expect office().get("/menus/new").text_at("name") == "Winter"
+  })
+}
+
+test "every other refusal comes before a 412" {
+  with_server(() => {
+    ann = if_match(add_small_store([], [bananas]), `"old"`)
+    (york, boss) = (if_match(add_store("york"), `"old"`), if_match(office(), `"old"`))
+    for path in ["/stores/leeds/range", "/stores/leeds/shortcuts"] {
+      expect is_refused(ann.put(path, `{"items":[7]}`), 422, "unknown_item")
+      expect is_refused(ann.put(path, `{"items":[4011,4011]}`), 400, "repeated_item")
+      expect york.put(path, `{"items":[]}`).status() == 404
+    }
+
+    for path in ["/menus/standard", "/menus/new"] {
+      expect ann.put(path, menu_of("")).status() == 403
+      expect is_refused(boss.put(path, menu_of(`{"type":"item","plu":7}`)), 422, "unknown_item")
+      expect is_refused(boss.put(path, nested(20)), 400, "menu_too_large")
+      expect boss.put(path, menu_of("").replace("Produce", `a\u0000`)).status() == 400
+      expect boss.put(path, menu_of(`{"type":"menu","name":"a\u0000","tiles":[]}`)).status() == 400
+    }
+  })
+}
+
+test "other routes ignore those conditions, and every route ignores a date" {
+  with_server(() => {
+    _ = add_small_store([], [bananas])
+    for client in [if_match(office(), `"old"`), if_new(office())] {
+      expect set_sales(client, "leeds", "2026-06-01", [(bananas, 1)]).status() == 204
+      expect client.put("/stores/leeds", `{"name":"Leeds","menu":"standard"}`).status() == 204
+      expect client.get("/stores/leeds/range").status() == 200
+    }
+
+    for at, date in ["Sat, 01 Jan 2000 00:00:00 GMT", "yesterday"] {
+      dated = office().with_header("if-unmodified-since", date)
+      expect set_range(dated, "leeds", [limes]).status() == 204
+      expect dated.put("/menus/new-{at}", menu_of("")).status() == 204
+      expect if_new(dated).put("/menus/newer-{at}", menu_of("")).status() == 204
+    }
+  })
+}
+
 // ## The whole server against the model
 
 const store_ids: List<Text> = ["leeds", "york"]
