@@ -1347,6 +1347,100 @@ test "other routes ignore those conditions, and every route ignores a date" {
   })
 }
 
+// Everything that has a tag. Only the new menu doesn't exist at first.
+table Tagged | path: Str                 | saved_status: Int {
+  range      | "/stores/leeds/range"     | 204
+  list       | "/stores/leeds/shortcuts" | 200
+  york_range | "/stores/york/range"      | 204
+  york_list  | "/stores/york/shortcuts"  | 200
+  menu       | "/menus/standard"         | 204
+  new_menu   | "/menus/new"              | 204
+}
+
+fn Tagged.is_menu(self) -> Bool { self is :menu | :new_menu }
+
+// It's none if the thing doesn't exist.
+fn Tagged.tag(self) -> Text? {
+  reply = office().get(@path)
+  if reply.status() == 404 { none } else { reply.header("etag") }
+}
+
+fn Tagged.send(self, client: TestClient, plus: [Plu]) -> Int {
+  design = menus.Design { name: "Produce", tiles_per_page: 2, tiles: plus.map(plu => item(plu)) }
+  client.put(@path, if @is_menu() { menus.to_json(design) } else { "\{\"items\":{plus}}" }).status()
+}
+
+fn Tagged.contents(self) -> List<Int>? {
+  reply = office().get(@path)
+  if reply.status() == 404 { return none }
+  if self is :range | :york_range { return json.decode<List<Int>>(reply.json_at("items")) }
+  ints_in(reply, if @is_menu() { "tiles" } else { "items" }, "plu")
+}
+
+fn add_empty_stores() {
+  _ = (add_small_store([], []), add_store("york"))
+  expect office().post("/items", `{"items":[{"plu":4082,"name":"Onions"}]}`).status() == 204
+}
+
+// There are few contents to choose from, so a thing is often changed and then changed back.
+test "a PUT is saved just when its conditions hold, and no other request changes a tag" (
+  seed: u64,
+) {
+  set_time_limit(2m)
+  with_server(() => {
+    var rng = random.new(seed)
+    add_empty_stores()
+    var tags = Tagged.all.map(thing => thing.tag())
+    var stale = Tagged.all.map(_ => List.filled(1, Text(`"old"`)))
+    for step in 0..20 {
+      at = rng.below(Tagged.all.size)
+      (thing, before) = (Tagged.all[at], Tagged.all[at].contents())
+      (current, old_tag) = (tags[at] else `"none"`, stale[at][rng.below(stale[at].size)])
+      (client, holds) = match rng.below(9) {
+        0 => (office(), true)
+        1 => (if_match(office(), "*"), before is not none)
+        2 => (if_new(office()), before is none)
+        3 => (if_new(if_match(office(), current)), false)
+        4 => (if_match(office(), "{old_tag}, {current}"), before is not none)
+        5 | 6 => (if_match(office(), current), before is not none)
+        else => (if_match(office(), old_tag), false)
+      }
+
+      plus: List<Plu> = List.filled_by(rng.below(3), nth => Plu(all_six[nth]))
+      expect thing.send(client, plus) == if holds { thing.saved_status } else { 412 }
+      if holds {
+        expect thing.contents() == plus.map(plu => Int(plu))
+        if thing.contents() != before and tags[at] is some(tag) { stale[at].push(tag) }
+        tags[at] = thing.tag()
+        expect tags[at] is some(tag) and not stale[at].has(tag)
+      } else {
+        expect thing.contents() == before
+      }
+
+      other = match rng.below(4) {
+        0 => office().post("/items", "\{\"items\":[\{\"plu\":4011,\"name\":\"No. {step}\"}]}")
+        1 => office().put("/stores/leeds", "\{\"name\":\"No. {step}\",\"menu\":\"standard\"}")
+        2 => office().post("/stores/leeds/managers", `{"name":"ann"}`)
+        else => set_sales(office(), "leeds", "2026-06-01", [(bananas, step)])
+      }
+
+      expect other.status() < 300 and Tagged.all.map(each => each.tag()) == tags
+    }
+  })
+}
+
+test "of the edits that are sent at once from the same reading, just one is saved" {
+  thing = each(Tagged.range, Tagged.list, Tagged.menu, Tagged.new_menu)
+  with_server(() => {
+    add_empty_stores()
+    client = if thing.tag() is some(tag) { if_match(office(), tag) } else { if_new(office()) }
+    statuses =
+      simulate(only: [], () => tasks.map_index(3, at => thing.send(client, [Plu(all_six[at])])))
+    winner = statuses.find(thing.saved_status) else panic("none was saved")
+    expect statuses.count(status => status == 412) == 2 and thing.contents() == [all_six[winner]]
+  })
+}
+
 // ## The whole server against the model
 
 const store_ids: List<Text> = ["leeds", "york"]

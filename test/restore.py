@@ -47,6 +47,7 @@ with serving() as server:
     back_up()
     server.must("DELETE", "/stores/leeds/managers/ann")
     server.must("PUT", "/stores/leeds/range", {"items": [BANANAS]}, bob)
+    lost_tag = server.call("GET", "/stores/leeds/range").headers["etag"]
 
 restore()
 with serving() as server:
@@ -72,3 +73,7 @@ restore()
 with serving() as server:
     assert statuses(server, new_bob) == [401]
     assert everything_else(server) == at_backup
+
+    # A tag from the edits that the restore lost isn't given out again for a different range.
+    server.must("PUT", "/stores/leeds/range", {"items": [LIMES]})
+    assert server.call("PUT", "/stores/leeds/range", {"items": []}, headers={"if-match": lost_tag}).status == 412
