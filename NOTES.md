@@ -31,6 +31,8 @@
 13. A proposal from borrowed sales is exactly the one that the store would get if those sales were its own.
 14. Borrowing changes nothing in either store.
 15. After a restore as README.md describes it, no manager's token from before works.
+16. An edit sent with `If-Match` never overwrites a change that its sender hasn't seen, even if both arrive
+    at once, at different copies of the service.
 
 ## Other rules
 - A shortcut is an extra tile for one item, on the first page of the home menu. The item keeps its other
@@ -85,6 +87,9 @@
 - A week's sales may name an item that isn't in the range. An item may sell up to 1,000,000 times a week.
 - A proposal's `weeks` counts a week that lists any item, even with a count of 0, but not an empty one.
 - Sales are refused for a week before the year 2000, or one that hasn't yet begun anywhere.
+- Every `PUT` that's saved gives its range, list or menu a new tag, even if it sent the same contents.
+- `If-Match` may list several tags, and a weak one never matches. A `PUT` whose `If-None-Match` lists the
+  current tag gets 412.
 - Managers have no quota.
 - Head office has one token. A manager who asks for another store's path gets 404.
 - A request to a store's routes that's under way when its token ends is refused, unless it was already

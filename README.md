@@ -95,6 +95,13 @@ to put it, which is why the step then removes the managers itself.
 | `GET /stores/:store/proposal?from=&to=` | Store | The best `shortcuts` for the weeks whose Mondays are in those dates, both included. `max_shortcuts` limits them, and otherwise the first page does. `keep=4051,4048` names items that must be among them. `sales_from=york` uses that store's sales. Any other name gets 400 |
 | `GET /healthz` | Anyone | Whether it's up |
 
+A `GET` of a range, a list of shortcuts or a menu has an `ETag`, which only a `PUT` of that same thing
+changes. Send it back as `If-Match`, and your `PUT` is only saved if nobody else's has been since.
+`If-Match: *` asks that the thing exists, and `If-None-Match: *` that it doesn't. A store's range and list
+always exist. If the condition doesn't hold, and nothing else is wrong, the answer is 412 with the code
+`precondition_failed`, and nothing is saved. **Without those headers, the last `PUT` wins.** Other requests
+ignore them, so a `GET` never gets 304: a list's statuses can change while its tag stays the same.
+
 A listed item's status is the first of these that fits, by the store's menu and range at that moment:
 `not_in_range`, `already_pinned` if it has a pinned tile on the home menu's first page, `no_room` if the
 shown items ahead of it fill that page's unpinned slots, or `shown`.
@@ -194,6 +201,8 @@ may ask for a table. That those functions and the SQL then reach just the right 
   at all. Neither looks at timing.
 - That a token stops working when it's replaced, or its manager is removed, even for an upload that's
   under way.
+- That a `PUT` is saved just when its `If-Match` and `If-None-Match` hold, and that only a `PUT` changes a
+  tag. Edits are sent in random orders, and race each other at two copies of the service.
 - That a restore ends every manager's token and changes nothing else. test/restore.py restores real
   backups, and marks them with the SQL above.
 - Reading and writing JSON, reading `keep` and `sales_from`, refusing bad input, and the order of the

@@ -115,6 +115,7 @@ pub data MenuRow is Row {
   name: Name,
   tiles_per_page: PageSize,
   tiles: Text,  // JSON
+  revision: Int,
 }
 
 Menus is tables.Unowned {
@@ -238,4 +239,16 @@ pub fn shortcuts(at: AtStore) -> sql.Rows<Shortcuts> {
 pub fn shortcuts_to_edit(edit tx: Tx, at: AtStore) -> sql.Writable<Shortcuts, sql.Everyone> {
   wait_for_turn(edit tx, at)
   Shortcuts.rows().restrict_to("store_id = {at.store_id}")
+}
+
+pub type Revisions {}
+Revisions is tables.Shared { name = "revision" }
+
+pub fn revisions(at: AtStore) -> sql.Rows<Revisions> {
+  Revisions.rows().where("store_id = {at.store_id}").read_only()
+}
+
+pub fn revisions_to_edit(edit tx: Tx, at: AtStore) -> sql.Writable<Revisions, sql.Everyone> {
+  wait_for_turn(edit tx, at)
+  Revisions.rows().restrict_to("store_id = {at.store_id}")
 }

@@ -71,6 +71,17 @@ pub Migrations is db.Schema {
           unique (store_id, plu))
         """,
     ),
+    db.step(
+      "create_revision",
+      """
+        create table revision (
+          store_id text not null references store,
+          part text not null check (part in ('range', 'list')),
+          number bigint not null,
+          primary key (store_id, part))
+        """,
+    ),
+    db.step("add_menu_revision", "alter table menu add column revision bigint not null default 0"),
     // A backup can't say who has left since. README.md has the step that marks a restored copy.
     db.clear_in_copies("delete from manager"),
   ]

@@ -34,6 +34,7 @@ claim never uses Db.write except [
 
 claim never uses access.menus_to_edit except [menus.save_menu]
 claim never uses access.shortcuts_to_edit except [shortcut_lists.save_list]
+claim never uses access.revisions_to_edit except [ranges.save_range, shortcut_lists.save_list]
 
 // A request only reaches the range, sales and shortcuts of the store that it was admitted to, apart
 // from the sales that are borrowed for a proposal.
@@ -43,6 +44,8 @@ claim before access.sales(at) inside http.run_route { was_admitted(at) }
 claim before access.sales_to_edit(_, at) inside http.run_route { was_admitted(at) }
 claim before access.shortcuts(at) inside http.run_route { was_admitted(at) }
 claim before access.shortcuts_to_edit(_, at) inside http.run_route { was_admitted(at) }
+claim before access.revisions(at) inside http.run_route { was_admitted(at) }
+claim before access.revisions_to_edit(_, at) inside http.run_route { was_admitted(at) }
 
 // Only head office can borrow.
 claim never uses access.sales_of except [access.sales, proposals.show_proposal]

@@ -1282,6 +1282,20 @@ test "of two managers who edit the same range, the second has to read it again" 
   })
 }
 
+test "an If-Match that's blank, weak or misquoted is refused, and one may take two lines" {
+  with_server(() => {
+    ann = add_small_store([], [bananas])
+    tag = ann.get("/stores/leeds/range").header("etag")
+    for sent in [" ", ",", `""`, "W/{tag}", tag.trim_chars(`"`), `"*"`] {
+      expect set_range(if_match(ann, sent), "leeds", [limes]).status() == 412
+    }
+
+    var twice = if_match(ann, `"old"`)
+    twice.headers.push(("if-match", tag))
+    expect set_range(twice, "leeds", [limes]).status() == 204
+  })
+}
+
 test "a list's tag outlasts a change of range, and a restart" {
   with_server(() => {
     ann = add_grocer([mango])
@@ -1639,6 +1653,7 @@ fn set_up_store(name: Str) -> Customer {
       ([manager], "select * from range_item where store_id <> {id}"),
       ([manager], "select * from sale where store_id <> {id}"),
       ([manager], "select * from shortcut where store_id <> {id}"),
+      ([manager], "select * from revision where store_id <> {id}"),
     ],
     leavers: [(spare, office().new_request("DELETE", "/stores/{id}/managers/{id}-spare", ""))],
   }

@@ -11,6 +11,7 @@ import ./items
 import ./layout
 import ./names { Name, Slug }
 import ./tiles { Menu, PageSize, Tile }
+import ./versions { Versioned }
 
 pub fn add_routes(edit router: http.Router<Text>) {
   router.read("GET /menus", list_menus)
@@ -31,11 +32,16 @@ pub fn to_json<T: Json>(value: T) -> Text {
   json.encode_deep(value) catch _ { panic("a menu has too few levels to be too deep for JSON") }
 }
 
-pub fn find(edit tx: Tx, id: Str) -> Design? {
-  row = try tx.find<MenuRow>(access.menus(), id)
+fn design_in(row: MenuRow) -> Design {
   saved = json.decode<SavedTiles>(row.tiles) catch _ { fail error.other("a saved menu is damaged") }
   Design { name: row.name, tiles_per_page: row.tiles_per_page, tiles: saved.value }
 }
+
+fn version_of(row: MenuRow) -> http.Version {
+  versions.of(row.revision, [row.name, "{row.tiles_per_page}", row.tiles])
+}
+
+pub fn find(edit tx: Tx, id: Str) -> Design? { design_in(try tx.find<MenuRow>(access.menus(), id)) }
 
 data Summary is Json, Row { id: Slug, name: Name, tiles_per_page: PageSize }
 
@@ -43,8 +49,9 @@ fn list_menus(_: SignedIn<Text>, paging: owned.Wanted<1000>) -> Page<Summary> {
   db.page<Summary>(access.menus(), "id", paging.page())
 }
 
-fn show_menu(_: SignedIn<Text>, edit tx: Tx, id: Slug) -> http.Response {
-  http.json(200, to_json(error.found(find(edit tx, id))))
+fn show_menu(_: SignedIn<Text>, edit tx: Tx, id: Slug) -> Versioned<http.Response> {
+  row = error.found(tx.find<MenuRow>(access.menus(), id))
+  Versioned { reply: http.json(200, to_json(design_in(row))), version: version_of(row) }
 }
 
 const max_tiles = 10_000
@@ -60,7 +67,7 @@ fn count_levels(tiles: [Tile]) -> Int {
       else 0)
 }
 
-fn save_menu(office: HeadOffice, edit tx: Tx, id: Slug, design: Design) {
+fn save_menu(office: HeadOffice, edit tx: Tx, request: http.Request, id: Slug, design: Design) {
   if count_tiles(design.tiles) > max_tiles or count_levels(design.tiles) > max_levels {
     fail error.bad_request(
       "a menu may have {max_tiles} tiles, on {max_levels} levels",
@@ -69,11 +76,23 @@ fn save_menu(office: HeadOffice, edit tx: Tx, id: Slug, design: Design) {
   }
 
   items.check_in_catalog(edit tx, layout.items_in(design.home()).keys())
-  saved = to_json(SavedTiles(design.tiles))
-  tx.execute("""
-    insert into {access.menus_to_edit(office)} (id, name, tiles_per_page, tiles)
+  (rows, saved) = (access.menus_to_edit(office), to_json(SavedTiles(design.tiles)))
+
+  // A new menu has no row to lock, so add it first. Another PUT of it then waits for this one, and
+  // a refusal undoes it.
+  added = tx.execute_and_count("""
+    insert into {rows} (id, name, tiles_per_page, tiles)
     values ({id}, {design.name}, {design.tiles_per_page}, {saved}::jsonb)
-    on conflict (id) do update
-    set name = excluded.name, tiles_per_page = excluded.tiles_per_page, tiles = excluded.tiles
+    on conflict (id) do nothing
+    """)
+  if added == 1 { return versions.check(request, () => none) }
+
+  current = tx.find_for_update<MenuRow>(rows, id) else panic("a menu is never deleted")
+  versions.check(request, () => version_of(current))
+  tx.execute("""
+    update {rows}
+    set name = {design.name}, tiles_per_page = {design.tiles_per_page}, tiles = {saved}::jsonb,
+      revision = revision + 1
+    where id = {id}
     """)
 }

@@ -7,6 +7,7 @@ import server/verbs { Verbs }
 import ./access { AtStore, Item }
 import ./items { max_items }
 import ./names { Plu }
+import ./versions { Versioned }
 
 pub fn add_routes(edit router: http.Router<Text>) {
   router.query("GET /stores/:store/range", show_range)
@@ -23,17 +24,20 @@ pub fn items_of(edit tx: Tx, at: AtStore) -> List<Item> {
 type PluList = List<Plu> where it.size <= max_items
 data Range is Json { items: PluList }
 
-fn show_range(at: AtStore, edit tx: Tx) -> Range {
-  Range { items: items_of(edit tx, at).map(item => item.plu) }
+fn show_range(at: AtStore, edit tx: Tx) -> Versioned<Range> {
+  range = Range { items: items_of(edit tx, at).map(item => item.plu) }
+  Versioned { version: versions.of(versions.revision(edit tx, at, :range), range), reply: range }
 }
 
 data RangeRow is Row { store_id: Text, plu: Plu }
 
-fn save_range(at: AtStore, edit tx: Tx, range: Range) {
+fn save_range(at: AtStore, edit tx: Tx, request: http.Request, range: Range) {
   items.check_no_repeats(range.items)
   items.check_in_catalog(edit tx, range.items)
 
   rows = access.range_to_edit(edit tx, at)
+  versions.check(request, () => show_range(at, edit tx).version)
+  versions.add_revision(edit tx, at, :range)
   tx.execute("delete from {rows}")
   _ = tx.insert_all(rows, range.items.map(plu => RangeRow { store_id: at.store_id, plu }))
 }

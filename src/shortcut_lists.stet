@@ -10,6 +10,7 @@ import ./items
 import ./names { Name, Plu }
 import ./statuses { Status, shown_of, status_for }
 import ./store_layouts { Setup, read_setup }
+import ./versions { Versioned }
 
 pub fn add_routes(edit router: http.Router<Text>) {
   router.query("GET /stores/:store/shortcuts", show_list)
@@ -39,12 +40,18 @@ fn describe(setup: Setup) -> ShortcutList {
   }
 }
 
-fn show_list(at: AtStore, edit tx: Tx) -> ShortcutList {
+// It leaves out the names and statuses, which other requests change.
+fn version_of(edit tx: Tx, at: AtStore) -> http.Version {
+  plus = tx.all<Plu>("select plu from {access.shortcuts(at)} order by position")
+  versions.of(versions.revision(edit tx, at, :list), plus)
+}
+
+fn show_list(at: AtStore, edit tx: Tx) -> Versioned<ShortcutList> {
   claim if succeeds {
-    any read_setup(_, _) returned setup { identical(result, describe(setup)) }
+    any read_setup(_, _) returned setup { identical(result.reply, describe(setup)) }
   }
 
-  describe(read_setup(edit tx, at))
+  Versioned { reply: describe(read_setup(edit tx, at)), version: version_of(edit tx, at) }
 }
 
 const max_listed = 100
@@ -53,7 +60,7 @@ type PluList = List<Plu> where it.size <= max_listed
 data NewList is Json { items: PluList }
 data ShortcutRow is Row { store_id: Text, position: Int, plu: Plu }
 
-fn save_list(at: AtStore, edit tx: Tx, list: NewList) -> ShortcutList {
+fn save_list(at: AtStore, edit tx: Tx, request: http.Request, list: NewList) -> ShortcutList {
   claim if succeeds {
     any read_setup(_, _) returned setup { identical(result, describe(setup)) }
   }
@@ -62,6 +69,8 @@ fn save_list(at: AtStore, edit tx: Tx, list: NewList) -> ShortcutList {
   items.check_in_catalog(edit tx, list.items)
 
   rows = access.shortcuts_to_edit(edit tx, at)
+  versions.check(request, () => version_of(edit tx, at))
+  versions.add_revision(edit tx, at, :list)
   tx.execute("delete from {rows}")
   _ = tx.insert_all(rows, List.filled_by(list.items.size, position => ShortcutRow {
     store_id: at.store_id,
