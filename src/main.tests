@@ -1455,6 +1455,53 @@ test "of the edits that are sent at once from the same reading, just one is save
   })
 }
 
+// ## Uploads that wait for their store
+
+// Locks every store but York for 8 seconds, as someone might from psql, and runs `f` meanwhile.
+fn while_locked<R: Copy + Owned>(f: concurrent fn() -> R) -> R {
+  var connection = test_db.of_scene()
+  connection.idle_transaction_timeout = none
+  (_, found) = tasks.all(
+    () => with db.Pool = db.new_pool(), db.Db = connection {
+      db.transaction_no_retry(tx => {
+        _ = tx.all<Text>("select id from store where id <> 'york' for update")
+        wait(8s)
+      })
+    },
+    () => {
+      wait(1s)
+      f()
+    },
+  )
+
+  found
+}
+
+fn expect_york_is_served() {
+  wait(2s)
+  in_a_hurry = office().with_timeout(1s)
+  expect in_a_hurry.get("/stores/york/layout").end is :status(200)
+  expect set_range(in_a_hurry, "york", [limes]).end is :status(204)
+}
+
+test "30 uploads that wait for a locked store don't hold another up, and are then all saved" {
+  with_server(() => {
+    senders = [add_small_store([], []), add_manager("leeds", "bob"), office()]
+    _ = add_store("york")
+    (statuses, _) = while_locked(
+      () => tasks.all(
+        () => tasks.map_index(30, at => set_range(senders[at % 3], "leeds", [mango]).status()),
+        () => {
+          expect_york_is_served()
+          expect range_now() == "[]"
+        },
+      )
+    )
+
+    expect statuses == List.filled(30, 204) and range_now() == "[4051]"
+  })
+}
+
 // ## The whole server against the model
 
 const store_ids: List<Text> = ["leeds", "york"]
