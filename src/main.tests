@@ -1502,6 +1502,56 @@ test "30 uploads that wait for a locked store don't hold another up, and are the
   })
 }
 
+// Every write that takes a store's lock.
+table StoreWrite | path: Str           | body: Str                          | saved_status: Int {
+  range          | "/range"            | `{"items":[4011]}`                 | 204
+  list           | "/shortcuts"        | `{"items":[4011]}`                 | 200
+  sales          | "/sales/2026-06-01" | `{"sales":[]}`                     | 204
+  details        | ""                  | `{"name":"New","menu":"standard"}` | 204
+}
+
+// Either way, more are waiting than the server has connections to the database.
+test "no writes that wait for their stores hold another up, however they're spread" {
+  set_time_limit(2m)
+  (write, store_count) = (each(StoreWrite.all), each(1, 20))
+  with_server(() => {
+    _ = (add_small_store([], []), add_store("york"))
+    for at in 0..store_count { _ = add_store("store-{at}") }
+    (statuses, _) = while_locked(
+      () => tasks.all(
+        () => tasks.map_index(
+          20,
+          at => office().put("/stores/store-{at % store_count}{write.path}", write.body).status(),
+        ),
+        expect_york_is_served,
+      )
+    )
+
+    expect statuses == List.filled(20, write.saved_status)
+  })
+}
+
+test "a token can be ended at once while its uploads wait, and they're then refused" {
+  (kind, ending) = (each(Upload.all), each(Ending.all))
+  with_server(() => {
+    add_standard_menu()
+    (leeds, before) = (add_busy_store("leeds"), uploaded_rows())
+    (statuses, _) = while_locked(
+      () => tasks.all(
+        () => tasks.map_index(20, _ => upload(leeds, kind, 4131).status()),
+        () => {
+          wait(2s)
+          began = Clock.monotonic()
+          end_token(ending)
+          expect Clock.monotonic() - began < 1s
+        },
+      )
+    )
+
+    expect statuses == List.filled(20, 404) and uploaded_rows() == before
+  })
+}
+
 // ## The whole server against the model
 
 const store_ids: List<Text> = ["leeds", "york"]
