@@ -33,6 +33,7 @@
 15. After a restore as README.md describes it, no manager's token from before works.
 16. An edit sent with `If-Match` never overwrites a change that its sender hasn't seen, even if both arrive
     at once, at different copies of the service.
+17. Uploads that are waiting for their own store never keep another store waiting.
 
 ## Other rules
 - A shortcut is an extra tile for one item, on the first page of the home menu. The item keeps its other
@@ -91,6 +92,9 @@
 - `If-Match` may list several tags, and a weak one never matches. A `PUT` whose `If-None-Match` lists the
   current tag gets 412.
 - Managers have no quota.
+- Head office's `PUT` of a store waits its turn with that store's uploads. Ending a token doesn't.
+- Uploads that are waiting aren't always saved in the order that they came. One that names an item outside
+  the catalog only gets its 422 when its turn comes.
 - Head office has one token. A manager who asks for another store's path gets 404.
 - A request to a store's routes that's under way when its token ends is refused, unless it was already
   being served. One for the catalog or the menus, which every store shares, may still be answered.

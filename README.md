@@ -126,6 +126,10 @@ Lists come as `{"items": […], "next": …}`. Pass `next` as `?after=` for more
 items, and a menu 10,000 tiles on 20 levels, with up to 100 to a page. At those sizes, a proposal from a
 year of sales, borrowed or not, takes 0.3 to 0.6 seconds.
 
+One store's uploads take turns, and hold no database connection while they wait, so other stores are served
+meanwhile. One that has waited five minutes gets 503, and isn't saved. Each keeps its body in memory as it
+waits. Managers have no quota, so **many large proposals at once can slow other stores.**
+
 ## What's proved
 **Layouts and proposals.** These hold for any menu, range, list and sales totals, whenever an answer is
 given. Reading the request, fetching the store's data and writing the reply's JSON are only tested.
@@ -203,6 +207,8 @@ may ask for a table. That those functions and the SQL then reach just the right 
   under way.
 - That a `PUT` is saved just when its `If-Match` and `If-None-Match` hold, and that only a `PUT` changes a
   tag. Edits are sent in random orders, and race each other at two copies of the service.
+- That waiting uploads hold no other store up, and are then saved. The tests lock up to 21 stores, and send
+  700 uploads at once, or 156 of the largest weeks. Another store has to be answered within a second.
 - That a restore ends every manager's token and changes nothing else. test/restore.py restores real
   backups, and marks them with the SQL above.
 - Reading and writing JSON, reading `keep` and `sales_from`, refusing bad input, and the order of the

@@ -171,14 +171,29 @@ pub fn managers(_office: HeadOffice) -> sql.Writable<Managers, sql.Everyone> { M
 
 // ## What a store supplies
 
-fn wait_for_turn(edit tx: Tx, at: AtStore) {
-  // Without this, two requests that each replace a list could leave a mix of both.
-  _ = error.found(tx.find_for_update<Store>(Store.rows(), at.store_id))
+// Locks the store's row if there is one. Returns false, without waiting, if it's already locked.
+pub fn try_lock(edit tx: Tx, store_id: Slug) -> Bool {
+  locked = tx.one<Text>(
+    "select id from {Store.rows()} where id = {store_id} for no key update skip locked"
+  )
+  locked is not none or tx.find<Store>(Store.rows(), store_id) is none
+}
 
-  // The token may have ended during that wait. If it hasn't, it now can't until this is saved.
+// Shows that a transaction has locked the store. Without that, two requests that each replace a
+// list could leave a mix of both, or could both match its tag.
+pub check Turn { pub readonly store_id: Slug }
+
+pub fn try_turn(edit tx: Tx, at: AtStore) -> Turn? {
+  claim if succeeds and result is some(turn) { turn.store_id == at.store_id }
+
+  if not try_lock(edit tx, at.store_id) { return none }
+
+  // The token may have ended during the wait. If it hasn't, it now can't until this is saved.
   if at.manager_id is some(id) {
     _ = error.found(tx.find_for_update<TokenOwner>(Managers.rows(), id))
   }
+
+  Turn { store_id: at.store_id }
 }
 
 pub type Ranges {}
@@ -188,9 +203,8 @@ pub fn range(at: AtStore) -> sql.Rows<Ranges> {
   Ranges.rows().where("store_id = {at.store_id}").read_only()
 }
 
-pub fn range_to_edit(edit tx: Tx, at: AtStore) -> sql.Writable<Ranges, sql.Everyone> {
-  wait_for_turn(edit tx, at)
-  Ranges.rows().restrict_to("store_id = {at.store_id}")
+pub fn range_to_edit(turn: Turn) -> sql.Writable<Ranges, sql.Everyone> {
+  Ranges.rows().restrict_to("store_id = {turn.store_id}")
 }
 
 pub type Sales {}
@@ -224,9 +238,8 @@ pub fn sales_from(edit tx: Tx, at: AtStore, source: Slug) -> sql.Rows<Sales> {
   sales_of(source)
 }
 
-pub fn sales_to_edit(edit tx: Tx, at: AtStore) -> sql.Writable<Sales, sql.Everyone> {
-  wait_for_turn(edit tx, at)
-  Sales.rows().restrict_to("store_id = {at.store_id}")
+pub fn sales_to_edit(turn: Turn) -> sql.Writable<Sales, sql.Everyone> {
+  Sales.rows().restrict_to("store_id = {turn.store_id}")
 }
 
 pub type Shortcuts {}
@@ -236,9 +249,8 @@ pub fn shortcuts(at: AtStore) -> sql.Rows<Shortcuts> {
   Shortcuts.rows().where("store_id = {at.store_id}").read_only()
 }
 
-pub fn shortcuts_to_edit(edit tx: Tx, at: AtStore) -> sql.Writable<Shortcuts, sql.Everyone> {
-  wait_for_turn(edit tx, at)
-  Shortcuts.rows().restrict_to("store_id = {at.store_id}")
+pub fn shortcuts_to_edit(turn: Turn) -> sql.Writable<Shortcuts, sql.Everyone> {
+  Shortcuts.rows().restrict_to("store_id = {turn.store_id}")
 }
 
 pub type Revisions {}
@@ -248,7 +260,6 @@ pub fn revisions(at: AtStore) -> sql.Rows<Revisions> {
   Revisions.rows().where("store_id = {at.store_id}").read_only()
 }
 
-pub fn revisions_to_edit(edit tx: Tx, at: AtStore) -> sql.Writable<Revisions, sql.Everyone> {
-  wait_for_turn(edit tx, at)
-  Revisions.rows().restrict_to("store_id = {at.store_id}")
+pub fn revisions_to_edit(turn: Turn) -> sql.Writable<Revisions, sql.Everyone> {
+  Revisions.rows().restrict_to("store_id = {turn.store_id}")
 }

@@ -8,10 +8,12 @@ import system
 import server/config
 import server/db { Db }
 import server/http
+import server/slots { SlotTable, Slots }
 import ./access { AtStore, Role }
 import ./database
 import ./items
 import ./menus
+import ./names { Slug }
 import ./proposals
 import ./ranges
 import ./shortcut_lists
@@ -38,14 +40,14 @@ claim never uses access.revisions_to_edit except [ranges.save_range, shortcut_li
 
 // A request only reaches the range, sales and shortcuts of the store that it was admitted to, apart
 // from the sales that are borrowed for a proposal.
-claim before access.range(at) inside http.run_route { was_admitted(at) }
-claim before access.range_to_edit(_, at) inside http.run_route { was_admitted(at) }
-claim before access.sales(at) inside http.run_route { was_admitted(at) }
-claim before access.sales_to_edit(_, at) inside http.run_route { was_admitted(at) }
-claim before access.shortcuts(at) inside http.run_route { was_admitted(at) }
-claim before access.shortcuts_to_edit(_, at) inside http.run_route { was_admitted(at) }
-claim before access.revisions(at) inside http.run_route { was_admitted(at) }
-claim before access.revisions_to_edit(_, at) inside http.run_route { was_admitted(at) }
+claim before access.range(at) inside http.run_route { was_admitted(at.store_id) }
+claim before access.range_to_edit(turn) inside http.run_route { was_admitted(turn.store_id) }
+claim before access.sales(at) inside http.run_route { was_admitted(at.store_id) }
+claim before access.sales_to_edit(turn) inside http.run_route { was_admitted(turn.store_id) }
+claim before access.shortcuts(at) inside http.run_route { was_admitted(at.store_id) }
+claim before access.shortcuts_to_edit(turn) inside http.run_route { was_admitted(turn.store_id) }
+claim before access.revisions(at) inside http.run_route { was_admitted(at.store_id) }
+claim before access.revisions_to_edit(turn) inside http.run_route { was_admitted(turn.store_id) }
 
 // Only head office can borrow.
 claim never uses access.sales_of except [access.sales, proposals.show_proposal]
@@ -56,8 +58,8 @@ claim before access.sales_of(store_id) inside http.run_route {
   }
 }
 
-spec fn was_admitted(at: AtStore) -> Bool {
-  any AtStore.admit(_, _, _) returned admitted { admitted.store_id == at.store_id }
+spec fn was_admitted(store_id: Slug) -> Bool {
+  any AtStore.admit(_, _, _) returned admitted { admitted.store_id == store_id }
 }
 
 // A route that's for staff is for head office.
@@ -110,23 +112,25 @@ fn main() {
   http_config.validate(host)
 
   // Stores upload at much the same time, and mustn't make each other start again. One store's
-  // writes take turns by a lock (access.stet). Items, menus and stores are never deleted, so a
+  // writes take turns by a lock (turns.stet). Items, menus and stores are never deleted, so a
   // check that one exists stays true.
   var opened = db.open_from_settings(db.all_read_committed())
   opened.migrate<database.Migrations>()
 
-  // Up to four cores serve requests. They share what's created above, and the database's
-  // connections.
-  cores.each(config.core_count(port), _ => {
-    with Db = opened {
-      http.serve(
-        host,
-        port,
-        http_config,
-        request => access.sign_in(request, admin_token),
-        http.json_errors,
-        add_routes,
-      )
-    }
-  })
+  // Up to four cores serve requests. They share what's created above, the database's connections,
+  // and each store's line of waiting writes.
+  with Slots = SlotTable.new() {
+    cores.each(config.core_count(port), _ => {
+      with Db = opened {
+        http.serve(
+          host,
+          port,
+          http_config,
+          request => access.sign_in(request, admin_token),
+          http.json_errors,
+          add_routes,
+        )
+      }
+    })
+  }
 }

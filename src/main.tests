@@ -1457,15 +1457,15 @@ test "of the edits that are sent at once from the same reading, just one is save
 
 // ## Uploads that wait for their store
 
-// Locks every store but York for 8 seconds, as someone might from psql, and runs `f` meanwhile.
-fn while_locked<R: Copy + Owned>(f: concurrent fn() -> R) -> R {
+// Locks every store but York, as someone might from psql, and runs `f` meanwhile.
+fn while_locked<R: Copy + Owned>(span: Duration = 8s, f: concurrent fn() -> R) -> R {
   var connection = test_db.of_scene()
   connection.idle_transaction_timeout = none
   (_, found) = tasks.all(
     () => with db.Pool = db.new_pool(), db.Db = connection {
       db.transaction_no_retry(tx => {
         _ = tx.all<Text>("select id from store where id <> 'york' for update")
-        wait(8s)
+        wait(span)
       })
     },
     () => {
@@ -1528,6 +1528,26 @@ test "no writes that wait for their stores hold another up, however they're spre
     )
 
     expect statuses == List.filled(20, write.saved_status)
+  })
+}
+
+test "an upload waits up to five minutes for its store, and then isn't saved" {
+  set_time_limit(2m)
+  with_server(() => {
+    ann = add_small_store([], []).with_timeout(10m)
+    (first, second) = while_locked(
+      310s,
+      () => tasks.all(
+        () => set_range(ann, "leeds", [limes]),
+        () => {
+          wait(20s)
+          set_list(ann, "leeds", [mango])
+        },
+      ),
+    )
+
+    expect first.status() == 503 and range_now() == "[]"
+    expect second.status() == 200 and list_of("leeds") == [mango]
   })
 }
 

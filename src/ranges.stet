@@ -7,11 +7,12 @@ import server/verbs { Verbs }
 import ./access { AtStore, Item }
 import ./items { max_items }
 import ./names { Plu }
+import ./turns
 import ./versions { Versioned }
 
 pub fn add_routes(edit router: http.Router<Text>) {
   router.query("GET /stores/:store/range", show_range)
-  router.change("PUT /stores/:store/range", save_range)
+  router.with(turns.route_options, group => group.write("PUT /stores/:store/range", save_range))
 }
 
 // In order of PLU.
@@ -31,13 +32,15 @@ fn show_range(at: AtStore, edit tx: Tx) -> Versioned<Range> {
 
 data RangeRow is Row { store_id: Text, plu: Plu }
 
-fn save_range(at: AtStore, edit tx: Tx, request: http.Request, range: Range) {
+fn save_range(at: AtStore, request: http.Request, range: Range) {
   items.check_no_repeats(range.items)
-  items.check_in_catalog(edit tx, range.items)
+  turns.upload(at, (tx, turn) => {
+    items.check_in_catalog(edit tx, range.items)
 
-  rows = access.range_to_edit(edit tx, at)
-  versions.check(request, () => show_range(at, edit tx).version)
-  versions.add_revision(edit tx, at, :range)
-  tx.execute("delete from {rows}")
-  _ = tx.insert_all(rows, range.items.map(plu => RangeRow { store_id: at.store_id, plu }))
+    rows = access.range_to_edit(turn)
+    versions.check(request, () => show_range(at, edit tx).version)
+    versions.add_revision(edit tx, turn, :range)
+    tx.execute("delete from {rows}")
+    _ = tx.insert_all(rows, range.items.map(plu => RangeRow { store_id: at.store_id, plu }))
+  })
 }

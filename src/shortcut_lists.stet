@@ -10,11 +10,12 @@ import ./items
 import ./names { Name, Plu }
 import ./statuses { Status, shown_of, status_for }
 import ./store_layouts { Setup, read_setup }
+import ./turns
 import ./versions { Versioned }
 
 pub fn add_routes(edit router: http.Router<Text>) {
   router.query("GET /stores/:store/shortcuts", show_list)
-  router.change("PUT /stores/:store/shortcuts", save_list)
+  router.with(turns.route_options, group => group.write("PUT /stores/:store/shortcuts", save_list))
 }
 
 data Entry { plu: Plu, name: Name, status: Status }
@@ -60,24 +61,26 @@ type PluList = List<Plu> where it.size <= max_listed
 data NewList is Json { items: PluList }
 data ShortcutRow is Row { store_id: Text, position: Int, plu: Plu }
 
-fn save_list(at: AtStore, edit tx: Tx, request: http.Request, list: NewList) -> ShortcutList {
+fn save_list(at: AtStore, request: http.Request, list: NewList) -> ShortcutList {
   claim if succeeds {
     any read_setup(_, _) returned setup { identical(result, describe(setup)) }
   }
 
   items.check_no_repeats(list.items)
-  items.check_in_catalog(edit tx, list.items)
+  turns.upload(at, (tx, turn) => {
+    items.check_in_catalog(edit tx, list.items)
 
-  rows = access.shortcuts_to_edit(edit tx, at)
-  versions.check(request, () => version_of(edit tx, at))
-  versions.add_revision(edit tx, at, :list)
-  tx.execute("delete from {rows}")
-  _ = tx.insert_all(rows, List.filled_by(list.items.size, position => ShortcutRow {
-    store_id: at.store_id,
-    position,
-    plu: list.items[position],
-  }))
+    rows = access.shortcuts_to_edit(turn)
+    versions.check(request, () => version_of(edit tx, at))
+    versions.add_revision(edit tx, turn, :list)
+    tx.execute("delete from {rows}")
+    _ = tx.insert_all(rows, List.filled_by(list.items.size, position => ShortcutRow {
+      store_id: at.store_id,
+      position,
+      plu: list.items[position],
+    }))
 
-  // It's still this request's turn, so the store's range and choice of menu can't change under it.
-  describe(read_setup(edit tx, at))
+    // It's still this request's turn, so the store's range and choice of menu can't change.
+    describe(read_setup(edit tx, at))
+  })
 }

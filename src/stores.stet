@@ -9,11 +9,12 @@ import server/owned
 import server/verbs { Verbs }
 import ./access { AtStore, HeadOffice, Store }
 import ./names { Name, Slug }
+import ./turns
 
 pub fn add_routes(edit router: http.Router<Text>) {
   router.read("GET /stores", list_stores)
   router.query("GET /stores/:store", show_store)
-  router.change("PUT /stores/:store", save_store)
+  router.with(turns.route_options, group => group.write("PUT /stores/:store", save_store))
   router.query("GET /stores/:store/managers", list_managers)
   router.change("POST /stores/:store/managers", issue_token)
   router.change("DELETE /stores/:store/managers/:name", remove_manager)
@@ -27,16 +28,19 @@ fn show_store(at: AtStore, edit tx: Tx) -> Store { access.read_store(edit tx, at
 
 data StoreDetails is Json { name: Name, menu: Slug }
 
-fn save_store(office: HeadOffice, edit tx: Tx, store: Slug, details: StoreDetails) {
-  if tx.one<Text>("select id from {access.menus()} where id = {details.menu}") is none {
+fn save_store(office: HeadOffice, store: Slug, details: StoreDetails) {
+  if db.one<Text>("select id from {access.menus()} where id = {details.menu}") is none {
     fail error.new(422, "there's no such menu", code: "unknown_menu")
   }
 
-  tx.execute("""
-    insert into {access.stores_to_edit(office)} (id, name, menu)
-    values ({store}, {details.name}, {details.menu})
-    on conflict (id) do update set name = excluded.name, menu = excluded.menu
-    """)
+  turns.until_free(store, tx => {
+    if not access.try_lock(edit tx, store) { return none }
+    some(tx.execute("""
+      insert into {access.stores_to_edit(office)} (id, name, menu)
+      values ({store}, {details.name}, {details.menu})
+      on conflict (id) do update set name = excluded.name, menu = excluded.menu
+      """))
+  })
 }
 
 data Manager is Json, Row { name: Slug }

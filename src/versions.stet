@@ -6,7 +6,7 @@ import sha256
 import sql { Row }
 import server/db { Tx }
 import server/http { Reply, Version }
-import ./access { AtStore }
+import ./access { AtStore, Turn }
 
 // `revision` counts the PUTs, so a change that's undone still changes the tag. That count goes back
 // when a backup is restored, so the tag depends on what's saved too.
@@ -49,10 +49,10 @@ pub fn revision(edit tx: Tx, at: AtStore, part: Part) -> Int {
   tx.one<Int>("select number from {access.revisions(at)} where part = {part}") else 0
 }
 
-pub fn add_revision(edit tx: Tx, at: AtStore, part: Part) {
+pub fn add_revision(edit tx: Tx, turn: Turn, part: Part) {
   tx.execute("""
-    insert into {access.revisions_to_edit(edit tx, at)} (store_id, part, number)
-    values ({at.store_id}, {part}, 1)
+    insert into {access.revisions_to_edit(turn)} (store_id, part, number)
+    values ({turn.store_id}, {part}, 1)
     on conflict (store_id, part) do update set number = revision.number + 1
     """)
 }

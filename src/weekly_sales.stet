@@ -10,10 +10,14 @@ import server/verbs { Verbs }
 import ./access { AtStore }
 import ./items { max_items }
 import ./names { Plu, Slug }
+import ./turns
 
 pub fn add_routes(edit router: http.Router<Text>) {
   router.query("GET /stores/:store/sales/:week", show_week)
-  router.change("PUT /stores/:store/sales/:week", save_week)
+  router.with(
+    turns.route_options,
+    group => group.write("PUT /stores/:store/sales/:week", save_week),
+  )
 }
 
 // A Date may be in the year 0, which neither the calendar nor Postgres has.
@@ -51,7 +55,7 @@ data SaleRow is Row { store_id: Text, week: Date, plu: Plu, count: WeeklyCount }
 
 // Replaces the week, so that sending it again never counts it twice. An item needn't be in the
 // range, since that may have changed since.
-fn save_week(at: AtStore, edit tx: Tx, week: Day, sent: Week) {
+fn save_week(at: AtStore, week: Day, sent: Week) {
   check_is_monday(week)
   if not can_have_sales(week, Clock.now()) {
     fail error.bad_request(
@@ -62,16 +66,18 @@ fn save_week(at: AtStore, edit tx: Tx, week: Day, sent: Week) {
 
   plus = sent.sales.map(line => line.plu)
   items.check_no_repeats(plus)
-  items.check_in_catalog(edit tx, plus)
+  turns.upload(at, (tx, turn) => {
+    items.check_in_catalog(edit tx, plus)
 
-  rows = access.sales_to_edit(edit tx, at)
-  tx.execute("delete from {rows} where week = {week}")
-  _ = tx.insert_all(rows, sent.sales.map(line => SaleRow {
-    store_id: at.store_id,
-    week,
-    plu: line.plu,
-    count: line.count,
-  }))
+    rows = access.sales_to_edit(turn)
+    tx.execute("delete from {rows} where week = {week}")
+    _ = tx.insert_all(rows, sent.sales.map(line => SaleRow {
+      store_id: at.store_id,
+      week,
+      plu: line.plu,
+      count: line.count,
+    }))
+  })
 }
 
 // The weeks whose Mondays are from one date to another, both included.
