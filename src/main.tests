@@ -1572,6 +1572,56 @@ test "a token can be ended at once while its uploads wait, and they're then refu
   })
 }
 
+// ## Head office's own "Other"
+
+fn limes_and_lemons() -> Tile { menu("Fruit", [item(limes), item(lemons)]) }
+
+fn layout_with(take home: List<Tile>, range: [Int]) -> Reply {
+  expect office().post("/items", `{"items":[{"plu":4082,"name":"Onions"}]}`).status() == 204
+  add_small_store(home, range).get("/stores/leeds/layout")
+}
+
+test "unlisted items join head office's Other, which it reads back without them" {
+  with_server(() => {
+    sent: List<Tile> = [limes_and_lemons(), menu("Other", [item(carrots), item(onions)])]
+    layout = layout_with(sent, all_six.reversed())
+    expect pages_in(layout, "home") == "[Fruit, Other]"
+    expect pages_in(layout, "home.pages.0.1") == "[Carrots, Onions] [Bananas, Mango]"
+    expect taps_in(layout) == [3, 2, 3, 2, 2, 2] and layout.json_at("not_in_menu") == "[4011,4051]"
+    expect json.decode<menus.Design>(office().get("/menus/standard").body).tiles == sent
+
+    _ = set_sales(office(), "leeds", "2026-06-01", [(mango, 100), (limes, 10), (carrots, 10)])
+    expect proposes(ask(""), [mango, limes], (340, 140, 200))
+  })
+}
+
+test "unlisted items join Other before it could be skipped" {
+  with_server(() => {
+    other = menu("Other", [item(carrots), item(onions)])
+    layout = layout_with([limes_and_lemons(), other], [limes, lemons, carrots, mango])
+    expect pages_in(layout, "home") == "[Fruit, Other]"
+    expect pages_in(layout, "home.pages.0.1") == "[Carrots, Mango]"
+  })
+}
+
+test "an unlisted item can take over the slot of a pinned Other" {
+  with_server(() => {
+    other = pinned_menu("Other", [item(carrots), item(onions)])
+    expect pages_in(layout_with([limes_and_lemons(), other], [limes, lemons, mango]), "home")
+      == "[Fruit, Mango*]"
+  })
+}
+
+test "an Other that's deeper in the menu gets no unlisted items" {
+  with_server(() => {
+    veg_menu = menu("Veg", [item(carrots), menu("Other", [item(onions)])])
+    layout = layout_with([limes_and_lemons(), veg_menu], all_six)
+    expect pages_in(layout, "home") == "[Fruit, Veg] [Other]"
+    expect pages_in(layout, "home.pages.0.1") == "[Carrots, Onions]"
+    expect pages_in(layout, "home.pages.1.0") == "[Bananas, Mango]"
+  })
+}
+
 // ## The whole server against the model
 
 const store_ids: List<Text> = ["leeds", "york"]
