@@ -149,10 +149,18 @@ pub fn unlisted(menu: Menu, range: [Plu]) -> List<Plu> {
   range.filter(plu => not listed.has(plu))
 }
 
+spec fn count_others(tiles: [Tile]) -> Int {
+  tiles.count(tile => tile is :menu(menu) and menu.name == "Other")
+}
+
 // Head office's menu, with the items that it leaves out in a last submenu.
 pub fn with_unlisted(menu: Menu, range: [Plu]) -> Menu {
   claim every plu in range { reaches(result.tiles, plu) }
   claim result.name == menu.name and not result.is_pinned
+
+  // Shoppers are never given a second "Other" to choose between.
+  claim count_others(result.tiles) == max(count_others(menu.tiles), 1)
+
   claim result.tiles.size == menu.tiles.size + 1 and result.tiles[..menu.tiles.size] == menu.tiles
   claim result.tiles.last() is some(:menu(other))
     and other.name == "Other"

@@ -63,8 +63,18 @@ pub fn home_for(tiles: [Tile], range: [Plu]) -> List<Tile> {
 
 pub fn home_with_repeats(tiles: [Tile], range: [Plu]) -> List<Tile> {
   others: List<Tile> = range.filter(plu => taps(tiles, 1, plu) is none).map(plu => tile_for(plu))
-  other: List<Tile> = [:menu(Menu { name: "Other", tiles: others })]
-  match trimmed(:menu(Menu { name: "Home", tiles: tiles + other }), range) {
+  var whole = List<Tile>(), are_placed = false
+  for tile in tiles {
+    if tile is :menu(menu) and menu.name == "Other" and not are_placed {
+      whole.push(:menu(Menu { ..copy menu, tiles: menu.tiles + others }))
+      are_placed = true
+    } else {
+      whole.push(tile)
+    }
+  }
+
+  if not are_placed { whole.push(:menu(Menu { name: "Other", tiles: others })) }
+  match trimmed(:menu(Menu { name: "Home", tiles: whole }), range) {
     :blank => []
     :item(item) => [:item(item)]
     :menu(menu) => menu.tiles

@@ -12,7 +12,8 @@ pub fn pinned_menu(take name: Name, take tiles: List<Tile>) -> Tile {
   :menu(Menu { name, is_pinned: true, tiles })
 }
 
-// A menu of up to three levels, with items 1 to 7 in several places, and some pins and blanks.
+// A menu of up to three levels, with items 1 to 7 in several places, and some pins and blanks. A
+// submenu at any level may be called "Other", or nearly that.
 pub fn random_tiles(edit rng: random.Rng, depth: Int = 1) -> List<Tile> {
   var tiles = List<Tile>()
   for at in 0..rng.below(7) {
@@ -21,7 +22,11 @@ pub fn random_tiles(edit rng: random.Rng, depth: Int = 1) -> List<Tile> {
       tiles.push(:blank)
     } else if depth < 3 and kind < 10 - 3 * depth {
       tiles.push(:menu(Menu {
-        name: "M{depth}.{at}",
+        name: match rng.below(8) {
+          0 | 1 => "Other"
+          2 => "other"
+          else => "M{depth}.{at}"
+        },
         is_pinned,
         tiles: random_tiles(edit rng, depth + 1),
       }))
