@@ -43,8 +43,8 @@
   menu can move, or be pushed onto a later page, unless it's pinned too.
 - If a pinned tile opens a menu with a single choice, that choice takes over the pinned slot.
 - A pinned tile is removed like any empty branch if the store sells nothing behind it.
-- An item that a store sells and its menu leaves out goes in a menu called "Other", at the end of the
-  home menu.
+- Unlisted items close up around the pins in head office's "Other" like its own tiles, so they may fill a
+  blank ahead of one.
 - The button that turns the page doesn't take a tile's room.
 - A season is any span of dates that the manager asks about, such as last summer. Its sales are set
   against today's menu and range, so a store should send the coming season's range first.

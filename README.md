@@ -9,6 +9,11 @@ that repeat an item in the same menu, and counts the taps to every item by its s
 is one tap, and so is each page turn. A shortcut is an extra tile for an item on the first page of the
 home menu, and pushes the unpinned tiles back. A store adopts shortcuts by saving a list of them.
 
+Items that a store sells and its menu lacks go, in order of PLU, at the end of the home menu's first submenu
+that's named exactly "Other", which keeps its pin. That happens before anything is removed or skipped. If
+there's none, they get a new "Other" at the end of the home menu. **An "Other" that's deeper in the menu
+doesn't count,** even if skipping brings it onto the home menu.
+
 ## Running it
 It needs Postgres 14 or later, and creates its own tables. `HOST` and `PORT` default to 127.0.0.1 and
 8080. If it's called by a public name, list that in `HOSTS`.
@@ -141,8 +146,9 @@ given. Reading the request, fetching the store's data and writing the reply's JS
   A pin only holds a tile's place in its own menu, so an unpinned menu above it can still be pushed back.
 
 Before the shortcuts go in:
-- A store's menu is head office's, plus a last submenu, "Other", for the store's items that it lacks.
-  Then what the store doesn't sell is removed, single choices are skipped, and repeats are left out.
+- A store's menu is head office's, plus the store's items that it lacks, at the end of the home menu's first
+  "Other". A last submenu of that name is added only if there's none. That they're in order of PLU is only
+  tested. Then what the store doesn't sell is removed, single choices are skipped, and repeats are left out.
 - A pinned tile that leads to an item in the range keeps its page and position, in its own menu. If it
   opened a menu with a single, unpinned choice, that choice is there instead. Nothing else is pinned.
 - In a store's layout, no unpinned tile repeats an item that has an earlier tile in the same menu.

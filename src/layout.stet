@@ -153,22 +153,47 @@ spec fn count_others(tiles: [Tile]) -> Int {
   tiles.count(tile => tile is :menu(menu) and menu.name == "Other")
 }
 
-// Head office's menu, with the items that it leaves out in a last submenu.
+// Head office's menu, with the items that it leaves out at the end of its first submenu that's
+// called "Other". If it has none, they go in a new one, after its other tiles.
 pub fn with_unlisted(menu: Menu, range: [Plu]) -> Menu {
+  spec added = unlisted(menu, range).map(plu => Tile.item(ItemTile { plu }))
   claim every plu in range { reaches(result.tiles, plu) }
   claim result.name == menu.name and not result.is_pinned
 
   // Shoppers are never given a second "Other" to choose between.
   claim count_others(result.tiles) == max(count_others(menu.tiles), 1)
 
-  claim result.tiles.size == menu.tiles.size + 1 and result.tiles[..menu.tiles.size] == menu.tiles
-  claim result.tiles.last() is some(:menu(other))
-    and other.name == "Other"
-    and not other.is_pinned
-    and other.tiles == unlisted(menu, range).map(plu => Tile.item(ItemTile { plu }))
+  claim every slot, tile in menu.tiles {
+    slot < result.tiles.size
+      and if tile is :menu(own) and own.name == "Other" and count_others(menu.tiles[..slot]) == 0 {
+        result.tiles[slot] is :menu(other)
+          and other.name == "Other"
+          and other.is_pinned == own.is_pinned
+          and other.tiles == own.tiles + added
+      } else {
+        result.tiles[slot] == tile
+      }
+  }
+
+  claim if count_others(menu.tiles) > 0 {
+    result.tiles.size == menu.tiles.size
+  } else {
+    result.tiles.size == menu.tiles.size + 1
+      and result.tiles.last() is some(:menu(other))
+      and other.name == "Other"
+      and not other.is_pinned
+      and other.tiles == added
+  }
 
   others: List<Tile> = unlisted(menu, range).map(plu => Tile.item(ItemTile { plu }))
   var whole = Menu { name: menu.name, tiles: menu.tiles }
+  for slot, tile in menu.tiles {
+    if tile is :menu(own) and own.name == "Other" {
+      whole.tiles[slot] = :menu(Menu { ..own, tiles: own.tiles + others })
+      return whole
+    }
+  }
+
   whole.tiles.push(:menu(Menu { name: "Other", tiles: others }))
   whole
 }
@@ -199,15 +224,19 @@ pub fn for_store(menu: Menu, range: [Plu]) -> Menu {
     }
   }
 
-  match trim(:menu(with_unlisted(menu, range)), Set.of(range)) {
+  whole = with_unlisted(menu, range)
+  spec untrimmed = Tile.menu(whole)
+  prove every page_size: PageSize, plu: Plu {
+    is_no_slower(taps_to(whole.tiles, page_size, plu), taps_to(menu.tiles, page_size, plu))
+  } by {
+    growing_adds_no_tap(menu.tiles, whole.tiles, page_size, plu)
+  }
+
+  match trim(:menu(whole), Set.of(range)) {
     :blank => Menu { name: menu.name, tiles: [] }
     :item(item) => Menu { name: menu.name, tiles: [:item(item)] }
     :menu(home) => {
-      proof what_stands_for_a_choice_has_no_gaps(
-        home,
-        :menu(with_unlisted(menu, range)),
-        Set.of(range),
-      )
+      proof what_stands_for_a_choice_has_no_gaps(home, untrimmed, Set.of(range))
       home
     }
   }

@@ -95,6 +95,13 @@ test "items that the menu leaves out go at the end" {
   expect for_store(full, [1, 9]) == home([item(1), item(9)])
 }
 
+test "they go in the first submenu that's called exactly Other, around its pins" {
+  (near, second) = (menu("other", [item(1), item(2)]), menu("Other", [item(3), item(4)]))
+  full = home([near, menu("Other", [:blank, pinned_item(5)]), second])
+  expect for_store(full, [1, 2, 3, 4, 5, 8, 9])
+    == home([near, menu("Other", [item(8), pinned_item(5), item(9)]), second])
+}
+
 test "a store's menu and its taps agree with the model, and trimming never adds a tap" (seed: u64) {
   var rng = random.new(seed)
   (full, page_size) = (samples.random_tiles(edit rng), 1 + rng.below(4))

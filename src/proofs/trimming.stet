@@ -201,6 +201,33 @@ proof fn closing_up_adds_no_tap(kept: [Tile], menu: Menu, range: Set<Plu>, close
   }
 }
 
+// Whether each tile has kept its slot, though a submenu may have more tiles at its end.
+spec fn only_grows(tiles: [Tile], grown: [Tile]) -> Bool {
+  tiles.size <= grown.size and every slot, tile in tiles {
+    grown[slot] == tile
+      or (tile is :menu(own) and grown[slot] is :menu(more) and own.tiles.is_prefix_of(more.tiles))
+  }
+}
+
+proof fn growing_adds_no_tap(tiles: [Tile], grown: [Tile], page_size: PageSize, plu: Plu) {
+  require only_grows(tiles, grown)
+  claim is_no_slower(taps_to(grown, page_size, plu), taps_to(tiles, page_size, plu))
+
+  prove every slot, tile in tiles {
+    is_no_slower(taps_behind(grown[slot], page_size, plu), taps_behind(tile, page_size, plu))
+  } by {
+    if tile is :menu(own) and grown[slot] is :menu(more) {
+      behind = taps_to(own.tiles, page_size, plu) else 0
+      takes_the_best_tile(own.tiles, page_size, plu, behind)
+      takes_the_best_tile(more.tiles, page_size, plu, behind)
+    }
+  }
+
+  most = taps_to(tiles, page_size, plu) else 0
+  takes_the_best_tile(tiles, page_size, plu, most)
+  takes_the_best_tile(grown, page_size, plu, most)
+}
+
 proof fn what_stands_for_a_choice_has_no_gaps(kept: Menu, tile: Tile, range: Set<Plu>) {
   require stands_for(:menu(kept), tile, range)
   claim has_no_gaps(kept.tiles)
