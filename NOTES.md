@@ -1,10 +1,7 @@
 # Notes
 
 ## Open questions about the spec
-- May a manager borrow another store's sales? The ticket for `sales_from` doesn't say who may use it, but
-  the reply has the other store's sales of each item, which rule 6 keeps from a manager. So for now only
-  head office may, and it can then save the shortcuts for the store. Letting managers borrow would take
-  an exception to rule 6, such as for a store that head office has chosen for them.
+None.
 
 ## Rules that must always hold
 1. A shopper can reach every item that the store sells, and no other, whatever its list of shortcuts,
@@ -63,8 +60,9 @@
   ignore one. A repeat in `keep` gets `repeated_item`, as in a list.
 - With `sales_from`, a season's sales are all the named store's, even for a week or an item that it has
   none of. The menu, the range and the list are still those of the proposal's own store.
-- A manager whose `sales_from` names any store but their own gets 422 `unknown_store`, with the same reply
-  whether or not it exists. `unknown_store` comes after any 400, and before `cannot_keep`.
+- Only head office may borrow sales, with no exception. A manager whose `sales_from` names any store but
+  their own gets 422 `unknown_store`, with the same reply whether or not it exists. `unknown_store` comes
+  after any 400, and before `cannot_keep`.
 - A tile is a repeat if it lands after another for its item, once the store's branches are removed and
   skipped and its tiles have closed up. So an unpinned tile that lands ahead of a pinned one stays.
 - So does a tile that only gets ahead of a pin for its item because an earlier repeat was left out. With

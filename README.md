@@ -114,6 +114,8 @@ shown items ahead of it fill that page's unpinned slots, or `shown`.
 A proposal is a whole list, to replace the store's. It's measured from the layout with the shown
 shortcuts, so its saving can be negative if `keep` or the limit rules those out. If `keep` is longer than
 the limit, or wouldn't all be shown as a list, the answer is 422 with the code `cannot_keep`.
+**Saving a proposal drops the listed items that are out of the range for now,** so their shortcuts won't
+come back with them. To keep them, add them back to the list that you save.
 
 A proposal also has `taps_before`, `taps_after` and `taps_saved`, in total and for each of its `items`,
 and the pages with the shortcuts in `home`. `weeks` says how many weeks had sales, and `not_in_range`
