@@ -224,7 +224,6 @@ proof fn growing_adds_no_tap(tiles: [Tile], grown: [Tile], page_size: PageSize, 
   }
 
   most = taps_to(tiles, page_size, plu) else 0
-  takes_the_best_tile(tiles, page_size, plu, most)
   takes_the_best_tile(grown, page_size, plu, most)
 }
 
