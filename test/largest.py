@@ -8,13 +8,18 @@ TOKEN = "the token for this script"
 ITEMS, TILES, LEVELS, LISTED = 5_000, 10_000, 20, 100
 WEEKS = int(os.environ.get("WEEKS", 53))
 rng = random.Random(1)
+TAGS = {}  # by path, as last read. The next PUT there sends it back.
 
 
 def call(method, path, body=None):
     data = None if body is None else json.dumps(body).encode()
     headers = {"authorization": f"Bearer {TOKEN}", "content-type": "application/json"}
+    if method == "PUT" and path in TAGS:
+        headers["if-match"] = TAGS.pop(path)
     request = urllib.request.Request(os.environ["URL"] + path, data, headers, method=method)
     with urllib.request.urlopen(request, timeout=60) as reply:
+        if "etag" in reply.headers:
+            TAGS[path] = reply.headers["etag"]
         return json.loads(reply.read() or "null")
 
 
@@ -100,12 +105,13 @@ def check():
     tiles = largest_menu(plus)
     timed("POST", "/items", {"items": [{"plu": plu, "name": str(plu).ljust(100, "i")} for plu in plus]})
     timed("PUT", "/menus/big", {"name": "Produce", "tiles_per_page": 100, "tiles": tiles})
-    timed("GET", "/menus/big")
+    timed("PUT", "/menus/big", timed("GET", "/menus/big"))
     timed("PUT", "/stores/big", {"name": "Big", "menu": "big"})
     timed("PUT", "/stores/big/range", {"items": plus})
     call("PUT", "/stores/new", {"name": "New", "menu": "big"})
     call("PUT", "/stores/new/range", {"items": plus})
     assert timed("GET", "/stores/big/range")["items"] == sorted(plus)
+    timed("PUT", "/stores/big/range", {"items": plus})
 
     counts = {plu: 1_000_000 // (at + 1) for at, plu in enumerate(plus)}
     week = {"sales": [{"plu": plu, "count": count} for plu, count in counts.items()]}
@@ -140,6 +146,12 @@ def check():
     call("PUT", "/menus/big", {"name": "Produce", "tiles_per_page": 100, "tiles": twice})
     pages = timed("GET", "/stores/big/layout")["home"]["pages"]
     assert [tile["plu"] for page in pages for tile in page] == plus
+
+    # The longest "Other" gets every item but the one that fills it.
+    other = {"type": "menu", "name": "Other", "tiles": [twice[0]] * (TILES - 1)}
+    call("PUT", "/menus/big", {"name": "Produce", "tiles_per_page": 100, "tiles": [other]})
+    pages = timed("GET", "/stores/big/layout")["home"]["pages"]
+    assert [tile["plu"] for page in pages for tile in page] == plus[:1] + sorted(plus[1:])
 
 
 server = subprocess.Popen([os.environ["PROGRAM"]], env={**os.environ, "ADMIN_TOKEN": TOKEN})
