@@ -12,27 +12,20 @@ import server/two_worlds
 import ./model
 import ./names { Plu }
 import ./samples { item, menu, pinned_item, pinned_menu }
+import ./scenes {
+  add_manager, admin_token, has_sales, ints_in, is_refused, list_of, office, pages_in, proposes,
+  sales_json, set_list, set_range, set_sales, stores_rows, summer, taps_in, texts_in, totals_in,
+  uploaded_rows, with_retry,
+}
 import ./tiles { Tile }
 
 with scenarios
-
-const admin_token: Str = "the admin's token for tests"
 
 // The test database accepts any client, so its password is empty.
 with Keys, KeyChecks =
   FakeKeys.with_keys([("DATABASE_URL", "".bytes), ("ADMIN_TOKEN", admin_token.bytes)])
 
 fn with_server(scene: fn()) { test_db.run(main, database.Migrations.steps, scene) }
-
-fn with_token(name: Str, token: Str) -> TestClient {
-  as_user(name).with_header("authorization", "Bearer {token}")
-}
-
-fn office() -> TestClient { with_token("head office", admin_token) }
-
-fn is_refused(reply: Reply, status: Int, code: Str) -> Bool {
-  reply.status() == status and reply.text_at("code") == code
-}
 
 // ## Items
 
@@ -145,11 +138,6 @@ test "a bad menu is refused, and the old one stays" {
 
 // ## Stores
 
-fn add_manager(store: Str, name: Str) -> TestClient {
-  issued = office().post("/stores/{store}/managers", json.object().put("name", name).finish())
-  with_token(name, issued.text_at("token"))
-}
-
 // Returns its manager.
 fn add_store(id: Str) -> TestClient {
   details = json.object().put("name", "The {id} store").put("menu", "standard").finish()
@@ -227,10 +215,6 @@ test "a store needs a menu, and a manager needs a store" {
 
 // ## Ranges
 
-fn set_range(client: TestClient, store: Str, plus: [Int]) -> Reply {
-  client.put("/stores/{store}/range", "\{\"items\":{plus}}")
-}
-
 test "a new range replaces that store's last one, unless it's refused" {
   with_server(() => {
     add_standard_menu()
@@ -285,10 +269,6 @@ test "a token that's replaced can't finish an upload that it began" {
 
 const everything: List<Int> = [4011, 4048, 4131, 4133, 4562, 4629]
 
-fn taps_in(layout: Reply) -> List<Int> {
-  List.filled_by(layout.int_at("items.size"), at => layout.int_at("items.{at}.taps"))
-}
-
 test "a layout has the store's pages, and the taps to each item" {
   with_server(() => {
     add_standard_menu()
@@ -334,19 +314,6 @@ test "the deepest menu can be laid out" {
 }
 
 // ## Sales
-
-fn sales_json(sales: [(Int, Int)]) -> Text {
-  lines = sales.map(((plu, count)) => json.object().put("plu", plu).put("count", count).finish())
-  "[{lines.join(",")}]"
-}
-
-fn set_sales(client: TestClient, store: Str, week: Str, sales: [(Int, Int)]) -> Reply {
-  client.put("/stores/{store}/sales/{week}", "\{\"sales\":{sales_json(sales)}}")
-}
-
-fn has_sales(store: Str, week: Str, sales: [(Int, Int)]) -> Bool {
-  office().get("/stores/{store}/sales/{week}").json_at("sales") == sales_json(sales)
-}
 
 test "a week's sales replace that week of that store, and outlast a restart" {
   with_server(() => {
@@ -414,8 +381,6 @@ test "a week is whole after a lost reply, and a retry doesn't count it twice" {
 }
 
 // ## Proposals
-
-const summer: Str = "from=2026-06-01&to=2026-08-31"
 
 fn add_busy_store(id: Str) -> TestClient {
   manager = add_store(id)
@@ -510,18 +475,6 @@ test "a proposal that's asked for during an upload has all of that week or none"
   })
 }
 
-const most_faults = 3  // in one run of a simulation
-
-// A transaction that's held up for over 3 seconds is rolled back, and its caller is told to retry.
-fn with_retry(send: fn() -> Reply) -> Reply {
-  var reply = send()
-  for _ in 0..most_faults {
-    if reply.status() == 503 { reply = send() }
-  }
-
-  reply
-}
-
 // Each thing that a layout or a proposal is worked out from.
 type Change = store | menu | names | range | sales | list
 
@@ -613,25 +566,6 @@ fn add_small_store(take home: List<Tile>, range: [Int]) -> TestClient {
   leeds = add_store("leeds")
   expect set_range(leeds, "leeds", range).status() == 204
   leeds
-}
-
-// Writes the pages of the menu at `path` as in "[Limes*, Bananas] [Carrots]", where * marks a pin.
-fn pages_in(reply: Reply, path: Str) -> Text {
-  List
-    .filled_by(reply.int_at("{path}.pages.size"), number => {
-      page = "{path}.pages.{number}"
-      labels = List.filled_by(reply.int_at("{page}.size"), at => {
-        pin = if reply.json_at("{page}.{at}.is_pinned") == "true" { "*" } else { "" }
-        reply.text_at("{page}.{at}.name") + pin
-      })
-
-      "[{labels.join(", ")}]"
-    })
-    .join(" ")
-}
-
-fn totals_in(proposal: Reply) -> (Int, Int, Int) {
-  (proposal.int_at("taps_before"), proposal.int_at("taps_after"), proposal.int_at("taps_saved"))
 }
 
 fn limes_in_two_menus() -> List<Tile> {
@@ -731,10 +665,6 @@ fn set_menu(take home: List<Tile>, tiles_per_page: tiles.PageSize) {
   expect office().put("/menus/standard", menus.to_json(design)).status() == 204
 }
 
-fn set_list(client: TestClient, store: Str, plus: [Int]) -> Reply {
-  client.put("/stores/{store}/shortcuts", "\{\"items\":{plus}}")
-}
-
 // Returns the manager of a store that sells all six items, and has saved this list.
 fn add_grocer(list: [Int]) -> TestClient {
   expect office().post("/items", `{"items":[{"plu":4082,"name":"Onions"}]}`).status() == 204
@@ -746,14 +676,6 @@ fn add_grocer(list: [Int]) -> TestClient {
   leeds
 }
 
-fn texts_in(reply: Reply, list: Str, field: Str) -> List<Text> {
-  List.filled_by(reply.int_at("{list}.size"), at => reply.text_at("{list}.{at}.{field}"))
-}
-
-fn list_of(store: Str) -> List<Int> {
-  ints_in(office().get("/stores/{store}/shortcuts"), "items", "plu")
-}
-
 fn statuses_now() -> List<Text> {
   texts_in(office().get("/stores/leeds/shortcuts"), "items", "status")
 }
@@ -761,10 +683,6 @@ fn statuses_now() -> List<Text> {
 fn home_now() -> Text { pages_in(office().get("/stores/leeds/layout"), "home") }
 
 fn ask(options: Str) -> Reply { office().get("/stores/leeds/proposal?{summer}{options}") }
-
-fn proposes(proposal: Reply, plus: [Int], totals: (Int, Int, Int)) -> Bool {
-  ints_in(proposal, "shortcuts", "plu") == plus and totals_in(proposal) == totals
-}
 
 test "a list starts empty, is replaced whole, and outlasts a restart" {
   with_server(() => {
@@ -1016,10 +934,6 @@ fn ask_for_hull(options: Str, client: TestClient = office()) -> Reply {
   client.get("/stores/hull/proposal?{summer}{options}")
 }
 
-fn stores_rows() -> List<List<Text?>> {
-  test_db.rows("select * from store order by id") + uploaded_rows()
-}
-
 test "a new store's proposal can come from another's sales, and that changes neither store" {
   with_server(() => {
     _ = add_hull_and_york()
@@ -1184,12 +1098,6 @@ fn upload(client: TestClient, kind: Upload, plu: Int) -> Reply {
     :sales => set_sales(client, "leeds", "2026-06-01", [(plu, 1)])
     :list => set_list(client, "leeds", [plu])
   }
-}
-
-fn uploaded_rows() -> List<List<Text?>> {
-  test_db.rows("select * from range_item order by plu")
-    + test_db.rows("select * from sale order by week, plu")
-    + test_db.rows("select * from shortcut order by position")
 }
 
 test "a request whose body comes after its token has ended gets nothing of the store's" {
@@ -1625,6 +1533,7 @@ test "an Other that's deeper in the menu gets no unlisted items" {
 // ## The whole server against the model
 
 const store_ids: List<Text> = ["leeds", "york"]
+
 const mondays: List<Text> = ["2025-12-29", "2026-01-05", "2026-01-12"]
 
 // A season may begin or end on a Monday, or on the day before or after one.
@@ -1636,10 +1545,6 @@ data ModelStore {
   range: List<Plu> = [],
   list: List<Plu> = [],
   weeks: Map<Text, List<(Int, Int)>> = Map(),
-}
-
-fn ints_in(reply: Reply, list: Str, field: Str) -> List<Int> {
-  List.filled_by(reply.int_at("{list}.size"), at => reply.int_at("{list}.{at}.{field}"))
 }
 
 fn keeping(path: Str, keep: [Plu]) -> Text { "{path}&keep={keep.map(plu => "{plu}").join(",")}" }

@@ -1,0 +1,113 @@
+// What the tests of the whole server share: its callers, their requests, and ways to read a reply.
+import json
+import server/scenarios { Reply, TestClient, as_user }
+import server/test_db
+
+// ## Callers
+
+pub const admin_token: Str = "the admin's token for tests"
+
+fn with_token(name: Str, token: Str) -> TestClient {
+  as_user(name).with_header("authorization", "Bearer {token}")
+}
+
+pub fn office() -> TestClient { with_token("head office", admin_token) }
+
+pub fn add_manager(store: Str, name: Str) -> TestClient {
+  issued = office().post("/stores/{store}/managers", json.object().put("name", name).finish())
+  with_token(name, issued.text_at("token"))
+}
+
+// ## Requests
+
+pub fn set_range(client: TestClient, store: Str, plus: [Int]) -> Reply {
+  client.put("/stores/{store}/range", "\{\"items\":{plus}}")
+}
+
+pub fn set_list(client: TestClient, store: Str, plus: [Int]) -> Reply {
+  client.put("/stores/{store}/shortcuts", "\{\"items\":{plus}}")
+}
+
+pub fn sales_json(sales: [(Int, Int)]) -> Text {
+  lines = sales.map(((plu, count)) => json.object().put("plu", plu).put("count", count).finish())
+  "[{lines.join(",")}]"
+}
+
+pub fn set_sales(client: TestClient, store: Str, week: Str, sales: [(Int, Int)]) -> Reply {
+  client.put("/stores/{store}/sales/{week}", "\{\"sales\":{sales_json(sales)}}")
+}
+
+pub const summer: Str = "from=2026-06-01&to=2026-08-31"
+
+const most_faults = 3  // in one run of a simulation
+
+// A transaction that's held up for over 3 seconds is rolled back, and its caller is told to retry.
+pub fn with_retry(send: fn() -> Reply) -> Reply {
+  var reply = send()
+  for _ in 0..most_faults {
+    if reply.status() == 503 { reply = send() }
+  }
+
+  reply
+}
+
+// ## Reading replies
+
+pub fn is_refused(reply: Reply, status: Int, code: Str) -> Bool {
+  reply.status() == status and reply.text_at("code") == code
+}
+
+pub fn ints_in(reply: Reply, list: Str, field: Str) -> List<Int> {
+  List.filled_by(reply.int_at("{list}.size"), at => reply.int_at("{list}.{at}.{field}"))
+}
+
+pub fn texts_in(reply: Reply, list: Str, field: Str) -> List<Text> {
+  List.filled_by(reply.int_at("{list}.size"), at => reply.text_at("{list}.{at}.{field}"))
+}
+
+// Writes the pages of the menu at `path` as in "[Limes*, Bananas] [Carrots]", where * marks a pin.
+pub fn pages_in(reply: Reply, path: Str) -> Text {
+  List
+    .filled_by(reply.int_at("{path}.pages.size"), number => {
+      page = "{path}.pages.{number}"
+      labels = List.filled_by(reply.int_at("{page}.size"), at => {
+        pin = if reply.json_at("{page}.{at}.is_pinned") == "true" { "*" } else { "" }
+        reply.text_at("{page}.{at}.name") + pin
+      })
+
+      "[{labels.join(", ")}]"
+    })
+    .join(" ")
+}
+
+pub fn taps_in(layout: Reply) -> List<Int> {
+  List.filled_by(layout.int_at("items.size"), at => layout.int_at("items.{at}.taps"))
+}
+
+pub fn totals_in(proposal: Reply) -> (Int, Int, Int) {
+  (proposal.int_at("taps_before"), proposal.int_at("taps_after"), proposal.int_at("taps_saved"))
+}
+
+pub fn proposes(proposal: Reply, plus: [Int], totals: (Int, Int, Int)) -> Bool {
+  ints_in(proposal, "shortcuts", "plu") == plus and totals_in(proposal) == totals
+}
+
+// ## What's saved now
+
+pub fn list_of(store: Str) -> List<Int> {
+  ints_in(office().get("/stores/{store}/shortcuts"), "items", "plu")
+}
+
+pub fn has_sales(store: Str, week: Str, sales: [(Int, Int)]) -> Bool {
+  office().get("/stores/{store}/sales/{week}").json_at("sales") == sales_json(sales)
+}
+
+pub fn uploaded_rows() -> List<List<Text?>> {
+  test_db.rows("select * from range_item order by plu")
+    + test_db.rows("select * from sale order by week, plu")
+    + test_db.rows("select * from shortcut order by position")
+}
+
+pub fn stores_rows() -> List<List<Text?>> {
+  test_db.rows("select * from store order by id") + uploaded_rows()
+}
