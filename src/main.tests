@@ -11,11 +11,16 @@ import server/test_db
 import server/two_worlds
 import ./model
 import ./names { Plu }
+import ./produce {
+  Weeks, all_six, bananas, carrots, catalog, fruit, fruit_and_veg, june_sales, lemons, limes, mango,
+  menu_called, menu_of, nested, numbered_items, onions, raw_menu_of, standard_menu, standard_range,
+  standard_sales, veg,
+}
 import ./samples { item, menu, pinned_item, pinned_menu }
 import ./scenes {
-  add_manager, admin_token, has_sales, ints_in, is_refused, list_of, office, pages_in, proposes,
-  sales_json, set_list, set_range, set_sales, stores_rows, summer, taps_in, texts_in, totals_in,
-  uploaded_rows, with_retry,
+  add_store, set_menu, set_weeks, with_menu, add_manager, admin_token, has_sales, ints_in,
+  is_refused, list_of, office, pages_in, proposes, sales_json, set_list, set_range, set_sales,
+  stores_rows, summer, taps_in, texts_in, totals_in, uploaded_rows, with_retry,
 }
 import ./tiles { Tile }
 
@@ -25,22 +30,16 @@ with scenarios
 with Keys, KeyChecks =
   FakeKeys.with_keys([("DATABASE_URL", "".bytes), ("ADMIN_TOKEN", admin_token.bytes)])
 
-fn with_server(scene: fn()) { test_db.run(main, database.Migrations.steps, scene) }
+pub fn with_server(scene: fn()) { test_db.run(main, database.Migrations.steps, scene) }
 
 // ## Items
 
-const produce: Str = """
-  \{"items": [
-    \{"plu": 4011, "name": "Bananas"}, \{"plu": 4131, "name": "Fuji"}, \{"plu": 4133, "name": "Gala"},
-    \{"plu": 4048, "name": "Limes"}, \{"plu": 4562, "name": "Carrots"}, \{"plu": 4629, "name": "Leeks"}]}
-  """
-
 test "head office adds and renames items" {
   with_server(() => {
-    expect anonymous().post("/items", produce).status() == 401
-    expect office().post("/items", produce).status() == 204
+    expect anonymous().post("/items", catalog).status() == 401
+    expect office().post("/items", catalog).status() == 204
     expect office().post("/items", `{"items":[{"plu":4011,"name":"Plantains"}]}`).status() == 204
-    expect test_db.rows("select plu from item").size == 6
+    expect test_db.rows("select plu from item").size == 9
     expect test_db.rows("select plu from item where name = 'Plantains'").size == 1
   })
 }
@@ -56,60 +55,34 @@ test "a bad list of items saves nothing" {
 }
 
 test "a name that Postgres can't hold is refused" {
-  with_server(() => {
-    add_standard_menu()
+  with_menu(standard_menu, () => {
     expect office().post("/items", `{"items":[{"plu":1,"name":"a\u0000"}]}`).status() == 400
     expect office().put("/stores/a", `{"name":"a\u0000","menu":"standard"}`).status() == 400
     expect office().put("/menus/a", menu_called(`a\u0000`)).status() == 400
-    expect office().put("/menus/a", menu_of(`{"type":"menu","name":"a\u0000","tiles":[]}`)).status()
+    expect office()
+        .put("/menus/a", raw_menu_of(`{"type":"menu","name":"a\u0000","tiles":[]}`))
+        .status()
       == 400
   })
 }
 
 test "the catalog is listed a page at a time" {
   with_server(() => {
-    _ = office().post("/items", produce)
+    _ = office().post("/items", catalog)
     first = office().get("/items?limit=4")
     expect first.json_at("items.0") == `{"plu":4011,"name":"Bananas"}`
-    expect office().get("/items?after={first.text_at("next")}").int_at("items.size") == 2
+    expect office().get("/items?after={first.text_at("next")}").int_at("items.size") == 5
   })
 }
 
 // ## Menus
 
-// Limes are in two places, and leeks in none.
-const standard_menu: Str = """
-  \{"name": "Produce", "tiles_per_page": 3, "tiles": [
-    \{"type": "menu", "name": "Fruit", "tiles": [
-      \{"type": "menu", "name": "Apples", "tiles": [
-        \{"type": "item", "plu": 4131}, \{"type": "item", "plu": 4133}]},
-      \{"type": "item", "plu": 4048},
-      \{"type": "menu", "name": "Tropical", "tiles": [
-        \{"type": "item", "plu": 4048}, \{"type": "item", "plu": 4011}]}]},
-    \{"type": "menu", "name": "Roots", "tiles": [\{"type": "item", "plu": 4562}]},
-    \{"type": "item", "plu": 4133, "is_pinned": true}]}
-  """
-
-fn add_standard_menu() {
-  expect office().post("/items", produce).status() == 204
-  expect office().put("/menus/standard", standard_menu).status() == 204
-}
-
-fn menu_of(tiles: Str, tiles_per_page: Int = 3) -> Text {
-  "\{\"name\":\"Produce\",\"tiles_per_page\":{tiles_per_page},\"tiles\":[{tiles}]}"
-}
-
-fn nested(menus: Size) -> Text {
-  menu_of(`{"type":"menu","name":"A","tiles":[`.repeat(menus) + "]}".repeat(menus))
-}
-
 test "a menu reads back, and can be replaced" {
-  with_server(() => {
-    add_standard_menu()
+  with_menu(standard_menu, () => {
     saved = office().get("/menus/standard")
     expect json.decode<menus.Design>(saved.body) == json.decode<menus.Design>(standard_menu)
 
-    expect office().put("/menus/standard", menu_of(`{"type":"blank"}`, 8)).status() == 204
+    expect office().put("/menus/standard", raw_menu_of(`{"type":"blank"}`, 8)).status() == 204
     expect office().get("/menus/standard").json_at("tiles") == `[{"type":"blank"}]`
     expect office().get("/menus").json_at("items")
       == `[{"id":"standard","name":"Produce","tiles_per_page":8}]`
@@ -118,17 +91,16 @@ test "a menu reads back, and can be replaced" {
 }
 
 test "a bad menu is refused, and the old one stays" {
-  with_server(() => {
-    add_standard_menu()
+  with_menu(standard_menu, () => {
     before = office().get("/menus/standard").body
-    unknown = menu_of(`{"type":"menu","name":"A","tiles":[{"type":"item","plu":7}]}`)
+    unknown = raw_menu_of(`{"type":"menu","name":"A","tiles":[{"type":"item","plu":7}]}`)
     expect is_refused(office().put("/menus/standard", unknown), 422, "unknown_item")
     expect is_refused(office().put("/menus/standard", nested(20)), 400, "menu_too_large")
     expect office().put("/menus/standard", nested(5_000)).status() == 400
-    expect office().put("/menus/standard", menu_of("", 0)).status() == 400
+    expect office().put("/menus/standard", raw_menu_of("", 0)).status() == 400
 
     // A misspelled pin mustn't be dropped in silence.
-    misspelled = menu_of(`{"type":"item","plu":4011,"pinned":true}`)
+    misspelled = raw_menu_of(`{"type":"item","plu":4011,"pinned":true}`)
     expect office().put("/menus/standard", misspelled).status() == 400
 
     expect office().get("/menus/standard").body == before
@@ -138,16 +110,8 @@ test "a bad menu is refused, and the old one stays" {
 
 // ## Stores
 
-// Returns its manager.
-fn add_store(id: Str) -> TestClient {
-  details = json.object().put("name", "The {id} store").put("menu", "standard").finish()
-  expect office().put("/stores/{id}", details).status() == 204
-  add_manager(id, "{id}-manager")
-}
-
 test "a manager sees only their own store, and head office sees all" {
-  with_server(() => {
-    add_standard_menu()
+  with_menu(standard_menu, () => {
     (leeds, _) = (add_store("leeds"), add_store("york"))
     expect leeds.get("/stores").json_at("items")
       == `[{"id":"leeds","name":"The leeds store","menu":"standard"}]`
@@ -159,10 +123,9 @@ test "a manager sees only their own store, and head office sees all" {
 }
 
 test "a manager can't do head office's work" {
-  with_server(() => {
-    add_standard_menu()
+  with_menu(standard_menu, () => {
     leeds = add_store("leeds")
-    expect leeds.post("/items", produce).status() == 403
+    expect leeds.post("/items", catalog).status() == 403
     expect leeds.put("/menus/standard", standard_menu).status() == 403
     expect leeds.put("/stores/leeds", `{"name":"Mine","menu":"standard"}`).status() == 403
     expect leeds.get("/stores/leeds/managers").status() == 403
@@ -178,23 +141,21 @@ test "only head office can save a menu, whatever its tiles" {
     `{"type":"item","plu":4011,"is_pinned":true}`,
     `{"type":"menu","name":"A","tiles":[{"type":"blank"},{"type":"item","plu":4011}]}`,
   )
-  with_server(() => {
-    add_standard_menu()
+  with_menu(standard_menu, () => {
     (leeds, before) = (add_store("leeds"), test_db.rows("select * from menu"))
     for path in ["/menus/standard", "/menus/new"] {
-      expect leeds.put(path, menu_of(tile)).status() == 403
-      expect anonymous().put(path, menu_of(tile)).status() == 401
+      expect leeds.put(path, raw_menu_of(tile)).status() == 403
+      expect anonymous().put(path, raw_menu_of(tile)).status() == 401
     }
 
     expect test_db.rows("select * from menu") == before
-    expect office().put("/menus/standard", menu_of(tile)).status() == 204
+    expect office().put("/menus/standard", raw_menu_of(tile)).status() == 204
     expect test_db.rows("select * from menu") != before
   })
 }
 
 test "a token ends when it's replaced, or its manager is removed" {
-  with_server(() => {
-    add_standard_menu()
+  with_menu(standard_menu, () => {
     first = add_store("leeds")
     (second, bo) = (add_manager("leeds", "leeds-manager"), add_manager("leeds", "bo"))
     expect first.get("/stores").status() == 401 and second.get("/stores").status() == 200
@@ -216,8 +177,7 @@ test "a store needs a menu, and a manager needs a store" {
 // ## Ranges
 
 test "a new range replaces that store's last one, unless it's refused" {
-  with_server(() => {
-    add_standard_menu()
+  with_menu(standard_menu, () => {
     (leeds, york) = (add_store("leeds"), add_store("york"))
     expect set_range(york, "york", [4562]).status() == 204
     expect set_range(leeds, "leeds", [4011, 4562]).status() == 204
@@ -233,8 +193,7 @@ test "a new range replaces that store's last one, unless it's refused" {
 }
 
 test "ranges that are sent at once are never mixed" {
-  with_server(() => {
-    add_standard_menu()
+  with_menu(standard_menu, () => {
     leeds = add_store("leeds")
     sent = [[4011, 4048], [4048, 4131], [4133, 4562]]
     statuses = simulate(
@@ -248,8 +207,7 @@ test "ranges that are sent at once are never mixed" {
 }
 
 test "a token that's replaced can't finish an upload that it began" {
-  with_server(() => {
-    add_standard_menu()
+  with_menu(standard_menu, () => {
     thief = add_store("leeds").with_slow_body(1s)
     _ = set_range(office(), "leeds", [4011])
     (wiped, _) = tasks.all(
@@ -267,15 +225,12 @@ test "a token that's replaced can't finish an upload that it began" {
 
 // ## Layouts
 
-const everything: List<Int> = [4011, 4048, 4131, 4133, 4562, 4629]
-
 test "a layout has the store's pages, and the taps to each item" {
-  with_server(() => {
-    add_standard_menu()
+  with_menu(standard_menu, () => {
     leeds = add_store("leeds")
     expect leeds.get("/stores/leeds/layout").json_at("home.pages") == "[]"
 
-    _ = set_range(leeds, "leeds", everything)
+    _ = set_range(leeds, "leeds", standard_range)
     layout = leeds.get("/stores/leeds/layout")
     expect layout.json_at("items.0") == `{"plu":4011,"name":"Bananas","taps":3}`
     expect taps_in(layout) == [3, 2, 3, 1, 1, 2]
@@ -286,15 +241,14 @@ test "a layout has the store's pages, and the taps to each item" {
 }
 
 test "a layout follows the range and the menu, and a pin keeps its position" {
-  with_server(() => {
-    add_standard_menu()
+  with_menu(standard_menu, () => {
     leeds = add_store("leeds")
     _ = set_range(leeds, "leeds", [4011])
     expect taps_in(leeds.get("/stores/leeds/layout")) == [1]
 
     _ = office().put(
       "/menus/standard",
-      menu_of(`{"type":"item","plu":4048},{"type":"item","plu":4011,"is_pinned":true}`, 1),
+      raw_menu_of(`{"type":"item","plu":4048},{"type":"item","plu":4011,"is_pinned":true}`, 1),
     )
     layout = leeds.get("/stores/leeds/layout")
     expect taps_in(layout) == [2] and layout.json_at("home.pages.0") == `[{"type":"blank"}]`
@@ -302,12 +256,11 @@ test "a layout follows the range and the menu, and a pin keeps its position" {
 }
 
 test "the deepest menu can be laid out" {
-  with_server(() => {
-    add_standard_menu()
+  with_menu(standard_menu, () => {
     leeds = add_store("leeds")
     _ = set_range(leeds, "leeds", [4011])
     opening = `{"type":"menu","name":"A","tiles":[{"type":"item","plu":4011},`
-    deepest = menu_of(opening.repeat(19) + `{"type":"item","plu":4011}` + "]}".repeat(19))
+    deepest = raw_menu_of(opening.repeat(19) + `{"type":"item","plu":4011}` + "]}".repeat(19))
     expect office().put("/menus/standard", deepest).status() == 204
     expect taps_in(leeds.get("/stores/leeds/layout")) == [1]
   })
@@ -316,8 +269,7 @@ test "the deepest menu can be laid out" {
 // ## Sales
 
 test "a week's sales replace that week of that store, and outlast a restart" {
-  with_server(() => {
-    add_standard_menu()
+  with_menu(standard_menu, () => {
     (leeds, york) = (add_store("leeds"), add_store("york"))
     _ = set_sales(york, "york", "2026-06-01", [(4011, 1)])
     _ = set_sales(leeds, "leeds", "2026-06-08", [(4011, 2)])
@@ -335,8 +287,7 @@ test "a week's sales replace that week of that store, and outlast a restart" {
 
 // The clock starts on Monday 2027-03-01.
 test "bad sales are refused" {
-  with_server(() => {
-    add_standard_menu()
+  with_menu(standard_menu, () => {
     leeds = add_store("leeds")
     expect set_sales(leeds, "leeds", "2027-03-01", [(4011, 1)]).status() == 204
     expect is_refused(set_sales(leeds, "leeds", "2027-03-08", []), 400, "week_out_of_range")
@@ -354,8 +305,7 @@ test "bad sales are refused" {
 }
 
 test "a week that's sent by several at once is saved whole, and once" {
-  with_server(() => {
-    add_standard_menu()
+  with_menu(standard_menu, () => {
     leeds = add_store("leeds")
     sent = [[(4011, 1), (4048, 1)], [(4048, 2), (4131, 2)], [(4133, 3), (4562, 3)]]
     statuses = simulate(
@@ -368,8 +318,7 @@ test "a week that's sent by several at once is saved whole, and once" {
 }
 
 test "a week is whole after a lost reply, and a retry doesn't count it twice" {
-  with_server(() => {
-    add_standard_menu()
+  with_menu(standard_menu, () => {
     (leeds, week) = (add_store("leeds"), "2026-06-01")
     (earlier, later) = ([(4011, 1), (4048, 1)], [(4048, 2), (4131, 2)])
     _ = set_sales(leeds, "leeds", week, earlier)
@@ -382,18 +331,10 @@ test "a week is whole after a lost reply, and a retry doesn't count it twice" {
 
 // ## Proposals
 
-fn add_busy_store(id: Str) -> TestClient {
-  manager = add_store(id)
-  _ = set_range(manager, id, everything)
-  _ = set_sales(manager, id, "2026-06-01", [(4011, 60), (4048, 5), (4133, 9), (4562, 10)])
-  _ = set_sales(manager, id, "2026-08-31", [(4011, 40), (4562, 20), (4629, 3)])
-  manager
-}
-
 test "a proposal saves taps on bananas, and counts the carrots that it pushes to page two" {
-  with_server(() => {
-    add_standard_menu()
-    proposal = add_busy_store("leeds").get("/stores/leeds/proposal?{summer}&max_shortcuts=1")
+  with_menu(standard_menu, () => {
+    leeds = add_store("leeds", standard_range, standard_sales)
+    proposal = leeds.get("/stores/leeds/proposal?{summer}&max_shortcuts=1")
     expect proposal.json_at("shortcuts") == `[{"plu":4011,"name":"Bananas"}]`
     expect proposal.int_at("taps_before") == 355 and proposal.int_at("taps_after") == 185
     expect proposal.int_at("taps_saved") == 170 and proposal.int_at("weeks") == 2
@@ -406,9 +347,8 @@ test "a proposal saves taps on bananas, and counts the carrots that it pushes to
 }
 
 test "with no limit, a proposal may use every slot that isn't pinned" {
-  with_server(() => {
-    add_standard_menu()
-    leeds = add_busy_store("leeds")
+  with_menu(standard_menu, () => {
+    leeds = add_store("leeds", standard_range, standard_sales)
     proposal = leeds.get("/stores/leeds/proposal?{summer}")
     expect proposal.int_at("shortcuts.size") == 2 and proposal.int_at("taps_saved") == 195
 
@@ -419,9 +359,11 @@ test "with no limit, a proposal may use every slot that isn't pinned" {
 }
 
 test "only this store's sales count, of the season's weeks and the current range" {
-  with_server(() => {
-    add_standard_menu()
-    (leeds, york) = (add_busy_store("leeds"), add_busy_store("york"))
+  with_menu(standard_menu, () => {
+    (leeds, york) = (
+      add_store("leeds", standard_range, standard_sales),
+      add_store("york", standard_range, standard_sales),
+    )
     for week in ["2026-05-25", "2026-09-07"] {
       _ = set_sales(leeds, "leeds", week, [(4131, 9_000)])
     }
@@ -437,9 +379,8 @@ test "only this store's sales count, of the season's weeks and the current range
 }
 
 test "a season without sales gets no shortcuts, and a bad one is refused" {
-  with_server(() => {
-    add_standard_menu()
-    leeds = add_busy_store("leeds")
+  with_menu(standard_menu, () => {
+    leeds = add_store("leeds", standard_range, standard_sales)
     quiet = leeds.get("/stores/leeds/proposal?from=9999-01-01&to=9999-12-31")
     expect quiet.int_at("weeks") == 0 and quiet.json_at("shortcuts") == "[]"
     expect leeds.get("/stores/leeds/proposal?from=0001-01-01&to=9999-12-31").int_at("weeks") == 2
@@ -457,9 +398,9 @@ test "a season without sales gets no shortcuts, and a bad one is refused" {
 }
 
 test "a proposal that's asked for during an upload has all of that week or none" {
-  with_server(() => {
-    add_standard_menu()
-    (leeds, path) = (add_busy_store("leeds"), "/stores/leeds/proposal?{summer}")
+  with_menu(standard_menu, () => {
+    (leeds, path) =
+      (add_store("leeds", standard_range, standard_sales), "/stores/leeds/proposal?{summer}")
     before = leeds.get(path).body
     replies = simulate(only: [], () => tasks.map_index(3, at => if at == 1 {
       set_sales(leeds, "leeds", "2026-06-08", [(4131, 500), (4562, 500)])
@@ -492,10 +433,9 @@ fn make_change(change: Change) {
 }
 
 test "a proposal never has an edit to a menu that the store had already left" {
-  with_server(() => {
-    add_standard_menu()
-    leeds = add_busy_store("leeds")
-    _ = office().put("/menus/winter", menu_called("Winter"))
+  with_menu(standard_menu, () => {
+    leeds = add_store("leeds", standard_range, standard_sales)
+    set_menu(menu_called("Winter"), "winter")
     (proposal, _) = simulate(
       only: [:slow],
       () => tasks.all(
@@ -520,10 +460,9 @@ test "a layout, a proposal or a list is of the store at one moment, however slow
     "/stores/leeds/shortcuts",
   )
   changes = if each(false, true) { Change.all.reversed() } else { copy Change.all[..] }
-  with_server(() => {
-    add_standard_menu()
-    leeds = add_busy_store("leeds")
-    _ = office().put("/menus/winter", menu_called("Winter"))
+  with_menu(standard_menu, () => {
+    leeds = add_store("leeds", standard_range, standard_sales)
+    set_menu(menu_called("Winter"), "winter")
     _ = set_list(leeds, "leeds", [4629, 4048])
     first = leeds.get(path).body
     (reply, later) = simulate(
@@ -546,28 +485,6 @@ test "a layout, a proposal or a list is of the store at one moment, however slow
 
 // ## An item that's in a menu more than once
 
-const bananas = 4011
-const limes = 4048
-const mango = 4051
-const lemons = 4053
-const onions = 4082
-const carrots = 4562
-
-// Returns the manager of a store that has this home menu, with 2 tiles to a page.
-fn add_small_store(take home: List<Tile>, range: [Int]) -> TestClient {
-  catalog = """
-    \{"items": [
-      \{"plu": 4011, "name": "Bananas"}, \{"plu": 4048, "name": "Limes"}, \{"plu": 4051, "name": "Mango"},
-      \{"plu": 4053, "name": "Lemons"}, \{"plu": 4562, "name": "Carrots"}]}
-    """
-  design = menus.Design { name: "Produce", tiles_per_page: 2, tiles: home }
-  expect office().post("/items", catalog).status() == 204
-  expect office().put("/menus/standard", menus.to_json(design)).status() == 204
-  leeds = add_store("leeds")
-  expect set_range(leeds, "leeds", range).status() == 204
-  leeds
-}
-
 fn limes_in_two_menus() -> List<Tile> {
   citrus = menu("Citrus", [item(limes), item(lemons)])
   tropical = menu("Tropical", [item(limes), item(mango)])
@@ -575,8 +492,8 @@ fn limes_in_two_menus() -> List<Tile> {
 }
 
 test "an item that two skipped menus bring together is shown once, and no saving is claimed for it" {
-  with_server(() => {
-    leeds = add_small_store(limes_in_two_menus(), [bananas, limes, carrots])
+  with_menu(menu_of(limes_in_two_menus()), () => {
+    leeds = add_store("leeds", [bananas, limes, carrots])
     layout = leeds.get("/stores/leeds/layout")
     expect pages_in(layout, "home") == "[Fruit, Carrots]"
     expect pages_in(layout, "home.pages.0.0") == "[Limes, Bananas]"
@@ -590,8 +507,8 @@ test "an item that two skipped menus bring together is shown once, and no saving
 }
 
 test "an item may still be in two menus" {
-  with_server(() => {
-    leeds = add_small_store(limes_in_two_menus(), [bananas, limes, mango, lemons, carrots])
+  with_menu(menu_of(limes_in_two_menus()), () => {
+    leeds = add_store("leeds", [bananas, limes, mango, lemons, carrots])
     layout = leeds.get("/stores/leeds/layout")
     expect pages_in(layout, "home.pages.0.0") == "[Citrus, Tropical] [Bananas]"
     expect pages_in(layout, "home.pages.0.0.pages.0.0") == "[Limes, Lemons]"
@@ -601,8 +518,8 @@ test "an item may still be in two menus" {
 
 // Lays out a store that sells just bananas and limes.
 fn expect_home(take home: List<Tile>, pages: Str, taps: [Int]) {
-  with_server(() => {
-    layout = add_small_store(home, [bananas, limes]).get("/stores/leeds/layout")
+  with_menu(menu_of(home), () => {
+    layout = add_store("leeds", [bananas, limes]).get("/stores/leeds/layout")
     expect pages_in(layout, "home") == pages and taps_in(layout) == taps
   })
 }
@@ -630,9 +547,9 @@ test "a pin is never left out, even beside another for its item" {
 }
 
 test "tiles close up around a pin when a repeat is left out, and head office's menu keeps it" {
-  with_server(() => {
-    sent: List<Tile> = [item(limes), item(limes), pinned_item(carrots), item(bananas)]
-    layout = add_small_store(sent, [bananas, limes, carrots]).get("/stores/leeds/layout")
+  sent: List<Tile> = [item(limes), item(limes), pinned_item(carrots), item(bananas)]
+  with_menu(menu_of(sent), () => {
+    layout = add_store("leeds", [bananas, limes, carrots]).get("/stores/leeds/layout")
     expect pages_in(layout, "home") == "[Limes, Bananas] [Carrots*]"
     expect taps_in(layout) == [1, 1, 2]
     expect json.decode<menus.Design>(office().get("/menus/standard").body).tiles == sent
@@ -640,8 +557,8 @@ test "tiles close up around a pin when a repeat is left out, and head office's m
 }
 
 test "an item with a shortcut keeps its other tile on the home menu" {
-  with_server(() => {
-    leeds = add_small_store([item(bananas), item(carrots), item(limes)], [bananas, limes, carrots])
+  with_menu(menu_of([item(bananas), item(carrots), item(limes)]), () => {
+    leeds = add_store("leeds", [bananas, limes, carrots])
     _ = set_sales(leeds, "leeds", "2026-06-01", [(bananas, 1), (carrots, 1), (limes, 100)])
     proposal = leeds.get("/stores/leeds/proposal?{summer}&max_shortcuts=1")
     expect ints_in(proposal, "shortcuts", "plu") == [limes]
@@ -652,30 +569,6 @@ test "an item with a shortcut keeps its other tile on the home menu" {
 
 // ## A store's list of shortcuts
 
-const all_six: List<Int> = [bananas, limes, mango, lemons, onions, carrots]
-
-fn fruit() -> Tile {
-  pinned_menu("Fruit", [item(limes), item(lemons), item(mango), item(bananas)])
-}
-
-fn veg() -> Tile { menu("Veg", [item(carrots), item(onions)]) }
-
-fn set_menu(take home: List<Tile>, tiles_per_page: tiles.PageSize) {
-  design = menus.Design { name: "Produce", tiles_per_page, tiles: home }
-  expect office().put("/menus/standard", menus.to_json(design)).status() == 204
-}
-
-// Returns the manager of a store that sells all six items, and has saved this list.
-fn add_grocer(list: [Int]) -> TestClient {
-  expect office().post("/items", `{"items":[{"plu":4082,"name":"Onions"}]}`).status() == 204
-  leeds = add_small_store([], all_six)
-  set_menu([fruit(), veg()], 3)
-  sales = [(bananas, 100), (limes, 40), (mango, 10), (lemons, 5), (onions, 10), (carrots, 20)]
-  expect set_sales(leeds, "leeds", "2026-06-01", sales).status() == 204
-  if not list.is_empty() { expect set_list(leeds, "leeds", list).status() == 200 }
-  leeds
-}
-
 fn statuses_now() -> List<Text> {
   texts_in(office().get("/stores/leeds/shortcuts"), "items", "status")
 }
@@ -685,8 +578,8 @@ fn home_now() -> Text { pages_in(office().get("/stores/leeds/layout"), "home") }
 fn ask(options: Str) -> Reply { office().get("/stores/leeds/proposal?{summer}{options}") }
 
 test "a list starts empty, is replaced whole, and outlasts a restart" {
-  with_server(() => {
-    leeds = add_grocer([])
+  with_menu(fruit_and_veg(), () => {
+    leeds = add_store("leeds", all_six, june_sales)
     expect leeds.get("/stores/leeds/shortcuts").body == `{"items":[]}`
     expect set_list(office(), "leeds", [bananas, mango, onions]).status() == 200
 
@@ -702,12 +595,11 @@ test "a list starts empty, is replaced whole, and outlasts a restart" {
 }
 
 test "a list may have 100 items, which the store needn't sell, and no more" {
-  with_server(() => {
-    leeds = add_grocer([])
-    catalog = List.filled_by(101, at => access.Item { plu: at + 1, name: "Item {at + 1}" })
-    expect office().post("/items", json.object().put("items", catalog).finish()).status() == 204
+  with_menu(fruit_and_veg(), () => {
+    leeds = add_store("leeds", all_six, june_sales)
+    plus = List.filled_by(101, at => 101 - at)
+    expect office().post("/items", numbered_items(plus)).status() == 204
 
-    plus = catalog.map(each => Int(each.plu)).reversed()
     saved = set_list(leeds, "leeds", plus[1..])
     expect saved.json_at("items.0") == `{"plu":100,"name":"Item 100","status":"not_in_range"}`
     expect set_list(leeds, "leeds", plus).status() == 400
@@ -716,8 +608,8 @@ test "a list may have 100 items, which the store needn't sell, and no more" {
 }
 
 test "a list that's refused changes nothing, and another store's manager can't reach it" {
-  with_server(() => {
-    (leeds, york) = (add_grocer([bananas]), add_store("york"))
+  with_menu(fruit_and_veg(), () => {
+    (leeds, york) = (add_store("leeds", all_six, june_sales, list: [bananas]), add_store("york"))
     _ = set_range(york, "york", all_six)
     expect is_refused(set_list(leeds, "leeds", [limes, limes]), 400, "repeated_item")
     expect is_refused(set_list(leeds, "leeds", [limes, 9999]), 422, "unknown_item")
@@ -730,8 +622,8 @@ test "a list that's refused changes nothing, and another store's manager can't r
 }
 
 test "a layout has the shown shortcuts and counts them, until the list is emptied" {
-  with_server(() => {
-    leeds = add_grocer([])
+  with_menu(fruit_and_veg(), () => {
+    leeds = add_store("leeds", all_six, june_sales)
     plain = leeds.get("/stores/leeds/layout")
     expect pages_in(plain, "home") == "[Fruit*, Veg]" and plain.json_at("shortcuts") == "[]"
 
@@ -749,16 +641,16 @@ test "a layout has the shown shortcuts and counts them, until the list is emptie
 }
 
 test "a shortcut isn't left out as a repeat, and nor is the tile that it repeats" {
-  with_server(() => {
-    leeds = add_small_store([item(bananas), item(carrots)], [bananas, carrots])
+  with_menu(menu_of([item(bananas), item(carrots)]), () => {
+    leeds = add_store("leeds", [bananas, carrots])
     expect set_list(leeds, "leeds", [bananas]).text_at("items.0.status") == "shown"
     expect home_now() == "[Bananas, Bananas] [Carrots]"
   })
 }
 
 test "a listed item makes way while it's out of the range, and comes back by itself" {
-  with_server(() => {
-    leeds = add_grocer([mango, carrots, bananas])
+  with_menu(fruit_and_veg(), () => {
+    leeds = add_store("leeds", all_six, june_sales, list: [mango, carrots, bananas])
     expect statuses_now() == ["shown", "shown", "no_room"]
     expect home_now() == "[Fruit*, Mango, Carrots] [Veg]"
 
@@ -774,14 +666,14 @@ test "a listed item makes way while it's out of the range, and comes back by its
 }
 
 test "a list gives way to head office's pins, and to a smaller page" {
-  with_server(() => {
-    _ = add_grocer([bananas, limes, mango])
-    set_menu([fruit(), pinned_item(bananas), veg()], 3)
+  with_menu(fruit_and_veg(), () => {
+    _ = add_store("leeds", all_six, june_sales, list: [bananas, limes, mango])
+    set_menu(menu_of([fruit(), pinned_item(bananas), veg()], 3))
     expect statuses_now() == ["already_pinned", "shown", "no_room"]
     expect home_now() == "[Fruit*, Bananas*, Limes] [Veg]"
     expect is_refused(ask("&keep=4011"), 422, "cannot_keep")
 
-    set_menu([fruit(), pinned_item(bananas), veg()], 2)
+    set_menu(menu_of([fruit(), pinned_item(bananas), veg()], 2))
     expect statuses_now() == ["already_pinned", "no_room", "no_room"]
     expect home_now() == "[Fruit*, Bananas*] [Veg]"
     expect proposes(ask(""), [], (310, 310, 0))
@@ -789,8 +681,8 @@ test "a list gives way to head office's pins, and to a smaller page" {
 }
 
 test "an item that takes over a pinned menu's slot is already pinned" {
-  with_server(() => {
-    leeds = add_grocer([bananas, carrots])
+  with_menu(fruit_and_veg(), () => {
+    leeds = add_store("leeds", all_six, june_sales, list: [bananas, carrots])
     _ = set_range(leeds, "leeds", [bananas, onions, carrots])
     expect statuses_now() == ["already_pinned", "shown"]
     expect home_now() == "[Bananas*, Carrots, Veg]"
@@ -798,8 +690,8 @@ test "an item that takes over a pinned menu's slot is already pinned" {
 }
 
 test "a proposal that's saved becomes the layout, and then saves nothing more" {
-  with_server(() => {
-    leeds = add_grocer([])
+  with_menu(fruit_and_veg(), () => {
+    leeds = add_store("leeds", all_six, june_sales)
     proposal = ask("")
     expect proposes(proposal, [bananas, limes], (470, 260, 210))
 
@@ -810,8 +702,8 @@ test "a proposal that's saved becomes the layout, and then saves nothing more" {
 }
 
 test "a proposal is a whole list, measured from the shown one, which it leaves alone" {
-  with_server(() => {
-    _ = add_grocer([bananas])
+  with_menu(fruit_and_veg(), () => {
+    _ = add_store("leeds", all_six, june_sales, list: [bananas])
     expect home_now() == "[Fruit*, Bananas, Veg]"
     proposal = ask("")
     expect proposes(proposal, [bananas, limes], (270, 260, 10))
@@ -822,16 +714,16 @@ test "a proposal is a whole list, measured from the shown one, which it leaves a
 }
 
 test "a limit that rules out the shown shortcuts can cost taps" {
-  with_server(() => {
-    _ = add_grocer([bananas, limes])
+  with_menu(fruit_and_veg(), () => {
+    _ = add_store("leeds", all_six, june_sales, list: [bananas, limes])
     expect proposes(ask("&max_shortcuts=1"), [bananas], (260, 270, -10))
     expect proposes(ask("&max_shortcuts=0"), [], (260, 470, -210))
   })
 }
 
 test "shown shortcuts that can't be beaten are proposed in their own order" {
-  with_server(() => {
-    leeds = add_grocer([limes, bananas])
+  with_menu(fruit_and_veg(), () => {
+    leeds = add_store("leeds", all_six, june_sales, list: [limes, bananas])
     for options in ["", "&keep=", "&keep=4011", "&keep=4011,4048&max_shortcuts=2"] {
       expect proposes(ask(options), [limes, bananas], (260, 260, 0))
     }
@@ -842,8 +734,8 @@ test "shown shortcuts that can't be beaten are proposed in their own order" {
 }
 
 test "a manager can insist on an item at a loss, and price a list of their own" {
-  with_server(() => {
-    _ = add_grocer([bananas, limes])
+  with_menu(fruit_and_veg(), () => {
+    _ = add_store("leeds", all_six, june_sales, list: [bananas, limes])
     expect proposes(ask("&keep=4051"), [mango, bananas], (260, 290, -30))
     expect proposes(ask("&keep=4051&max_shortcuts=1"), [mango], (260, 460, -200))
     expect proposes(ask("&keep=4562%2C4051"), [carrots, mango], (260, 450, -190))
@@ -851,8 +743,8 @@ test "a manager can insist on an item at a loss, and price a list of their own" 
 }
 
 test "a keep that can't be shown gets 422, and one that can't be read gets 400" {
-  with_server(() => {
-    leeds = add_grocer([])
+  with_menu(fruit_and_veg(), () => {
+    leeds = add_store("leeds", all_six, june_sales)
     for keep in ["4051,4053,4562", "4051,4053&max_shortcuts=1", "4051&max_shortcuts=0", "9999"] {
       expect is_refused(ask("&keep={keep}"), 422, "cannot_keep")
     }
@@ -872,8 +764,8 @@ test "a keep that can't be shown gets 422, and one that can't be read gets 400" 
 }
 
 test "a proposal refuses a query name that it doesn't know" {
-  with_server(() => {
-    (leeds, york) = (add_grocer([]), add_store("york"))
+  with_menu(fruit_and_veg(), () => {
+    (leeds, york) = (add_store("leeds", all_six, june_sales), add_store("york"))
     for option in ["max_shortcut=1", "Keep=4051", "keep[]=4051", "x", "=1", "x=&keep=9999"] {
       expect is_refused(ask("&{option}"), 400, "unknown_option")
     }
@@ -885,8 +777,8 @@ test "a proposal refuses a query name that it doesn't know" {
 }
 
 test "lists that are sent at once are never mixed, and each is answered with itself" {
-  with_server(() => {
-    leeds = add_grocer([])
+  with_menu(fruit_and_veg(), () => {
+    leeds = add_store("leeds", all_six, june_sales)
     sent = [[bananas, limes], [limes, mango], [carrots, onions]]
     replies = simulate(only: [], () => tasks.map_index(3, at => set_list(leeds, "leeds", sent[at])))
     for at, reply in replies { expect ints_in(reply, "items", "plu") == sent[at] }
@@ -896,35 +788,11 @@ test "lists that are sent at once are never mixed, and each is answered with its
 
 // ## Borrowing another store's sales
 
-// Both sell all six items, but only York has sales. Returns Hull's manager.
-fn add_hull_and_york() -> TestClient {
-  catalog = """
-    \{"items": [
-      \{"plu": 4011, "name": "Bananas"}, \{"plu": 4048, "name": "Limes"}, \{"plu": 4051, "name": "Mango"},
-      \{"plu": 4053, "name": "Lemons"}, \{"plu": 4082, "name": "Onions"}, \{"plu": 4562, "name": "Carrots"}]}
-    """
-  expect office().post("/items", catalog).status() == 204
-  set_menu([fruit(), veg()], 3)
-  (hull, york) = (add_store("hull"), add_store("york"))
-  for id in ["hull", "york"] { expect set_range(office(), id, all_six).status() == 204 }
-  add_yorks_weeks(york, "york")
-  hull
-}
-
-fn add_yorks_weeks(client: TestClient, store: Str) {
-  replies = [
-    set_sales(client, store, "2026-06-01", [(bananas, 60), (limes, 40), (mango, 10)]),
-    set_sales(client, store, "2026-06-08", [
-      (bananas, 40),
-      (lemons, 5),
-      (onions, 10),
-      (carrots, 20),
-    ]),
-    set_sales(client, store, "2026-09-07", [(onions, 500)]),
-  ]
-
-  expect replies.all(reply => reply.status() == 204)
-}
+const yorks_sales: Weeks = [
+  ("2026-06-01", [(bananas, 60), (limes, 40), (mango, 10)]),
+  ("2026-06-08", [(bananas, 40), (lemons, 5), (onions, 10), (carrots, 20)]),
+  ("2026-09-07", [(onions, 500)]),
+]
 
 fn sell_carrots_in_hull() {
   expect set_sales(office(), "hull", "2026-06-15", [(carrots, 300)]).status() == 204
@@ -935,8 +803,8 @@ fn ask_for_hull(options: Str, client: TestClient = office()) -> Reply {
 }
 
 test "a new store's proposal can come from another's sales, and that changes neither store" {
-  with_server(() => {
-    _ = add_hull_and_york()
+  with_menu(fruit_and_veg(), () => {
+    _ = (add_store("hull", all_six), add_store("york", all_six, yorks_sales))
     (own, before) = (ask_for_hull(""), stores_rows())
     expect proposes(own, [], (0, 0, 0)) and own.int_at("weeks") == 0
 
@@ -948,14 +816,14 @@ test "a new store's proposal can come from another's sales, and that changes nei
     expect list_of("hull").is_empty() and has_sales("hull", "2026-06-01", [])
     expect ask_for_hull("").body == own.body and stores_rows() == before
 
-    add_yorks_weeks(office(), "hull")
+    set_weeks(office(), "hull", yorks_sales)
     expect ask_for_hull("").body == borrowed.body
   })
 }
 
 test "a store's own sales count only if it borrows none, or names itself" {
-  with_server(() => {
-    hull = add_hull_and_york()
+  with_menu(fruit_and_veg(), () => {
+    (hull, _) = (add_store("hull", all_six), add_store("york", all_six, yorks_sales))
     borrowed = ask_for_hull("&sales_from=york")
     sell_carrots_in_hull()
     expect ask_for_hull("&sales_from=york").body == borrowed.body
@@ -969,10 +837,11 @@ test "a store's own sales count only if it borrows none, or names itself" {
 }
 
 test "the lender's menu, range and list make no difference" {
-  with_server(() => {
-    _ = add_hull_and_york()
+  with_menu(fruit_and_veg(), () => {
+    _ = (add_store("hull", all_six), add_store("york", all_six, yorks_sales))
     borrowed = ask_for_hull("&sales_from=york")
-    expect office().put("/menus/small", menu_of(`{"type":"item","plu":4011}`, 2)).status() == 204
+    expect office().put("/menus/small", raw_menu_of(`{"type":"item","plu":4011}`, 2)).status()
+      == 204
     expect office().put("/stores/york", `{"name":"York","menu":"small"}`).status() == 204
     expect set_range(office(), "york", [bananas]).status() == 204
     expect set_list(office(), "york", [bananas]).status() == 200
@@ -981,8 +850,8 @@ test "the lender's menu, range and list make no difference" {
 }
 
 test "borrowed sales are set against the borrower's range, and it can adopt the proposal" {
-  with_server(() => {
-    hull = add_hull_and_york()
+  with_menu(fruit_and_veg(), () => {
+    (hull, _) = (add_store("hull", all_six), add_store("york", all_six, yorks_sales))
     _ = set_range(hull, "hull", all_six.filter(plu => plu != mango))
     proposal = ask_for_hull("&sales_from=york")
     expect proposes(proposal, [bananas, limes], (350, 240, 110))
@@ -996,8 +865,8 @@ test "borrowed sales are set against the borrower's range, and it can adopt the 
 }
 
 test "borrowed sales are measured from the borrower's list, with its keep and its limit" {
-  with_server(() => {
-    _ = set_list(add_hull_and_york(), "hull", [bananas])
+  with_menu(fruit_and_veg(), () => {
+    _ = (add_store("hull", all_six, list: [bananas]), add_store("york", all_six, yorks_sales))
     expect proposes(ask_for_hull("&sales_from=york"), [bananas, limes], (270, 260, 10))
     expect proposes(ask_for_hull("&sales_from=york&keep=4051"), [mango, bananas], (270, 290, -20))
     expect proposes(ask_for_hull("&sales_from=york&max_shortcuts=0"), [], (270, 470, -200))
@@ -1005,8 +874,8 @@ test "borrowed sales are measured from the borrower's list, with its keep and it
 }
 
 test "a week that the lender lacks isn't filled in from the borrower's own" {
-  with_server(() => {
-    _ = add_hull_and_york()
+  with_menu(fruit_and_veg(), () => {
+    _ = (add_store("hull", all_six), add_store("york", all_six, yorks_sales))
     sell_carrots_in_hull()
     june = office().get("/stores/hull/proposal?from=2026-06-08&to=2026-06-15&sales_from=york")
     expect proposes(june, [bananas, carrots], (190, 100, 90)) and june.int_at("weeks") == 1
@@ -1016,8 +885,9 @@ test "a week that the lender lacks isn't filled in from the borrower's own" {
 }
 
 test "a sales_from that names no store gets 422, and one that can't be an id gets 400" {
-  with_server(() => {
-    for client in [add_hull_and_york(), office()] {
+  with_menu(fruit_and_veg(), () => {
+    (hull, _) = (add_store("hull", all_six), add_store("york", all_six, yorks_sales))
+    for client in [hull, office()] {
       for id in ["bath", "bath&keep=9999", "a".repeat(64)] {
         expect is_refused(ask_for_hull("&sales_from={id}", client), 422, "unknown_store")
       }
@@ -1034,8 +904,8 @@ test "a sales_from that names no store gets 422, and one that can't be an id get
 }
 
 test "a manager can't borrow another store's sales, or tell whether that store exists" {
-  with_server(() => {
-    (hull, york) = (add_hull_and_york(), add_manager("york", "bo"))
+  with_menu(fruit_and_veg(), () => {
+    (hull, york) = (add_store("hull", all_six), add_store("york", all_six, yorks_sales))
     for options in ["", "&max_shortcuts=0", "&keep=9999"] {
       refusal = ask_for_hull("&sales_from=york{options}", hull)
       expect is_refused(refusal, 422, "unknown_store")
@@ -1051,8 +921,8 @@ test "a manager can't borrow another store's sales, or tell whether that store e
 test "a borrowed proposal is of both stores at one moment, however slow its queries" {
   set_time_limit(2m)
   order = each(["hull", "york"], ["york", "hull"])
-  with_server(() => {
-    _ = add_hull_and_york()
+  with_menu(fruit_and_veg(), () => {
+    _ = (add_store("hull", all_six), add_store("york", all_six, yorks_sales))
     first = ask_for_hull("&sales_from=york").body
     (reply, later) = simulate(
       only: [:slow],
@@ -1114,9 +984,9 @@ test "a request whose body comes after its token has ended gets nothing of the s
     ("GET", "/proposal?from=2026-06-01&to=2026-08-31", "\{}"),
   ]
 
-  with_server(() => {
-    add_standard_menu()
-    (slow, before) = (add_busy_store("leeds").with_slow_body(1s), uploaded_rows())
+  with_menu(standard_menu, () => {
+    (slow, before) =
+      (add_store("leeds", standard_range, standard_sales).with_slow_body(1s), uploaded_rows())
     (statuses, _) = tasks.all(
       () => tasks.map_index(requests.size, at => {
         (method, path, body) = requests[at]
@@ -1134,9 +1004,8 @@ test "a request whose body comes after its token has ended gets nothing of the s
 
 test "nothing that a token sent is saved once head office has been told that it's ended" {
   (kind, ending) = (each(Upload.all), each(Ending.all))
-  with_server(() => {
-    add_standard_menu()
-    leeds = add_busy_store("leeds")
+  with_menu(standard_menu, () => {
+    leeds = add_store("leeds", standard_range, standard_sales)
     (_, _, when_told) = simulate(
       only: [],
       () => tasks.all(
@@ -1162,8 +1031,8 @@ fn if_new(client: TestClient) -> TestClient { client.with_header("if-none-match"
 fn range_now() -> Text { office().get("/stores/leeds/range").json_at("items") }
 
 test "a range that's sent on a condition that doesn't hold is refused" {
-  with_server(() => {
-    ann = add_small_store([], [bananas])
+  with_menu(menu_of([]), () => {
+    ann = add_store("leeds", [bananas])
     for client in [if_match(ann, `"old"`), if_new(ann)] {
       expect set_range(client, "leeds", [limes]).status() == 412
       expect range_now() == "[4011]"
@@ -1175,8 +1044,8 @@ test "a range that's sent on a condition that doesn't hold is refused" {
 }
 
 test "of two managers who edit the same range, the second has to read it again" {
-  with_server(() => {
-    (ann, bob) = (add_small_store([], [bananas]), add_manager("leeds", "bob"))
+  with_menu(menu_of([]), () => {
+    (ann, bob) = (add_store("leeds", [bananas]), add_manager("leeds", "bob"))
     tag = ann.get("/stores/leeds/range").header("etag")
     expect bob.get("/stores/leeds/range").header("etag") == tag
 
@@ -1191,8 +1060,8 @@ test "of two managers who edit the same range, the second has to read it again" 
 }
 
 test "an If-Match that's blank, weak or misquoted is refused, and one may take two lines" {
-  with_server(() => {
-    ann = add_small_store([], [bananas])
+  with_menu(menu_of([]), () => {
+    ann = add_store("leeds", [bananas])
     tag = ann.get("/stores/leeds/range").header("etag")
     for sent in [" ", ",", `""`, "W/{tag}", tag.trim_chars(`"`), `"*"`] {
       expect set_range(if_match(ann, sent), "leeds", [limes]).status() == 412
@@ -1205,8 +1074,8 @@ test "an If-Match that's blank, weak or misquoted is refused, and one may take t
 }
 
 test "a list's tag outlasts a change of range, and a restart" {
-  with_server(() => {
-    ann = add_grocer([mango])
+  with_menu(fruit_and_veg(), () => {
+    ann = add_store("leeds", all_six, june_sales, list: [mango])
     tag = ann.get("/stores/leeds/shortcuts").header("etag")
     expect set_range(ann, "leeds", [bananas]).status() == 204
     kill()
@@ -1220,8 +1089,7 @@ test "a list's tag outlasts a change of range, and a restart" {
 }
 
 test "a menu can be sent only to replace one, or only to add one" {
-  with_server(() => {
-    add_standard_menu()
+  with_menu(standard_menu, () => {
     expect if_match(office(), "*").put("/menus/new", standard_menu).status() == 412
     expect office().get("/menus/new").status() == 404
     expect if_new(office()).put("/menus/new", standard_menu).status() == 204
@@ -1232,8 +1100,8 @@ test "a menu can be sent only to replace one, or only to add one" {
 }
 
 test "every other refusal comes before a 412" {
-  with_server(() => {
-    ann = if_match(add_small_store([], [bananas]), `"old"`)
+  with_menu(menu_of([]), () => {
+    ann = if_match(add_store("leeds", [bananas]), `"old"`)
     (york, boss) = (if_match(add_store("york"), `"old"`), if_match(office(), `"old"`))
     for path in ["/stores/leeds/range", "/stores/leeds/shortcuts"] {
       expect is_refused(ann.put(path, `{"items":[7]}`), 422, "unknown_item")
@@ -1242,18 +1110,19 @@ test "every other refusal comes before a 412" {
     }
 
     for path in ["/menus/standard", "/menus/new"] {
-      expect ann.put(path, menu_of("")).status() == 403
-      expect is_refused(boss.put(path, menu_of(`{"type":"item","plu":7}`)), 422, "unknown_item")
+      expect ann.put(path, raw_menu_of("")).status() == 403
+      expect is_refused(boss.put(path, raw_menu_of(`{"type":"item","plu":7}`)), 422, "unknown_item")
       expect is_refused(boss.put(path, nested(20)), 400, "menu_too_large")
-      expect boss.put(path, menu_of("").replace("Produce", `a\u0000`)).status() == 400
-      expect boss.put(path, menu_of(`{"type":"menu","name":"a\u0000","tiles":[]}`)).status() == 400
+      expect boss.put(path, raw_menu_of("").replace("Produce", `a\u0000`)).status() == 400
+      expect boss.put(path, raw_menu_of(`{"type":"menu","name":"a\u0000","tiles":[]}`)).status()
+        == 400
     }
   })
 }
 
 test "other routes ignore those conditions, and every route ignores a date" {
-  with_server(() => {
-    _ = add_small_store([], [bananas])
+  with_menu(menu_of([]), () => {
+    _ = add_store("leeds", [bananas])
     for client in [if_match(office(), `"old"`), if_new(office())] {
       expect set_sales(client, "leeds", "2026-06-01", [(bananas, 1)]).status() == 204
       expect client.put("/stores/leeds", `{"name":"Leeds","menu":"standard"}`).status() == 204
@@ -1263,8 +1132,8 @@ test "other routes ignore those conditions, and every route ignores a date" {
     for at, date in ["Sat, 01 Jan 2000 00:00:00 GMT", "yesterday"] {
       dated = office().with_header("if-unmodified-since", date)
       expect set_range(dated, "leeds", [limes]).status() == 204
-      expect dated.put("/menus/new-{at}", menu_of("")).status() == 204
-      expect if_new(dated).put("/menus/newer-{at}", menu_of("")).status() == 204
+      expect dated.put("/menus/new-{at}", raw_menu_of("")).status() == 204
+      expect if_new(dated).put("/menus/newer-{at}", raw_menu_of("")).status() == 204
     }
   })
 }
@@ -1288,8 +1157,8 @@ fn Tagged.tag(self) -> Text? {
 }
 
 fn Tagged.send(self, client: TestClient, plus: [Plu]) -> Int {
-  design = menus.Design { name: "Produce", tiles_per_page: 2, tiles: plus.map(plu => item(plu)) }
-  client.put(@path, if @is_menu() { menus.to_json(design) } else { "\{\"items\":{plus}}" }).status()
+  body = if @is_menu() { menu_of(plus.map(plu => item(plu))) } else { "\{\"items\":{plus}}" }
+  client.put(@path, body).status()
 }
 
 fn Tagged.contents(self) -> List<Int>? {
@@ -1299,19 +1168,14 @@ fn Tagged.contents(self) -> List<Int>? {
   ints_in(reply, if @is_menu() { "tiles" } else { "items" }, "plu")
 }
 
-fn add_empty_stores() {
-  _ = (add_small_store([], []), add_store("york"))
-  expect office().post("/items", `{"items":[{"plu":4082,"name":"Onions"}]}`).status() == 204
-}
-
 // There are few contents to choose from, so a thing is often changed and then changed back.
 test "a PUT is saved just when its conditions hold, and no other request changes a tag" (
   seed: u64,
 ) {
   set_time_limit(2m)
-  with_server(() => {
+  with_menu(menu_of([]), () => {
     var rng = random.new(seed)
-    add_empty_stores()
+    _ = (add_store("leeds", range: []), add_store("york"))
     var tags = Tagged.all.map(thing => thing.tag())
     var stale = Tagged.all.map(_ => List.filled(1, Text(`"old"`)))
     for step in 0..20 {
@@ -1353,8 +1217,8 @@ test "a PUT is saved just when its conditions hold, and no other request changes
 
 test "of the edits that are sent at once from the same reading, just one is saved" {
   thing = each(Tagged.range, Tagged.list, Tagged.menu, Tagged.new_menu)
-  with_server(() => {
-    add_empty_stores()
+  with_menu(menu_of([]), () => {
+    _ = (add_store("leeds", range: []), add_store("york"))
     client = if thing.tag() is some(tag) { if_match(office(), tag) } else { if_new(office()) }
     statuses =
       simulate(only: [], () => tasks.map_index(3, at => thing.send(client, [Plu(all_six[at])])))
@@ -1393,8 +1257,8 @@ fn expect_york_is_served() {
 }
 
 test "30 uploads that wait for a locked store don't hold another up, and are then all saved" {
-  with_server(() => {
-    senders = [add_small_store([], []), add_manager("leeds", "bob"), office()]
+  with_menu(menu_of([]), () => {
+    senders = [add_store("leeds", range: []), add_manager("leeds", "bob"), office()]
     _ = add_store("york")
     (statuses, _) = while_locked(
       () => tasks.all(
@@ -1422,8 +1286,8 @@ table StoreWrite | path: Str           | body: Str                          | sa
 test "no writes that wait for their stores hold another up, however they're spread" {
   set_time_limit(2m)
   (write, store_count) = (each(StoreWrite.all), each(1, 20))
-  with_server(() => {
-    _ = (add_small_store([], []), add_store("york"))
+  with_menu(menu_of([]), () => {
+    _ = (add_store("leeds", range: []), add_store("york"))
     for at in 0..store_count { _ = add_store("store-{at}") }
     (statuses, _) = while_locked(
       () => tasks.all(
@@ -1441,8 +1305,8 @@ test "no writes that wait for their stores hold another up, however they're spre
 
 test "an upload waits up to five minutes for its store, and then isn't saved" {
   set_time_limit(2m)
-  with_server(() => {
-    ann = add_small_store([], []).with_timeout(10m)
+  with_menu(menu_of([]), () => {
+    ann = add_store("leeds", range: []).with_timeout(10m)
     (first, second) = while_locked(
       310s,
       () => tasks.all(
@@ -1461,9 +1325,8 @@ test "an upload waits up to five minutes for its store, and then isn't saved" {
 
 test "a token can be ended at once while its uploads wait, and they're then refused" {
   (kind, ending) = (each(Upload.all), each(Ending.all))
-  with_server(() => {
-    add_standard_menu()
-    (leeds, before) = (add_busy_store("leeds"), uploaded_rows())
+  with_menu(standard_menu, () => {
+    (leeds, before) = (add_store("leeds", standard_range, standard_sales), uploaded_rows())
     (statuses, _) = while_locked(
       () => tasks.all(
         () => tasks.map_index(20, _ => upload(leeds, kind, 4131).status()),
@@ -1484,15 +1347,10 @@ test "a token can be ended at once while its uploads wait, and they're then refu
 
 fn limes_and_lemons() -> Tile { menu("Fruit", [item(limes), item(lemons)]) }
 
-fn layout_with(take home: List<Tile>, range: [Int]) -> Reply {
-  expect office().post("/items", `{"items":[{"plu":4082,"name":"Onions"}]}`).status() == 204
-  add_small_store(home, range).get("/stores/leeds/layout")
-}
-
 test "unlisted items join head office's Other, which it reads back without them" {
-  with_server(() => {
-    sent: List<Tile> = [limes_and_lemons(), menu("Other", [item(carrots), item(onions)])]
-    layout = layout_with(sent, all_six.reversed())
+  sent: List<Tile> = [limes_and_lemons(), menu("Other", [item(carrots), item(onions)])]
+  with_menu(menu_of(sent), () => {
+    layout = add_store("leeds", all_six.reversed()).get("/stores/leeds/layout")
     expect pages_in(layout, "home") == "[Fruit, Other]"
     expect pages_in(layout, "home.pages.0.1") == "[Carrots, Onions] [Bananas, Mango]"
     expect taps_in(layout) == [3, 2, 3, 2, 2, 2] and layout.json_at("not_in_menu") == "[4011,4051]"
@@ -1504,26 +1362,26 @@ test "unlisted items join head office's Other, which it reads back without them"
 }
 
 test "unlisted items join Other before it could be skipped" {
-  with_server(() => {
-    other = menu("Other", [item(carrots), item(onions)])
-    layout = layout_with([limes_and_lemons(), other], [limes, lemons, carrots, mango])
+  other = menu("Other", [item(carrots), item(onions)])
+  with_menu(menu_of([limes_and_lemons(), other]), () => {
+    layout = add_store("leeds", [limes, lemons, carrots, mango]).get("/stores/leeds/layout")
     expect pages_in(layout, "home") == "[Fruit, Other]"
     expect pages_in(layout, "home.pages.0.1") == "[Carrots, Mango]"
   })
 }
 
 test "an unlisted item can take over the slot of a pinned Other" {
-  with_server(() => {
-    other = pinned_menu("Other", [item(carrots), item(onions)])
-    expect pages_in(layout_with([limes_and_lemons(), other], [limes, lemons, mango]), "home")
-      == "[Fruit, Mango*]"
+  other = pinned_menu("Other", [item(carrots), item(onions)])
+  with_menu(menu_of([limes_and_lemons(), other]), () => {
+    layout = add_store("leeds", [limes, lemons, mango]).get("/stores/leeds/layout")
+    expect pages_in(layout, "home") == "[Fruit, Mango*]"
   })
 }
 
 test "an Other that's deeper in the menu gets no unlisted items" {
-  with_server(() => {
-    veg_menu = menu("Veg", [item(carrots), menu("Other", [item(onions)])])
-    layout = layout_with([limes_and_lemons(), veg_menu], all_six)
+  veg_menu = menu("Veg", [item(carrots), menu("Other", [item(onions)])])
+  with_menu(menu_of([limes_and_lemons(), veg_menu]), () => {
+    layout = add_store("leeds", all_six).get("/stores/leeds/layout")
     expect pages_in(layout, "home") == "[Fruit, Veg] [Other]"
     expect pages_in(layout, "home.pages.0.1") == "[Carrots, Onions]"
     expect pages_in(layout, "home.pages.1.0") == "[Bananas, Mango]"
@@ -1564,15 +1422,13 @@ fn check_borrowing(stores: [ModelStore], at: Int, edit rng: random.Rng) {
   expect borrowed.status() == 200 or is_refused(borrowed, 422, "cannot_keep")
   expect stores_rows() == before
 
-  set_weeks(id, stores[1 - at])
+  set_weeks(office(), id, stores[1 - at].every_week())
   expect office().get(path).body == borrowed.body
-  set_weeks(id, stores[at])
+  set_weeks(office(), id, stores[at].every_week())
 }
 
-fn set_weeks(id: Str, store: ModelStore) {
-  for monday in mondays {
-    expect set_sales(office(), id, monday, store.weeks.get(monday) else []).status() == 204
-  }
+fn ModelStore.every_week(self) -> Weeks {
+  mondays.map(monday => (copy monday, @weeks.get(monday) else []))
 }
 
 fn check_store(
@@ -1636,11 +1492,9 @@ fn check_store(
 // The proofs start from what was read from the database. This covers the way there and back.
 test "two stores' layouts and proposals follow what was sent" (seed: u64) {
   set_time_limit(5m)
-  with_server(() => {
+  with_menu(standard_menu, () => {
     var rng = random.new(seed)
-    add_standard_menu()
-    catalog = List.filled_by(8, at => access.Item { plu: at + 1, name: "Item {at + 1}" })
-    expect office().post("/items", json.object().put("items", catalog).finish()).status() == 204
+    expect office().post("/items", numbered_items([1, 2, 3, 4, 5, 6, 7, 8])).status() == 204
     managers = store_ids.map(id => add_store(id))
     var stores = store_ids.map(_ => ModelStore {})
 
@@ -1656,7 +1510,7 @@ test "two stores' layouts and proposals follow what was sent" (seed: u64) {
         tiles: samples.random_tiles(edit rng),
       }
 
-      expect office().put("/menus/standard", menus.to_json(design)).status() == 204
+      set_menu(menus.to_json(design))
       for _ in 0..5 {
         at = rng.below(2)
         var sales = samples.random_sales(edit rng).map(((plu, count)) => (Int(plu), count))
@@ -1685,24 +1539,19 @@ test "two stores' layouts and proposals follow what was sent" (seed: u64) {
 
 // York is always there, so that there are rows which a manager mustn't change.
 fn with_neighbor(scene: fn()) {
-  with_server(() => {
-    add_standard_menu()
-    _ = set_list(add_busy_store("york"), "york", [4011])
+  with_menu(standard_menu, () => {
+    _ = add_store("york", standard_range, standard_sales, list: [4011])
     scene()
   })
 }
 
-// A store with this menu has `name` in its layout and its proposals, which is how the access test
-// knows whose they are.
-fn menu_called(name: Str) -> Text { standard_menu.replace("Produce", name) }
-
 fn set_up_store(name: Str) -> Customer {
   id = name.lower_ascii()
-  (manager, spare) = (add_busy_store(id), add_manager(id, "{id}-spare"))
+  (manager, spare) = (add_store(id, standard_range, standard_sales), add_manager(id, "{id}-spare"))
   _ = add_manager(id, "{id}-gone")
   expect office().delete("/stores/{id}/managers/{id}-gone").status() == 204
   details = json.object().put("name", "The {name} store").put("menu", id).finish()
-  expect office().post("/items", produce).status() == 204
+  expect office().post("/items", catalog).status() == 204
   expect office().put("/menus/{id}", menu_called("Produce at {name}")).status() == 204
   expect office().put("/stores/{id}", details).status() == 204
   expect set_list(manager, id, [4011, 4048]).status() == 200

@@ -1,7 +1,10 @@
-// What the tests of the whole server share: its callers, their requests, and ways to read a reply.
+// What the tests of the whole server share: its callers, their requests, the set-up of
+// a store, and ways to read a reply.
 import json
 import server/scenarios { Reply, TestClient, as_user }
 import server/test_db
+import ./main { with_server }
+import ./produce { Weeks, catalog }
 
 // ## Callers
 
@@ -49,6 +52,43 @@ pub fn with_retry(send: fn() -> Reply) -> Reply {
   }
 
   reply
+}
+
+// ## Setting up
+
+pub fn set_menu(menu: Str, id: Str = "standard") {
+  expect office().put("/menus/{id}", menu).status() == 204
+}
+
+pub fn set_weeks(client: TestClient, store: Str, weeks: Weeks) {
+  for (monday, sales) in weeks {
+    expect set_sales(client, store, monday, sales).status() == 204
+  }
+}
+
+// Runs the scene on a server that has the catalog, and this menu under the id "standard".
+pub fn with_menu(menu: Str, scene: fn()) {
+  with_server(() => {
+    expect office().post("/items", catalog).status() == 204
+    set_menu(menu)
+    scene()
+  })
+}
+
+// Adds a store that has that menu, and returns its manager, who has sent whatever is given here.
+pub fn add_store(
+  id: Str,
+  range: [Int]? = none,
+  sales: Weeks = [],
+  list: [Int]? = none,
+) -> TestClient {
+  details = json.object().put("name", "The {id} store").put("menu", "standard").finish()
+  expect office().put("/stores/{id}", details).status() == 204
+  manager = add_manager(id, "{id}-manager")
+  if range is some(sold) { expect set_range(manager, id, sold).status() == 204 }
+  set_weeks(manager, id, sales)
+  if list is some(listed) { expect set_list(manager, id, listed).status() == 200 }
+  manager
 }
 
 // ## Reading replies
