@@ -18,9 +18,10 @@ import ./produce {
 }
 import ./samples { item, menu, pinned_item, pinned_menu }
 import ./scenes {
-  add_store, set_menu, set_weeks, with_menu, add_manager, admin_token, has_sales, ints_in,
-  is_refused, list_of, office, pages_in, proposes, sales_json, set_list, set_range, set_sales,
-  stores_rows, summer, taps_in, texts_in, totals_in, uploaded_rows, with_retry,
+  add_manager, add_store, admin_token, has_sales, home_of, ints_in, is_refused, list_of, office,
+  pages_in, proposal_for, proposes, range_of, sales_json, set_list, set_menu, set_range, set_sales,
+  set_weeks, statuses_of, stores_rows, summer, taps_in, texts_in, totals_in, uploaded_rows,
+  with_menu, with_retry,
 }
 import ./tiles { Tile }
 
@@ -419,14 +420,14 @@ test "a proposal that's asked for during an upload has all of that week or none"
 // Each thing that a layout or a proposal is worked out from.
 type Change = store | menu | names | range | sales | list
 
-fn make_change(change: Change) {
+fn make_change(store: Str, change: Change) {
   reply = with_retry(() => match change {
-    :store => office().put("/stores/leeds", `{"name":"Leeds","menu":"winter"}`)
+    :store => office().put("/stores/{store}", `{"name":"Leeds","menu":"winter"}`)
     :menu => office().put("/menus/standard", menu_called("Draft"))
     :names => office().post("/items", `{"items":[{"plu":4011,"name":"Plantains"}]}`)
-    :range => set_range(office(), "leeds", [4011, 4048, 4562])
-    :sales => set_sales(office(), "leeds", "2026-06-08", [(4048, 500)])
-    :list => set_list(office(), "leeds", [4131, 4011])
+    :range => set_range(office(), store, [4011, 4048, 4562])
+    :sales => set_sales(office(), store, "2026-06-08", [(4048, 500)])
+    :list => set_list(office(), store, [4131, 4011])
   })
 
   expect reply.status() == if change is :list { 200 } else { 204 }
@@ -442,7 +443,7 @@ test "a proposal never has an edit to a menu that the store had already left" {
         () => with_retry(() => leeds.get("/stores/leeds/proposal?{summer}")),
         () => {
           wait(10ms)
-          for change in [Change.store, Change.menu] { make_change(change) }
+          for change in [Change.store, Change.menu] { make_change("leeds", change) }
         },
       ),
     )
@@ -472,7 +473,7 @@ test "a layout, a proposal or a list is of the store at one moment, however slow
         () => {
           wait(10ms)
           changes.map(change => {
-            make_change(change)
+            make_change("leeds", change)
             with_retry(() => office().get(path)).body
           })
         },
@@ -569,14 +570,6 @@ test "an item with a shortcut keeps its other tile on the home menu" {
 
 // ## A store's list of shortcuts
 
-fn statuses_now() -> List<Text> {
-  texts_in(office().get("/stores/leeds/shortcuts"), "items", "status")
-}
-
-fn home_now() -> Text { pages_in(office().get("/stores/leeds/layout"), "home") }
-
-fn ask(options: Str) -> Reply { office().get("/stores/leeds/proposal?{summer}{options}") }
-
 test "a list starts empty, is replaced whole, and outlasts a restart" {
   with_menu(fruit_and_veg(), () => {
     leeds = add_store("leeds", all_six, june_sales)
@@ -644,24 +637,24 @@ test "a shortcut isn't left out as a repeat, and nor is the tile that it repeats
   with_menu(menu_of([item(bananas), item(carrots)]), () => {
     leeds = add_store("leeds", [bananas, carrots])
     expect set_list(leeds, "leeds", [bananas]).text_at("items.0.status") == "shown"
-    expect home_now() == "[Bananas, Bananas] [Carrots]"
+    expect home_of("leeds") == "[Bananas, Bananas] [Carrots]"
   })
 }
 
 test "a listed item makes way while it's out of the range, and comes back by itself" {
   with_menu(fruit_and_veg(), () => {
     leeds = add_store("leeds", all_six, june_sales, list: [mango, carrots, bananas])
-    expect statuses_now() == ["shown", "shown", "no_room"]
-    expect home_now() == "[Fruit*, Mango, Carrots] [Veg]"
+    expect statuses_of("leeds") == ["shown", "shown", "no_room"]
+    expect home_of("leeds") == "[Fruit*, Mango, Carrots] [Veg]"
 
     expect set_range(leeds, "leeds", all_six.filter(plu => plu != mango)).status() == 204
-    expect statuses_now() == ["not_in_range", "shown", "shown"]
-    expect home_now() == "[Fruit*, Carrots, Bananas] [Veg]"
-    expect proposes(ask(""), [carrots, bananas], (240, 240, 0))
+    expect statuses_of("leeds") == ["not_in_range", "shown", "shown"]
+    expect home_of("leeds") == "[Fruit*, Carrots, Bananas] [Veg]"
+    expect proposes(proposal_for("leeds"), [carrots, bananas], (240, 240, 0))
 
     expect set_range(leeds, "leeds", all_six).status() == 204
-    expect statuses_now() == ["shown", "shown", "no_room"]
-    expect home_now() == "[Fruit*, Mango, Carrots] [Veg]"
+    expect statuses_of("leeds") == ["shown", "shown", "no_room"]
+    expect home_of("leeds") == "[Fruit*, Mango, Carrots] [Veg]"
   })
 }
 
@@ -669,14 +662,14 @@ test "a list gives way to head office's pins, and to a smaller page" {
   with_menu(fruit_and_veg(), () => {
     _ = add_store("leeds", all_six, june_sales, list: [bananas, limes, mango])
     set_menu(menu_of([fruit(), pinned_item(bananas), veg()], 3))
-    expect statuses_now() == ["already_pinned", "shown", "no_room"]
-    expect home_now() == "[Fruit*, Bananas*, Limes] [Veg]"
-    expect is_refused(ask("&keep=4011"), 422, "cannot_keep")
+    expect statuses_of("leeds") == ["already_pinned", "shown", "no_room"]
+    expect home_of("leeds") == "[Fruit*, Bananas*, Limes] [Veg]"
+    expect is_refused(proposal_for("leeds", "&keep=4011"), 422, "cannot_keep")
 
     set_menu(menu_of([fruit(), pinned_item(bananas), veg()], 2))
-    expect statuses_now() == ["already_pinned", "no_room", "no_room"]
-    expect home_now() == "[Fruit*, Bananas*] [Veg]"
-    expect proposes(ask(""), [], (310, 310, 0))
+    expect statuses_of("leeds") == ["already_pinned", "no_room", "no_room"]
+    expect home_of("leeds") == "[Fruit*, Bananas*] [Veg]"
+    expect proposes(proposal_for("leeds"), [], (310, 310, 0))
   })
 }
 
@@ -684,28 +677,28 @@ test "an item that takes over a pinned menu's slot is already pinned" {
   with_menu(fruit_and_veg(), () => {
     leeds = add_store("leeds", all_six, june_sales, list: [bananas, carrots])
     _ = set_range(leeds, "leeds", [bananas, onions, carrots])
-    expect statuses_now() == ["already_pinned", "shown"]
-    expect home_now() == "[Bananas*, Carrots, Veg]"
+    expect statuses_of("leeds") == ["already_pinned", "shown"]
+    expect home_of("leeds") == "[Bananas*, Carrots, Veg]"
   })
 }
 
 test "a proposal that's saved becomes the layout, and then saves nothing more" {
   with_menu(fruit_and_veg(), () => {
     leeds = add_store("leeds", all_six, june_sales)
-    proposal = ask("")
+    proposal = proposal_for("leeds")
     expect proposes(proposal, [bananas, limes], (470, 260, 210))
 
     _ = set_list(leeds, "leeds", [bananas, limes])
     expect leeds.get("/stores/leeds/layout").json_at("home") == proposal.json_at("home")
-    expect proposes(ask(""), [bananas, limes], (260, 260, 0))
+    expect proposes(proposal_for("leeds"), [bananas, limes], (260, 260, 0))
   })
 }
 
 test "a proposal is a whole list, measured from the shown one, which it leaves alone" {
   with_menu(fruit_and_veg(), () => {
     _ = add_store("leeds", all_six, june_sales, list: [bananas])
-    expect home_now() == "[Fruit*, Bananas, Veg]"
-    proposal = ask("")
+    expect home_of("leeds") == "[Fruit*, Bananas, Veg]"
+    proposal = proposal_for("leeds")
     expect proposes(proposal, [bananas, limes], (270, 260, 10))
     expect ints_in(proposal, "items", "plu") == all_six
     expect ints_in(proposal, "items", "taps_saved") == [0, 40, 0, 0, -10, -20]
@@ -716,8 +709,8 @@ test "a proposal is a whole list, measured from the shown one, which it leaves a
 test "a limit that rules out the shown shortcuts can cost taps" {
   with_menu(fruit_and_veg(), () => {
     _ = add_store("leeds", all_six, june_sales, list: [bananas, limes])
-    expect proposes(ask("&max_shortcuts=1"), [bananas], (260, 270, -10))
-    expect proposes(ask("&max_shortcuts=0"), [], (260, 470, -210))
+    expect proposes(proposal_for("leeds", "&max_shortcuts=1"), [bananas], (260, 270, -10))
+    expect proposes(proposal_for("leeds", "&max_shortcuts=0"), [], (260, 470, -210))
   })
 }
 
@@ -725,7 +718,7 @@ test "shown shortcuts that can't be beaten are proposed in their own order" {
   with_menu(fruit_and_veg(), () => {
     leeds = add_store("leeds", all_six, june_sales, list: [limes, bananas])
     for options in ["", "&keep=", "&keep=4011", "&keep=4011,4048&max_shortcuts=2"] {
-      expect proposes(ask(options), [limes, bananas], (260, 260, 0))
+      expect proposes(proposal_for("leeds", options), [limes, bananas], (260, 260, 0))
     }
 
     quiet = leeds.get("/stores/leeds/proposal?from=2025-06-01&to=2025-08-31")
@@ -736,9 +729,9 @@ test "shown shortcuts that can't be beaten are proposed in their own order" {
 test "a manager can insist on an item at a loss, and price a list of their own" {
   with_menu(fruit_and_veg(), () => {
     _ = add_store("leeds", all_six, june_sales, list: [bananas, limes])
-    expect proposes(ask("&keep=4051"), [mango, bananas], (260, 290, -30))
-    expect proposes(ask("&keep=4051&max_shortcuts=1"), [mango], (260, 460, -200))
-    expect proposes(ask("&keep=4562%2C4051"), [carrots, mango], (260, 450, -190))
+    expect proposes(proposal_for("leeds", "&keep=4051"), [mango, bananas], (260, 290, -30))
+    expect proposes(proposal_for("leeds", "&keep=4051&max_shortcuts=1"), [mango], (260, 460, -200))
+    expect proposes(proposal_for("leeds", "&keep=4562%2C4051"), [carrots, mango], (260, 450, -190))
   })
 }
 
@@ -746,20 +739,20 @@ test "a keep that can't be shown gets 422, and one that can't be read gets 400" 
   with_menu(fruit_and_veg(), () => {
     leeds = add_store("leeds", all_six, june_sales)
     for keep in ["4051,4053,4562", "4051,4053&max_shortcuts=1", "4051&max_shortcuts=0", "9999"] {
-      expect is_refused(ask("&keep={keep}"), 422, "cannot_keep")
+      expect is_refused(proposal_for("leeds", "&keep={keep}"), 422, "cannot_keep")
     }
 
-    expect is_refused(ask("&keep=4051,4051"), 400, "repeated_item")
-    expect is_refused(ask("&keep=9999,9999,9999"), 400, "repeated_item")
+    expect is_refused(proposal_for("leeds", "&keep=4051,4051"), 400, "repeated_item")
+    expect is_refused(proposal_for("leeds", "&keep=9999,9999,9999"), 400, "repeated_item")
     for keep in [
       "mango", "4051,", ",", "0", "-1", "4051,+4053", "1000000000000000", "4051&keep=4053",
     ] {
-      refusal = ask("&keep={keep}")
+      refusal = proposal_for("leeds", "&keep={keep}")
       expect refusal.status() == 400 and refusal.text_at("field") == "keep"
     }
 
     _ = set_range(leeds, "leeds", all_six.filter(plu => plu != mango))
-    expect is_refused(ask("&keep=4051"), 422, "cannot_keep")
+    expect is_refused(proposal_for("leeds", "&keep=4051"), 422, "cannot_keep")
   })
 }
 
@@ -767,10 +760,10 @@ test "a proposal refuses a query name that it doesn't know" {
   with_menu(fruit_and_veg(), () => {
     (leeds, york) = (add_store("leeds", all_six, june_sales), add_store("york"))
     for option in ["max_shortcut=1", "Keep=4051", "keep[]=4051", "x", "=1", "x=&keep=9999"] {
-      expect is_refused(ask("&{option}"), 400, "unknown_option")
+      expect is_refused(proposal_for("leeds", "&{option}"), 400, "unknown_option")
     }
 
-    expect proposes(ask("&&max%5Fshortcuts=1&"), [bananas], (470, 270, 200))
+    expect proposes(proposal_for("leeds", "&&max%5Fshortcuts=1&"), [bananas], (470, 270, 200))
     expect york.get("/stores/leeds/proposal?{summer}&max_shortcut=1").status() == 404
     expect leeds.get("/stores/leeds/layout?max_shortcut=1").status() == 200
   })
@@ -798,40 +791,37 @@ fn sell_carrots_in_hull() {
   expect set_sales(office(), "hull", "2026-06-15", [(carrots, 300)]).status() == 204
 }
 
-fn ask_for_hull(options: Str, client: TestClient = office()) -> Reply {
-  client.get("/stores/hull/proposal?{summer}{options}")
-}
-
 test "a new store's proposal can come from another's sales, and that changes neither store" {
   with_menu(fruit_and_veg(), () => {
     _ = (add_store("hull", all_six), add_store("york", all_six, yorks_sales))
-    (own, before) = (ask_for_hull(""), stores_rows())
+    (own, before) = (proposal_for("hull"), stores_rows())
     expect proposes(own, [], (0, 0, 0)) and own.int_at("weeks") == 0
 
-    borrowed = ask_for_hull("&sales_from=york")
+    borrowed = proposal_for("hull", "&sales_from=york")
     expect proposes(borrowed, [bananas, limes], (470, 260, 210)) and borrowed.int_at("weeks") == 2
     expect ints_in(borrowed, "items", "plu") == all_six
     expect ints_in(borrowed, "items", "sales") == [100, 40, 10, 5, 10, 20]
 
     expect list_of("hull").is_empty() and has_sales("hull", "2026-06-01", [])
-    expect ask_for_hull("").body == own.body and stores_rows() == before
+    expect proposal_for("hull").body == own.body and stores_rows() == before
 
     set_weeks(office(), "hull", yorks_sales)
-    expect ask_for_hull("").body == borrowed.body
+    expect proposal_for("hull").body == borrowed.body
   })
 }
 
 test "a store's own sales count only if it borrows none, or names itself" {
   with_menu(fruit_and_veg(), () => {
     (hull, _) = (add_store("hull", all_six), add_store("york", all_six, yorks_sales))
-    borrowed = ask_for_hull("&sales_from=york")
+    borrowed = proposal_for("hull", "&sales_from=york")
     sell_carrots_in_hull()
-    expect ask_for_hull("&sales_from=york").body == borrowed.body
+    expect proposal_for("hull", "&sales_from=york").body == borrowed.body
 
-    own = ask_for_hull("")
+    own = proposal_for("hull")
     expect proposes(own, [carrots], (600, 300, 300)) and own.int_at("weeks") == 1
     for options in ["&sales_from=hull", "&sales_from="] {
-      expect ask_for_hull(options, hull).body == own.body and ask_for_hull(options).body == own.body
+      expect proposal_for("hull", options, hull).body == own.body
+        and proposal_for("hull", options).body == own.body
     }
   })
 }
@@ -839,13 +829,13 @@ test "a store's own sales count only if it borrows none, or names itself" {
 test "the lender's menu, range and list make no difference" {
   with_menu(fruit_and_veg(), () => {
     _ = (add_store("hull", all_six), add_store("york", all_six, yorks_sales))
-    borrowed = ask_for_hull("&sales_from=york")
+    borrowed = proposal_for("hull", "&sales_from=york")
     expect office().put("/menus/small", raw_menu_of(`{"type":"item","plu":4011}`, 2)).status()
       == 204
     expect office().put("/stores/york", `{"name":"York","menu":"small"}`).status() == 204
     expect set_range(office(), "york", [bananas]).status() == 204
     expect set_list(office(), "york", [bananas]).status() == 200
-    expect ask_for_hull("&sales_from=york").body == borrowed.body
+    expect proposal_for("hull", "&sales_from=york").body == borrowed.body
   })
 }
 
@@ -853,7 +843,7 @@ test "borrowed sales are set against the borrower's range, and it can adopt the 
   with_menu(fruit_and_veg(), () => {
     (hull, _) = (add_store("hull", all_six), add_store("york", all_six, yorks_sales))
     _ = set_range(hull, "hull", all_six.filter(plu => plu != mango))
-    proposal = ask_for_hull("&sales_from=york")
+    proposal = proposal_for("hull", "&sales_from=york")
     expect proposes(proposal, [bananas, limes], (350, 240, 110))
     expect proposal.json_at("not_in_range") == sales_json([(mango, 10)])
 
@@ -867,9 +857,13 @@ test "borrowed sales are set against the borrower's range, and it can adopt the 
 test "borrowed sales are measured from the borrower's list, with its keep and its limit" {
   with_menu(fruit_and_veg(), () => {
     _ = (add_store("hull", all_six, list: [bananas]), add_store("york", all_six, yorks_sales))
-    expect proposes(ask_for_hull("&sales_from=york"), [bananas, limes], (270, 260, 10))
-    expect proposes(ask_for_hull("&sales_from=york&keep=4051"), [mango, bananas], (270, 290, -20))
-    expect proposes(ask_for_hull("&sales_from=york&max_shortcuts=0"), [], (270, 470, -200))
+    expect proposes(proposal_for("hull", "&sales_from=york"), [bananas, limes], (270, 260, 10))
+    expect proposes(
+      proposal_for("hull", "&sales_from=york&keep=4051"),
+      [mango, bananas],
+      (270, 290, -20),
+    )
+    expect proposes(proposal_for("hull", "&sales_from=york&max_shortcuts=0"), [], (270, 470, -200))
   })
 }
 
@@ -889,16 +883,20 @@ test "a sales_from that names no store gets 422, and one that can't be an id get
     (hull, _) = (add_store("hull", all_six), add_store("york", all_six, yorks_sales))
     for client in [hull, office()] {
       for id in ["bath", "bath&keep=9999", "a".repeat(64)] {
-        expect is_refused(ask_for_hull("&sales_from={id}", client), 422, "unknown_store")
+        expect is_refused(proposal_for("hull", "&sales_from={id}", client), 422, "unknown_store")
       }
 
       for id in ["York!", "York", "+", "%00", "york,hull", "hull&sales_from=york", "a".repeat(65)] {
-        refusal = ask_for_hull("&sales_from={id}", client)
+        refusal = proposal_for("hull", "&sales_from={id}", client)
         expect refusal.status() == 400 and refusal.text_at("field") == "sales_from"
       }
 
-      expect is_refused(ask_for_hull("&sale_from=york", client), 400, "unknown_option")
-      expect is_refused(ask_for_hull("&sales_from=bath&keep=1,1", client), 400, "repeated_item")
+      expect is_refused(proposal_for("hull", "&sale_from=york", client), 400, "unknown_option")
+      expect is_refused(
+        proposal_for("hull", "&sales_from=bath&keep=1,1", client),
+        400,
+        "repeated_item",
+      )
     }
   })
 }
@@ -907,13 +905,13 @@ test "a manager can't borrow another store's sales, or tell whether that store e
   with_menu(fruit_and_veg(), () => {
     (hull, york) = (add_store("hull", all_six), add_store("york", all_six, yorks_sales))
     for options in ["", "&max_shortcuts=0", "&keep=9999"] {
-      refusal = ask_for_hull("&sales_from=york{options}", hull)
+      refusal = proposal_for("hull", "&sales_from=york{options}", hull)
       expect is_refused(refusal, 422, "unknown_store")
-      expect refusal.body == ask_for_hull("&sales_from=bath{options}", hull).body
+      expect refusal.body == proposal_for("hull", "&sales_from=bath{options}", hull).body
     }
 
     // Nor does lending its sales let York's manager see Hull's pages.
-    expect ask_for_hull("&sales_from=york", york).status() == 404
+    expect proposal_for("hull", "&sales_from=york", york).status() == 404
   })
 }
 
@@ -923,11 +921,11 @@ test "a borrowed proposal is of both stores at one moment, however slow its quer
   order = each(["hull", "york"], ["york", "hull"])
   with_menu(fruit_and_veg(), () => {
     _ = (add_store("hull", all_six), add_store("york", all_six, yorks_sales))
-    first = ask_for_hull("&sales_from=york").body
+    first = proposal_for("hull", "&sales_from=york").body
     (reply, later) = simulate(
       only: [:slow],
       () => tasks.all(
-        () => with_retry(() => ask_for_hull("&sales_from=york")),
+        () => with_retry(() => proposal_for("hull", "&sales_from=york")),
         () => {
           wait(10ms)
           order.map(store => {
@@ -938,7 +936,7 @@ test "a borrowed proposal is of both stores at one moment, however slow its quer
             })
 
             expect changed.status() == 204
-            with_retry(() => ask_for_hull("&sales_from=york")).body
+            with_retry(() => proposal_for("hull", "&sales_from=york")).body
           })
         },
       ),
@@ -952,21 +950,22 @@ test "a borrowed proposal is of both stores at one moment, however slow its quer
 
 type Ending = replaced | removed
 
-fn end_token(ending: Ending) {
+// Ends the token of the manager that `add_store` returned.
+fn end_token(store: Str, ending: Ending) {
   match ending {
-    :replaced => _ = add_manager("leeds", "leeds-manager")
-    :removed => expect office().delete("/stores/leeds/managers/leeds-manager").status() == 204
+    :replaced => _ = add_manager(store, "{store}-manager")
+    :removed => expect office().delete("/stores/{store}/managers/{store}-manager").status() == 204
   }
 }
 
 // Every route that a manager can write by, as a claim in main.stet has it.
 type Upload = range | sales | list
 
-fn upload(client: TestClient, kind: Upload, plu: Int) -> Reply {
+fn upload(client: TestClient, store: Str, kind: Upload, plu: Int) -> Reply {
   match kind {
-    :range => set_range(client, "leeds", [plu])
-    :sales => set_sales(client, "leeds", "2026-06-01", [(plu, 1)])
-    :list => set_list(client, "leeds", [plu])
+    :range => set_range(client, store, [plu])
+    :sales => set_sales(client, store, "2026-06-01", [(plu, 1)])
+    :list => set_list(client, store, [plu])
   }
 }
 
@@ -994,7 +993,7 @@ test "a request whose body comes after its token has ended gets nothing of the s
       }),
       () => {
         wait(500ms)
-        end_token(ending)
+        end_token("leeds", ending)
       },
     )
 
@@ -1009,10 +1008,10 @@ test "nothing that a token sent is saved once head office has been told that it'
     (_, _, when_told) = simulate(
       only: [],
       () => tasks.all(
-        () => upload(leeds, kind, 4131),
-        () => upload(leeds, kind, 4133),
+        () => upload(leeds, "leeds", kind, 4131),
+        () => upload(leeds, "leeds", kind, 4133),
         () => {
-          end_token(ending)
+          end_token("leeds", ending)
           uploaded_rows()
         },
       ),
@@ -1028,18 +1027,16 @@ fn if_match(client: TestClient, tag: Str) -> TestClient { client.with_header("if
 
 fn if_new(client: TestClient) -> TestClient { client.with_header("if-none-match", "*") }
 
-fn range_now() -> Text { office().get("/stores/leeds/range").json_at("items") }
-
 test "a range that's sent on a condition that doesn't hold is refused" {
   with_menu(menu_of([]), () => {
     ann = add_store("leeds", [bananas])
     for client in [if_match(ann, `"old"`), if_new(ann)] {
       expect set_range(client, "leeds", [limes]).status() == 412
-      expect range_now() == "[4011]"
+      expect range_of("leeds") == "[4011]"
     }
 
     expect set_range(if_match(ann, "*"), "leeds", [limes]).status() == 204
-    expect set_range(ann, "leeds", [mango]).status() == 204 and range_now() == "[4051]"
+    expect set_range(ann, "leeds", [mango]).status() == 204 and range_of("leeds") == "[4051]"
   })
 }
 
@@ -1051,11 +1048,11 @@ test "of two managers who edit the same range, the second has to read it again" 
 
     expect set_range(if_match(ann, tag), "leeds", [bananas, limes]).status() == 204
     expect set_range(if_match(bob, tag), "leeds", [bananas, mango]).status() == 412
-    expect range_now() == "[4011,4048]"
+    expect range_of("leeds") == "[4011,4048]"
 
     new_tag = bob.get("/stores/leeds/range").header("etag")
     expect set_range(if_match(bob, new_tag), "leeds", [bananas, limes, mango]).status() == 204
-    expect range_now() == "[4011,4048,4051]"
+    expect range_of("leeds") == "[4011,4048,4051]"
   })
 }
 
@@ -1265,12 +1262,12 @@ test "30 uploads that wait for a locked store don't hold another up, and are the
         () => tasks.map_index(30, at => set_range(senders[at % 3], "leeds", [mango]).status()),
         () => {
           expect_york_is_served()
-          expect range_now() == "[]"
+          expect range_of("leeds") == "[]"
         },
       )
     )
 
-    expect statuses == List.filled(30, 204) and range_now() == "[4051]"
+    expect statuses == List.filled(30, 204) and range_of("leeds") == "[4051]"
   })
 }
 
@@ -1318,7 +1315,7 @@ test "an upload waits up to five minutes for its store, and then isn't saved" {
       ),
     )
 
-    expect first.status() == 503 and range_now() == "[]"
+    expect first.status() == 503 and range_of("leeds") == "[]"
     expect second.status() == 200 and list_of("leeds") == [mango]
   })
 }
@@ -1329,11 +1326,11 @@ test "a token can be ended at once while its uploads wait, and they're then refu
     (leeds, before) = (add_store("leeds", standard_range, standard_sales), uploaded_rows())
     (statuses, _) = while_locked(
       () => tasks.all(
-        () => tasks.map_index(20, _ => upload(leeds, kind, 4131).status()),
+        () => tasks.map_index(20, _ => upload(leeds, "leeds", kind, 4131).status()),
         () => {
           wait(2s)
           began = Clock.monotonic()
-          end_token(ending)
+          end_token("leeds", ending)
           expect Clock.monotonic() - began < 1s
         },
       )
@@ -1357,7 +1354,7 @@ test "unlisted items join head office's Other, which it reads back without them"
     expect json.decode<menus.Design>(office().get("/menus/standard").body).tiles == sent
 
     _ = set_sales(office(), "leeds", "2026-06-01", [(mango, 100), (limes, 10), (carrots, 10)])
-    expect proposes(ask(""), [mango, limes], (340, 140, 200))
+    expect proposes(proposal_for("leeds"), [mango, limes], (340, 140, 200))
   })
 }
 

@@ -42,6 +42,11 @@ pub fn set_sales(client: TestClient, store: Str, week: Str, sales: [(Int, Int)])
 
 pub const summer: Str = "from=2026-06-01&to=2026-08-31"
 
+// Asks for the summer's proposal. `options` is the rest of the query, such as "&keep=4011".
+pub fn proposal_for(store: Str, options: Str = "", client: TestClient = office()) -> Reply {
+  client.get("/stores/{store}/proposal?{summer}{options}")
+}
+
 const most_faults = 3  // in one run of a simulation
 
 // A transaction that's held up for over 3 seconds is rolled back, and its caller is told to retry.
@@ -132,11 +137,19 @@ pub fn proposes(proposal: Reply, plus: [Int], totals: (Int, Int, Int)) -> Bool {
   ints_in(proposal, "shortcuts", "plu") == plus and totals_in(proposal) == totals
 }
 
-// ## What's saved now
+// ## What a store has now, as head office or the database sees it
+
+pub fn range_of(store: Str) -> Text { office().get("/stores/{store}/range").json_at("items") }
 
 pub fn list_of(store: Str) -> List<Int> {
   ints_in(office().get("/stores/{store}/shortcuts"), "items", "plu")
 }
+
+pub fn statuses_of(store: Str) -> List<Text> {
+  texts_in(office().get("/stores/{store}/shortcuts"), "items", "status")
+}
+
+pub fn home_of(store: Str) -> Text { pages_in(office().get("/stores/{store}/layout"), "home") }
 
 pub fn has_sales(store: Str, week: Str, sales: [(Int, Int)]) -> Bool {
   office().get("/stores/{store}/sales/{week}").json_at("sales") == sales_json(sales)
