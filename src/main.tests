@@ -12,16 +12,16 @@ import server/two_worlds
 import ./model
 import ./names { Plu }
 import ./produce {
-  Weeks, all_six, bananas, carrots, catalog, fruit, fruit_and_veg, june_sales, lemons, limes, mango,
-  menu_called, menu_of, nested, numbered_items, onions, raw_menu_of, standard_menu, standard_range,
-  standard_sales, veg,
+  Weeks, all_six, bananas, carrots, catalog, fruit, fruit_and_veg, fuji, gala, june_sales, lemons,
+  limes, mango, menu_called, menu_of, nested, numbered_items, onions, raw_menu_of, standard_menu,
+  standard_range, standard_sales, veg,
 }
 import ./samples { item, menu, pinned_item, pinned_menu }
 import ./scenes {
-  add_manager, add_store, admin_token, has_sales, home_of, ints_in, is_refused, list_of, office,
-  pages_in, proposal_for, proposes, range_of, sales_json, set_list, set_menu, set_range, set_sales,
-  set_weeks, statuses_of, stores_rows, summer, taps_in, texts_in, totals_in, uploaded_rows,
-  with_menu, with_retry,
+  StoreWrite, add_manager, add_store, admin_token, has_sales, home_of, ints_in, is_refused, list_of,
+  office, pages_in, proposal_for, proposes, range_of, sales_json, set_list, set_menu, set_range,
+  set_sales, set_weeks, statuses_of, stores_rows, summer, taps_in, texts_in, totals_in,
+  uploaded_rows, uploads, with_menu, with_retry,
 }
 import ./tiles { Tile }
 
@@ -418,19 +418,25 @@ test "a proposal that's asked for during an upload has all of that week or none"
 }
 
 // Each thing that a layout or a proposal is worked out from.
-type Change = store | menu | names | range | sales | list
+type Change = write(StoreWrite) | menu | names
 
+fn every_change() -> List<Change> {
+  [Change.write(:details), :menu, :names] + uploads.map(write => Change.write(write))
+}
+
+// The sales are for a week that the store lacked, and the list has an item that the new range
+// lacks, so that a reply shows each change whichever of them came first.
 fn make_change(store: Str, change: Change) {
   reply = with_retry(() => match change {
-    :store => office().put("/stores/{store}", `{"name":"Leeds","menu":"winter"}`)
+    :write(write) => {
+      sent: List<Int> = if write is :list { [fuji, bananas] } else { [bananas, limes, carrots] }
+      write.send(office(), store, sent, week: "2026-06-08", menu: "winter")
+    }
     :menu => office().put("/menus/standard", menu_called("Draft"))
     :names => office().post("/items", `{"items":[{"plu":4011,"name":"Plantains"}]}`)
-    :range => set_range(office(), store, [4011, 4048, 4562])
-    :sales => set_sales(office(), store, "2026-06-08", [(4048, 500)])
-    :list => set_list(office(), store, [4131, 4011])
   })
 
-  expect reply.status() == if change is :list { 200 } else { 204 }
+  expect reply.status() == if change is :write(write) { write.saved_status } else { 204 }
 }
 
 test "a proposal never has an edit to a menu that the store had already left" {
@@ -443,7 +449,7 @@ test "a proposal never has an edit to a menu that the store had already left" {
         () => with_retry(() => leeds.get("/stores/leeds/proposal?{summer}")),
         () => {
           wait(10ms)
-          for change in [Change.store, Change.menu] { make_change("leeds", change) }
+          for change in [Change.write(:details), :menu] { make_change("leeds", change) }
         },
       ),
     )
@@ -460,7 +466,7 @@ test "a layout, a proposal or a list is of the store at one moment, however slow
     "/stores/leeds/proposal?from=2026-06-01&to=2026-08-31",
     "/stores/leeds/shortcuts",
   )
-  changes = if each(false, true) { Change.all.reversed() } else { copy Change.all[..] }
+  changes = if each(false, true) { every_change().reversed() } else { every_change() }
   with_menu(standard_menu, () => {
     leeds = add_store("leeds", standard_range, standard_sales)
     set_menu(menu_called("Winter"), "winter")
@@ -958,58 +964,41 @@ fn end_token(store: Str, ending: Ending) {
   }
 }
 
-// Every route that a manager can write by, as a claim in main.stet has it.
-type Upload = range | sales | list
-
-fn upload(client: TestClient, store: Str, kind: Upload, plu: Int) -> Reply {
-  match kind {
-    :range => set_range(client, store, [plu])
-    :sales => set_sales(client, store, "2026-06-01", [(plu, 1)])
-    :list => set_list(client, store, [plu])
-  }
-}
-
 test "a request whose body comes after its token has ended gets nothing of the store's" {
   ending = each(Ending.all)
-  requests = [
-    ("PUT", "/range", `{"items":[]}`),
-    ("PUT", "/sales/2026-06-01", `{"sales":[]}`),
-    ("PUT", "/shortcuts", `{"items":[4011]}`),
-    ("GET", "", "\{}"),
-    ("GET", "/range", "\{}"),
-    ("GET", "/sales/2026-06-01", "\{}"),
-    ("GET", "/shortcuts", "\{}"),
-    ("GET", "/layout", "\{}"),
-    ("GET", "/proposal?from=2026-06-01&to=2026-08-31", "\{}"),
+  reads: List<Text> = [
+    "",
+    "/range",
+    "/sales/2026-06-01",
+    "/shortcuts",
+    "/layout",
+    "/proposal?{summer}",
   ]
-
   with_menu(standard_menu, () => {
-    (slow, before) =
-      (add_store("leeds", standard_range, standard_sales).with_slow_body(1s), uploaded_rows())
-    (statuses, _) = tasks.all(
-      () => tasks.map_index(requests.size, at => {
-        (method, path, body) = requests[at]
-        slow.call(method, "/stores/leeds{path}", body).status()
-      }),
+    slow = add_store("leeds", standard_range, standard_sales).with_slow_body(1s)
+    before = uploaded_rows()
+    (writes, gets, _) = tasks.all(
+      () => tasks.map_index(uploads.size, at => uploads[at].send(slow, "leeds", [bananas])),
+      () => tasks.map_index(reads.size, at => slow.call("GET", "/stores/leeds{reads[at]}", "\{}")),
       () => {
         wait(500ms)
         end_token("leeds", ending)
       },
     )
 
-    expect statuses.all(status => status == 404) and uploaded_rows() == before
+    expect (writes + gets).all(reply => reply.status() == 404) and uploaded_rows() == before
   })
 }
 
 test "nothing that a token sent is saved once head office has been told that it's ended" {
-  (kind, ending) = (each(Upload.all), each(Ending.all))
+  (upload, ending) = (each(uploads), each(Ending.all))
   with_menu(standard_menu, () => {
     leeds = add_store("leeds", standard_range, standard_sales)
     (_, _, when_told) = simulate(
       only: [],
       () => tasks.all(
-        () => upload(leeds, "leeds", kind, 4131),
-        () => upload(leeds, "leeds", kind, 4133),
+        () => upload.send(leeds, "leeds", [fuji]),
+        () => upload.send(leeds, "leeds", [gala]),
         () => {
           end_token("leeds", ending)
           uploaded_rows()
@@ -1271,14 +1260,6 @@ test "30 uploads that wait for a locked store don't hold another up, and are the
   })
 }
 
-// Every write that takes a store's lock.
-table StoreWrite | path: Str           | body: Str                          | saved_status: Int {
-  range          | "/range"            | `{"items":[4011]}`                 | 204
-  list           | "/shortcuts"        | `{"items":[4011]}`                 | 200
-  sales          | "/sales/2026-06-01" | `{"sales":[]}`                     | 204
-  details        | ""                  | `{"name":"New","menu":"standard"}` | 204
-}
-
 // Either way, more are waiting than the server has connections to the database.
 test "no writes that wait for their stores hold another up, however they're spread" {
   set_time_limit(2m)
@@ -1290,7 +1271,7 @@ test "no writes that wait for their stores hold another up, however they're spre
       () => tasks.all(
         () => tasks.map_index(
           20,
-          at => office().put("/stores/store-{at % store_count}{write.path}", write.body).status(),
+          at => write.send(office(), "store-{at % store_count}", [bananas]).status(),
         ),
         expect_york_is_served,
       )
@@ -1321,12 +1302,12 @@ test "an upload waits up to five minutes for its store, and then isn't saved" {
 }
 
 test "a token can be ended at once while its uploads wait, and they're then refused" {
-  (kind, ending) = (each(Upload.all), each(Ending.all))
+  (upload, ending) = (each(uploads), each(Ending.all))
   with_menu(standard_menu, () => {
     (leeds, before) = (add_store("leeds", standard_range, standard_sales), uploaded_rows())
     (statuses, _) = while_locked(
       () => tasks.all(
-        () => tasks.map_index(20, _ => upload(leeds, "leeds", kind, 4131).status()),
+        () => tasks.map_index(20, _ => upload.send(leeds, "leeds", [fuji]).status()),
         () => {
           wait(2s)
           began = Clock.monotonic()
@@ -1589,13 +1570,13 @@ test "each route keeps stores apart" {
   )
 }
 
-type Secret = store | manager | range | sales | list
+type Secret = store | manager | upload(StoreWrite)
 
 // The access test knows a leak by a name, but a range, sales and a list are only numbers. This
 // compares every reply to an outsider, refusals included, with and without each secret.
 test "nothing that a manager is sent depends on another store" {
   set_time_limit(5m)
-  secret = each(Secret.all)
+  secret = each([Secret.store, :manager] + uploads.map(write => Secret.upload(write)))
 
   // Every word and number here is tried in every input, so the scene is as small as can be.
   two_worlds.run(with_server, worlds => {
@@ -1606,9 +1587,7 @@ test "nothing that a manager is sent depends on another store" {
     _ = worlds.secretly(owner: office(), outsiders: [outsider], () => match secret {
       :store => office().put("/stores/c", `{"name":"a","menu":"a"}`)
       :manager => office().post("/stores/b/managers", `{"name":"a"}`)
-      :range => set_range(office(), "b", [1])
-      :sales => set_sales(office(), "b", "2026-06-01", [(1, 1)])
-      :list => set_list(office(), "b", [1])
+      :upload(write) => write.send(office(), "b", [1])
     })
 
     path = "/stores/a/proposal?from=2026-06-01&to=2026-06-01"

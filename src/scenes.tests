@@ -40,6 +40,35 @@ pub fn set_sales(client: TestClient, store: Str, week: Str, sales: [(Int, Int)])
   client.put("/stores/{store}/sales/{week}", "\{\"sales\":{sales_json(sales)}}")
 }
 
+// Every write that takes a store's turn. A manager may send the uploads, and nothing else that
+// writes, as a claim in main.stet has it.
+pub table StoreWrite | is_upload: Bool | saved_status: Int {
+  details            | false           | 204
+  range              | true            | 204
+  sales              | true            | 204
+  list               | true            | 200
+}
+
+pub const uploads: List<StoreWrite> = StoreWrite.all.filter(write => write.is_upload)
+
+// An upload lists `items`, with one sale of each in `week`. The details put the store on `menu`.
+pub fn StoreWrite.send(
+  self,
+  client: TestClient,
+  store: Str,
+  items: [Int],
+  week: Str = "2026-06-01",
+  menu: Str = "standard",
+) -> Reply {
+  match self {
+    :details =>
+      client.put("/stores/{store}", json.object().put("name", "New").put("menu", menu).finish())
+    :range => set_range(client, store, items)
+    :sales => set_sales(client, store, week, items.map(plu => (plu, 1)))
+    :list => set_list(client, store, items)
+  }
+}
+
 pub const summer: Str = "from=2026-06-01&to=2026-08-31"
 
 // Asks for the summer's proposal. `options` is the rest of the query, such as "&keep=4011".
