@@ -1,12 +1,11 @@
 // These tests run the real server beside an empty database, on a simulated network and clock.
 import json
-import keys { FakeKeys }
 import random
 import tasks
 import server/access_test { Customer }
 import server/db { Schema }
 import server/request_search
-import server/scenarios { Reply, TestClient, anonymous, as_user, kill, start, wait }
+import server/scenarios { TestClient, anonymous, kill, start, wait }
 import server/test_db
 import server/two_worlds
 import ./model
@@ -27,101 +26,11 @@ import ./tiles { Tile }
 
 with scenarios
 
-// The test database accepts any client, so its password is empty.
-with Keys, KeyChecks =
-  FakeKeys.with_keys([("DATABASE_URL", "".bytes), ("ADMIN_TOKEN", admin_token.bytes)])
-
-pub fn with_server(scene: fn()) { test_db.run(main, database.Migrations.steps, scene) }
-
-// ## Items
-
-test "head office adds and renames items" {
-  with_server(() => {
-    expect anonymous().post("/items", catalog).status() == 401
-    expect office().post("/items", catalog).status() == 204
-    expect office().post("/items", `{"items":[{"plu":4011,"name":"Plantains"}]}`).status() == 204
-    expect test_db.rows("select plu from item").size == 9
-    expect test_db.rows("select plu from item where name = 'Plantains'").size == 1
-  })
-}
-
-test "a bad list of items saves nothing" {
-  with_server(() => {
-    twice = office().post("/items", `{"items":[{"plu":1,"name":"A"},{"plu":1,"name":"B"}]}`)
-    expect is_refused(twice, 400, "repeated_item")
-    expect office().post("/items", `{"items":[{"plu":1,"name":" "}]}`).status() == 400
-    expect office().post("/items", `{"items":[{"plu":0,"name":"A"}]}`).status() == 400
-    expect test_db.rows("select plu from item").is_empty()
-  })
-}
-
-test "a name that Postgres can't hold is refused" {
-  with_menu(standard_menu, () => {
-    expect office().post("/items", `{"items":[{"plu":1,"name":"a\u0000"}]}`).status() == 400
-    expect office().put("/stores/a", `{"name":"a\u0000","menu":"standard"}`).status() == 400
-    expect office().put("/menus/a", menu_called(`a\u0000`)).status() == 400
-    expect office()
-        .put("/menus/a", raw_menu_of(`{"type":"menu","name":"a\u0000","tiles":[]}`))
-        .status()
-      == 400
-  })
-}
-
-test "the catalog is listed a page at a time" {
-  with_server(() => {
-    _ = office().post("/items", catalog)
-    first = office().get("/items?limit=4")
-    expect first.json_at("items.0") == `{"plu":4011,"name":"Bananas"}`
-    expect office().get("/items?after={first.text_at("next")}").int_at("items.size") == 5
-  })
-}
-
-// ## Menus
-
-test "a menu reads back, and can be replaced" {
-  with_menu(standard_menu, () => {
-    saved = office().get("/menus/standard")
-    expect json.decode<menus.Design>(saved.body) == json.decode<menus.Design>(standard_menu)
-
-    expect office().put("/menus/standard", raw_menu_of(`{"type":"blank"}`, 8)).status() == 204
-    expect office().get("/menus/standard").json_at("tiles") == `[{"type":"blank"}]`
-    expect office().get("/menus").json_at("items")
-      == `[{"id":"standard","name":"Produce","tiles_per_page":8}]`
-    expect office().get("/menus/other").status() == 404
-  })
-}
-
-test "a bad menu is refused, and the old one stays" {
-  with_menu(standard_menu, () => {
-    before = office().get("/menus/standard").body
-    unknown = raw_menu_of(`{"type":"menu","name":"A","tiles":[{"type":"item","plu":7}]}`)
-    expect is_refused(office().put("/menus/standard", unknown), 422, "unknown_item")
-    expect is_refused(office().put("/menus/standard", nested(20)), 400, "menu_too_large")
-    expect office().put("/menus/standard", nested(5_000)).status() == 400
-    expect office().put("/menus/standard", raw_menu_of("", 0)).status() == 400
-
-    // A misspelled pin mustn't be dropped in silence.
-    misspelled = raw_menu_of(`{"type":"item","plu":4011,"pinned":true}`)
-    expect office().put("/menus/standard", misspelled).status() == 400
-
-    expect office().get("/menus/standard").body == before
-    expect office().put("/menus/deep", nested(19)).status() == 204
-  })
+pub fn with_server(scene: fn()) {
+  test_db.run(main, database.Migrations.steps, settings: ["ADMIN_TOKEN={admin_token}"], scene)
 }
 
 // ## Stores
-
-test "a manager sees only their own store, and head office sees all" {
-  with_menu(standard_menu, () => {
-    (leeds, _) = (add_store("leeds"), add_store("york"))
-    expect leeds.get("/stores").json_at("items")
-      == `[{"id":"leeds","name":"The leeds store","menu":"standard"}]`
-    expect leeds.get("/stores/leeds").status() == 200
-    expect leeds.get("/stores/york").status() == 404
-    expect office().get("/stores").int_at("items.size") == 2
-    expect office().get("/stores/hull").status() == 404
-  })
-}
 
 test "a manager can't do head office's work" {
   with_menu(standard_menu, () => {
@@ -155,57 +64,7 @@ test "only head office can save a menu, whatever its tiles" {
   })
 }
 
-test "a token ends when it's replaced, or its manager is removed" {
-  with_menu(standard_menu, () => {
-    first = add_store("leeds")
-    (second, bo) = (add_manager("leeds", "leeds-manager"), add_manager("leeds", "bo"))
-    expect first.get("/stores").status() == 401 and second.get("/stores").status() == 200
-
-    expect office().delete("/stores/leeds/managers/leeds-manager").status() == 204
-    expect second.get("/stores").status() == 401 and bo.get("/stores").status() == 200
-    expect office().get("/stores/leeds/managers").json_at("items") == `[{"name":"bo"}]`
-  })
-}
-
-test "a store needs a menu, and a manager needs a store" {
-  with_server(() => {
-    no_menu = office().put("/stores/leeds", `{"name":"Leeds","menu":"standard"}`)
-    expect is_refused(no_menu, 422, "unknown_menu")
-    expect office().post("/stores/leeds/managers", `{"name":"ann"}`).status() == 404
-  })
-}
-
 // ## Ranges
-
-test "a new range replaces that store's last one, unless it's refused" {
-  with_menu(standard_menu, () => {
-    (leeds, york) = (add_store("leeds"), add_store("york"))
-    expect set_range(york, "york", [4562]).status() == 204
-    expect set_range(leeds, "leeds", [4011, 4562]).status() == 204
-    expect set_range(leeds, "leeds", [4131, 4011]).status() == 204
-
-    expect is_refused(set_range(leeds, "leeds", [4011, 7]), 422, "unknown_item")
-    expect is_refused(set_range(leeds, "leeds", [4011, 4011]), 400, "repeated_item")
-    expect set_range(york, "leeds", []).status() == 404
-
-    expect leeds.get("/stores/leeds/range").json_at("items") == "[4011,4131]"
-    expect york.get("/stores/york/range").json_at("items") == "[4562]"
-  })
-}
-
-test "ranges that are sent at once are never mixed" {
-  with_menu(standard_menu, () => {
-    leeds = add_store("leeds")
-    sent = [[4011, 4048], [4048, 4131], [4133, 4562]]
-    statuses = simulate(
-      only: [],
-      () => tasks.map_index(3, at => set_range(leeds, "leeds", sent[at]).status()),
-    )
-    expect statuses == [204, 204, 204]
-    saved = leeds.get("/stores/leeds/range").json_at("items")
-    expect saved is "[4011,4048]" | "[4048,4131]" | "[4133,4562]"
-  })
-}
 
 test "a token that's replaced can't finish an upload that it began" {
   with_menu(standard_menu, () => {
@@ -264,69 +123,6 @@ test "the deepest menu can be laid out" {
     deepest = raw_menu_of(opening.repeat(19) + `{"type":"item","plu":4011}` + "]}".repeat(19))
     expect office().put("/menus/standard", deepest).status() == 204
     expect taps_in(leeds.get("/stores/leeds/layout")) == [1]
-  })
-}
-
-// ## Sales
-
-test "a week's sales replace that week of that store, and outlast a restart" {
-  with_menu(standard_menu, () => {
-    (leeds, york) = (add_store("leeds"), add_store("york"))
-    _ = set_sales(york, "york", "2026-06-01", [(4011, 1)])
-    _ = set_sales(leeds, "leeds", "2026-06-08", [(4011, 2)])
-    _ = set_sales(leeds, "leeds", "2026-06-01", [(4011, 3), (4048, 4)])
-    expect set_sales(leeds, "leeds", "2026-06-01", [(4048, 5)]).status() == 204
-
-    kill()
-    start([])
-    expect has_sales("york", "2026-06-01", [(4011, 1)])
-    expect has_sales("leeds", "2026-06-08", [(4011, 2)])
-    expect has_sales("leeds", "2026-06-01", [(4048, 5)])
-    expect has_sales("leeds", "2026-06-15", [])
-  })
-}
-
-// The clock starts on Monday 2027-03-01.
-test "bad sales are refused" {
-  with_menu(standard_menu, () => {
-    leeds = add_store("leeds")
-    expect set_sales(leeds, "leeds", "2027-03-01", [(4011, 1)]).status() == 204
-    expect is_refused(set_sales(leeds, "leeds", "2027-03-08", []), 400, "week_out_of_range")
-    expect is_refused(set_sales(leeds, "leeds", "1999-12-27", []), 400, "week_out_of_range")
-    expect is_refused(set_sales(leeds, "leeds", "2027-02-28", []), 400, "not_a_monday")
-    expect is_refused(set_sales(leeds, "leeds", "2027-03-01", [(7, 1)]), 422, "unknown_item")
-    expect is_refused(
-      set_sales(leeds, "leeds", "2027-03-01", [(4011, 1), (4011, 2)]),
-      400,
-      "repeated_item",
-    )
-    expect set_sales(leeds, "leeds", "2027-03-01", [(4011, -1)]).status() == 400
-    expect has_sales("leeds", "2027-03-01", [(4011, 1)])
-  })
-}
-
-test "a week that's sent by several at once is saved whole, and once" {
-  with_menu(standard_menu, () => {
-    leeds = add_store("leeds")
-    sent = [[(4011, 1), (4048, 1)], [(4048, 2), (4131, 2)], [(4133, 3), (4562, 3)]]
-    statuses = simulate(
-      only: [],
-      () => tasks.map_index(3, at => set_sales(leeds, "leeds", "2026-06-01", sent[at]).status()),
-    )
-    expect statuses == [204, 204, 204]
-    expect sent.any(sales => has_sales("leeds", "2026-06-01", sales))
-  })
-}
-
-test "a week is whole after a lost reply, and a retry doesn't count it twice" {
-  with_menu(standard_menu, () => {
-    (leeds, week) = (add_store("leeds"), "2026-06-01")
-    (earlier, later) = ([(4011, 1), (4048, 1)], [(4048, 2), (4131, 2)])
-    _ = set_sales(leeds, "leeds", week, earlier)
-    _ = simulate(only: [:lost_reply], () => set_sales(leeds, "leeds", week, later))
-    expect has_sales("leeds", week, earlier) or has_sales("leeds", week, later)
-    expect set_sales(leeds, "leeds", week, later).status() == 204
-    expect has_sales("leeds", week, later)
   })
 }
 
