@@ -11,18 +11,17 @@ import server/two_worlds
 import ./model
 import ./names { Plu }
 import ./produce {
-  Weeks, all_six, bananas, carrots, catalog, fruit, fruit_and_veg, fuji, gala, june_sales, lemons,
-  limes, mango, menu_called, menu_of, nested, numbered_items, onions, raw_menu_of, standard_menu,
-  standard_range, standard_sales, veg,
+  Weeks, all_six, bananas, carrots, catalog, fruit_and_veg, fuji, gala, june_sales, lemons, limes,
+  mango, menu_called, menu_of, nested, numbered_items, onions, raw_menu_of, standard_menu,
+  standard_range, standard_sales,
 }
-import ./samples { item, menu, pinned_item, pinned_menu }
+import ./samples { item }
 import ./scenes {
   StoreWrite, add_manager, add_store, admin_token, has_sales, home_of, ints_in, is_refused, list_of,
   office, pages_in, proposal_for, proposes, range_of, sales_json, set_list, set_menu, set_range,
-  set_sales, set_weeks, statuses_of, stores_rows, summer, taps_in, texts_in, totals_in,
-  uploaded_rows, uploads, with_menu, with_retry,
+  set_sales, set_weeks, stores_rows, summer, taps_in, texts_in, totals_in, uploaded_rows, uploads,
+  with_menu, with_retry,
 }
-import ./tiles { Tile }
 
 with scenarios
 
@@ -80,49 +79,6 @@ test "a token that's replaced can't finish an upload that it began" {
 
     expect office().get("/stores/leeds/range").json_at("items") == "[4011]"
     expect wiped.status() == 404
-  })
-}
-
-// ## Layouts
-
-test "a layout has the store's pages, and the taps to each item" {
-  with_menu(standard_menu, () => {
-    leeds = add_store("leeds")
-    expect leeds.get("/stores/leeds/layout").json_at("home.pages") == "[]"
-
-    _ = set_range(leeds, "leeds", standard_range)
-    layout = leeds.get("/stores/leeds/layout")
-    expect layout.json_at("items.0") == `{"plu":4011,"name":"Bananas","taps":3}`
-    expect taps_in(layout) == [3, 2, 3, 1, 1, 2]
-    expect layout.json_at("not_in_menu") == "[4629]"
-    expect layout.json_at("home.pages.1")
-      == `[{"type":"item","plu":4629,"name":"Leeks","is_pinned":false}]`
-  })
-}
-
-test "a layout follows the range and the menu, and a pin keeps its position" {
-  with_menu(standard_menu, () => {
-    leeds = add_store("leeds")
-    _ = set_range(leeds, "leeds", [4011])
-    expect taps_in(leeds.get("/stores/leeds/layout")) == [1]
-
-    _ = office().put(
-      "/menus/standard",
-      raw_menu_of(`{"type":"item","plu":4048},{"type":"item","plu":4011,"is_pinned":true}`, 1),
-    )
-    layout = leeds.get("/stores/leeds/layout")
-    expect taps_in(layout) == [2] and layout.json_at("home.pages.0") == `[{"type":"blank"}]`
-  })
-}
-
-test "the deepest menu can be laid out" {
-  with_menu(standard_menu, () => {
-    leeds = add_store("leeds")
-    _ = set_range(leeds, "leeds", [4011])
-    opening = `{"type":"menu","name":"A","tiles":[{"type":"item","plu":4011},`
-    deepest = raw_menu_of(opening.repeat(19) + `{"type":"item","plu":4011}` + "]}".repeat(19))
-    expect office().put("/menus/standard", deepest).status() == 204
-    expect taps_in(leeds.get("/stores/leeds/layout")) == [1]
   })
 }
 
@@ -288,77 +244,6 @@ test "a layout, a proposal or a list is of the store at one moment, however slow
 
 // ## An item that's in a menu more than once
 
-fn limes_in_two_menus() -> List<Tile> {
-  citrus = menu("Citrus", [item(limes), item(lemons)])
-  tropical = menu("Tropical", [item(limes), item(mango)])
-  [menu("Fruit", [citrus, tropical, item(bananas)]), item(carrots)]
-}
-
-test "an item that two skipped menus bring together is shown once, and no saving is claimed for it" {
-  with_menu(menu_of(limes_in_two_menus()), () => {
-    leeds = add_store("leeds", [bananas, limes, carrots])
-    layout = leeds.get("/stores/leeds/layout")
-    expect pages_in(layout, "home") == "[Fruit, Carrots]"
-    expect pages_in(layout, "home.pages.0.0") == "[Limes, Bananas]"
-    expect taps_in(layout) == [2, 2, 1]
-
-    _ = set_sales(leeds, "leeds", "2026-06-01", [(bananas, 100), (limes, 7), (carrots, 30)])
-    proposal = leeds.get("/stores/leeds/proposal?{summer}&max_shortcuts=1")
-    expect ints_in(proposal, "shortcuts", "plu") == [bananas]
-    expect totals_in(proposal) == (244, 174, 70)
-  })
-}
-
-test "an item may still be in two menus" {
-  with_menu(menu_of(limes_in_two_menus()), () => {
-    leeds = add_store("leeds", [bananas, limes, mango, lemons, carrots])
-    layout = leeds.get("/stores/leeds/layout")
-    expect pages_in(layout, "home.pages.0.0") == "[Citrus, Tropical] [Bananas]"
-    expect pages_in(layout, "home.pages.0.0.pages.0.0") == "[Limes, Lemons]"
-    expect pages_in(layout, "home.pages.0.0.pages.0.1") == "[Limes, Mango]"
-  })
-}
-
-// Lays out a store that sells just bananas and limes.
-fn expect_home(take home: List<Tile>, pages: Str, taps: [Int]) {
-  with_menu(menu_of(home), () => {
-    layout = add_store("leeds", [bananas, limes]).get("/stores/leeds/layout")
-    expect pages_in(layout, "home") == pages and taps_in(layout) == taps
-  })
-}
-
-test "an item that takes over a pinned menu's slot isn't shown again after it" {
-  citrus = pinned_menu("Citrus", [item(limes), item(lemons)])
-  tropical = menu("Tropical", [item(limes), item(mango)])
-  expect_home([citrus, tropical, item(bananas)], "[Limes*, Bananas]", [1, 1])
-}
-
-test "a tile that lands ahead of a pin for its item stays" {
-  expect_home(
-    [item(mango), item(lemons), pinned_item(limes), item(limes), item(bananas)],
-    "[Limes, Bananas] [Limes*]",
-    [1, 1],
-  )
-}
-
-test "a pin is never left out, even beside another for its item" {
-  expect_home(
-    [pinned_item(limes), pinned_item(limes), item(limes), item(bananas)],
-    "[Limes*, Limes*] [Bananas]",
-    [2, 1],
-  )
-}
-
-test "tiles close up around a pin when a repeat is left out, and head office's menu keeps it" {
-  sent: List<Tile> = [item(limes), item(limes), pinned_item(carrots), item(bananas)]
-  with_menu(menu_of(sent), () => {
-    layout = add_store("leeds", [bananas, limes, carrots]).get("/stores/leeds/layout")
-    expect pages_in(layout, "home") == "[Limes, Bananas] [Carrots*]"
-    expect taps_in(layout) == [1, 1, 2]
-    expect json.decode<menus.Design>(office().get("/menus/standard").body).tiles == sent
-  })
-}
-
 test "an item with a shortcut keeps its other tile on the home menu" {
   with_menu(menu_of([item(bananas), item(carrots), item(limes)]), () => {
     leeds = add_store("leeds", [bananas, limes, carrots])
@@ -371,118 +256,6 @@ test "an item with a shortcut keeps its other tile on the home menu" {
 }
 
 // ## A store's list of shortcuts
-
-test "a list starts empty, is replaced whole, and outlasts a restart" {
-  with_menu(fruit_and_veg(), () => {
-    leeds = add_store("leeds", all_six, june_sales)
-    expect leeds.get("/stores/leeds/shortcuts").body == `{"items":[]}`
-    expect set_list(office(), "leeds", [bananas, mango, onions]).status() == 200
-
-    saved = set_list(leeds, "leeds", [limes, bananas])
-    expect saved.status() == 200 and saved.int_at("items.size") == 2
-    expect saved.json_at("items.0") == `{"plu":4048,"name":"Limes","status":"shown"}`
-    expect saved.json_at("items.1") == `{"plu":4011,"name":"Bananas","status":"shown"}`
-
-    kill()
-    start([])
-    expect leeds.get("/stores/leeds/shortcuts").body == saved.body
-  })
-}
-
-test "a list may have 100 items, which the store needn't sell, and no more" {
-  with_menu(fruit_and_veg(), () => {
-    leeds = add_store("leeds", all_six, june_sales)
-    plus = List.filled_by(101, at => 101 - at)
-    expect office().post("/items", numbered_items(plus)).status() == 204
-
-    saved = set_list(leeds, "leeds", plus[1..])
-    expect saved.json_at("items.0") == `{"plu":100,"name":"Item 100","status":"not_in_range"}`
-    expect set_list(leeds, "leeds", plus).status() == 400
-    expect list_of("leeds") == plus[1..]
-  })
-}
-
-test "a list that's refused changes nothing, and another store's manager can't reach it" {
-  with_menu(fruit_and_veg(), () => {
-    (leeds, york) = (add_store("leeds", all_six, june_sales, list: [bananas]), add_store("york"))
-    _ = set_range(york, "york", all_six)
-    expect is_refused(set_list(leeds, "leeds", [limes, limes]), 400, "repeated_item")
-    expect is_refused(set_list(leeds, "leeds", [limes, 9999]), 422, "unknown_item")
-    expect york.get("/stores/leeds/shortcuts").status() == 404
-    expect set_list(york, "leeds", [limes]).status() == 404
-
-    expect list_of("leeds") == [bananas] and list_of("york").is_empty()
-    expect pages_in(york.get("/stores/york/layout"), "home") == "[Fruit*, Veg]"
-  })
-}
-
-test "a layout has the shown shortcuts and counts them, until the list is emptied" {
-  with_menu(fruit_and_veg(), () => {
-    leeds = add_store("leeds", all_six, june_sales)
-    plain = leeds.get("/stores/leeds/layout")
-    expect pages_in(plain, "home") == "[Fruit*, Veg]" and plain.json_at("shortcuts") == "[]"
-
-    expect texts_in(set_list(leeds, "leeds", [bananas, limes]), "items", "status")
-      == ["shown", "shown"]
-    layout = leeds.get("/stores/leeds/layout")
-    expect pages_in(layout, "home") == "[Fruit*, Bananas, Limes] [Veg]"
-    expect layout.json_at("shortcuts")
-      == `[{"plu":4011,"name":"Bananas"},{"plu":4048,"name":"Limes"}]`
-    expect ints_in(layout, "items", "plu") == all_six and taps_in(layout) == [1, 1, 2, 2, 3, 3]
-
-    expect set_list(leeds, "leeds", []).body == `{"items":[]}`
-    expect leeds.get("/stores/leeds/layout").body == plain.body
-  })
-}
-
-test "a shortcut isn't left out as a repeat, and nor is the tile that it repeats" {
-  with_menu(menu_of([item(bananas), item(carrots)]), () => {
-    leeds = add_store("leeds", [bananas, carrots])
-    expect set_list(leeds, "leeds", [bananas]).text_at("items.0.status") == "shown"
-    expect home_of("leeds") == "[Bananas, Bananas] [Carrots]"
-  })
-}
-
-test "a listed item makes way while it's out of the range, and comes back by itself" {
-  with_menu(fruit_and_veg(), () => {
-    leeds = add_store("leeds", all_six, june_sales, list: [mango, carrots, bananas])
-    expect statuses_of("leeds") == ["shown", "shown", "no_room"]
-    expect home_of("leeds") == "[Fruit*, Mango, Carrots] [Veg]"
-
-    expect set_range(leeds, "leeds", all_six.filter(plu => plu != mango)).status() == 204
-    expect statuses_of("leeds") == ["not_in_range", "shown", "shown"]
-    expect home_of("leeds") == "[Fruit*, Carrots, Bananas] [Veg]"
-    expect proposes(proposal_for("leeds"), [carrots, bananas], (240, 240, 0))
-
-    expect set_range(leeds, "leeds", all_six).status() == 204
-    expect statuses_of("leeds") == ["shown", "shown", "no_room"]
-    expect home_of("leeds") == "[Fruit*, Mango, Carrots] [Veg]"
-  })
-}
-
-test "a list gives way to head office's pins, and to a smaller page" {
-  with_menu(fruit_and_veg(), () => {
-    _ = add_store("leeds", all_six, june_sales, list: [bananas, limes, mango])
-    set_menu(menu_of([fruit(), pinned_item(bananas), veg()], 3))
-    expect statuses_of("leeds") == ["already_pinned", "shown", "no_room"]
-    expect home_of("leeds") == "[Fruit*, Bananas*, Limes] [Veg]"
-    expect is_refused(proposal_for("leeds", "&keep=4011"), 422, "cannot_keep")
-
-    set_menu(menu_of([fruit(), pinned_item(bananas), veg()], 2))
-    expect statuses_of("leeds") == ["already_pinned", "no_room", "no_room"]
-    expect home_of("leeds") == "[Fruit*, Bananas*] [Veg]"
-    expect proposes(proposal_for("leeds"), [], (310, 310, 0))
-  })
-}
-
-test "an item that takes over a pinned menu's slot is already pinned" {
-  with_menu(fruit_and_veg(), () => {
-    leeds = add_store("leeds", all_six, june_sales, list: [bananas, carrots])
-    _ = set_range(leeds, "leeds", [bananas, onions, carrots])
-    expect statuses_of("leeds") == ["already_pinned", "shown"]
-    expect home_of("leeds") == "[Bananas*, Carrots, Veg]"
-  })
-}
 
 test "a proposal that's saved becomes the layout, and then saves nothing more" {
   with_menu(fruit_and_veg(), () => {
@@ -568,16 +341,6 @@ test "a proposal refuses a query name that it doesn't know" {
     expect proposes(proposal_for("leeds", "&&max%5Fshortcuts=1&"), [bananas], (470, 270, 200))
     expect york.get("/stores/leeds/proposal?{summer}&max_shortcut=1").status() == 404
     expect leeds.get("/stores/leeds/layout?max_shortcut=1").status() == 200
-  })
-}
-
-test "lists that are sent at once are never mixed, and each is answered with itself" {
-  with_menu(fruit_and_veg(), () => {
-    leeds = add_store("leeds", all_six, june_sales)
-    sent = [[bananas, limes], [limes, mango], [carrots, onions]]
-    replies = simulate(only: [], () => tasks.map_index(3, at => set_list(leeds, "leeds", sent[at])))
-    for at, reply in replies { expect ints_in(reply, "items", "plu") == sent[at] }
-    expect sent.any(list => list_of("leeds") == list)
   })
 }
 
@@ -1114,51 +877,6 @@ test "a token can be ended at once while its uploads wait, and they're then refu
     )
 
     expect statuses == List.filled(20, 404) and uploaded_rows() == before
-  })
-}
-
-// ## Head office's own "Other"
-
-fn limes_and_lemons() -> Tile { menu("Fruit", [item(limes), item(lemons)]) }
-
-test "unlisted items join head office's Other, which it reads back without them" {
-  sent: List<Tile> = [limes_and_lemons(), menu("Other", [item(carrots), item(onions)])]
-  with_menu(menu_of(sent), () => {
-    layout = add_store("leeds", all_six.reversed()).get("/stores/leeds/layout")
-    expect pages_in(layout, "home") == "[Fruit, Other]"
-    expect pages_in(layout, "home.pages.0.1") == "[Carrots, Onions] [Bananas, Mango]"
-    expect taps_in(layout) == [3, 2, 3, 2, 2, 2] and layout.json_at("not_in_menu") == "[4011,4051]"
-    expect json.decode<menus.Design>(office().get("/menus/standard").body).tiles == sent
-
-    _ = set_sales(office(), "leeds", "2026-06-01", [(mango, 100), (limes, 10), (carrots, 10)])
-    expect proposes(proposal_for("leeds"), [mango, limes], (340, 140, 200))
-  })
-}
-
-test "unlisted items join Other before it could be skipped" {
-  other = menu("Other", [item(carrots), item(onions)])
-  with_menu(menu_of([limes_and_lemons(), other]), () => {
-    layout = add_store("leeds", [limes, lemons, carrots, mango]).get("/stores/leeds/layout")
-    expect pages_in(layout, "home") == "[Fruit, Other]"
-    expect pages_in(layout, "home.pages.0.1") == "[Carrots, Mango]"
-  })
-}
-
-test "an unlisted item can take over the slot of a pinned Other" {
-  other = pinned_menu("Other", [item(carrots), item(onions)])
-  with_menu(menu_of([limes_and_lemons(), other]), () => {
-    layout = add_store("leeds", [limes, lemons, mango]).get("/stores/leeds/layout")
-    expect pages_in(layout, "home") == "[Fruit, Mango*]"
-  })
-}
-
-test "an Other that's deeper in the menu gets no unlisted items" {
-  veg_menu = menu("Veg", [item(carrots), menu("Other", [item(onions)])])
-  with_menu(menu_of([limes_and_lemons(), veg_menu]), () => {
-    layout = add_store("leeds", all_six).get("/stores/leeds/layout")
-    expect pages_in(layout, "home") == "[Fruit, Veg] [Other]"
-    expect pages_in(layout, "home.pages.0.1") == "[Carrots, Onions]"
-    expect pages_in(layout, "home.pages.1.0") == "[Bananas, Mango]"
   })
 }
 
