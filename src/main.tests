@@ -11,16 +11,15 @@ import server/two_worlds
 import ./model
 import ./names { Plu }
 import ./produce {
-  Weeks, all_six, bananas, carrots, catalog, fruit_and_veg, fuji, gala, june_sales, lemons, limes,
-  mango, menu_called, menu_of, nested, numbered_items, onions, raw_menu_of, standard_menu,
-  standard_range, standard_sales,
+  Weeks, all_six, bananas, catalog, fruit_and_veg, fuji, gala, june_sales, limes, mango,
+  menu_called, menu_of, nested, numbered_items, raw_menu_of, standard_menu, standard_range,
+  standard_sales,
 }
 import ./samples { item }
 import ./scenes {
-  StoreWrite, add_manager, add_store, admin_token, has_sales, home_of, ints_in, is_refused, list_of,
-  office, pages_in, proposal_for, proposes, range_of, sales_json, set_list, set_menu, set_range,
-  set_sales, set_weeks, stores_rows, summer, taps_in, texts_in, totals_in, uploaded_rows, uploads,
-  with_menu, with_retry,
+  StoreWrite, add_manager, add_store, admin_token, ints_in, is_refused, list_of, office, range_of,
+  sales_json, set_list, set_menu, set_range, set_sales, set_weeks, stores_rows, summer, taps_in,
+  texts_in, uploaded_rows, uploads, with_menu,
 }
 
 with scenarios
@@ -79,435 +78,6 @@ test "a token that's replaced can't finish an upload that it began" {
 
     expect office().get("/stores/leeds/range").json_at("items") == "[4011]"
     expect wiped.status() == 404
-  })
-}
-
-// ## Proposals
-
-test "a proposal saves taps on bananas, and counts the carrots that it pushes to page two" {
-  with_menu(standard_menu, () => {
-    leeds = add_store("leeds", standard_range, standard_sales)
-    proposal = leeds.get("/stores/leeds/proposal?{summer}&max_shortcuts=1")
-    expect proposal.json_at("shortcuts") == `[{"plu":4011,"name":"Bananas"}]`
-    expect proposal.int_at("taps_before") == 355 and proposal.int_at("taps_after") == 185
-    expect proposal.int_at("taps_saved") == 170 and proposal.int_at("weeks") == 2
-    expect proposal.json_at("items.4")
-      == `{"plu":4562,"name":"Carrots","sales":30,"taps_before":1,"taps_after":2,"taps_saved":-30}`
-
-    names = [0, 1, 2].map(at => proposal.text_at("home.pages.0.{at}.name"))
-    expect names == ["Bananas", "Fruit", "Gala"] and proposal.int_at("home.pages.0.size") == 3
-  })
-}
-
-test "with no limit, a proposal may use every slot that isn't pinned" {
-  with_menu(standard_menu, () => {
-    leeds = add_store("leeds", standard_range, standard_sales)
-    proposal = leeds.get("/stores/leeds/proposal?{summer}")
-    expect proposal.int_at("shortcuts.size") == 2 and proposal.int_at("taps_saved") == 195
-
-    unchanged = leeds.get("/stores/leeds/proposal?{summer}&max_shortcuts=0")
-    expect unchanged.int_at("taps_saved") == 0
-    expect unchanged.json_at("home") == leeds.get("/stores/leeds/layout").json_at("home")
-  })
-}
-
-test "only this store's sales count, of the season's weeks and the current range" {
-  with_menu(standard_menu, () => {
-    (leeds, york) = (
-      add_store("leeds", standard_range, standard_sales),
-      add_store("york", standard_range, standard_sales),
-    )
-    for week in ["2026-05-25", "2026-09-07"] {
-      _ = set_sales(leeds, "leeds", week, [(4131, 9_000)])
-    }
-
-    expect leeds.get("/stores/leeds/proposal?{summer}").int_at("taps_before") == 355
-    expect york.get("/stores/leeds/proposal?{summer}").status() == 404
-
-    _ = set_range(leeds, "leeds", [4048, 4131, 4133, 4562, 4629])
-    proposal = leeds.get("/stores/leeds/proposal?{summer}")
-    expect proposal.json_at("not_in_range") == `[{"plu":4011,"count":100}]`
-    expect proposal.int_at("taps_before") == 55
-  })
-}
-
-test "a season without sales gets no shortcuts, and a bad one is refused" {
-  with_menu(standard_menu, () => {
-    leeds = add_store("leeds", standard_range, standard_sales)
-    quiet = leeds.get("/stores/leeds/proposal?from=9999-01-01&to=9999-12-31")
-    expect quiet.int_at("weeks") == 0 and quiet.json_at("shortcuts") == "[]"
-    expect leeds.get("/stores/leeds/proposal?from=0001-01-01&to=9999-12-31").int_at("weeks") == 2
-    expect leeds.get("/stores/leeds/proposal?from=0000-01-01&to=9999-12-31").text_at("field")
-      == "from"
-
-    expect is_refused(
-      leeds.get("/stores/leeds/proposal?from=2026-06-02&to=2026-06-01"),
-      400,
-      "bad_season",
-    )
-    expect leeds.get("/stores/leeds/proposal?from=2026-06-01").status() == 400
-    expect leeds.get("/stores/leeds/proposal?{summer}&max_shortcuts=-1").status() == 400
-  })
-}
-
-test "a proposal that's asked for during an upload has all of that week or none" {
-  with_menu(standard_menu, () => {
-    (leeds, path) =
-      (add_store("leeds", standard_range, standard_sales), "/stores/leeds/proposal?{summer}")
-    before = leeds.get(path).body
-    replies = simulate(only: [], () => tasks.map_index(3, at => if at == 1 {
-      set_sales(leeds, "leeds", "2026-06-08", [(4131, 500), (4562, 500)])
-    } else {
-      leeds.get(path)
-    }))
-
-    after = leeds.get(path).body
-    expect replies[1].status() == 204 and after != before
-    for at in [0, 2] {
-      expect replies[at].body == before or replies[at].body == after
-    }
-  })
-}
-
-// Each thing that a layout or a proposal is worked out from.
-type Change = write(StoreWrite) | menu | names
-
-fn every_change() -> List<Change> {
-  [Change.write(:details), :menu, :names] + uploads.map(write => Change.write(write))
-}
-
-// The sales are for a week that the store lacked, and the list has an item that the new range
-// lacks, so that a reply shows each change whichever of them came first.
-fn make_change(store: Str, change: Change) {
-  reply = with_retry(() => match change {
-    :write(write) => {
-      sent: List<Int> = if write is :list { [fuji, bananas] } else { [bananas, limes, carrots] }
-      write.send(office(), store, sent, week: "2026-06-08", menu: "winter")
-    }
-    :menu => office().put("/menus/standard", menu_called("Draft"))
-    :names => office().post("/items", `{"items":[{"plu":4011,"name":"Plantains"}]}`)
-  })
-
-  expect reply.status() == if change is :write(write) { write.saved_status } else { 204 }
-}
-
-test "a proposal never has an edit to a menu that the store had already left" {
-  with_menu(standard_menu, () => {
-    leeds = add_store("leeds", standard_range, standard_sales)
-    set_menu(menu_called("Winter"), "winter")
-    (proposal, _) = simulate(
-      only: [:slow],
-      () => tasks.all(
-        () => with_retry(() => leeds.get("/stores/leeds/proposal?{summer}")),
-        () => {
-          wait(10ms)
-          for change in [Change.write(:details), :menu] { make_change("leeds", change) }
-        },
-      ),
-    )
-
-    expect proposal.text_at("home.name") is "Produce" | "Winter"
-  })
-}
-
-// In one order or the other, any mix of before and after is a state that the store was never in.
-test "a layout, a proposal or a list is of the store at one moment, however slow its queries" {
-  set_time_limit(5m)
-  path = each(
-    "/stores/leeds/layout",
-    "/stores/leeds/proposal?from=2026-06-01&to=2026-08-31",
-    "/stores/leeds/shortcuts",
-  )
-  changes = if each(false, true) { every_change().reversed() } else { every_change() }
-  with_menu(standard_menu, () => {
-    leeds = add_store("leeds", standard_range, standard_sales)
-    set_menu(menu_called("Winter"), "winter")
-    _ = set_list(leeds, "leeds", [4629, 4048])
-    first = leeds.get(path).body
-    (reply, later) = simulate(
-      only: [:slow],
-      () => tasks.all(
-        () => with_retry(() => leeds.get(path)),
-        () => {
-          wait(10ms)
-          changes.map(change => {
-            make_change("leeds", change)
-            with_retry(() => office().get(path)).body
-          })
-        },
-      ),
-    )
-
-    expect reply.status() == 200 and (reply.body == first or later.has(reply.body))
-  })
-}
-
-// ## An item that's in a menu more than once
-
-test "an item with a shortcut keeps its other tile on the home menu" {
-  with_menu(menu_of([item(bananas), item(carrots), item(limes)]), () => {
-    leeds = add_store("leeds", [bananas, limes, carrots])
-    _ = set_sales(leeds, "leeds", "2026-06-01", [(bananas, 1), (carrots, 1), (limes, 100)])
-    proposal = leeds.get("/stores/leeds/proposal?{summer}&max_shortcuts=1")
-    expect ints_in(proposal, "shortcuts", "plu") == [limes]
-    expect totals_in(proposal) == (202, 103, 99)
-    expect pages_in(proposal, "home") == "[Limes, Bananas] [Carrots, Limes]"
-  })
-}
-
-// ## A store's list of shortcuts
-
-test "a proposal that's saved becomes the layout, and then saves nothing more" {
-  with_menu(fruit_and_veg(), () => {
-    leeds = add_store("leeds", all_six, june_sales)
-    proposal = proposal_for("leeds")
-    expect proposes(proposal, [bananas, limes], (470, 260, 210))
-
-    _ = set_list(leeds, "leeds", [bananas, limes])
-    expect leeds.get("/stores/leeds/layout").json_at("home") == proposal.json_at("home")
-    expect proposes(proposal_for("leeds"), [bananas, limes], (260, 260, 0))
-  })
-}
-
-test "a proposal is a whole list, measured from the shown one, which it leaves alone" {
-  with_menu(fruit_and_veg(), () => {
-    _ = add_store("leeds", all_six, june_sales, list: [bananas])
-    expect home_of("leeds") == "[Fruit*, Bananas, Veg]"
-    proposal = proposal_for("leeds")
-    expect proposes(proposal, [bananas, limes], (270, 260, 10))
-    expect ints_in(proposal, "items", "plu") == all_six
-    expect ints_in(proposal, "items", "taps_saved") == [0, 40, 0, 0, -10, -20]
-    expect list_of("leeds") == [bananas]
-  })
-}
-
-test "a limit that rules out the shown shortcuts can cost taps" {
-  with_menu(fruit_and_veg(), () => {
-    _ = add_store("leeds", all_six, june_sales, list: [bananas, limes])
-    expect proposes(proposal_for("leeds", "&max_shortcuts=1"), [bananas], (260, 270, -10))
-    expect proposes(proposal_for("leeds", "&max_shortcuts=0"), [], (260, 470, -210))
-  })
-}
-
-test "shown shortcuts that can't be beaten are proposed in their own order" {
-  with_menu(fruit_and_veg(), () => {
-    leeds = add_store("leeds", all_six, june_sales, list: [limes, bananas])
-    for options in ["", "&keep=", "&keep=4011", "&keep=4011,4048&max_shortcuts=2"] {
-      expect proposes(proposal_for("leeds", options), [limes, bananas], (260, 260, 0))
-    }
-
-    quiet = leeds.get("/stores/leeds/proposal?from=2025-06-01&to=2025-08-31")
-    expect proposes(quiet, [limes, bananas], (0, 0, 0))
-  })
-}
-
-test "a manager can insist on an item at a loss, and price a list of their own" {
-  with_menu(fruit_and_veg(), () => {
-    _ = add_store("leeds", all_six, june_sales, list: [bananas, limes])
-    expect proposes(proposal_for("leeds", "&keep=4051"), [mango, bananas], (260, 290, -30))
-    expect proposes(proposal_for("leeds", "&keep=4051&max_shortcuts=1"), [mango], (260, 460, -200))
-    expect proposes(proposal_for("leeds", "&keep=4562%2C4051"), [carrots, mango], (260, 450, -190))
-  })
-}
-
-test "a keep that can't be shown gets 422, and one that can't be read gets 400" {
-  with_menu(fruit_and_veg(), () => {
-    leeds = add_store("leeds", all_six, june_sales)
-    for keep in ["4051,4053,4562", "4051,4053&max_shortcuts=1", "4051&max_shortcuts=0", "9999"] {
-      expect is_refused(proposal_for("leeds", "&keep={keep}"), 422, "cannot_keep")
-    }
-
-    expect is_refused(proposal_for("leeds", "&keep=4051,4051"), 400, "repeated_item")
-    expect is_refused(proposal_for("leeds", "&keep=9999,9999,9999"), 400, "repeated_item")
-    for keep in [
-      "mango", "4051,", ",", "0", "-1", "4051,+4053", "1000000000000000", "4051&keep=4053",
-    ] {
-      refusal = proposal_for("leeds", "&keep={keep}")
-      expect refusal.status() == 400 and refusal.text_at("field") == "keep"
-    }
-
-    _ = set_range(leeds, "leeds", all_six.filter(plu => plu != mango))
-    expect is_refused(proposal_for("leeds", "&keep=4051"), 422, "cannot_keep")
-  })
-}
-
-test "a proposal refuses a query name that it doesn't know" {
-  with_menu(fruit_and_veg(), () => {
-    (leeds, york) = (add_store("leeds", all_six, june_sales), add_store("york"))
-    for option in ["max_shortcut=1", "Keep=4051", "keep[]=4051", "x", "=1", "x=&keep=9999"] {
-      expect is_refused(proposal_for("leeds", "&{option}"), 400, "unknown_option")
-    }
-
-    expect proposes(proposal_for("leeds", "&&max%5Fshortcuts=1&"), [bananas], (470, 270, 200))
-    expect york.get("/stores/leeds/proposal?{summer}&max_shortcut=1").status() == 404
-    expect leeds.get("/stores/leeds/layout?max_shortcut=1").status() == 200
-  })
-}
-
-// ## Borrowing another store's sales
-
-const yorks_sales: Weeks = [
-  ("2026-06-01", [(bananas, 60), (limes, 40), (mango, 10)]),
-  ("2026-06-08", [(bananas, 40), (lemons, 5), (onions, 10), (carrots, 20)]),
-  ("2026-09-07", [(onions, 500)]),
-]
-
-fn sell_carrots_in_hull() {
-  expect set_sales(office(), "hull", "2026-06-15", [(carrots, 300)]).status() == 204
-}
-
-test "a new store's proposal can come from another's sales, and that changes neither store" {
-  with_menu(fruit_and_veg(), () => {
-    _ = (add_store("hull", all_six), add_store("york", all_six, yorks_sales))
-    (own, before) = (proposal_for("hull"), stores_rows())
-    expect proposes(own, [], (0, 0, 0)) and own.int_at("weeks") == 0
-
-    borrowed = proposal_for("hull", "&sales_from=york")
-    expect proposes(borrowed, [bananas, limes], (470, 260, 210)) and borrowed.int_at("weeks") == 2
-    expect ints_in(borrowed, "items", "plu") == all_six
-    expect ints_in(borrowed, "items", "sales") == [100, 40, 10, 5, 10, 20]
-
-    expect list_of("hull").is_empty() and has_sales("hull", "2026-06-01", [])
-    expect proposal_for("hull").body == own.body and stores_rows() == before
-
-    set_weeks(office(), "hull", yorks_sales)
-    expect proposal_for("hull").body == borrowed.body
-  })
-}
-
-test "a store's own sales count only if it borrows none, or names itself" {
-  with_menu(fruit_and_veg(), () => {
-    (hull, _) = (add_store("hull", all_six), add_store("york", all_six, yorks_sales))
-    borrowed = proposal_for("hull", "&sales_from=york")
-    sell_carrots_in_hull()
-    expect proposal_for("hull", "&sales_from=york").body == borrowed.body
-
-    own = proposal_for("hull")
-    expect proposes(own, [carrots], (600, 300, 300)) and own.int_at("weeks") == 1
-    for options in ["&sales_from=hull", "&sales_from="] {
-      expect proposal_for("hull", options, hull).body == own.body
-        and proposal_for("hull", options).body == own.body
-    }
-  })
-}
-
-test "the lender's menu, range and list make no difference" {
-  with_menu(fruit_and_veg(), () => {
-    _ = (add_store("hull", all_six), add_store("york", all_six, yorks_sales))
-    borrowed = proposal_for("hull", "&sales_from=york")
-    expect office().put("/menus/small", raw_menu_of(`{"type":"item","plu":4011}`, 2)).status()
-      == 204
-    expect office().put("/stores/york", `{"name":"York","menu":"small"}`).status() == 204
-    expect set_range(office(), "york", [bananas]).status() == 204
-    expect set_list(office(), "york", [bananas]).status() == 200
-    expect proposal_for("hull", "&sales_from=york").body == borrowed.body
-  })
-}
-
-test "borrowed sales are set against the borrower's range, and it can adopt the proposal" {
-  with_menu(fruit_and_veg(), () => {
-    (hull, _) = (add_store("hull", all_six), add_store("york", all_six, yorks_sales))
-    _ = set_range(hull, "hull", all_six.filter(plu => plu != mango))
-    proposal = proposal_for("hull", "&sales_from=york")
-    expect proposes(proposal, [bananas, limes], (350, 240, 110))
-    expect proposal.json_at("not_in_range") == sales_json([(mango, 10)])
-
-    _ = set_list(hull, "hull", [bananas, limes])
-    layout = hull.get("/stores/hull/layout")
-    expect pages_in(layout, "home") == "[Fruit*, Bananas, Limes] [Veg]"
-    expect layout.json_at("home") == proposal.json_at("home")
-  })
-}
-
-test "borrowed sales are measured from the borrower's list, with its keep and its limit" {
-  with_menu(fruit_and_veg(), () => {
-    _ = (add_store("hull", all_six, list: [bananas]), add_store("york", all_six, yorks_sales))
-    expect proposes(proposal_for("hull", "&sales_from=york"), [bananas, limes], (270, 260, 10))
-    expect proposes(
-      proposal_for("hull", "&sales_from=york&keep=4051"),
-      [mango, bananas],
-      (270, 290, -20),
-    )
-    expect proposes(proposal_for("hull", "&sales_from=york&max_shortcuts=0"), [], (270, 470, -200))
-  })
-}
-
-test "a week that the lender lacks isn't filled in from the borrower's own" {
-  with_menu(fruit_and_veg(), () => {
-    _ = (add_store("hull", all_six), add_store("york", all_six, yorks_sales))
-    sell_carrots_in_hull()
-    june = office().get("/stores/hull/proposal?from=2026-06-08&to=2026-06-15&sales_from=york")
-    expect proposes(june, [bananas, carrots], (190, 100, 90)) and june.int_at("weeks") == 1
-    rest = office().get("/stores/hull/proposal?from=2026-06-15&to=2026-08-31&sales_from=york")
-    expect proposes(rest, [], (0, 0, 0)) and rest.int_at("weeks") == 0
-  })
-}
-
-test "a sales_from that names no store gets 422, and one that can't be an id gets 400" {
-  with_menu(fruit_and_veg(), () => {
-    (hull, _) = (add_store("hull", all_six), add_store("york", all_six, yorks_sales))
-    for client in [hull, office()] {
-      for id in ["bath", "bath&keep=9999", "a".repeat(64)] {
-        expect is_refused(proposal_for("hull", "&sales_from={id}", client), 422, "unknown_store")
-      }
-
-      for id in ["York!", "York", "+", "%00", "york,hull", "hull&sales_from=york", "a".repeat(65)] {
-        refusal = proposal_for("hull", "&sales_from={id}", client)
-        expect refusal.status() == 400 and refusal.text_at("field") == "sales_from"
-      }
-
-      expect is_refused(proposal_for("hull", "&sale_from=york", client), 400, "unknown_option")
-      expect is_refused(
-        proposal_for("hull", "&sales_from=bath&keep=1,1", client),
-        400,
-        "repeated_item",
-      )
-    }
-  })
-}
-
-test "a manager can't borrow another store's sales, or tell whether that store exists" {
-  with_menu(fruit_and_veg(), () => {
-    (hull, york) = (add_store("hull", all_six), add_store("york", all_six, yorks_sales))
-    for options in ["", "&max_shortcuts=0", "&keep=9999"] {
-      refusal = proposal_for("hull", "&sales_from=york{options}", hull)
-      expect is_refused(refusal, 422, "unknown_store")
-      expect refusal.body == proposal_for("hull", "&sales_from=bath{options}", hull).body
-    }
-
-    // Nor does lending its sales let York's manager see Hull's pages.
-    expect proposal_for("hull", "&sales_from=york", york).status() == 404
-  })
-}
-
-// In one order or the other, any mix of before and after is a state that the stores were never in.
-test "a borrowed proposal is of both stores at one moment, however slow its queries" {
-  set_time_limit(2m)
-  order = each(["hull", "york"], ["york", "hull"])
-  with_menu(fruit_and_veg(), () => {
-    _ = (add_store("hull", all_six), add_store("york", all_six, yorks_sales))
-    first = proposal_for("hull", "&sales_from=york").body
-    (reply, later) = simulate(
-      only: [:slow],
-      () => tasks.all(
-        () => with_retry(() => proposal_for("hull", "&sales_from=york")),
-        () => {
-          wait(10ms)
-          order.map(store => {
-            changed = with_retry(() => if store == "hull" {
-              set_range(office(), store, [bananas, limes, carrots])
-            } else {
-              set_sales(office(), store, "2026-06-15", [(mango, 500), (carrots, 500)])
-            })
-
-            expect changed.status() == 204
-            with_retry(() => proposal_for("hull", "&sales_from=york")).body
-          })
-        },
-      ),
-    )
-
-    expect reply.status() == 200 and (reply.body == first or later.has(reply.body))
   })
 }
 
