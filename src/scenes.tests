@@ -21,6 +21,16 @@ pub fn add_manager(store: Str, name: Str) -> TestClient {
   with_token(name, issued.text_at("token"))
 }
 
+pub type Ending = replaced | removed
+
+// Ends the token of the manager that `add_store` returned.
+pub fn end_token(store: Str, ending: Ending) {
+  match ending {
+    :replaced => _ = add_manager(store, "{store}-manager")
+    :removed => expect office().delete("/stores/{store}/managers/{store}-manager").status() == 204
+  }
+}
+
 // ## Requests
 
 pub fn set_range(client: TestClient, store: Str, plus: [Int]) -> Reply {
