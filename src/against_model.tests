@@ -4,11 +4,11 @@ import server/scenarios { TestClient }
 import ./menus
 import ./model
 import ./names { Plu }
-import ./produce { Weeks, numbered_items, standard_menu }
+import ./produce { Weeks, standard_menu }
 import ./samples
 import ./scenes {
-  add_store, ints_in, is_refused, office, sales_json, set_list, set_menu, set_range, set_sales,
-  set_weeks, stores_rows, taps_in, texts_in, with_menu,
+  add_numbered_items, add_store, ints_in, is_refused, office, sales_json, set_list, set_menu,
+  set_range, set_sales, set_weeks, stores_rows, taps_in, texts_in, with_menu,
 }
 
 with scenarios
@@ -117,7 +117,7 @@ test "two stores' layouts and proposals follow what was sent" (seed: u64) {
   set_time_limit(5m)
   with_menu(standard_menu, () => {
     var rng = random.new(seed)
-    expect office().post("/items", numbered_items([1, 2, 3, 4, 5, 6, 7, 8])).status() == 204
+    _ = add_numbered_items(8)
     managers = store_ids.map(id => add_store(id))
     var stores = store_ids.map(_ => ModelStore {})
 

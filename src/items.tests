@@ -1,7 +1,7 @@
 import server/scenarios { anonymous }
 import server/test_db
 import ./main { with_server }
-import ./produce { catalog, menu_called, raw_menu_of, standard_menu }
+import ./produce { catalog, menu_called, numbered_items, raw_menu_of, standard_menu }
 import ./scenes { is_refused, office, with_menu }
 
 with scenarios
@@ -23,6 +23,28 @@ test "a bad list of items saves nothing" {
     expect office().post("/items", `{"items":[{"plu":1,"name":" "}]}`).status() == 400
     expect office().post("/items", `{"items":[{"plu":0,"name":"A"}]}`).status() == 400
     expect test_db.rows("select plu from item").is_empty()
+  })
+}
+
+test "one request may have 5,000 items, and the catalog may have more" {
+  with_server(() => {
+    numbers = List.filled_by(5_001, at => at + 1)
+    expect office().post("/items", numbered_items(numbers)).status() == 400
+    expect test_db.rows("select plu from item").is_empty()
+
+    expect office().post("/items", numbered_items(numbers[..5_000])).status() == 204
+    expect office().post("/items", numbered_items(numbers[5_000..])).status() == 204
+    expect test_db.rows("select plu from item").size == 5_001
+  })
+}
+
+test "a name may have 100 characters, however many bytes they take" {
+  with_server(() => {
+    for (length, status) in [(100, 204), (101, 400)] {
+      name = "é".repeat(length)
+      expect office().post("/items", "\{\"items\":[\{\"plu\":4011,\"name\":\"{name}\"}]}").status()
+        == status
+    }
   })
 }
 

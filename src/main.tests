@@ -13,6 +13,14 @@ pub fn with_server(scene: fn()) {
   test_db.run(main, database.Migrations.steps, settings: ["ADMIN_TOKEN={admin_token}"], scene)
 }
 
+test "the service doesn't start without an ADMIN_TOKEN of at least 16 bytes" {
+  given: List<Str> = if each(false, true) { ["ADMIN_TOKEN=fifteen-bytes-x"] } else { [] }
+  test_db.run(main, database.Migrations.steps, autostart: false, settings: given, () => {
+    ended = scenarios.run_command("")
+    expect ended.exit_code == 2 and ended.stderr.contains("ADMIN_TOKEN")
+  })
+}
+
 test "no request gets a 500" (seed: request_search.Seed) {
   set_time_limit(5m)
   request_search.run(with_neighbor, seed, set_up_store, requests: 200)

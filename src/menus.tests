@@ -1,5 +1,6 @@
 import server/scenarios
-import ./produce { nested, raw_menu_of, standard_menu }
+import ./main { with_server }
+import ./produce { menu_of, nested, raw_menu_of, standard_menu }
 import ./scenes { is_refused, office, with_menu }
 
 with scenarios
@@ -32,5 +33,20 @@ test "a bad menu is refused, and the old one stays" {
 
     expect office().get("/menus/standard").body == before
     expect office().put("/menus/deep", nested(19)).status() == 204
+  })
+}
+
+test "a menu may have 10,000 tiles, with 100 to a page, and no more" {
+  with_server(() => {
+    blanks = List.filled(10_000, Tile.blank)
+    expect office().put("/menus/long", menu_of(blanks)).status() == 204
+    expect is_refused(
+      office().put("/menus/long", menu_of(blanks + [Tile.blank])),
+      400,
+      "menu_too_large",
+    )
+
+    expect office().put("/menus/wide", raw_menu_of("", 100)).status() == 204
+    expect office().put("/menus/wide", raw_menu_of("", 101)).status() == 400
   })
 }

@@ -80,6 +80,8 @@ pub fn fruit() -> Tile {
 
 pub fn veg() -> Tile { menu("Veg", [item(carrots), item(onions)]) }
 
+pub fn limes_and_lemons() -> Tile { menu("Fruit", [item(limes), item(lemons)]) }
+
 pub fn fruit_and_veg() -> Text { menu_of([fruit(), veg()], 3) }
 
 pub const all_six: List<Int> = [bananas, limes, mango, lemons, onions, carrots]

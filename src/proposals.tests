@@ -1,12 +1,12 @@
 import server/scenarios
 import ./produce {
-  all_six, bananas, carrots, fruit_and_veg, june_sales, limes, mango, menu_of, standard_menu,
-  standard_range, standard_sales,
+  Weeks, all_six, bananas, carrots, fruit_and_veg, june_sales, lemons, limes, limes_and_lemons,
+  mango, menu_of, standard_menu, standard_range, standard_sales,
 }
 import ./samples { item }
 import ./scenes {
-  add_store, home_of, ints_in, is_refused, list_of, pages_in, proposal_for, proposes, set_list,
-  set_range, set_sales, summer, totals_in, with_menu,
+  add_store, home_of, ints_in, is_refused, list_of, office, pages_in, proposal_for, proposes,
+  set_list, set_range, set_sales, summer, totals_in, with_menu,
 }
 
 with scenarios
@@ -55,6 +55,16 @@ test "only this store's sales count, of the season's weeks and the current range
     proposal = leeds.get("/stores/leeds/proposal?{summer}")
     expect proposal.json_at("not_in_range") == `[{"plu":4011,"count":100}]`
     expect proposal.int_at("taps_before") == 55
+  })
+}
+
+test "a week counts if it lists any item, even one that didn't sell or isn't in the range" {
+  sales: Weeks = [("2026-06-01", [(limes, 0)]), ("2026-06-08", []), ("2026-06-15", [(mango, 9)])]
+  with_menu(menu_of([limes_and_lemons(), item(carrots)]), () => {
+    leeds = add_store("leeds", [limes, lemons, carrots], sales)
+    proposal = leeds.get("/stores/leeds/proposal?from=2026-06-01&to=2026-06-15")
+    expect proposal.int_at("weeks") == 2 and proposes(proposal, [], (0, 0, 0))
+    expect proposal.json_at("not_in_range") == `[{"plu":4051,"count":9}]`
   })
 }
 
@@ -176,5 +186,20 @@ test "a proposal refuses a query name that it doesn't know" {
     expect proposes(proposal_for("leeds", "&&max%5Fshortcuts=1&"), [bananas], (470, 270, 200))
     expect york.get("/stores/leeds/proposal?{summer}&max_shortcut=1").status() == 404
     expect leeds.get("/stores/leeds/layout?max_shortcut=1").status() == 200
+  })
+}
+
+test "of several things that are wrong with a query, it's always the same one that's reported" {
+  with_menu(menu_of([limes_and_lemons(), item(carrots)]), () => {
+    _ = add_store("leeds", [limes, lemons, carrots])
+    for (query, status, code) in [
+      ("from=2026-06-08&to=2026-06-01&keep=4048,4048&sales_from=bath&x=1", 400, "unknown_option"),
+      ("from=2026-06-08&to=2026-06-01&keep=4048,4048&sales_from=bath", 400, "bad_season"),
+      ("from=2026-06-01&to=2026-06-01&keep=4048,4048&sales_from=bath", 400, "repeated_item"),
+      ("from=2026-06-01&to=2026-06-01&keep=4011&sales_from=bath", 422, "unknown_store"),
+      ("from=2026-06-01&to=2026-06-01&keep=4011", 422, "cannot_keep"),
+    ] {
+      expect is_refused(office().get("/stores/leeds/proposal?{query}"), status, code)
+    }
   })
 }

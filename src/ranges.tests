@@ -1,7 +1,7 @@
 import tasks
 import server/scenarios
 import ./produce { standard_menu }
-import ./scenes { add_store, is_refused, set_range, with_menu }
+import ./scenes { add_numbered_items, add_store, is_refused, range_of, set_range, with_menu }
 
 with scenarios
 
@@ -18,6 +18,15 @@ test "a new range replaces that store's last one, unless it's refused" {
 
     expect leeds.get("/stores/leeds/range").json_at("items") == "[4011,4131]"
     expect york.get("/stores/york/range").json_at("items") == "[4562]"
+  })
+}
+
+test "a range may have 5,000 items, and no more" {
+  with_menu(standard_menu, () => {
+    (leeds, numbers) = (add_store("leeds"), add_numbered_items(5_001))
+    expect set_range(leeds, "leeds", numbers[..5_000]).status() == 204
+    expect set_range(leeds, "leeds", numbers).status() == 400
+    expect json.decode<List<Int>>(range_of("leeds")) == numbers[..5_000]
   })
 }
 

@@ -4,7 +4,7 @@ import json
 import server/scenarios { Reply, TestClient, as_user }
 import server/test_db
 import ./main { with_server }
-import ./produce { Weeks, catalog }
+import ./produce { Weeks, catalog, numbered_items }
 
 // ## Callers
 
@@ -99,6 +99,16 @@ pub fn with_retry(send: fn() -> Reply) -> Reply {
 }
 
 // ## Setting up
+
+// Adds the items from 1 to `count`, and returns their PLUs.
+pub fn add_numbered_items(count: Size) -> List<Int> {
+  numbers = List.filled_by(count, at => at + 1)
+  for batch in numbers.chunks(5_000) {
+    expect office().post("/items", numbered_items(batch)).status() == 204
+  }
+
+  numbers
+}
 
 pub fn set_menu(menu: Str, id: Str = "standard") {
   expect office().put("/menus/{id}", menu).status() == 204

@@ -1,13 +1,12 @@
 import tasks
 import server/scenarios { kill, start }
 import ./produce {
-  all_six, bananas, carrots, fruit, fruit_and_veg, june_sales, limes, mango, menu_of,
-  numbered_items, onions, veg,
+  all_six, bananas, carrots, fruit, fruit_and_veg, june_sales, limes, mango, menu_of, onions, veg,
 }
 import ./samples { pinned_item }
 import ./scenes {
-  add_store, home_of, ints_in, is_refused, list_of, office, pages_in, proposal_for, proposes,
-  set_list, set_menu, set_range, statuses_of, with_menu,
+  add_numbered_items, add_store, home_of, ints_in, is_refused, list_of, office, pages_in,
+  proposal_for, proposes, set_list, set_menu, set_range, statuses_of, with_menu,
 }
 
 with scenarios
@@ -32,9 +31,7 @@ test "a list starts empty, is replaced whole, and outlasts a restart" {
 test "a list may have 100 items, which the store needn't sell, and no more" {
   with_menu(fruit_and_veg(), () => {
     leeds = add_store("leeds", all_six, june_sales)
-    plus = List.filled_by(101, at => 101 - at)
-    expect office().post("/items", numbered_items(plus)).status() == 204
-
+    plus = add_numbered_items(101).reversed()
     saved = set_list(leeds, "leeds", plus[1..])
     expect saved.json_at("items.0") == `{"plu":100,"name":"Item 100","status":"not_in_range"}`
     expect set_list(leeds, "leeds", plus).status() == 400

@@ -1,7 +1,7 @@
 import server/scenarios
 import ./produce {
-  all_six, bananas, carrots, fruit_and_veg, june_sales, lemons, limes, mango, menu_of, onions,
-  raw_menu_of, standard_menu, standard_range,
+  all_six, bananas, carrots, fruit_and_veg, june_sales, lemons, limes, limes_and_lemons, mango,
+  menu_of, onions, raw_menu_of, standard_menu, standard_range,
 }
 import ./samples { item, menu, pinned_item, pinned_menu }
 import ./scenes {
@@ -128,8 +128,6 @@ test "tiles close up around a pin when a repeat is left out, and head office's m
 
 // ## Head office's own "Other"
 
-fn limes_and_lemons() -> Tile { menu("Fruit", [item(limes), item(lemons)]) }
-
 test "unlisted items join head office's Other, which it reads back without them" {
   sent: List<Tile> = [limes_and_lemons(), menu("Other", [item(carrots), item(onions)])]
   with_menu(menu_of(sent), () => {
@@ -168,6 +166,24 @@ test "an Other that's deeper in the menu gets no unlisted items" {
     expect pages_in(layout, "home") == "[Fruit, Veg] [Other]"
     expect pages_in(layout, "home.pages.0.1") == "[Carrots, Onions]"
     expect pages_in(layout, "home.pages.1.0") == "[Bananas, Mango]"
+  })
+}
+
+test "a deeper Other gets none even if skipping brings it onto the home menu" {
+  veg_menu = menu("Veg", [item(carrots), menu("Other", [item(onions), item(bananas)])])
+  with_menu(menu_of([limes_and_lemons(), veg_menu]), () => {
+    layout = add_store("leeds", all_six.filter(plu => plu != carrots)).get("/stores/leeds/layout")
+    expect pages_in(layout, "home") == "[Fruit, Other] [Mango]"
+    expect pages_in(layout, "home.pages.0.1") == "[Onions, Bananas]"
+    expect taps_in(layout) == [2, 2, 2, 2, 2]
+  })
+}
+
+test "a store that sells only unlisted items has Other as its home menu" {
+  with_menu(menu_of([limes_and_lemons()]), () => {
+    layout = add_store("leeds", [mango, bananas, carrots]).get("/stores/leeds/layout")
+    expect layout.text_at("home.name") == "Other"
+    expect pages_in(layout, "home") == "[Bananas, Mango] [Carrots]"
   })
 }
 

@@ -36,3 +36,15 @@ test "a token ends when it's replaced, or its manager is removed" {
     expect office().get("/stores/leeds/managers").json_at("items") == `[{"name":"bo"}]`
   })
 }
+
+test "removing a manager leaves one of the same name at another store" {
+  with_menu(standard_menu, () => {
+    _ = (add_store("leeds"), add_store("york"))
+    (at_leeds, at_york) = (add_manager("leeds", "ann"), add_manager("york", "ann"))
+    expect office().delete("/stores/leeds/managers/ann").status() == 204
+    expect office().delete("/stores/leeds/managers/ann").status() == 404
+    expect at_leeds.get("/stores/leeds").status() == 401
+    expect at_york.get("/stores/york").status() == 200
+    expect office().get("/stores/bath/managers").status() == 404
+  })
+}

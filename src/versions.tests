@@ -158,6 +158,39 @@ fn Tagged.contents(self) -> List<Int>? {
   ints_in(reply, if @is_menu() { "tiles" } else { "items" }, "plu")
 }
 
+test "a PUT that changes nothing is refused if it names the current tag, and else gives a new one" {
+  thing = each(Tagged.range, Tagged.list, Tagged.menu)
+  with_menu(menu_of([item(bananas), item(limes)]), () => {
+    _ = add_store("leeds", [bananas, limes], list: [bananas, limes])
+    found = office().get(thing.path)
+    first_tag = found.header("etag")
+    same = if thing is :list { `{"items":[4011,4048]}` } else { found.body }
+
+    refusal = office().with_header("if-none-match", first_tag).put(thing.path, same)
+    expect is_refused(refusal, 412, "precondition_failed") and thing.tag() == first_tag
+
+    saved = office().with_header("if-none-match", `"old"`).put(thing.path, same)
+    expect saved.status() == thing.saved_status
+    expect office().get(thing.path).body == found.body and thing.tag() != first_tag
+
+    stale = if_match(office(), first_tag).put(thing.path, same)
+    expect is_refused(stale, 412, "precondition_failed")
+  })
+}
+
+// Callers hold on to their tags across an upgrade, so a new build mustn't work them out
+// differently.
+test "the tags are those that earlier builds gave out" {
+  with_menu(menu_of([item(bananas)]), () => {
+    _ = (add_store("leeds", [limes, bananas], list: [limes, bananas]), add_store("york"))
+    expect Tagged.range.tag() == `"60e3db79431cafae1e01285bd9cd3dcb"`
+    expect Tagged.list.tag() == `"be04375cc47ddbbe970f56cdb7dbc4c4"`
+    expect Tagged.york_range.tag() == `"0575f0f2d9c480ae4084d0257d0210fd"`
+    expect Tagged.york_list.tag() == `"a57bfaef0ff723b6acd8a80f90349a76"`
+    expect Tagged.menu.tag() == `"48ac59bdbc7312993d5c541a4029aaa4"`
+  })
+}
+
 // There are few contents to choose from, so a thing is often changed and then changed back.
 test "a PUT is saved just when its conditions hold, and no other request changes a tag" (
   seed: u64,

@@ -1,7 +1,7 @@
 import tasks
 import server/scenarios { kill, start }
 import ./produce { standard_menu }
-import ./scenes { add_store, has_sales, is_refused, set_sales, with_menu }
+import ./scenes { add_numbered_items, add_store, has_sales, is_refused, set_sales, with_menu }
 
 with scenarios
 
@@ -38,6 +38,24 @@ test "bad sales are refused" {
     )
     expect set_sales(leeds, "leeds", "2027-03-01", [(4011, -1)]).status() == 400
     expect has_sales("leeds", "2027-03-01", [(4011, 1)])
+  })
+}
+
+test "a week may list 5,000 items, and no more" {
+  with_menu(standard_menu, () => {
+    (leeds, sales) = (add_store("leeds"), add_numbered_items(5_001).map(plu => (plu, 1)))
+    expect set_sales(leeds, "leeds", "2026-06-01", sales[..5_000]).status() == 204
+    expect set_sales(leeds, "leeds", "2026-06-01", sales).status() == 400
+    expect has_sales("leeds", "2026-06-01", sales[..5_000])
+  })
+}
+
+test "an item may sell a million times in the first week of 2000, and no more" {
+  with_menu(standard_menu, () => {
+    leeds = add_store("leeds")
+    expect set_sales(leeds, "leeds", "2000-01-03", [(4011, 1_000_000)]).status() == 204
+    expect set_sales(leeds, "leeds", "2000-01-03", [(4011, 1_000_001)]).status() == 400
+    expect has_sales("leeds", "2000-01-03", [(4011, 1_000_000)])
   })
 }
 
