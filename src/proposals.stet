@@ -1,7 +1,6 @@
 // The shortcuts that would have saved a store's shoppers the most taps over a season.
 import error
 import json { Json }
-import url
 import server/db
 import server/http
 import server/verbs { Verbs }
@@ -9,7 +8,8 @@ import ./access { AtStore, Item }
 import ./items
 import ./layout
 import ./menus
-import ./names { Name, Plu, Slug }
+import ./names { Name, Plu }
+import ./proposal_query { Wanted }
 import ./savings { Line, Sale, taps_spent }
 import ./screens { Screen, fits, has_names, shows, takes }
 import ./shortcuts { can_all_show, has_no_repeats, includes, is_distinct }
@@ -17,7 +17,7 @@ import ./statuses
 import ./store_layouts { Setup, lay_out }
 import ./taps
 import ./tiles { Menu, PageSize, reaches }
-import ./weekly_sales { Day, Season, Totals }
+import ./weekly_sales { Season, Totals }
 
 pub fn add_routes(edit router: http.Router<Text>) {
   router.read("GET /stores/:store/proposal", show_proposal)
@@ -204,44 +204,6 @@ pub proof fn saving_gives_what_was_proposed(
   }
 }
 
-// PLUs in a query, as in 4051,4048.
-data Plus { list: List<Plu> }
-
-Plus is Shown {
-  fn text(self) -> Text { @list.map(plu => "{plu}").join(",") }
-}
-
-Plus is FromText {
-  misfit = "must be PLUs with commas between them"
-
-  fn read(text: Str) -> Plus? {
-    var list = List<Plu>()
-    for digits in text.split(',') { list.push(try Plu.of(try digits.bytes.parse_digits(10))) }
-    Plus { list }
-  }
-}
-
-data Wanted is http.Query {
-  from: Day,
-  to: Day,
-  max_shortcuts: Size? = none,
-  keep: Plus? = none,
-  sales_from: Slug? = none,
-}
-
-// The library skips a name that Wanted doesn't have, so a misspelled option would go unnoticed.
-fn check_query_names(request: http.Request) {
-  query = request.target().cut('?').1 else return
-  for param in url.parse_query(query) {
-    if param.name is not "from" | "to" | "max_shortcuts" | "keep" | "sales_from" {
-      fail error.bad_request(
-        "a proposal takes only from, to, max_shortcuts, keep and sales_from",
-        code: "unknown_option",
-      )
-    }
-  }
-}
-
 fn show_proposal(at: AtStore, request: http.Request, wanted: Wanted) -> http.Response {
   // The reply is the report on what was read, for the season and the options that were asked for.
   claim before weekly_sales.totals(_, _, season) {
@@ -263,7 +225,7 @@ fn show_proposal(at: AtStore, request: http.Request, wanted: Wanted) -> http.Res
     any report(_, _, _, _) returned made { identical(result, http.json(200, menus.to_json(made))) }
   }
 
-  check_query_names(request)
+  proposal_query.check_names(request)
   if wanted.to < wanted.from {
     fail error.bad_request("the season ends before it begins", code: "bad_season")
   }

@@ -183,6 +183,8 @@ test "a proposal refuses a query name that it doesn't know" {
       expect is_refused(proposal_for("leeds", "&{option}"), 400, "unknown_option")
     }
 
+    expect proposal_for("leeds", "&x").text_at("error")
+      == "a proposal takes only from, to, max_shortcuts, keep and sales_from"
     expect proposes(proposal_for("leeds", "&&max%5Fshortcuts=1&"), [bananas], (470, 270, 200))
     expect york.get("/stores/leeds/proposal?{summer}&max_shortcut=1").status() == 404
     expect leeds.get("/stores/leeds/layout?max_shortcut=1").status() == 200
