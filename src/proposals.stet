@@ -1,207 +1,18 @@
 // The shortcuts that would have saved a store's shoppers the most taps over a season.
 import error
-import json { Json }
 import server/db
 import server/http
 import server/verbs { Verbs }
-import ./access { AtStore, Item }
+import ./access { AtStore }
 import ./items
-import ./layout
 import ./menus
-import ./names { Name, Plu }
 import ./proposal_query { Wanted }
-import ./savings { Line, Sale, taps_spent }
-import ./screens { Screen, fits, has_names, shows, takes }
-import ./shortcuts { can_all_show, has_no_repeats, includes, is_distinct }
-import ./statuses
-import ./store_layouts { Setup, lay_out }
-import ./taps
-import ./tiles { Menu, PageSize, reaches }
-import ./weekly_sales { Season, Totals }
+import ./reports { can_keep, report }
+import ./store_layouts
+import ./weekly_sales { Season }
 
 pub fn add_routes(edit router: http.Router<Text>) {
   router.read("GET /stores/:store/proposal", show_proposal)
-}
-
-// A sale for each item in the range, which is 0 if it didn't sell.
-fn sales_in_range(setup: Setup, totals: Totals) -> List<Sale> {
-  claim has_no_repeats(result)
-  claim result.map(sale => sale.plu) == setup.range.keys()
-  claim every sale in result { sale.count == (totals.counts.get(sale.plu) else 0) }
-
-  setup.range.keys().map(plu => Sale { plu, count: totals.counts.get(plu) else 0 })
-}
-
-data ItemSaving {
-  plu: Plu,
-  name: Name,
-  sales: Size,
-  taps_before: Int,
-  taps_after: Int,
-  taps_saved: Int,
-}
-
-fn item_savings(lines: [Line], item_names: Map<Plu, Name>) -> List<ItemSaving> {
-  claim result.size == lines.size
-  claim every at, item in result {
-    item_names.get(item.plu) == item.name
-      and lines[at] == Line {
-        plu: item.plu,
-        sales: item.sales,
-        taps_before: item.taps_before,
-        taps_after: item.taps_after,
-        taps_saved: item.taps_saved,
-      }
-  }
-
-  claim result.sum(item => item.sales * item.taps_before)
-    == lines.sum(line => line.sales * line.taps_before)
-  claim result.sum(item => item.sales * item.taps_after)
-    == lines.sum(line => line.sales * line.taps_after)
-  claim result.sum(item => item.taps_saved) == lines.sum(line => line.taps_saved)
-
-  lines.map(line => ItemSaving {
-    plu: line.plu,
-    name: item_names[line.plu],
-    sales: line.sales,
-    taps_before: line.taps_before,
-    taps_after: line.taps_after,
-    taps_saved: line.taps_saved,
-  })
-}
-
-data Report is Json {
-  weeks: Int,
-  shortcuts: List<Item>,
-  taps_before: Int,
-  taps_after: Int,
-  taps_saved: Int,
-  items: List<ItemSaving>,
-  not_in_range: List<Sale>,
-  tiles_per_page: PageSize,
-  home: Screen,
-}
-
-// The sales that a proposal leaves out, because the store no longer has the item.
-fn sales_not_in_range(setup: Setup, totals: Totals) -> List<Sale> {
-  claim has_no_repeats(result)
-  claim every sale: Sale {
-    result.has(sale)
-      == (totals.counts.get(sale.plu) == sale.count and not setup.range.has(sale.plu))
-  }
-
-  totals.counts.keys()
-    .filter(plu => not setup.range.has(plu))
-    .map(plu => Sale { plu, count: totals.counts[plu] })
-}
-
-fn can_keep(setup: Setup, limit: Size, keep: [Plu]) -> Bool {
-  claim if setup.home() returns home and is_distinct(keep) {
-    result == (keep.size <= limit and can_all_show(home.tiles, setup.design.tiles_per_page, keep))
-  }
-
-  keep.is_empty() or (keep.size <= limit and setup.would_show(keep) == keep)
-}
-
-fn report(setup: Setup, totals: Totals, limit: Size, keep: [Plu]) -> Report {
-  proved require can_keep(setup, limit, keep) and is_distinct(keep)
-  spec listed = setup.would_show(setup.list.keys())
-  spec chosen = shortcuts.propose(
-    setup.home().tiles,
-    setup.design.tiles_per_page,
-    sales_in_range(setup, totals),
-    limit,
-    listed,
-    keep,
-  )
-  claim result.weeks == totals.weeks and result.not_in_range == sales_not_in_range(setup, totals)
-  claim result.tiles_per_page == setup.design.tiles_per_page
-  claim fits(result.home, result.tiles_per_page) and has_names(result.home, setup.range)
-
-  // The pages are the store's own with the best shortcuts in place of its list, and each of those
-  // takes one tap.
-  claim result.shortcuts.map(item => item.plu) == chosen.shortcuts
-  claim shows(
-    result.home,
-    Menu { name: setup.home().name, tiles: chosen.home },
-    result.tiles_per_page,
-  )
-  claim every item in result.shortcuts {
-    setup.range.get(item.plu) == item.name and takes(result.home, item.plu, 1)
-  }
-
-  // A store's list could have them all, and would show them all.
-  claim is_distinct(chosen.shortcuts) and chosen.shortcuts.size <= result.tiles_per_page
-  claim setup.would_show(chosen.shortcuts) == chosen.shortcuts
-
-  // Each item in the range is listed. Its taps before are those on the pages of the store's layout,
-  // and its taps after are those on the pages of this same reply.
-  claim result.items.map(item => item.plu) == setup.range.keys()
-  claim every item in result.items {
-    setup.range.get(item.plu) == item.name
-      and item.sales == (totals.counts.get(item.plu) else 0)
-      and takes(result.home, item.plu, item.taps_after)
-      and item.taps_saved == item.sales * (item.taps_before - item.taps_after)
-  }
-
-  claim if lay_out(setup) returns current {
-    every item in result.items { takes(current.home, item.plu, item.taps_before) }
-  }
-
-  claim result.taps_before == result.items.sum(item => item.sales * item.taps_before)
-  claim result.taps_after == result.items.sum(item => item.sales * item.taps_after)
-  claim result.taps_saved == result.items.sum(item => item.taps_saved)
-  claim result.taps_saved == result.taps_before - result.taps_after
-  claim result.taps_saved == chosen.savings.taps_saved
-  claim if listed.size <= limit and includes(listed, keep) {
-    result.taps_saved > 0 or (result.taps_saved == 0 and chosen.shortcuts == listed)
-  }
-
-  (page_size, plain) = (setup.design.tiles_per_page, setup.home())
-  shown = statuses.shown(plain.tiles, page_size, setup.range, setup.list.keys())
-  proposal =
-    shortcuts.propose(plain.tiles, page_size, sales_in_range(setup, totals), limit, shown, keep)
-
-  // `taps_before` is counted on the same tiles as the layout's pages show.
-  prove every line in proposal.savings.lines {
-    taps.taps_to(shortcuts.changed_by(plain.tiles, shown), page_size, line.plu) == line.taps_before
-  }
-
-  home = screens.show(Menu { name: plain.name, tiles: proposal.home }, page_size, setup.range)
-  Report {
-    weeks: totals.weeks,
-    shortcuts: setup.named(proposal.shortcuts),
-    taps_before: proposal.savings.taps_before,
-    taps_after: proposal.savings.taps_after,
-    taps_saved: proposal.savings.taps_saved,
-    items: item_savings(proposal.savings.lines, setup.range),
-    not_in_range: sales_not_in_range(setup, totals),
-    tiles_per_page: page_size,
-    home,
-  }
-}
-
-// Saving a proposal's shortcuts gives a layout with exactly its pages and its taps.
-pub proof fn saving_gives_what_was_proposed(
-  setup: Setup,
-  totals: Totals,
-  limit: Size,
-  keep: [Plu],
-  list: Map<Plu, Name>,
-) {
-  require can_keep(setup, limit, keep) and is_distinct(keep)
-  claim if report(setup, totals, limit, keep) returns proposal
-      and lay_out(Setup { ..setup, list }) returns adopted
-      and list.keys() == proposal.shortcuts.map(item => item.plu) {
-    adopted.home == proposal.home
-      and adopted.shortcuts == proposal.shortcuts
-      and adopted.items.size == proposal.items.size
-      and every at, item in adopted.items {
-        item.plu == proposal.items[at].plu and item.taps == proposal.items[at].taps_after
-      }
-  } by {
-    screens.an_item_takes_one_count(report(setup, totals, limit, keep).home)
-  }
 }
 
 fn show_proposal(at: AtStore, request: http.Request, wanted: Wanted) -> http.Response {
