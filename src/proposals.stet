@@ -8,7 +8,7 @@ import ./items
 import ./menus
 import ./proposal_query { Wanted }
 import ./reports { can_keep, report }
-import ./store_layouts
+import ./setups
 import ./weekly_sales { Season }
 
 pub fn add_routes(edit router: http.Router<Text>) {
@@ -23,10 +23,10 @@ fn show_proposal(at: AtStore, request: http.Request, wanted: Wanted) -> http.Res
 
   // It reads one store's sales, and the rest is this store's own, even if those are borrowed.
   claim before access.sales_of(store_id) { store_id == (wanted.sales_from else at.store_id) }
-  claim before store_layouts.read_setup(_, own) { own.store_id == at.store_id }
+  claim before setups.read_setup(_, own) { own.store_id == at.store_id }
 
   claim before report(setup, totals, limit, kept) {
-    (any store_layouts.read_setup(_, _) returned found { identical(found, setup) })
+    (any setups.read_setup(_, _) returned found { identical(found, setup) })
       and (any weekly_sales.totals(_, _, _) returned found { identical(found, totals) })
       and limit == (wanted.max_shortcuts else setup.design.tiles_per_page)
       and kept == (wanted.keep?.list else [])
@@ -47,7 +47,7 @@ fn show_proposal(at: AtStore, request: http.Request, wanted: Wanted) -> http.Res
   season = Season { from: wanted.from, to: wanted.to }
   source = wanted.sales_from else at.store_id
   (setup, totals) = db.snapshot(
-    tx => (store_layouts.read_setup(edit tx, at), weekly_sales.totals(edit tx, at, season, source))
+    tx => (setups.read_setup(edit tx, at), weekly_sales.totals(edit tx, at, season, source))
   )
 
   limit = wanted.max_shortcuts else setup.design.tiles_per_page

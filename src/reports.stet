@@ -6,9 +6,9 @@ import ./access { Item }
 import ./names { Name, Plu }
 import ./savings { Line, Sale }
 import ./screens { Screen, fits, has_names, shows, takes }
+import ./setups { Setup }
 import ./shortcuts { can_all_show, has_no_repeats, includes, is_distinct }
-import ./statuses
-import ./store_layouts { Setup, lay_out }
+import ./store_layouts { lay_out }
 import ./taps
 import ./tiles { Menu, PageSize }
 import ./weekly_sales { Totals }
@@ -147,8 +147,8 @@ pub fn report(setup: Setup, totals: Totals, limit: Size, keep: [Plu]) -> Report 
     result.taps_saved > 0 or (result.taps_saved == 0 and chosen.shortcuts == listed)
   }
 
-  (page_size, plain) = (setup.design.tiles_per_page, setup.home())
-  shown = statuses.shown(plain.tiles, page_size, setup.range, setup.list.keys())
+  page_size = setup.design.tiles_per_page
+  (plain, shown) = setup.home_and_shown()
   proposal =
     shortcuts.propose(plain.tiles, page_size, sales_in_range(setup, totals), limit, shown, keep)
 

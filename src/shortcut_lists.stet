@@ -8,8 +8,8 @@ import server/verbs { Verbs }
 import ./access { AtStore }
 import ./items
 import ./names { Name, Plu }
+import ./setups { Setup, read_setup }
 import ./statuses { Status, shown_of, status_for }
-import ./store_layouts { Setup, read_setup }
 import ./turns
 import ./versions { Versioned }
 

@@ -6,54 +6,16 @@ import server/http
 import server/verbs { Verbs }
 import ./access { AtStore, Item }
 import ./layout
-import ./menus { Design }
+import ./menus
 import ./names { Name, Plu }
-import ./ranges
 import ./screens { Screen, fits, has_names, shows, takes }
+import ./setups { Setup, read_setup }
 import ./shortcuts { changed_by, only_adds, with_shortcuts }
-import ./statuses
 import ./taps { taps_to }
-import ./tiles { Menu, PageSize, has_no_gaps, reaches }
+import ./tiles { Menu, PageSize, reaches }
 
 pub fn add_routes(edit router: http.Router<Text>) {
   router.query("GET /stores/:store/layout", show_layout)
-}
-
-// A store's menu, and the names of its items.
-pub data Setup {
-  design: Design,
-  range: Map<Plu, Name>,  // in order of PLU
-  list: Map<Plu, Name>,   // those that it wants as shortcuts, in order of priority
-}
-
-fn names_of(items: [Item]) -> Map<Plu, Name> { Map.of(items, item => (item.plu, copy item.name)) }
-
-pub fn read_setup(edit tx: Tx, at: AtStore) -> Setup {
-  store = access.read_store(edit tx, at)
-  design = menus.find(edit tx, store.menu) else panic("a foreign key keeps a store's menu")
-  listed = tx.all<Item>("""
-    select plu, item.name from {access.shortcuts(at)} join {access.items()} using (plu)
-    order by position
-    """)
-  Setup { design, range: names_of(ranges.items_of(edit tx, at)), list: names_of(listed) }
-}
-
-// The store's home menu, without shortcuts.
-pub fn Setup.home(self) -> Menu {
-  claim result == layout.for_store(Menu { name: @design.name, tiles: @design.tiles }, @range.keys())
-  claim every plu: Plu { reaches(result.tiles, plu) == @range.has(plu) }
-  claim has_no_gaps(result.tiles)
-
-  layout.for_store(@design.home(), @range.keys())
-}
-
-// Those of these items that would be shortcuts, if they were the store's list.
-pub fn Setup.would_show(self, plus: [Plu]) -> List<Plu> {
-  statuses.shown(@home().tiles, @design.tiles_per_page, @range, plus)
-}
-
-pub fn Setup.named(self, plus: [Plu]) -> List<Item> {
-  plus.map(plu => Item { plu, name: @range[plu] })
 }
 
 pub data ItemTaps { plu: Plu, name: Name, taps: Int }
@@ -94,8 +56,7 @@ pub fn lay_out(setup: Setup) -> Layout {
   }
 
   (page_size, plus) = (setup.design.tiles_per_page, setup.range.keys())
-  plain = setup.home()
-  shown = statuses.shown(plain.tiles, page_size, setup.range, setup.list.keys())
+  (plain, shown) = setup.home_and_shown()
   proof shortcuts.each_takes_one_tap(plain.tiles, page_size, shown)
   home = Menu { name: plain.name, tiles: with_shortcuts(plain.tiles, shown) }
   counted = taps.count(home.tiles, page_size)
