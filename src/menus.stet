@@ -10,8 +10,8 @@ import ./access { HeadOffice, MenuRow }
 import ./items
 import ./layout
 import ./names { Name, Slug }
+import ./tags { Tag, WithTag }
 import ./tiles { Menu, PageSize, Tile }
-import ./versions { Versioned }
 
 pub fn add_routes(edit router: http.Router<Text>) {
   router.read("GET /menus", list_menus)
@@ -37,8 +37,8 @@ fn design_in(row: MenuRow) -> Design {
   Design { name: row.name, tiles_per_page: row.tiles_per_page, tiles: saved.value }
 }
 
-fn version_of(row: MenuRow) -> http.Version {
-  versions.of(row.revision, [row.name, "{row.tiles_per_page}", row.tiles])
+fn tag_of(row: MenuRow) -> Tag {
+  tags.of(row.revision, [row.name, "{row.tiles_per_page}", row.tiles])
 }
 
 pub fn find(edit tx: Tx, id: Str) -> Design? { design_in(try tx.find<MenuRow>(access.menus(), id)) }
@@ -49,9 +49,9 @@ fn list_menus(_: SignedIn<Text>, paging: owned.Wanted<1000>) -> Page<Summary> {
   db.page<Summary>(access.menus(), "id", paging.page())
 }
 
-fn show_menu(_: SignedIn<Text>, edit tx: Tx, id: Slug) -> Versioned<http.Response> {
+fn show_menu(_: SignedIn<Text>, edit tx: Tx, id: Slug) -> WithTag<http.Response> {
   row = error.found(tx.find<MenuRow>(access.menus(), id))
-  Versioned { reply: http.json(200, to_json(design_in(row))), version: version_of(row) }
+  WithTag { reply: http.json(200, to_json(design_in(row))), tag: tag_of(row) }
 }
 
 const max_tiles = 10_000
@@ -85,10 +85,10 @@ fn save_menu(office: HeadOffice, edit tx: Tx, request: http.Request, id: Slug, d
     values ({id}, {design.name}, {design.tiles_per_page}, {saved}::jsonb)
     on conflict (id) do nothing
     """)
-  if added == 1 { return versions.check(request, () => none) }
+  if added == 1 { return tags.check(request, () => none) }
 
   current = tx.find_for_update<MenuRow>(rows, id) else panic("a menu is never deleted")
-  versions.check(request, () => version_of(current))
+  tags.check(request, () => tag_of(current))
   tx.execute("""
     update {rows}
     set name = {design.name}, tiles_per_page = {design.tiles_per_page}, tiles = {saved}::jsonb,

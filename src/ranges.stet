@@ -7,8 +7,8 @@ import server/verbs { Verbs }
 import ./access { AtStore, Item }
 import ./items { max_items }
 import ./names { Plu }
+import ./tags { Tag, WithTag }
 import ./turns
-import ./versions { Versioned }
 
 pub fn add_routes(edit router: http.Router<Text>) {
   router.query("GET /stores/:store/range", show_range)
@@ -22,12 +22,20 @@ pub fn items_of(edit tx: Tx, at: AtStore) -> List<Item> {
   )
 }
 
-type PluList = List<Plu> where it.size <= max_items
-data Range is Json { items: PluList }
+type RangeItems = List<Plu> where it.size <= max_items
+data Range is Json { items: RangeItems }
 
-fn show_range(at: AtStore, edit tx: Tx) -> Versioned<Range> {
-  range = Range { items: items_of(edit tx, at).map(item => item.plu) }
-  Versioned { version: versions.of(versions.revision(edit tx, at, :range), range), reply: range }
+fn read_range(edit tx: Tx, at: AtStore) -> Range {
+  Range { items: items_of(edit tx, at).map(item => item.plu) }
+}
+
+fn tag_of(edit tx: Tx, at: AtStore, range: Range) -> Tag {
+  tags.of(tags.revision(edit tx, at, :range), range)
+}
+
+fn show_range(at: AtStore, edit tx: Tx) -> WithTag<Range> {
+  range = read_range(edit tx, at)
+  WithTag { tag: tag_of(edit tx, at, range), reply: range }
 }
 
 data RangeRow is Row { store_id: Text, plu: Plu }
@@ -38,8 +46,12 @@ fn save_range(at: AtStore, request: http.Request, range: Range) {
     items.check_in_catalog(edit tx, range.items)
 
     rows = access.range_to_edit(turn)
-    versions.check(request, () => show_range(at, edit tx).version)
-    versions.add_revision(edit tx, turn, :range)
+    tags.check(request, () => {
+      current = read_range(edit tx, at)
+      tag_of(edit tx, at, current)
+    })
+
+    tags.add_revision(edit tx, turn, :range)
     tx.execute("delete from {rows}")
     _ = tx.insert_all(rows, range.items.map(plu => RangeRow { store_id: at.store_id, plu }))
   })

@@ -10,8 +10,8 @@ import ./items
 import ./names { Name, Plu }
 import ./setups { Setup, read_setup }
 import ./statuses { Status, shown_of, status_for }
+import ./tags { Tag, WithTag }
 import ./turns
-import ./versions { Versioned }
 
 pub fn add_routes(edit router: http.Router<Text>) {
   router.query("GET /stores/:store/shortcuts", show_list)
@@ -42,23 +42,23 @@ fn describe(setup: Setup) -> ShortcutList {
 }
 
 // It leaves out the names and statuses, which other requests change.
-fn version_of(edit tx: Tx, at: AtStore) -> http.Version {
+fn tag_of(edit tx: Tx, at: AtStore) -> Tag {
   plus = tx.all<Plu>("select plu from {access.shortcuts(at)} order by position")
-  versions.of(versions.revision(edit tx, at, :list), plus)
+  tags.of(tags.revision(edit tx, at, :list), plus)
 }
 
-fn show_list(at: AtStore, edit tx: Tx) -> Versioned<ShortcutList> {
+fn show_list(at: AtStore, edit tx: Tx) -> WithTag<ShortcutList> {
   claim if succeeds {
     any read_setup(_, _) returned setup { identical(result.reply, describe(setup)) }
   }
 
-  Versioned { reply: describe(read_setup(edit tx, at)), version: version_of(edit tx, at) }
+  WithTag { reply: describe(read_setup(edit tx, at)), tag: tag_of(edit tx, at) }
 }
 
 const max_listed = 100
 
-type PluList = List<Plu> where it.size <= max_listed
-data NewList is Json { items: PluList }
+type ListItems = List<Plu> where it.size <= max_listed
+data NewList is Json { items: ListItems }
 data ShortcutRow is Row { store_id: Text, position: Int, plu: Plu }
 
 fn save_list(at: AtStore, request: http.Request, list: NewList) -> ShortcutList {
@@ -71,8 +71,8 @@ fn save_list(at: AtStore, request: http.Request, list: NewList) -> ShortcutList 
     items.check_in_catalog(edit tx, list.items)
 
     rows = access.shortcuts_to_edit(turn)
-    versions.check(request, () => version_of(edit tx, at))
-    versions.add_revision(edit tx, turn, :list)
+    tags.check(request, () => tag_of(edit tx, at))
+    tags.add_revision(edit tx, turn, :list)
     tx.execute("delete from {rows}")
     _ = tx.insert_all(rows, List.filled_by(list.items.size, position => ShortcutRow {
       store_id: at.store_id,
