@@ -7,6 +7,7 @@ import server/verbs { Verbs }
 import ./access { AtStore, Item }
 import ./items { max_items }
 import ./names { Plu }
+import ./replacing
 import ./tags { Tag, WithTag }
 import ./turns
 
@@ -41,18 +42,16 @@ fn show_range(at: AtStore, edit tx: Tx) -> WithTag<Range> {
 data RangeRow is Row { store_id: Text, plu: Plu }
 
 fn save_range(at: AtStore, request: http.Request, range: Range) {
-  items.check_no_repeats(range.items)
-  turns.upload(at, (tx, turn) => {
-    items.check_in_catalog(edit tx, range.items)
-
-    rows = access.range_to_edit(turn)
-    tags.check(request, () => {
-      current = read_range(edit tx, at)
-      tag_of(edit tx, at, current)
-    })
-
-    tags.add_revision(edit tx, turn, :range)
-    tx.execute("delete from {rows}")
-    _ = tx.insert_all(rows, range.items.map(plu => RangeRow { store_id: at.store_id, plu }))
-  })
+  replacing.replace(
+    at,
+    request,
+    :range,
+    range.items,
+    tx => tag_of(edit tx, at, read_range(edit tx, at)),
+    (tx, turn) => {
+      rows = access.range_to_edit(turn)
+      tx.execute("delete from {rows}")
+      _ = tx.insert_all(rows, range.items.map(plu => RangeRow { store_id: at.store_id, plu }))
+    },
+  )
 }

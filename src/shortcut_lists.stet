@@ -6,8 +6,8 @@ import server/db { Tx }
 import server/http
 import server/verbs { Verbs }
 import ./access { AtStore }
-import ./items
 import ./names { Name, Plu }
+import ./replacing
 import ./setups { Setup, read_setup }
 import ./statuses { Status, shown_of, status_for }
 import ./tags { Tag, WithTag }
@@ -66,21 +66,23 @@ fn save_list(at: AtStore, request: http.Request, list: NewList) -> ShortcutList 
     any read_setup(_, _) returned setup { identical(result, describe(setup)) }
   }
 
-  items.check_no_repeats(list.items)
-  turns.upload(at, (tx, turn) => {
-    items.check_in_catalog(edit tx, list.items)
+  replacing.replace(
+    at,
+    request,
+    :list,
+    list.items,
+    tx => tag_of(edit tx, at),
+    (tx, turn) => {
+      rows = access.shortcuts_to_edit(turn)
+      tx.execute("delete from {rows}")
+      _ = tx.insert_all(rows, List.filled_by(list.items.size, position => ShortcutRow {
+        store_id: at.store_id,
+        position,
+        plu: list.items[position],
+      }))
 
-    rows = access.shortcuts_to_edit(turn)
-    tags.check(request, () => tag_of(edit tx, at))
-    tags.add_revision(edit tx, turn, :list)
-    tx.execute("delete from {rows}")
-    _ = tx.insert_all(rows, List.filled_by(list.items.size, position => ShortcutRow {
-      store_id: at.store_id,
-      position,
-      plu: list.items[position],
-    }))
-
-    // It's still this request's turn, so the store's range and choice of menu can't change.
-    describe(read_setup(edit tx, at))
-  })
+      // It's still this request's turn, so the store's range and choice of menu can't change.
+      describe(read_setup(edit tx, at))
+    },
+  )
 }

@@ -33,13 +33,12 @@ fn save_store(office: HeadOffice, store: Slug, details: StoreDetails) {
     fail error.new(422, "there's no such menu", code: "unknown_menu")
   }
 
-  turns.until_free(store, tx => {
-    if not access.try_lock(edit tx, store) { return none }
-    some(tx.execute("""
+  turns.for_head_office(office, store, tx => {
+    tx.execute("""
       insert into {access.stores_to_edit(office)} (id, name, menu)
       values ({store}, {details.name}, {details.menu})
       on conflict (id) do update set name = excluded.name, menu = excluded.menu
-      """))
+      """)
   })
 }
 
