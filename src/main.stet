@@ -42,7 +42,7 @@ claim never uses access.revisions_to_edit except [ranges.save_range, shortcut_li
 // from the sales that are borrowed for a proposal.
 claim before access.range(at) inside http.run_route { was_admitted(at.store_id) }
 claim before access.range_to_edit(turn) inside http.run_route { was_admitted(turn.store_id) }
-claim before access.sales(at) inside http.run_route { was_admitted(at.store_id) }
+claim before access.own_sales(at) inside http.run_route { was_admitted(at.store_id) }
 claim before access.sales_to_edit(turn) inside http.run_route { was_admitted(turn.store_id) }
 claim before access.shortcuts(at) inside http.run_route { was_admitted(at.store_id) }
 claim before access.shortcuts_to_edit(turn) inside http.run_route { was_admitted(turn.store_id) }
@@ -50,9 +50,9 @@ claim before access.revisions(at) inside http.run_route { was_admitted(at.store_
 claim before access.revisions_to_edit(turn) inside http.run_route { was_admitted(turn.store_id) }
 
 // Only head office can borrow.
-claim never uses access.sales_of except [access.sales, proposals.show_proposal]
+claim never uses access.unchecked_sales except [access.own_sales, proposals.show_proposal]
 
-claim before access.sales_of(store_id) inside http.run_route {
+claim before access.unchecked_sales(store_id) inside http.run_route {
   any AtStore.admit(by, _, _) returned admitted {
     admitted.store_id == store_id or by.staff is not none
   }
@@ -74,7 +74,7 @@ fn add_routes(edit router: http.Router<Text>) {
     not route.writes
       or route.entry is :staff
       or route.text is "PUT /stores/:store/range" | "PUT /stores/:store/sales/:week"
-      or route.text == "PUT /stores/:store/shortcuts"
+        | "PUT /stores/:store/shortcuts"
   }
 
   // Only the health check is open to strangers.

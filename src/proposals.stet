@@ -22,7 +22,7 @@ fn show_proposal(at: AtStore, request: http.Request, wanted: Wanted) -> http.Res
   }
 
   // It reads one store's sales, and the rest is this store's own, even if those are borrowed.
-  claim before access.sales_of(store_id) { store_id == (wanted.sales_from else at.store_id) }
+  claim before access.unchecked_sales(store_id) { store_id == (wanted.sales_from else at.store_id) }
   claim before setups.read_setup(_, own) { own.store_id == at.store_id }
 
   claim before report(setup, totals, limit, kept) {

@@ -50,14 +50,14 @@ fn list_managers(
   store: Slug,
   paging: owned.Wanted<1000>,
 ) -> Page<Manager> {
-  _ = error.found(tx.find<Store>(access.stores_to_edit(office), store))
+  access.check_store_exists(office, edit tx, store)
   tx.page<Manager>(access.managers(office).where("store_id = {store}"), "name", paging.page())
 }
 
 // Adds the manager if they're new. Otherwise their last token stops working, and their row gets a
 // new id, since a request that has already signed in with that token goes by the old one.
 fn issue_token(office: HeadOffice, edit tx: Tx, store: Slug, manager: Manager) -> http.Response {
-  _ = error.found(tx.find<Store>(access.stores_to_edit(office), store))
+  access.check_store_exists(office, edit tx, store)
   token = auth.new_token()
   tx.execute("""
     insert into {access.managers(office)} (store_id, name, token_hash)

@@ -39,7 +39,7 @@ fn show_week(at: AtStore, edit tx: Tx, week: Day) -> Week {
   check_is_monday(week)
   Week {
     sales: tx.all<Line>(
-      "select plu, count from {access.sales(at)} where week = {week} order by plu"
+      "select plu, count from {access.own_sales(at)} where week = {week} order by plu"
     ),
   }
 }
@@ -90,7 +90,8 @@ data Total is Row { plu: Plu, count: Size }
 
 // Adds up the sales of the store `source`, which is `at`'s own unless it's borrowing.
 pub fn totals(edit tx: Tx, at: AtStore, season: Season, source: Slug) -> Totals {
-  rows = access.sales_from(edit tx, at, source).where("week between {season.from} and {season.to}")
+  rows =
+    access.sales_if_allowed(edit tx, at, source).where("week between {season.from} and {season.to}")
   sums = tx.all<Total>("select plu, sum(count) as count from {rows} group by plu order by plu")
   Totals {
     weeks: row.required(tx.one<Int>("select count(distinct week) from {rows}")),

@@ -70,6 +70,11 @@ pub fn visible_stores(user: MaybeStaff<Text>) -> sql.Rows<Store> {
   if user.staff is none { stores_of(user.caller) } else { Store.rows().read_only() }
 }
 
+// Fails with 404 if there's no such store.
+pub fn check_store_exists(_office: HeadOffice, edit tx: Tx, store_id: Slug) {
+  _ = error.found(tx.find<Store>(Store.rows(), store_id))
+}
+
 pub fn stores_to_edit(_office: HeadOffice) -> sql.Writable<Store, sql.Everyone> { Store.rows() }
 
 pub fn managers(_office: HeadOffice) -> sql.Writable<Managers, sql.Everyone> { Managers.rows() }
@@ -90,11 +95,12 @@ pub fn range_to_edit(turn: Turn) -> sql.Writable<Ranges, sql.Everyone> {
 pub type Sales {}
 Sales is tables.Shared { name = "sale" }
 
-fn sales_of(store_id: Slug) -> sql.Rows<Sales> {
+// This checks nobody, so it's private, and a claim in main.stet says who may call it.
+fn unchecked_sales(store_id: Slug) -> sql.Rows<Sales> {
   Sales.rows().where("store_id = {store_id}").read_only()
 }
 
-pub fn sales(at: AtStore) -> sql.Rows<Sales> { sales_of(at.store_id) }
+pub fn own_sales(at: AtStore) -> sql.Rows<Sales> { unchecked_sales(at.store_id) }
 
 pub fn sales_to_edit(turn: Turn) -> sql.Writable<Sales, sql.Everyone> {
   Sales.rows().restrict_to("store_id = {turn.store_id}")
