@@ -20,11 +20,11 @@ fn list_items(_: SignedIn<Text>, paging: owned.Wanted<1000>) -> Page<Item> {
 // The most items that one request may list.
 pub const max_items = 5_000
 
-pub fn check_no_repeats(plus: [Plu]) {
-  claim if succeeds { plus.all_distinct(plu => plu) }
+pub fn check_no_repeats(plu_list: [Plu]) {
+  claim if succeeds { plu_list.all_distinct(plu => plu) }
 
   var seen = Set<Plu>()
-  for plu in plus {
+  for plu in plu_list {
     if seen.has(plu) {
       fail error.bad_request("item {plu} is listed twice", code: "repeated_item")
     }
@@ -33,9 +33,9 @@ pub fn check_no_repeats(plus: [Plu]) {
   }
 }
 
-pub fn check_in_catalog(edit tx: Tx, plus: [Plu]) {
-  known = Set.of(tx.all<Plu>("select plu from {access.items()} where plu = any({plus})"))
-  if plus.first_where(plu => not known.has(plu)) is some(plu) {
+pub fn check_in_catalog(edit tx: Tx, plu_list: [Plu]) {
+  known = Set.of(tx.all<Plu>("select plu from {access.items()} where plu = any({plu_list})"))
+  if plu_list.first_where(plu => not known.has(plu)) is some(plu) {
     fail error.new(422, "item {plu} isn't in the catalog", code: "unknown_item")
   }
 }

@@ -50,7 +50,7 @@ pub fn random_sales(edit rng: random.Rng) -> List<(Plu, Int)> {
 
 // Up to `most` of the items 1 to 8, in any order.
 pub fn random_list(edit rng: random.Rng, most: Size) -> List<Plu> {
-  var plus: List<Plu> = [1, 2, 3, 4, 5, 6, 7, 8]
-  rng.shuffle(edit plus)
-  plus.first_items(rng.below(most + 1))
+  var plu_list: List<Plu> = [1, 2, 3, 4, 5, 6, 7, 8]
+  rng.shuffle(edit plu_list)
+  plu_list.first_items(rng.below(most + 1))
 }

@@ -33,12 +33,12 @@ pub fn end_token(store: Str, ending: Ending) {
 
 // ## Requests
 
-pub fn set_range(client: TestClient, store: Str, plus: [Int]) -> Reply {
-  client.put("/stores/{store}/range", "\{\"items\":{plus}}")
+pub fn set_range(client: TestClient, store: Str, plu_list: [Int]) -> Reply {
+  client.put("/stores/{store}/range", "\{\"items\":{plu_list}}")
 }
 
-pub fn set_list(client: TestClient, store: Str, plus: [Int]) -> Reply {
-  client.put("/stores/{store}/shortcuts", "\{\"items\":{plus}}")
+pub fn set_list(client: TestClient, store: Str, plu_list: [Int]) -> Reply {
+  client.put("/stores/{store}/shortcuts", "\{\"items\":{plu_list}}")
 }
 
 pub fn sales_json(sales: [(Int, Int)]) -> Text {
@@ -182,8 +182,8 @@ pub fn totals_in(proposal: Reply) -> (Int, Int, Int) {
   (proposal.int_at("taps_before"), proposal.int_at("taps_after"), proposal.int_at("taps_saved"))
 }
 
-pub fn proposes(proposal: Reply, plus: [Int], totals: (Int, Int, Int)) -> Bool {
-  ints_in(proposal, "shortcuts", "plu") == plus and totals_in(proposal) == totals
+pub fn proposes(proposal: Reply, plu_list: [Int], totals: (Int, Int, Int)) -> Bool {
+  ints_in(proposal, "shortcuts", "plu") == plu_list and totals_in(proposal) == totals
 }
 
 // ## What a store has now, as head office or the database sees it

@@ -37,8 +37,8 @@ pub fn Setup.home(self) -> Menu {
 }
 
 // Those of these items that would be shortcuts, if they were the store's list.
-pub fn Setup.would_show(self, plus: [Plu]) -> List<Plu> {
-  statuses.shown(@home().tiles, @design.tiles_per_page, @range, plus)
+pub fn Setup.would_show(self, plu_list: [Plu]) -> List<Plu> {
+  statuses.shown(@home().tiles, @design.tiles_per_page, @range, plu_list)
 }
 
 // Returns `home()`, and what `would_show` gives for the store's own list. Calling both would work
@@ -51,6 +51,6 @@ pub fn Setup.home_and_shown(self) -> (Menu, List<Plu>) {
   (home, shown)
 }
 
-pub fn Setup.named(self, plus: [Plu]) -> List<Item> {
-  plus.map(plu => Item { plu, name: @range[plu] })
+pub fn Setup.named(self, plu_list: [Plu]) -> List<Item> {
+  plu_list.map(plu => Item { plu, name: @range[plu] })
 }

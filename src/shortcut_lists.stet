@@ -30,12 +30,12 @@ fn describe(setup: Setup) -> ShortcutList {
       and entry.status == status_for(home, page_size, setup.range, entry.plu, taken)
   }
 
-  plus = setup.list.keys()
-  found = statuses.of(setup.home().tiles, setup.design.tiles_per_page, setup.range, plus)
+  plu_list = setup.list.keys()
+  found = statuses.of(setup.home().tiles, setup.design.tiles_per_page, setup.range, plu_list)
   ShortcutList {
-    items: List.filled_by(plus.size, at => Entry {
-      plu: plus[at],
-      name: setup.list[plus[at]],
+    items: List.filled_by(plu_list.size, at => Entry {
+      plu: plu_list[at],
+      name: setup.list[plu_list[at]],
       status: found[at],
     }),
   }
@@ -43,8 +43,8 @@ fn describe(setup: Setup) -> ShortcutList {
 
 // It leaves out the names and statuses, which other requests change.
 fn tag_of(edit tx: Tx, at: AtStore) -> Tag {
-  plus = tx.all<Plu>("select plu from {access.shortcuts(at)} order by position")
-  tags.of(tags.revision(edit tx, at, :list), plus)
+  plu_list = tx.all<Plu>("select plu from {access.shortcuts(at)} order by position")
+  tags.of(tags.revision(edit tx, at, :list), plu_list)
 }
 
 fn show_list(at: AtStore, edit tx: Tx) -> WithTag<ShortcutList> {

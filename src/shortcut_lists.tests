@@ -31,11 +31,11 @@ test "a list starts empty, is replaced whole, and outlasts a restart" {
 test "a list may have 100 items, which the store needn't sell, and no more" {
   with_menu(fruit_and_veg(), () => {
     leeds = add_store("leeds", all_six, june_sales)
-    plus = add_numbered_items(101).reversed()
-    saved = set_list(leeds, "leeds", plus[1..])
+    plu_list = add_numbered_items(101).reversed()
+    saved = set_list(leeds, "leeds", plu_list[1..])
     expect saved.json_at("items.0") == `{"plu":100,"name":"Item 100","status":"not_in_range"}`
-    expect set_list(leeds, "leeds", plus).status() == 400
-    expect list_of("leeds") == plus[1..]
+    expect set_list(leeds, "leeds", plu_list).status() == 400
+    expect list_of("leeds") == plu_list[1..]
   })
 }
 

@@ -59,7 +59,7 @@ pub spec fn has_no_repeats(sales: [Sale]) -> Bool {
 }
 
 // Whether each item that only `chosen` has comes before each item on sale that only `rival` has.
-pub spec fn has_lower_plus(chosen: [Plu], rival: [Plu], sales: [Sale]) -> Bool {
+pub spec fn wins_tie_by_plu(chosen: [Plu], rival: [Plu], sales: [Sale]) -> Bool {
   every plu in chosen {
     every sale in sales {
       if not rival.has(plu) and rival.has(sale.plu) and not chosen.has(sale.plu) { plu < sale.plu }
@@ -67,7 +67,7 @@ pub spec fn has_lower_plus(chosen: [Plu], rival: [Plu], sales: [Sale]) -> Bool {
   }
 }
 
-pub spec fn is_distinct(plus: [Plu]) -> Bool { plus.all_distinct(plu => plu) }
+pub spec fn is_distinct(plu_list: [Plu]) -> Bool { plu_list.all_distinct(plu => plu) }
 
 pub spec fn includes(shortcuts: [Plu], keep: [Plu]) -> Bool {
   every plu in keep { shortcuts.has(plu) }
@@ -78,8 +78,8 @@ spec fn leaves_out(sales: [Sale], keep: [Plu]) -> Bool {
 }
 
 // Whether these would all be shown, if they were a store's list.
-pub spec fn can_all_show(home: [Tile], page_size: PageSize, plus: [Plu]) -> Bool {
-  plus.size <= room(home, page_size) and is_distinct(plus) and every plu in plus {
+pub spec fn can_all_show(home: [Tile], page_size: PageSize, plu_list: [Plu]) -> Bool {
+  plu_list.size <= room(home, page_size) and is_distinct(plu_list) and every plu in plu_list {
     reaches(home, plu) and not is_pinned_on_first_page(home, page_size, plu)
   }
 }
@@ -111,7 +111,7 @@ fn best_of_size(
         and includes(rival, keep)
         and taps_spent(changed_by(home, result), page_size, sales)
           == taps_spent(changed_by(home, rival), page_size, sales) {
-      has_lower_plus(result, rival, sales)
+      wins_tie_by_plu(result, rival, sales)
     }
   }
 
@@ -152,10 +152,10 @@ fn best_of_size(
         and includes(rival, keep)
         and taps_spent(changed_by(home, chosen), page_size, sales)
           == taps_spent(changed_by(home, rival), page_size, sales) {
-      has_lower_plus(chosen, rival, sales)
+      wins_tie_by_plu(chosen, rival, sales)
     }
   } by {
-    equals_have_higher_plus(home, page_size, sales, keep, ranked, blanks, pushed, chosen, rival)
+    equals_lose_the_tie(home, page_size, sales, keep, ranked, blanks, pushed, chosen, rival)
   }
 
   chosen
@@ -191,7 +191,7 @@ fn best_choice(
     if rival.size <= result.size
         and includes(rival, keep)
         and spent == taps_spent(changed_by(home, rival), page_size, sales) {
-      rival.size == result.size and has_lower_plus(result, rival, sales)
+      rival.size == result.size and wins_tie_by_plu(result, rival, sales)
     }
   }
 
@@ -227,7 +227,7 @@ fn best_choice(
       if rival.size <= best.size
           and includes(rival, keep)
           and least == taps_spent(changed_by(home, rival), page_size, sales) {
-        rival.size == best.size and has_lower_plus(best, rival, sales)
+        rival.size == best.size and wins_tie_by_plu(best, rival, sales)
       }
     }
 
@@ -239,7 +239,7 @@ fn best_choice(
       if rival.size == count and includes(rival, keep) {
         spec spent_by_rival = taps_spent(changed_by(home, rival), page_size, sales)
         total <= spent_by_rival
-          and (total < spent_by_rival or has_lower_plus(shortcuts, rival, sales))
+          and (total < spent_by_rival or wins_tie_by_plu(shortcuts, rival, sales))
       }
     } by {
       best_for_the_others_is_best(home, page_size, sales, others, keep, shortcuts, rival)
@@ -306,7 +306,7 @@ pub fn propose(
     if rival.size <= result.shortcuts.size
         and includes(rival, keep)
         and result.savings.taps_after == taps_spent(changed_by(home, rival), page_size, sales) {
-      rival.size == result.shortcuts.size and has_lower_plus(result.shortcuts, rival, sales)
+      rival.size == result.shortcuts.size and wins_tie_by_plu(result.shortcuts, rival, sales)
     }
   }
 

@@ -3,7 +3,7 @@ import ./layout
 import ./model
 import ./samples { item, menu, pinned_item, pinned_menu }
 
-fn selling(plus: [Plu]) -> Map<Plu, Name> { Map.of(plus, plu => (plu, Name("Item {plu}"))) }
+fn selling(plu_list: [Plu]) -> Map<Plu, Name> { Map.of(plu_list, plu => (plu, Name("Item {plu}"))) }
 
 test "an item that isn't shown takes no room" {
   home = [pinned_item(1), menu("Fruit", [item(2), item(3), item(4)])]

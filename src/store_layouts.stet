@@ -55,7 +55,7 @@ pub fn lay_out(setup: Setup) -> Layout {
     }
   }
 
-  (page_size, plus) = (setup.design.tiles_per_page, setup.range.keys())
+  (page_size, plu_list) = (setup.design.tiles_per_page, setup.range.keys())
   (plain, shown) = setup.home_and_shown()
   proof shortcuts.each_takes_one_tap(plain.tiles, page_size, shown)
   home = Menu { name: plain.name, tiles: with_shortcuts(plain.tiles, shown) }
@@ -63,8 +63,8 @@ pub fn lay_out(setup: Setup) -> Layout {
   Layout {
     tiles_per_page: page_size,
     shortcuts: setup.named(shown),
-    items: plus.map(plu => ItemTaps { plu, name: setup.range[plu], taps: counted[plu] }),
-    not_in_menu: layout.unlisted(setup.design.home(), plus),
+    items: plu_list.map(plu => ItemTaps { plu, name: setup.range[plu], taps: counted[plu] }),
+    not_in_menu: layout.unlisted(setup.design.home(), plu_list),
     home: screens.show(home, page_size, setup.range),
   }
 }

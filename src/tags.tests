@@ -146,8 +146,13 @@ fn Tagged.tag(self) -> Text? {
   if reply.status() == 404 { none } else { reply.header("etag") }
 }
 
-fn Tagged.send(self, client: TestClient, plus: [Plu]) -> Int {
-  body = if @is_menu() { menu_of(plus.map(plu => item(plu))) } else { "\{\"items\":{plus}}" }
+fn Tagged.send(self, client: TestClient, plu_list: [Plu]) -> Int {
+  body = if @is_menu() {
+    menu_of(plu_list.map(plu => item(plu)))
+  } else {
+    "\{\"items\":{plu_list}}"
+  }
+
   client.put(@path, body).status()
 }
 
@@ -215,10 +220,10 @@ test "a PUT is saved just when its conditions hold, and no other request changes
         else => (if_match(office(), old_tag), false)
       }
 
-      plus: List<Plu> = List.filled_by(rng.below(3), nth => Plu(all_six[nth]))
-      expect thing.send(client, plus) == if holds { thing.saved_status } else { 412 }
+      plu_list: List<Plu> = List.filled_by(rng.below(3), nth => Plu(all_six[nth]))
+      expect thing.send(client, plu_list) == if holds { thing.saved_status } else { 412 }
       if holds {
-        expect thing.contents() == plus.map(plu => Int(plu))
+        expect thing.contents() == plu_list.map(plu => Int(plu))
         if thing.contents() != before and tags[at] is some(tag) { stale[at].push(tag) }
         tags[at] = thing.tag()
         expect tags[at] is some(tag) and not stale[at].has(tag)

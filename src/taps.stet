@@ -10,7 +10,7 @@ spec fn fewer(a: Int?, b: Int?) -> Int? {
   min(first, second)
 }
 
-spec fn plus(taps: Int?, more: Int) -> Int? { (try taps) + more }
+spec fn add_taps(taps: Int?, more: Int) -> Int? { (try taps) + more }
 
 // The taps that are left once this tile has been tapped.
 pub spec fn taps_behind(tile: Tile, page_size: PageSize, plu: Plu) -> Int? {
@@ -32,7 +32,7 @@ pub spec fn taps_to(tiles: [Tile], page_size: PageSize, plu: Plu) -> Int? {
 
   last = tiles.last() else return none
   slot = tiles.size - 1
-  by_last = plus(taps_behind(last, page_size, plu), slot / page_size + 1)
+  by_last = add_taps(taps_behind(last, page_size, plu), slot / page_size + 1)
   fewer(taps_to(tiles[..slot], page_size, plu), by_last)
 }
 
@@ -60,13 +60,13 @@ pub proof fn takes_the_best_tile(tiles: [Tile], page_size: PageSize, plu: Plu, m
 // Walks a menu that took `spent` taps to open, and records each route that beats the best so far.
 fn walk(tiles: [Tile], page_size: PageSize, spent: Int, edit best: Map<Plu, Int>) {
   claim every plu: Plu {
-    best.get(plu) == fewer((old best).get(plu), plus(taps_to(tiles, page_size, plu), spent))
+    best.get(plu) == fewer((old best).get(plu), add_taps(taps_to(tiles, page_size, plu), spent))
   }
 
   for slot, tile in tiles {
     invariant every plu: Plu {
       best.get(plu)
-        == fewer((old best).get(plu), plus(taps_to(tiles[..slot], page_size, plu), spent))
+        == fewer((old best).get(plu), add_taps(taps_to(tiles[..slot], page_size, plu), spent))
     }
 
     taps = spent + slot / page_size + 1

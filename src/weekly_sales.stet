@@ -64,10 +64,10 @@ fn save_week(at: AtStore, week: Day, sent: Week) {
     )
   }
 
-  plus = sent.sales.map(line => line.plu)
-  items.check_no_repeats(plus)
+  plu_list = sent.sales.map(line => line.plu)
+  items.check_no_repeats(plu_list)
   turns.upload(at, (tx, turn) => {
-    items.check_in_catalog(edit tx, plus)
+    items.check_in_catalog(edit tx, plu_list)
 
     rows = access.sales_to_edit(turn)
     tx.execute("delete from {rows} where week = {week}")

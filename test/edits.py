@@ -4,13 +4,13 @@ from concurrent.futures import ThreadPoolExecutor
 from service import serving
 
 EDITORS, EDITS = 10, 5
-PLUS = range(1, 1 + EDITORS * EDITS)
+PLU_LIST = range(1, 1 + EDITORS * EDITS)
 
 
-def body_for(path, plus):
+def body_for(path, plu_list):
     if not path.startswith("/menus/"):
-        return {"items": plus}
-    return {"name": "Produce", "tiles_per_page": 2, "tiles": [{"type": "item", "plu": plu} for plu in plus]}
+        return {"items": plu_list}
+    return {"name": "Produce", "tiles_per_page": 2, "tiles": [{"type": "item", "plu": plu} for plu in plu_list]}
 
 
 def read(server, path):
@@ -21,32 +21,32 @@ def read(server, path):
 
 def check_one_is_saved(copies, path, condition, saved_status):
     def send(at):
-        return copies[at % 2].call("PUT", path, body_for(path, [PLUS[at]]), headers=condition).status
+        return copies[at % 2].call("PUT", path, body_for(path, [PLU_LIST[at]]), headers=condition).status
 
     with ThreadPoolExecutor(EDITORS) as pool:
         statuses = list(pool.map(send, range(EDITORS)))
     assert sorted(statuses) == [saved_status] + [412] * (EDITORS - 1), (path, statuses)
-    assert read(copies[0], path)[0] == [PLUS[statuses.index(saved_status)]]
+    assert read(copies[0], path)[0] == [PLU_LIST[statuses.index(saved_status)]]
 
 
 def check_none_is_lost(copies, path, saved_status):
     """Each editor adds an item, and reads again if it's refused, which takes another's success."""
     def add(plu):
-        for _ in PLUS:
-            plus, tag = read(copies[plu % 2], path)
-            status = copies[plu // 2 % 2].call("PUT", path, body_for(path, plus + [plu]), headers={"if-match": tag}).status
+        for _ in PLU_LIST:
+            plu_list, tag = read(copies[plu % 2], path)
+            status = copies[plu // 2 % 2].call("PUT", path, body_for(path, plu_list + [plu]), headers={"if-match": tag}).status
             if status == saved_status:
                 return
             assert status == 412
 
     copies[0].must("PUT", path, body_for(path, []))
     with ThreadPoolExecutor(EDITORS) as pool:
-        list(pool.map(add, PLUS))
-    assert sorted(read(copies[0], path)[0]) == list(PLUS), path
+        list(pool.map(add, PLU_LIST))
+    assert sorted(read(copies[0], path)[0]) == list(PLU_LIST), path
 
 
 with serving(0) as first, serving(1) as second:
-    first.add_stores("leeds", plus=PLUS)
+    first.add_stores("leeds", plu_list=PLU_LIST)
     copies = [first, second]
     check_one_is_saved(copies, "/menus/new", {"if-none-match": "*"}, 204)
     for path, saved_status in [("/stores/leeds/range", 204), ("/stores/leeds/shortcuts", 200), ("/menus/standard", 204)]:

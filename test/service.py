@@ -40,8 +40,8 @@ class Server:
         assert reply.status < 300, (args[:2], reply.status, reply.body)
         return reply.body
 
-    def add_stores(self, *ids, plus=(BANANAS, LIMES, MANGO)):
-        self.must("POST", "/items", {"items": [{"plu": plu, "name": f"Item {plu}"} for plu in plus]})
+    def add_stores(self, *ids, plu_list=(BANANAS, LIMES, MANGO)):
+        self.must("POST", "/items", {"items": [{"plu": plu, "name": f"Item {plu}"} for plu in plu_list]})
         self.must("PUT", "/menus/standard", {"name": "Produce", "tiles_per_page": 2, "tiles": []})
         for id in ids:
             self.must("PUT", f"/stores/{id}", {"name": id, "menu": "standard"})

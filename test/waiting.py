@@ -4,7 +4,7 @@ import contextlib, datetime, json, subprocess, time
 from concurrent.futures import ThreadPoolExecutor
 from service import DATABASE, needs, psql, serving
 
-PLUS = range(1, 5_001)
+PLU_LIST = range(1, 5_001)
 WEEKS = 156
 CROWD = 700  # more than the 512 requests that a server runs at once
 
@@ -45,7 +45,7 @@ def check_crowd(server):
 
 
 def check_burst(copies):
-    week = json.dumps({"sales": [{"plu": plu, "count": 1} for plu in PLUS]}).encode()
+    week = json.dumps({"sales": [{"plu": plu, "count": 1} for plu in PLU_LIST]}).encode()
     mondays = [datetime.date(2026, 1, 5) - datetime.timedelta(weeks=at) for at in range(WEEKS)]
     with ThreadPoolExecutor(WEEKS) as pool:
         uploads = [pool.submit(copies[at % 2].call, "PUT", f"/stores/leeds/sales/{mondays[at]}", week) for at in range(WEEKS)]
@@ -53,11 +53,11 @@ def check_burst(copies):
         while not all(upload.done() for upload in uploads):
             times.append(time_york(copies[len(times) % 2]))
         check(f"{WEEKS} of the largest weeks", times, uploads)
-    assert int(psql("select count(*) from sale")) == WEEKS * len(PLUS)
+    assert int(psql("select count(*) from sale")) == WEEKS * len(PLU_LIST)
 
 
 needs("psql")
 with serving(0) as first, serving(1) as second:
-    first.add_stores("leeds", "york", plus=PLUS)
+    first.add_stores("leeds", "york", plu_list=PLU_LIST)
     check_burst([first, second])
     check_crowd(first)

@@ -257,7 +257,7 @@ proof fn gain_of_swap(
 
 // If a rival does as well without a chosen item, what it has instead gains as much, or else
 // swapping the two would beat the best. So only their PLUs put them in order.
-proof fn equals_have_higher_plus(
+proof fn equals_lose_the_tie(
   home: [Tile],
   page_size: PageSize,
   sales: [Sale],
@@ -280,7 +280,7 @@ proof fn equals_have_higher_plus(
   require rival.size == blanks.size
   require taps_spent(changed_by(home, chosen), page_size, sales)
     == taps_spent(changed_by(home, rival), page_size, sales)
-  claim has_lower_plus(chosen, rival, sales)
+  claim wins_tie_by_plu(chosen, rival, sales)
 
   spent_with(home, page_size, sales, blanks, pushed, rival)
   count = blanks.size - keep.size
@@ -386,7 +386,7 @@ proof fn best_for_the_others_is_best(
       - taps_spent(changed_by(home, rival), page_size, sales)
     == taps_spent(changed_by(home, chosen), page_size, others)
       - taps_spent(changed_by(home, rival), page_size, others)
-  claim if has_lower_plus(chosen, rival, others) { has_lower_plus(chosen, rival, sales) }
+  claim if wins_tie_by_plu(chosen, rival, others) { wins_tie_by_plu(chosen, rival, sales) }
 
   kept_cost_the_same(home, page_size, sales, keep, chosen)
   kept_cost_the_same(home, page_size, sales, keep, rival)
