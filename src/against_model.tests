@@ -10,6 +10,7 @@ import ./scenes {
   add_numbered_items, add_store, ints_in, is_refused, office, sales_json, set_list, set_menu,
   set_range, set_sales, set_weeks, stores_rows, taps_in, texts_in, with_menu,
 }
+import ./tile_json
 
 with scenarios
 
@@ -133,7 +134,7 @@ test "two stores' layouts and proposals follow what was sent" (seed: u64) {
         tiles: samples.random_tiles(edit rng),
       }
 
-      set_menu(menus.to_json(design))
+      set_menu(tile_json.encode(design))
       for _ in 0..5 {
         at = rng.below(2)
         var sales = samples.random_sales(edit rng).map(((plu, count)) => (Int(plu), count))

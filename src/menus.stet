@@ -11,6 +11,7 @@ import ./items
 import ./layout
 import ./names { Name, Slug }
 import ./tags { Tag, WithTag }
+import ./tile_json
 import ./tiles { Menu, PageSize, Tile }
 
 pub fn add_routes(edit router: http.Router<Text>) {
@@ -26,11 +27,6 @@ pub fn Design.home(self) -> Menu { Menu { name: @name, tiles: @tiles } }
 
 type SavedTiles = distinct List<Tile>
 SavedTiles is Json { is_saved = true }
-
-// Writes a value that holds a tree of tiles.
-pub fn to_json<T: Json>(value: T) -> Text {
-  json.encode_deep(value) catch _ { panic("a menu has too few levels to be too deep for JSON") }
-}
 
 fn design_in(row: MenuRow) -> Design {
   saved = json.decode<SavedTiles>(row.tiles) catch _ { fail error.other("a saved menu is damaged") }
@@ -51,7 +47,7 @@ fn list_menus(_: SignedIn<Text>, paging: owned.Wanted<1000>) -> Page<Summary> {
 
 fn show_menu(_: SignedIn<Text>, edit tx: Tx, id: Slug) -> WithTag<http.Response> {
   row = error.found(tx.find<MenuRow>(access.menus(), id))
-  WithTag { reply: http.json(200, to_json(design_in(row))), tag: tag_of(row) }
+  WithTag { reply: http.json(200, tile_json.encode(design_in(row))), tag: tag_of(row) }
 }
 
 const max_tiles = 10_000
@@ -76,7 +72,7 @@ fn save_menu(office: HeadOffice, edit tx: Tx, request: http.Request, id: Slug, d
   }
 
   items.check_in_catalog(edit tx, layout.items_in(design.home()).keys())
-  (rows, saved) = (access.menus_to_edit(office), to_json(SavedTiles(design.tiles)))
+  (rows, saved) = (access.menus_to_edit(office), tile_json.encode(SavedTiles(design.tiles)))
 
   // A new menu has no row to lock, so add it first. Another PUT of it then waits for this one, and
   // a refusal undoes it.

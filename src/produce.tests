@@ -3,6 +3,7 @@ import json
 import ./access { Item }
 import ./menus { Design }
 import ./samples { item, menu, pinned_menu }
+import ./tile_json
 import ./tiles { PageSize, Tile }
 
 // ## Items
@@ -32,7 +33,7 @@ pub fn numbered_items(numbers: [Int]) -> Text {
 // ## Writing a menu's JSON
 
 pub fn menu_of(take home: List<Tile>, tiles_per_page: PageSize = 2) -> Text {
-  menus.to_json(Design { name: "Produce", tiles_per_page, tiles: home })
+  tile_json.encode(Design { name: "Produce", tiles_per_page, tiles: home })
 }
 
 // `home` is the tiles' JSON, so it may be wrong in ways that a Tile can't be.

@@ -5,10 +5,10 @@ import server/http
 import server/verbs { Verbs }
 import ./access { AtStore }
 import ./items
-import ./menus
 import ./proposal_query { Wanted }
 import ./reports { can_keep, report }
 import ./setups
+import ./tile_json
 import ./weekly_sales { Season }
 
 pub fn add_routes(edit router: http.Router<Text>) {
@@ -33,7 +33,9 @@ fn show_proposal(at: AtStore, request: http.Request, wanted: Wanted) -> http.Res
   }
 
   claim if succeeds {
-    any report(_, _, _, _) returned made { identical(result, http.json(200, menus.to_json(made))) }
+    any report(_, _, _, _) returned made {
+      identical(result, http.json(200, tile_json.encode(made)))
+    }
   }
 
   proposal_query.check_names(request)
@@ -56,6 +58,6 @@ fn show_proposal(at: AtStore, request: http.Request, wanted: Wanted) -> http.Res
       fail error.new(422, "the items to keep can't all be shortcuts", code: "cannot_keep")
     }
 
-    menus.to_json(report(setup, totals, limit, keep))
+    tile_json.encode(report(setup, totals, limit, keep))
   }))
 }

@@ -4,7 +4,7 @@ part proofs/adopting
 import json { Json }
 import ./access { Item }
 import ./names { Name, Plu }
-import ./savings { Line, Sale }
+import ./savings { ItemSaving, Sale }
 import ./screens { Screen, fits, has_names, shows, takes }
 import ./setups { Setup }
 import ./shortcuts { can_all_show, has_no_repeats, includes, is_distinct }
@@ -22,7 +22,7 @@ fn sales_in_range(setup: Setup, totals: Totals) -> List<Sale> {
   setup.range.keys().map(plu => Sale { plu, count: totals.counts.get(plu) else 0 })
 }
 
-pub data ItemSaving {
+pub data NamedSaving {
   plu: Plu,
   name: Name,
   sales: Size,
@@ -31,11 +31,11 @@ pub data ItemSaving {
   taps_saved: Int,
 }
 
-fn item_savings(lines: [Line], item_names: Map<Plu, Name>) -> List<ItemSaving> {
-  claim result.size == lines.size
+fn named_savings(by_item: [ItemSaving], item_names: Map<Plu, Name>) -> List<NamedSaving> {
+  claim result.size == by_item.size
   claim every at, item in result {
     item_names.get(item.plu) == item.name
-      and lines[at] == Line {
+      and by_item[at] == ItemSaving {
         plu: item.plu,
         sales: item.sales,
         taps_before: item.taps_before,
@@ -45,18 +45,18 @@ fn item_savings(lines: [Line], item_names: Map<Plu, Name>) -> List<ItemSaving> {
   }
 
   claim result.sum(item => item.sales * item.taps_before)
-    == lines.sum(line => line.sales * line.taps_before)
+    == by_item.sum(saving => saving.sales * saving.taps_before)
   claim result.sum(item => item.sales * item.taps_after)
-    == lines.sum(line => line.sales * line.taps_after)
-  claim result.sum(item => item.taps_saved) == lines.sum(line => line.taps_saved)
+    == by_item.sum(saving => saving.sales * saving.taps_after)
+  claim result.sum(item => item.taps_saved) == by_item.sum(saving => saving.taps_saved)
 
-  lines.map(line => ItemSaving {
-    plu: line.plu,
-    name: item_names[line.plu],
-    sales: line.sales,
-    taps_before: line.taps_before,
-    taps_after: line.taps_after,
-    taps_saved: line.taps_saved,
+  by_item.map(saving => NamedSaving {
+    plu: saving.plu,
+    name: item_names[saving.plu],
+    sales: saving.sales,
+    taps_before: saving.taps_before,
+    taps_after: saving.taps_after,
+    taps_saved: saving.taps_saved,
   })
 }
 
@@ -66,7 +66,7 @@ pub data Report is Json {
   taps_before: Int,
   taps_after: Int,
   taps_saved: Int,
-  items: List<ItemSaving>,
+  items: List<NamedSaving>,
   not_in_range: List<Sale>,
   tiles_per_page: PageSize,
   home: Screen,
@@ -153,8 +153,9 @@ pub fn report(setup: Setup, totals: Totals, limit: Size, keep: [Plu]) -> Report 
     shortcuts.propose(plain.tiles, page_size, sales_in_range(setup, totals), limit, shown, keep)
 
   // `taps_before` is counted on the same tiles as the layout's pages show.
-  prove every line in proposal.savings.lines {
-    taps.taps_to(shortcuts.changed_by(plain.tiles, shown), page_size, line.plu) == line.taps_before
+  prove every saving in proposal.savings.by_item {
+    taps.taps_to(shortcuts.changed_by(plain.tiles, shown), page_size, saving.plu)
+      == saving.taps_before
   }
 
   home = screens.show(Menu { name: plain.name, tiles: proposal.home }, page_size, setup.range)
@@ -164,7 +165,7 @@ pub fn report(setup: Setup, totals: Totals, limit: Size, keep: [Plu]) -> Report 
     taps_before: proposal.savings.taps_before,
     taps_after: proposal.savings.taps_after,
     taps_saved: proposal.savings.taps_saved,
-    items: item_savings(proposal.savings.lines, setup.range),
+    items: named_savings(proposal.savings.by_item, setup.range),
     not_in_range: sales_not_in_range(setup, totals),
     tiles_per_page: page_size,
     home,

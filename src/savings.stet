@@ -25,9 +25,9 @@ pub fn total_taps(home: [Tile], page_size: PageSize, sales: [Sale]) -> Int {
 }
 
 // `taps_saved` is for all of the item's sales, and is negative if the item was pushed back.
-pub data Line { plu: Plu, sales: Size, taps_before: Int, taps_after: Int, taps_saved: Int }
+pub data ItemSaving { plu: Plu, sales: Size, taps_before: Int, taps_after: Int, taps_saved: Int }
 
-pub data Savings { taps_before: Int, taps_after: Int, taps_saved: Int, lines: List<Line> }
+pub data Savings { taps_before: Int, taps_after: Int, taps_saved: Int, by_item: List<ItemSaving> }
 
 pub fn compare(before: [Tile], after: [Tile], page_size: PageSize, sales: [Sale]) -> Savings {
   proved require reaches_all(before, sales) and reaches_all(after, sales)
@@ -35,29 +35,29 @@ pub fn compare(before: [Tile], after: [Tile], page_size: PageSize, sales: [Sale]
   claim result.taps_after == taps_spent(after, page_size, sales)
   claim result.taps_saved == result.taps_before - result.taps_after
 
-  // Every item has its line, and the lines add up to the total.
-  claim result.lines.size == sales.size
-  claim every at, line in result.lines {
-    line.plu == sales[at].plu
-      and line.sales == sales[at].count
-      and taps_to(before, page_size, line.plu) == line.taps_before
-      and taps_to(after, page_size, line.plu) == line.taps_after
-      and line.taps_saved == line.sales * (line.taps_before - line.taps_after)
+  // Every item has its saving, and those add up to the total.
+  claim result.by_item.size == sales.size
+  claim every at, item in result.by_item {
+    item.plu == sales[at].plu
+      and item.sales == sales[at].count
+      and taps_to(before, page_size, item.plu) == item.taps_before
+      and taps_to(after, page_size, item.plu) == item.taps_after
+      and item.taps_saved == item.sales * (item.taps_before - item.taps_after)
   }
 
-  claim result.lines.sum(line => line.sales * line.taps_before) == result.taps_before
-  claim result.lines.sum(line => line.sales * line.taps_after) == result.taps_after
-  claim result.lines.sum(line => line.taps_saved) == result.taps_saved
+  claim result.by_item.sum(item => item.sales * item.taps_before) == result.taps_before
+  claim result.by_item.sum(item => item.sales * item.taps_after) == result.taps_after
+  claim result.by_item.sum(item => item.taps_saved) == result.taps_saved
 
   (old_taps, new_taps) = (taps.count(before, page_size), taps.count(after, page_size))
-  var savings = Savings { taps_before: 0, taps_after: 0, taps_saved: 0, lines: [] }
+  var savings = Savings { taps_before: 0, taps_after: 0, taps_saved: 0, by_item: [] }
   for at, sale in sales {
     invariant savings.taps_before == taps_spent(before, page_size, sales[..at])
     invariant savings.taps_after == taps_spent(after, page_size, sales[..at])
 
     (taps_before, taps_after) = (old_taps[sale.plu], new_taps[sale.plu])
     taps_saved = sale.count * (taps_before - taps_after)
-    savings.lines.push(Line {
+    savings.by_item.push(ItemSaving {
       plu: sale.plu,
       sales: sale.count,
       taps_before,

@@ -42,8 +42,8 @@ pub fn set_list(client: TestClient, store: Str, plu_list: [Int]) -> Reply {
 }
 
 pub fn sales_json(sales: [(Int, Int)]) -> Text {
-  lines = sales.map(((plu, count)) => json.object().put("plu", plu).put("count", count).finish())
-  "[{lines.join(",")}]"
+  entries = sales.map(((plu, count)) => json.object().put("plu", plu).put("count", count).finish())
+  "[{entries.join(",")}]"
 }
 
 pub fn set_sales(client: TestClient, store: Str, week: Str, sales: [(Int, Int)]) -> Reply {

@@ -6,12 +6,12 @@ import server/http
 import server/verbs { Verbs }
 import ./access { AtStore, Item }
 import ./layout
-import ./menus
 import ./names { Name, Plu }
 import ./screens { Screen, fits, has_names, shows, takes }
 import ./setups { Setup, read_setup }
 import ./shortcuts { changed_by, only_adds, with_shortcuts }
 import ./taps { taps_to }
+import ./tile_json
 import ./tiles { Menu, PageSize, reaches }
 
 pub fn add_routes(edit router: http.Router<Text>) {
@@ -72,9 +72,9 @@ pub fn lay_out(setup: Setup) -> Layout {
 fn show_layout(at: AtStore, edit tx: Tx) -> http.Response {
   claim if succeeds {
     any read_setup(_, _) returned setup {
-      identical(result, http.json(200, menus.to_json(lay_out(setup))))
+      identical(result, http.json(200, tile_json.encode(lay_out(setup))))
     }
   }
 
-  http.json(200, menus.to_json(lay_out(read_setup(edit tx, at))))
+  http.json(200, tile_json.encode(lay_out(read_setup(edit tx, at))))
 }

@@ -9,6 +9,7 @@ import ./scenes {
   set_sales, summer, taps_in, texts_in, totals_in, with_menu,
 }
 import ./tiles { Tile }
+import ./menus
 
 with scenarios
 

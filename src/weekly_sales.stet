@@ -24,9 +24,9 @@ pub fn add_routes(edit router: http.Router<Text>) {
 pub type Day = Date where it.year >= 1
 
 type WeeklyCount = Int where 0 <= it <= 1_000_000
-data Line is Json, Row { plu: Plu, count: WeeklyCount }
-type Lines = List<Line> where it.size <= max_items
-data Week is Json { sales: Lines }
+data WeeklySale is Json, Row { plu: Plu, count: WeeklyCount }
+type WeeklySales = List<WeeklySale> where it.size <= max_items
+data Week is Json { sales: WeeklySales }
 
 // Weeks that overlapped would count a day's sales twice.
 fn check_is_monday(week: Date) {
@@ -38,7 +38,7 @@ fn check_is_monday(week: Date) {
 fn show_week(at: AtStore, edit tx: Tx, week: Day) -> Week {
   check_is_monday(week)
   Week {
-    sales: tx.all<Line>(
+    sales: tx.all<WeeklySale>(
       "select plu, count from {access.own_sales(at)} where week = {week} order by plu"
     ),
   }
@@ -64,18 +64,18 @@ fn save_week(at: AtStore, week: Day, sent: Week) {
     )
   }
 
-  plu_list = sent.sales.map(line => line.plu)
+  plu_list = sent.sales.map(sale => sale.plu)
   items.check_no_repeats(plu_list)
   turns.upload(at, (tx, turn) => {
     items.check_in_catalog(edit tx, plu_list)
 
     rows = access.sales_to_edit(turn)
     tx.execute("delete from {rows} where week = {week}")
-    _ = tx.insert_all(rows, sent.sales.map(line => SaleRow {
+    _ = tx.insert_all(rows, sent.sales.map(sale => SaleRow {
       store_id: at.store_id,
       week,
-      plu: line.plu,
-      count: line.count,
+      plu: sale.plu,
+      count: sale.count,
     }))
   })
 }
