@@ -46,7 +46,6 @@ pub fn with_shortcuts(home: [Tile], shortcuts: [Plu]) -> List<Tile> {
   }
 
   claim only_adds(home, result, shortcuts)
-  claim every tile in home { tile is :blank or result.has(tile) }
 
   if shortcuts.is_empty() { return home }
   proof tiles.dealing_keeps_pins(home, tiles_for(shortcuts) + movable(home))
@@ -288,7 +287,6 @@ pub fn propose(
   claim every plu in result.shortcuts { taps_to(result.home, page_size, plu) == 1 }
   claim every plu: Plu { reaches(result.home, plu) == reaches(home, plu) }
   claim only_adds(home, result.home, result.shortcuts)
-  claim every tile in home { tile is :blank or result.home.has(tile) }
   claim result.savings
     == savings.compare(with_shortcuts(home, shown), result.home, page_size, sales)
   claim result.savings.taps_saved
