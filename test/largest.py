@@ -1,45 +1,35 @@
 #!/usr/bin/env python3
 """Sends the largest menu, range, list and a year of sales to the built server, and then checks its
 answers by walking the pages that it returns."""
-import datetime, json, os, random, subprocess, time, urllib.request
+import datetime, os, random, time
 from concurrent.futures import ThreadPoolExecutor
+from service import serving
 
-TOKEN = "the token for this script"
 ITEMS, TILES, LEVELS, LISTED = 5_000, 10_000, 20, 100
 WEEKS = int(os.environ.get("WEEKS", 53))
+PLU_LIST = [10**15 - 1 - at for at in range(ITEMS)]
+WEEKLY_COUNTS = {plu: 1_000_000 // (at + 1) for at, plu in enumerate(PLU_LIST)}
+MONDAYS = [datetime.date(2026, 1, 5) - datetime.timedelta(weeks=at) for at in range(WEEKS)]
+SEASON = f"from={MONDAYS[-1]}&to={MONDAYS[0]}"
 rng = random.Random(1)
-TAGS = {}  # by path, as last read. The next PUT there sends it back.
 
 
-def call(method, path, body=None):
-    data = None if body is None else json.dumps(body).encode()
-    headers = {"authorization": f"Bearer {TOKEN}", "content-type": "application/json"}
-    if method == "PUT" and path in TAGS:
-        headers["if-match"] = TAGS.pop(path)
-    request = urllib.request.Request(os.environ["URL"] + path, data, headers, method=method)
-    with urllib.request.urlopen(request, timeout=60) as reply:
-        if "etag" in reply.headers:
-            TAGS[path] = reply.headers["etag"]
-        return json.loads(reply.read() or "null")
-
-
-def timed(method, path, body=None):
+def timed(server, method, path, body=None, **options):
     start = time.monotonic()
-    reply = call(method, path, body)
+    reply = server.must(method, path, body, **options)
     print(f"{time.monotonic() - start:6.2f} s  {method} {path[:90]}", flush=True)
     return reply
 
 
-def wait_until_up():
-    for _ in range(300):
-        try:
-            return urllib.request.urlopen(os.environ["URL"] + "/healthz", timeout=5).close()
-        except OSError:
-            time.sleep(0.2)
-    raise SystemExit("the server didn't start")
+def if_unchanged(server, path):
+    return {"if-match": server.call("GET", path).headers["etag"]}
 
 
-def largest_menu(plus):
+def set_menu(server, tiles, page_size=100):
+    timed(server, "PUT", "/menus/big", {"name": "Produce", "tiles_per_page": page_size, "tiles": tiles})
+
+
+def largest_menu():
     home = []
     menus = [(home, 1)]
     for count in range(TILES):
@@ -48,7 +38,7 @@ def largest_menu(plus):
             tile = {"type": "menu", "name": str(count).ljust(100, "m"), "tiles": []}
             menus.append((tile["tiles"], level + 1))
         else:
-            tile = {"type": "item", "plu": rng.choice(plus)}
+            tile = {"type": "item", "plu": rng.choice(PLU_LIST)}
         tiles.append({**tile, "is_pinned": rng.random() < 0.03})
     return home
 
@@ -80,84 +70,123 @@ def taps_in(reply):
     return dict(sorted(routes(reply["home"], reply["tiles_per_page"]), key=lambda route: -route[1]))
 
 
-def check_lists(counts, path, proposal):
-    """Adopts the proposal, and then asks for others, in place of the longest list of poor sellers."""
-    timed("PUT", "/stores/big/shortcuts", {"items": [item["plu"] for item in proposal["shortcuts"]]})
-    assert timed("GET", "/stores/big/layout")["home"] == proposal["home"]
+def taps_saved(before, after):
+    return sum(WEEKS * count * (before[plu] - after[plu]) for plu, count in WEEKLY_COUNTS.items())
 
-    saved = timed("PUT", "/stores/big/shortcuts", {"items": list(counts)[-LISTED:]})
-    assert timed("GET", "/stores/big/shortcuts") == saved and len(saved["items"]) == LISTED
+
+def shortcuts_in(proposal):
+    return [item["plu"] for item in proposal["shortcuts"]]
+
+
+def set_up(server, tiles):
+    """Adds two stores that sell every item. Only the big one has sales."""
+    timed(server, "POST", "/items", {"items": [{"plu": plu, "name": str(plu).ljust(100, "i")} for plu in PLU_LIST]})
+    set_menu(server, tiles)
+    for store in ["big", "new"]:
+        timed(server, "PUT", f"/stores/{store}", {"name": store, "menu": "big"})
+        timed(server, "PUT", f"/stores/{store}/range", {"items": PLU_LIST})
+
+    week = {"sales": [{"plu": plu, "count": count} for plu, count in WEEKLY_COUNTS.items()]}
+    timed(server, "PUT", f"/stores/big/sales/{MONDAYS[0]}", week)
+    with ThreadPoolExecutor(4) as pool:
+        list(pool.map(lambda monday: server.must("PUT", f"/stores/big/sales/{monday}", week), MONDAYS))
+
+
+def check_reading_back(server):
+    assert timed(server, "GET", "/stores/big/range")["items"] == sorted(PLU_LIST)
+    assert len(timed(server, "GET", f"/stores/big/sales/{MONDAYS[0]}")["sales"]) == ITEMS
+
+
+def check_sending_back_with_tags(server):
+    for path, body in [("/menus/big", timed(server, "GET", "/menus/big")), ("/stores/big/range", {"items": PLU_LIST})]:
+        timed(server, "PUT", path, body, headers=if_unchanged(server, path))
+
+
+def check_layout(layout):
+    taps = taps_in(layout)
+    assert set(taps) == set(PLU_LIST)
+    assert shows_items_once(layout["home"])
+    assert {item["plu"]: item["taps"] for item in layout["items"]} == taps
+
+
+def check_saving(layout, proposal):
+    after = taps_in(proposal)
+    assert set(after) == set(PLU_LIST)
+    assert proposal["shortcuts"] and proposal["weeks"] == WEEKS
+    assert proposal["taps_saved"] == taps_saved(taps_in(layout), after)
+
+
+def check_pins(tiles, page_size, proposal):
+    pages = proposal["home"]["pages"]
+    for slot, tile in enumerate(tiles):
+        if tile["is_pinned"] and tile["type"] == "item":
+            assert pages[slot // page_size][slot % page_size]["plu"] == tile["plu"]
+
+
+def check_borrowing(server, proposal):
+    assert timed(server, "GET", f"/stores/new/proposal?{SEASON}&sales_from=big") == proposal
+
+
+def check_adopting(server, proposal):
+    timed(server, "PUT", "/stores/big/shortcuts", {"items": shortcuts_in(proposal)})
+    assert timed(server, "GET", "/stores/big/layout")["home"] == proposal["home"]
+
+
+def check_longest_list(server):
+    """Saves a list of poor sellers, asks for proposals that keep some of them, and empties it again."""
+    path = "/stores/big/shortcuts"
+    saved = timed(server, "PUT", path, {"items": PLU_LIST[-LISTED:]})
+    assert timed(server, "GET", path) == saved and len(saved["items"]) == LISTED
     shown = [item["plu"] for item in saved["items"] if item["status"] == "shown"]
-    before = taps_in(call("GET", "/stores/big/layout"))
-    assert set(before) == set(counts) and all(before[plu] == 1 for plu in shown)
+    before = taps_in(server.must("GET", "/stores/big/layout"))
+    assert set(before) == set(PLU_LIST) and all(before[plu] == 1 for plu in shown)
 
     for keep in [shown[:1], shown]:
-        other = timed("GET", f"{path}&keep={','.join(map(str, keep))}")
-        after = taps_in(other)
-        assert [item["plu"] for item in other["shortcuts"]][:len(keep)] == keep
-        assert other["taps_saved"] == sum(WEEKS * counts[plu] * (before[plu] - after[plu]) for plu in counts)
+        proposal = timed(server, "GET", f"/stores/big/proposal?{SEASON}&keep={','.join(map(str, keep))}")
+        assert shortcuts_in(proposal)[:len(keep)] == keep
+        assert proposal["taps_saved"] == taps_saved(before, taps_in(proposal))
 
-    call("PUT", "/stores/big/shortcuts", {"items": []})
-
-
-def check():
-    plus = [10**15 - 1 - at for at in range(ITEMS)]
-    tiles = largest_menu(plus)
-    timed("POST", "/items", {"items": [{"plu": plu, "name": str(plu).ljust(100, "i")} for plu in plus]})
-    timed("PUT", "/menus/big", {"name": "Produce", "tiles_per_page": 100, "tiles": tiles})
-    timed("PUT", "/menus/big", timed("GET", "/menus/big"))
-    timed("PUT", "/stores/big", {"name": "Big", "menu": "big"})
-    timed("PUT", "/stores/big/range", {"items": plus})
-    call("PUT", "/stores/new", {"name": "New", "menu": "big"})
-    call("PUT", "/stores/new/range", {"items": plus})
-    assert timed("GET", "/stores/big/range")["items"] == sorted(plus)
-    timed("PUT", "/stores/big/range", {"items": plus})
-
-    counts = {plu: 1_000_000 // (at + 1) for at, plu in enumerate(plus)}
-    week = {"sales": [{"plu": plu, "count": count} for plu, count in counts.items()]}
-    mondays = [datetime.date(2026, 1, 5) - datetime.timedelta(weeks=at) for at in range(WEEKS)]
-    timed("PUT", f"/stores/big/sales/{mondays[0]}", week)
-    with ThreadPoolExecutor(4) as pool:
-        list(pool.map(lambda monday: call("PUT", f"/stores/big/sales/{monday}", week), mondays))
-    assert len(timed("GET", f"/stores/big/sales/{mondays[0]}")["sales"]) == ITEMS
-
-    for page_size in [100, 12, 1]:
-        call("PUT", "/menus/big", {"name": "Produce", "tiles_per_page": page_size, "tiles": tiles})
-        layout = timed("GET", "/stores/big/layout")
-        path = f"/stores/big/proposal?from={mondays[-1]}&to={mondays[0]}"
-        proposal = timed("GET", path)
-        assert timed("GET", path.replace("/big/", "/new/") + "&sales_from=big") == proposal
-        before, after = taps_in(layout), taps_in(proposal)
-        assert set(before) == set(after) == set(plus)
-        assert shows_items_once(layout["home"])
-        assert {item["plu"]: item["taps"] for item in layout["items"]} == before
-        assert proposal["shortcuts"] and proposal["weeks"] == WEEKS
-        assert proposal["taps_saved"] == sum(WEEKS * counts[plu] * (before[plu] - after[plu]) for plu in plus)
-
-        pages = proposal["home"]["pages"]
-        for slot, tile in enumerate(tiles):
-            if tile["is_pinned"] and tile["type"] == "item":
-                assert pages[slot // page_size][slot % page_size]["plu"] == tile["plu"]
-
-        check_lists(counts, path, proposal)
-
-    # The longest single menu has each item twice.
-    twice = [{"type": "item", "plu": plu} for plu in plus * (TILES // ITEMS)]
-    call("PUT", "/menus/big", {"name": "Produce", "tiles_per_page": 100, "tiles": twice})
-    pages = timed("GET", "/stores/big/layout")["home"]["pages"]
-    assert [tile["plu"] for page in pages for tile in page] == plus
-
-    # The longest "Other" gets every item but the one that fills it.
-    other = {"type": "menu", "name": "Other", "tiles": [twice[0]] * (TILES - 1)}
-    call("PUT", "/menus/big", {"name": "Produce", "tiles_per_page": 100, "tiles": [other]})
-    pages = timed("GET", "/stores/big/layout")["home"]["pages"]
-    assert [tile["plu"] for page in pages for tile in page] == plus[:1] + sorted(plus[1:])
+    server.must("PUT", path, {"items": []}, headers=if_unchanged(server, path))
 
 
-server = subprocess.Popen([os.environ["PROGRAM"]], env={**os.environ, "ADMIN_TOKEN": TOKEN})
-try:
-    wait_until_up()
-    check()
-finally:
-    server.terminate()
-    server.wait()
+def home_items(server):
+    pages = timed(server, "GET", "/stores/big/layout")["home"]["pages"]
+    return [tile["plu"] for page in pages for tile in page]
+
+
+def check_longest_menu(server):
+    """It has each item twice."""
+    set_menu(server, [{"type": "item", "plu": plu} for plu in PLU_LIST * (TILES // ITEMS)])
+    assert home_items(server) == PLU_LIST
+
+
+def check_longest_other(server):
+    """It gets every item but the one that fills it."""
+    filler = {"type": "item", "plu": PLU_LIST[0]}
+    set_menu(server, [{"type": "menu", "name": "Other", "tiles": [filler] * (TILES - 1)}])
+    assert home_items(server) == PLU_LIST[:1] + sorted(PLU_LIST[1:])
+
+
+def main():
+    with serving(timeout=60) as server:
+        tiles = largest_menu()
+        set_up(server, tiles)
+        check_reading_back(server)
+        check_sending_back_with_tags(server)
+
+        for page_size in [100, 12, 1]:
+            set_menu(server, tiles, page_size)
+            layout = timed(server, "GET", "/stores/big/layout")
+            proposal = timed(server, "GET", f"/stores/big/proposal?{SEASON}")
+            check_layout(layout)
+            check_saving(layout, proposal)
+            check_pins(tiles, page_size, proposal)
+            check_borrowing(server, proposal)
+            check_adopting(server, proposal)
+            check_longest_list(server)
+
+        check_longest_menu(server)
+        check_longest_other(server)
+
+
+main()

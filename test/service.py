@@ -22,14 +22,14 @@ def psql(statement):
 
 
 class Server:
-    def __init__(self, port):
-        self.url = f"http://127.0.0.1:{port}"
+    def __init__(self, port, timeout):
+        self.url, self.timeout = f"http://127.0.0.1:{port}", timeout
 
     def call(self, method, path, body=None, token=OFFICE, headers={}):
         data = body if body is None or isinstance(body, bytes) else json.dumps(body).encode()
         sent = {"authorization": f"Bearer {token}", "content-type": "application/json", **headers}
         try:
-            reply = urllib.request.urlopen(urllib.request.Request(self.url + path, data, sent, method=method), timeout=120)
+            reply = urllib.request.urlopen(urllib.request.Request(self.url + path, data, sent, method=method), timeout=self.timeout)
         except urllib.error.HTTPError as refusal:
             reply = refusal
         with reply:
@@ -51,17 +51,20 @@ class Server:
 
 
 @contextlib.contextmanager
-def serving(copy=0):
-    """Runs a copy of the server. Each has a port of its own, and all have the same database."""
+def serving(copy=0, timeout=120):
+    """Runs a copy of the server. Each has a port of its own, and all have the same database.
+    A call to it fails after `timeout` seconds."""
     port = int(os.environ["PORT"]) + copy
     process = subprocess.Popen([os.environ["PROGRAM"]], env={**os.environ, "ADMIN_TOKEN": OFFICE, "PORT": str(port)})
     try:
-        server = Server(port)
+        server = Server(port, timeout)
         for _ in range(600):
             with contextlib.suppress(OSError):
                 urllib.request.urlopen(server.url + "/healthz", timeout=5).close()
                 break
             time.sleep(0.1)
+        else:
+            raise SystemExit("the server didn't start")
         yield server
     finally:
         process.terminate()
