@@ -54,8 +54,6 @@ These are the ones that neither SPEC.md nor README.md gives.
   a pinned menu.
 
 ### Proposals
-- A season's sales are set against today's menu and range, so a store should send the coming season's
-  range first.
 - `weeks` counts a week that lists any item, even with a count of 0, but not an empty one.
 - The items in `keep` are among a proposal's shortcuts even at a loss, and count toward the limit.
 - In a tie, the shown shortcuts are proposed as they are, if they're within the limit and include all of
